@@ -4,6 +4,12 @@ import ./refusal { Refusal }
 
 pub type Command = new_plan(title: Title)
 
+// Returns the token.
+pub fn parse_login(line: [u8]) -> Text? {
+  [verb, token] = (try line.utf8()).words().list() else return none
+  if verb.equals_no_case_ascii("LOGIN") { token } else { none }
+}
+
 pub fn parse(line: [u8]) -> Command {
   text = line.utf8() else fail Refusal.unknown
   (verb, rest) = text.trim().cut(' ')

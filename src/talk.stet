@@ -1,9 +1,13 @@
 // Handles one connection. A write gets its reply only once it's safely on disk.
 import error
 import net
+import unicode
+import server/auth_throttle
+import server/config
 import server/listener
 import server/rules
 import ./commands
+import ./plans { Person }
 import ./protocol
 import ./refusal { Refusal }
 import ./state { database }
@@ -12,14 +16,16 @@ const max_line_size = 1_024
 
 pub const options: listener.Options = listener.Options { shutdown_timeout: 4s }
 
-pub fn handle_connection(edit connection: listener.Connection) {
+pub fn handle_connection(edit connection: listener.Connection, tokens: config.Tokens) {
+  person = sign_in(edit connection, tokens) else return
+  connection.idle_timeout = forever  // Switching is slow work. TCP keepalive drops a dead console.
   loop {
     connection.mark_idle()  // A shutdown doesn't wait for a connection that is between commands.
     line = connection.read_line(max_line_size)
-    reply = respond(line) catch e {
+    if line.trim().is_empty() { continue }
+    if line.trim().equals_no_case_ascii("QUIT") { return connection.send("BYE\n") }
+    reply = respond(person, line) catch e {
       match e {
-        // The client may be speaking another protocol, so its later lines mustn't run as commands.
-        Refusal(:unknown) => return connection.send(refusal_line(:unknown))
         Refusal(reason) => refusal_line(reason)
         error.Error(failure) => failure_line(failure)
       }
@@ -29,9 +35,32 @@ pub fn handle_connection(edit connection: listener.Connection) {
   }
 }
 
-fn respond(line: [u8]) -> Text {
+// A connection gets one try, so that a client of some other protocol can't go on to run commands.
+fn sign_in(edit connection: listener.Connection, tokens: config.Tokens) -> Person? {
+  connection.send("HELLO Power Switching Rehearsal. Sign in with LOGIN and your token.\n")
+  connection.mark_idle()
+  token = protocol.parse_login(connection.read_line(max_line_size)) else {
+    connection.send("BYE the first line has to be LOGIN and your token\n")
+    return none
+  }
+
+  match auth_throttle.verify_token_text(connection.socket, token, tokens) {
+    :valid(name) => {
+      // "Ann" and "ann" mustn't count as two people.
+      person = unicode.name_key(name)
+      connection.send("OK signed in as {person}\n")
+      return person
+    }
+    :invalid => connection.send("BYE that token isn't known\n")
+    :try_later => connection.send("BYE too many wrong tokens, so try again later\n")
+  }
+
+  none
+}
+
+fn respond(person: Person, line: [u8]) -> Text {
   command = protocol.parse(line)
-  database.change(rules.no_caller(), (state, _) => commands.run(edit state, command))
+  database.change(rules.no_caller(), (state, _) => commands.run(edit state, person, command))
 }
 
 fn refusal_line(reason: Refusal) -> Text { "ERR {reason.name} {reason.advice}\n" }
