@@ -1,19 +1,26 @@
-// TOKENS=NAME:TOKEN,… switching --listen HOST:PORT [--data DIR]
+// TOKENS=NAME:TOKEN,… switching --listen HOST:PORT --site FILE [--data DIR]
 //
 // A console for rehearsing and recording power switching. README.md lists its commands.
 import cli
+import io
 import net
 import system
 import tasks
 import server/config
 import server/listener
 import server/saved_state
+import ./sites { Site }
 import ./state { database }
 import ./talk
 
 data Options is cli.Cli {
   listen: net.Address,  // where consoles connect
+  site: cli.File,       // the power model, in JSON
   data: cli.File?,      // the folder that holds the records (data by default)
+}
+
+fn load_site(file: Path) -> Site {
+  sites.parse(io.read(file)) catch e { fail config.exit_error(2, "can't load {file}: {e}") }
 }
 
 fn run_listener(address: net.Address, tokens: config.Tokens) {
@@ -34,6 +41,9 @@ fn main() {
   system.private_file_modes()
   options = cli.read<Options>("switching")
   tokens = config.tokens_from_env("TOKENS")
+  site = load_site(options.site.path())
+  Log.line("the site has {site.breakers.size} breakers and {site.racks.size} racks")
+
   folder: Path = options.data?.path() else "data"
   with saved_state.Store = database.open_in(folder, saved_state.Options {}) {
     database.upkeep().run(() => run_listener(options.listen, tokens))

@@ -1,6 +1,7 @@
 // These tests run the real main on a simulated network, disk and clock.
 import tasks
 import server/scenarios { checkpoint, power_loss, send_sigterm, start, wait, write_bytes }
+import ./samples
 
 with scenarios
 
@@ -8,7 +9,12 @@ fn token_of(person: Str) -> Text { "{person}-0123456789abcdef" }
 
 fn with_server(scenario: fn()) {
   tokens = ["ann", "bob", "cy", "Ann"].map(person => "{person}:{token_of(person)}").join(",")
-  scenarios.run(main, settings: ["--listen", "127.0.0.1:8090", "TOKENS={tokens}"], scenario)
+  scenarios.run(
+    main,
+    settings: ["--listen", "127.0.0.1:8090", "--site", "site.json", "TOKENS={tokens}"],
+    files: [("site.json", samples.site_file)],
+    scenario,
+  )
 }
 
 // Sends a line on the named connection, which stays open, and returns what comes back.
