@@ -1,8 +1,18 @@
 // The sample site, for tests. README.md has a drawing of it.
-import ./sites { Site }
+import ./sites { Name, Site }
 
 pub const site_file: Str = embed "../sample/site.json"
 
 pub fn site() -> Site {
   sites.parse(site_file) catch e { panic("the sample is valid: {e}") }
+}
+
+// Returns the breakers that are closed once these have been moved from where they start out.
+pub fn closed_after(moved: [Str]) -> Set<Name> {
+  var closed = Set<Name>()
+  for name, position in site().breakers {
+    if (position is :closed) != moved.has(name) { closed.add(name) }
+  }
+
+  closed
 }
