@@ -27,24 +27,157 @@ pub type Flow {
 }
 
 pub fn trace(site: Site, closed: Set<Name>) -> Flow {
+  // **No watt is made or lost.** The sources give exactly what the powered racks draw.
+  claim result.loads[..site.source_count].sum()
+    == site.racks.sum(rack => if has_live_feed(result.tree, closed, rack) { rack.draw } else { 0 })
+
+  // A unit counts as live only if closed cables lead to it from a source.
+  claim is_rooted(site, closed, result.tree)
+
+  // A rack's feeds take its whole draw if either is live, and a dead one takes nothing.
+  claim result.racks.size == site.racks.size
+  claim every i, rack in site.racks { is_shared_out(result.tree, closed, rack, result.racks[i]) }
+
+  // What goes into a unit is what its racks take, and what it passes on to other units.
+  claim every at, load in result.loads {
+    load == taken_by_racks(result.racks, at) + passed_on(result.tree.branches, result.loads, at, 0)
+  }
+
   tree = grow_tree(site, closed)
   racks = site.racks.map(rack => tree.supply_rack(closed, rack))
   loads = add_up(tree.branches, site.source_count, tapped_loads(racks, tree.branches.size))
   Flow { tree, racks, loads }
 }
 
+// ## Terms for the claims
+
+spec fn is_rooted(site: Site, closed: Set<Name>, tree: Tree) -> Bool {
+  tree.branch_of.size == site.units.size
+    and site.source_count <= tree.branches.size
+    and (every unit, place in tree.branch_of {
+      if place is some(at) { at < tree.branches.size and tree.branches[at].unit == unit }
+    })
+    and (every at in 0..tree.branches.size { is_attached(site, closed, tree.branches, at) })
+}
+
+// The branch is a source, or a closed cable joins it to an earlier branch that has the same source.
+spec fn is_attached(site: Site, closed: Set<Name>, branches: [Branch], at: Int) -> Bool {
+  branch = branches.get(at) else return false
+  feeder =
+    branch.feeder else return at < site.source_count and branch.unit == at and branch.source == at
+  cable = site.cables.get(feeder.cable) else return false
+  if not (site.source_count <= at and feeder.parent < at) { return false }
+  parent = branches[feeder.parent]
+  closed.has(cable.breaker)
+    and branch.source == parent.source
+    and ((cable.from == parent.unit and cable.to == branch.unit)
+      or (cable.to == parent.unit and cable.from == branch.unit))
+}
+
+spec fn is_live(tree: Tree, closed: Set<Name>, feed: Feed) -> Bool {
+  closed.has(feed.breaker) and tree.branch_of.get(feed.from) is some(some(_))
+}
+
+pub spec fn has_live_feed(tree: Tree, closed: Set<Name>, rack: Rack) -> Bool {
+  is_live(tree, closed, rack.first) or (rack.second is some(feed) and is_live(tree, closed, feed))
+}
+
+spec fn is_tap_of(tree: Tree, closed: Set<Name>, feed: Feed?, tap: Tap?) -> Bool {
+  if feed is some(wired) and is_live(tree, closed, wired) {
+    tap is some(taken) and tree.branch_of[wired.from] == some(taken.branch)
+  } else {
+    tap is none
+  }
+}
+
+spec fn is_shared_out(tree: Tree, closed: Set<Name>, rack: Rack, supply: RackSupply) -> Bool {
+  is_tap_of(tree, closed, rack.first, supply.first)
+    and is_tap_of(tree, closed, rack.second, supply.second)
+    and match (supply.first, supply.second) {
+      (some(a), some(b)) => a.watts + b.watts == rack.draw and 0 <= a.watts - b.watts <= 1
+      (some(only), none) | (none, some(only)) => only.watts == rack.draw
+      (none, none) => true
+    }
+}
+
+spec fn taken_at(tap: Tap?, at: Int) -> Int {
+  if tap is some(taken) and taken.branch == at { taken.watts } else { 0 }
+}
+
+spec fn taken_by_racks(racks: [RackSupply], at: Int) -> Int {
+  racks.sum(rack => taken_at(rack.first, at) + taken_at(rack.second, at))
+}
+
+// The total load of a branch's children, among the branches from `from` on.
+spec fn passed_on(branches: [Branch], loads: [Int], parent: Int, from: Int) -> Int {
+  decreases branches.size - from
+
+  branch = branches.get(from) else return 0
+  own = if branch.feeder is some(feeder) and feeder.parent == parent {
+    loads.get(from) else 0
+  } else {
+    0
+  }
+
+  own + passed_on(branches, loads, parent, from + 1)
+}
+
+spec fn parents_come_first(branches: [Branch], source_count: Int) -> Bool {
+  every at, branch in branches {
+    if branch.feeder is some(feeder) {
+      source_count <= at and feeder.parent < at
+    } else {
+      at < source_count
+    }
+  }
+}
+
+// Later branches' loads are all that `passed_on` reads.
+proof fn passed_on_ignores_earlier(branches: [Branch], a: [Int], b: [Int], parent: Int, from: Int) {
+  decreases branches.size - from
+  require a.size == b.size, 0 <= from, every i in from..a.size { a[i] == b[i] }
+  claim passed_on(branches, a, parent, from) == passed_on(branches, b, parent, from)
+
+  if from < branches.size { passed_on_ignores_earlier(branches, a, b, parent, from + 1) }
+}
+
+proof fn sources_are_not_children(
+  branches: [Branch],
+  loads: [Int],
+  parent: Int,
+  source_count: Int,
+) {
+  decreases source_count
+  require 0 <= source_count <= branches.size,
+    every i in 0..source_count { branches[i].feeder is none }
+  claim passed_on(branches, loads, parent, 0) == passed_on(branches, loads, parent, source_count)
+
+  if source_count > 0 {
+    sources_are_not_children(branches, loads, parent, source_count - 1)
+  }
+}
+
 // ## What is live
 
 // A closed cable conducts both ways, whichever way it's meant to.
 fn grow_tree(site: Site, closed: Set<Name>) -> Tree {
+  claim is_rooted(site, closed, result)
+
   var branches =
     List.filled_by(site.source_count, unit => Branch { unit, source: unit, feeder: none })
   var branch_of: List<Size?> =
     List.filled_by(site.units.size, unit => if unit < site.source_count { unit } else { none })
   var parent = 0
   while parent < branches.size {
+    invariant is_rooted(site, closed, Tree { branches, branch_of })
+
     Branch { unit, source, .. } = branches[parent]
     for index in site.cables_at[unit] {
+      invariant is_rooted(site, closed, Tree { branches, branch_of })
+      invariant parent < branches.size
+        and branches[parent].unit == unit
+        and branches[parent].source == source
+
       cable = site.cables[index]
       far_end = other_end(cable, unit) else panic("cables_at has only the unit's own cables")
       if branch_of[far_end] is none and closed.has(cable.breaker) {
@@ -72,6 +205,8 @@ fn Tree.branch_behind(self, closed: Set<Name>, feed: Feed) -> Size? {
 
 // Two live feeds take half each, and the first takes an odd watt. A lone one takes everything.
 fn Tree.supply_rack(self, closed: Set<Name>, rack: Rack) -> RackSupply {
+  claim is_shared_out(self, closed, rack, result)
+
   first = @branch_behind(closed, rack.first)
   second = if rack.second is some(feed) { @branch_behind(closed, feed) } else { none }
   on_second = if second is none { 0 } else if first is none { rack.draw } else { rack.draw / 2 }
@@ -83,8 +218,14 @@ fn Tree.supply_rack(self, closed: Set<Name>, rack: Rack) -> RackSupply {
 
 // Returns what racks take straight from each branch.
 fn tapped_loads(racks: [RackSupply], branch_count: Size) -> List<Int> {
+  claim result.size == branch_count and result.sum() == racks.sum(rack => rack.watts())
+  claim every at, load in result { load == taken_by_racks(racks, at) }
+
   var loads = List.filled(branch_count, 0)
-  for rack in racks {
+  for done, rack in racks {
+    invariant loads.size == branch_count and loads.sum() == racks[..done].sum(rack => rack.watts())
+    invariant every at, load in loads { load == taken_by_racks(racks[..done], at) }
+
     if rack.first is some(tap) { loads[tap.branch] += tap.watts }
     if rack.second is some(tap) { loads[tap.branch] += tap.watts }
   }
@@ -93,11 +234,31 @@ fn tapped_loads(racks: [RackSupply], branch_count: Size) -> List<Int> {
 }
 
 // Adds each branch's load to its parent's, working back toward the sources.
-fn add_up(branches: [Branch], source_count: Size, take tapped: List<Int>) -> List<Int> {
-  var loads = tapped
+fn add_up(branches: [Branch], source_count: Size, tapped: [Int]) -> List<Int> {
+  proved require source_count <= branches.size and tapped.size == branches.size
+  proved require parents_come_first(branches, source_count)
+  claim result.size == tapped.size and result[..source_count].sum() == tapped.sum()
+  claim every at, load in result { load == tapped[at] + passed_on(branches, result, at, 0) }
+
+  var loads = copy tapped
   for at in reverse source_count..branches.size {
+    invariant loads.size == tapped.size and loads[..at].sum() == tapped.sum()
+    invariant every i, load in loads { load == tapped[i] + passed_on(branches, loads, i, at) }
+
+    spec before = loads
     feeder = branches[at].feeder else panic("only a source has no feeder")
     loads[feeder.parent] += loads[at]
+    prove every i in 0..loads.size {
+      passed_on(branches, before, i, at + 1) == passed_on(branches, loads, i, at + 1)
+    } by {
+      passed_on_ignores_earlier(branches, before, loads, i, at + 1)
+    }
+  }
+
+  prove every i in 0..loads.size {
+    passed_on(branches, loads, i, 0) == passed_on(branches, loads, i, source_count)
+  } by {
+    sources_are_not_children(branches, loads, i, source_count)
   }
 
   loads
