@@ -8,6 +8,7 @@ import system
 import tasks
 import server/config
 import server/listener
+import server/rules
 import server/saved_state
 import ./sites { Site }
 import ./state { database }
@@ -19,17 +20,23 @@ data Options is cli.Cli {
   data: cli.File?,      // the folder that holds the records (data by default)
 }
 
-fn load_site(file: Path) -> Site {
+fn read_site(file: Path) -> Site {
   sites.parse(io.read(file)) catch e { fail config.exit_error(2, "can't load {file}: {e}") }
 }
 
-fn run_listener(address: net.Address, tokens: config.Tokens) {
+fn take_up(site: Site) {
+  if database.state().has_site(site) { return }
+  database.change(rules.no_caller(), (state, _) => state.load_site(site))
+  Log.line("the site is new or edited, and has {site.breakers.size} breakers")
+}
+
+fn run_listener(address: net.Address, site: Site, tokens: config.Tokens) {
   has_listened = listener.serve(
     address.host,
     address.port,
     talk.options,
     port => Console.line("listening on {address.line_with_port(port)}"),
-    connection => talk.handle_connection(edit connection, tokens),
+    connection => talk.handle_connection(edit connection, site, tokens),
     talk.send_goodbye,
   )
   if not has_listened { tasks.quit(1) }
@@ -41,11 +48,10 @@ fn main() {
   system.private_file_modes()
   options = cli.read<Options>("switching")
   tokens = config.tokens_from_env("TOKENS")
-  site = load_site(options.site.path())
-  Log.line("the site has {site.breakers.size} breakers and {site.racks.size} racks")
-
+  site = read_site(options.site.path())
   folder: Path = options.data?.path() else "data"
   with saved_state.Store = database.open_in(folder, saved_state.Options {}) {
-    database.upkeep().run(() => run_listener(options.listen, tokens))
+    take_up(site)
+    database.upkeep().run(() => run_listener(options.listen, site, tokens))
   }
 }

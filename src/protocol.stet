@@ -1,8 +1,25 @@
-// Parses a line into a command. README.md lists the commands.
+// Parses a line into a request.
 import ./plans { Title }
 import ./refusal { Refusal }
 
+pub table Verb | arguments: Str | purpose: Str {
+  status       | ""             | "sum up the site as it is now"
+  trace        | ""             | "list every load"
+  plan         | "title"        | "begin a plan"
+  help         | ""             | "list the commands"
+  quit         | ""             | "close this console"
+}
+
+pub fn Verb.usage(self) -> Text { "{@name.upper_ascii()} {@arguments}".trim_end() }
+
+pub type Request = query(Query) | command(Command) | quit
+
+pub type Query = help | status | trace
+
 pub type Command = new_plan(title: Title)
+
+// The verb is known, but what follows doesn't suit it.
+pub data WrongArguments { verb: Verb }
 
 // Returns the token.
 pub fn parse_login(line: [u8]) -> Text? {
@@ -10,11 +27,25 @@ pub fn parse_login(line: [u8]) -> Text? {
   if verb.equals_no_case_ascii("LOGIN") { token } else { none }
 }
 
-pub fn parse(line: [u8]) -> Command {
-  text = line.utf8() else fail Refusal.unknown
-  (verb, rest) = text.trim().cut(' ')
-  match verb.upper_ascii() {
-    "PLAN" => :new_plan(Title.of((rest else "").trim()) else fail Refusal.title)
-    else => fail Refusal.unknown
+pub fn parse(line: [u8]) -> Request {
+  (word, rest) = first_word(line.utf8() else fail Refusal.unknown)
+  verb = Verb.from_name(word.lower_ascii()) else fail Refusal.unknown
+  parse_arguments(verb, rest) else fail WrongArguments { verb }
+}
+
+// Returns the first word, and what comes after it.
+fn first_word(text: Str) -> (Str, Str) {
+  (word, rest) = text.trim().cut(' ')
+  (word, (rest else "").trim())
+}
+
+fn parse_arguments(verb: Verb, text: Str) -> Request? {
+  match (verb, text.words().list()[..]) {
+    (:status, []) => :query(:status)
+    (:trace, []) => :query(:trace)
+    (:plan, [_, ..]) => :command(:new_plan(Title.of(text) else fail Refusal.title))
+    (:help, []) => :query(:help)
+    (:quit, []) => :quit
+    else => none
   }
 }

@@ -1,6 +1,8 @@
 // The power model: what is wired to what. It's read from the operator's file, and doesn't change
 // while the server runs.
+import codec
 import json { Json }
+import sha256
 
 pub type Watts = Int where 0 <= it <= 1_000_000_000
 
@@ -30,8 +32,9 @@ pub type Site {
   pub readonly source_count: Size,
   pub readonly cables: List<Cable>,
   pub readonly racks: List<Rack>,
-  pub readonly cables_at: List<List<Size>>,    // The cables that end at each unit.
+  pub readonly cables_at: List<List<Size>>,  // The cables that end at each unit.
   pub readonly breakers: Map<Name, Position>,  // Every breaker, and where it starts out.
+  pub readonly digest: Text,  // The file's SHA-256, which tells whether it has been edited.
 } where source_count <= units.size
 
 // ## The file
@@ -106,6 +109,7 @@ pub fn parse(contents: [u8]) -> Site {
     racks,
     cables_at,
     breakers: wiring.breakers,
+    digest: codec.hex(sha256.sha256(contents)),
   }
 }
 

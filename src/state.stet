@@ -2,16 +2,60 @@
 import server/saved_state
 import server/store
 import ./plans { Plan, PlanId }
+import ./sites { Name, Position, Site }
 
-pub type State { pub readonly plans: store.Table<PlanId, Plan> = store.Table() }
+pub type State {
+  pub readonly plans: store.Table<PlanId, Plan> = store.Table(),
+  // A breaker that's dropped from the site keeps its row, so that starting the server with the
+  // wrong file doesn't lose any positions.
+  breakers: store.Table<Name, Position> = store.Table(),
+  site_digest: Text = "",
+  // This goes up whenever a breaker or the site changes.
+  pub readonly revision: Int = 0,
+}
 
 pub State is store.Tables
 
 pub const database = saved_state.Database<State>.new()
 
+pub fn State.new() -> State { State {} }
+
 pub State is saved_state.Stored {
-  fn rules(_before: State, _after: State, edit _tx: saved_state.Tx) {}
+  // This runs after every change, and nothing is saved if a rule is broken.
+  fn rules(before: State, after: State, edit tx: saved_state.Tx) {
+    is_same_site = after.site_digest == before.site_digest
+      and after.breakers.all_changes(before.breakers, (_, was, now) => was == now)
+    tx.guard_rule(
+      "the revision goes up if a breaker or the site changes, and never goes down",
+      after.revision > before.revision or (after.revision == before.revision and is_same_site),
+    )
+  }
 }
+
+// ## Breakers
+
+pub fn State.has_site(self, site: Site) -> Bool { @site_digest == site.digest }
+
+// Takes up a new or edited site. The breakers that are already known stay where they are.
+pub fn State.load_site(edit self, site: Site) {
+  for name, position in site.breakers {
+    if not @breakers.has(name) { @breakers.insert(name, position) }
+  }
+
+  @site_digest = site.digest
+  @revision += 1
+}
+
+pub fn State.closed_breakers(self) -> Set<Name> {
+  var closed = Set<Name>()
+  for row in @breakers.all() {
+    if row.value() is :closed { closed.add(row.key()) }
+  }
+
+  closed
+}
+
+// ## Plans
 
 // Plans are numbered from 1, so that people can say the numbers aloud.
 pub fn State.add_plan(edit self, take plan: Plan) -> PlanId {

@@ -8,29 +8,24 @@ import server/listener
 import server/rules
 import ./commands
 import ./plans { Person }
-import ./protocol
+import ./protocol { WrongArguments }
+import ./queries
 import ./refusal { Refusal }
+import ./sites { Site }
 import ./state { database }
 
 const max_line_size = 1_024
 
 pub const options: listener.Options = listener.Options { shutdown_timeout: 4s }
 
-pub fn handle_connection(edit connection: listener.Connection, tokens: config.Tokens) {
+pub fn handle_connection(edit connection: listener.Connection, site: Site, tokens: config.Tokens) {
   person = sign_in(edit connection, tokens) else return
   connection.idle_timeout = forever  // Switching is slow work. TCP keepalive drops a dead console.
   loop {
     connection.mark_idle()  // A shutdown doesn't wait for a connection that is between commands.
     line = connection.read_line(max_line_size)
     if line.trim().is_empty() { continue }
-    if line.trim().equals_no_case_ascii("QUIT") { return connection.send("BYE\n") }
-    reply = respond(person, line) catch e {
-      match e {
-        Refusal(reason) => refusal_line(reason)
-        error.Error(failure) => failure_line(failure)
-      }
-    }
-
+    reply = respond(site, person, line) else return connection.send("BYE\n")
     connection.send(reply)
   }
 }
@@ -58,12 +53,25 @@ fn sign_in(edit connection: listener.Connection, tokens: config.Tokens) -> Perso
   none
 }
 
-fn respond(person: Person, line: [u8]) -> Text {
-  command = protocol.parse(line)
-  database.change(rules.no_caller(), (state, _) => commands.run(edit state, person, command))
+// Returns the reply, or none if the person has quit.
+fn respond(site: Site, person: Person, line: [u8]) -> Text? {
+  carry_out(site, person, protocol.parse(line)) catch e {
+    match e {
+      Refusal(reason) => "ERR {reason.name} {reason.advice}\n"
+      WrongArguments(wrong) => "ERR usage {wrong.verb.usage()}\n"
+      error.Error(failure) => failure_line(failure)
+    }
+  }
 }
 
-fn refusal_line(reason: Refusal) -> Text { "ERR {reason.name} {reason.advice}\n" }
+fn carry_out(site: Site, person: Person, request: protocol.Request) -> Text? {
+  match request {
+    :quit => none
+    :query(query) => queries.run(database.state(), site, query)
+    :command(command) =>
+      database.change(rules.no_caller(), (state, _) => commands.run(edit state, person, command))
+  }
+}
 
 fn failure_line(failure: error.Error) -> Text {
   Log.line("can't save a change: {failure}")

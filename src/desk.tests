@@ -1,0 +1,56 @@
+// A console for tests. It handles lines as talk.stet does, but with no network or disk.
+import server/saved_state
+import ./commands
+import ./protocol { WrongArguments }
+import ./queries
+import ./refusal { Refusal }
+import ./samples
+import ./sites { Site }
+import ./state { State }
+
+pub data Desk { site: Site, state: State }
+
+pub fn Desk.new(site_file: Str = samples.site_file) -> Desk {
+  var desk = Desk { site: samples.site(), state: State.new() }
+  desk.restart(site_file)
+  desk
+}
+
+pub fn Desk.restart(edit self, site_file: Str) {
+  @site = sites.parse(site_file) catch e { panic("the site isn't valid: {e}") }
+  var draft = copy @state
+  draft.load_site(@site)
+  @save(draft)
+}
+
+fn Desk.save(edit self, take draft: State) {
+  var tx = saved_state.fake_tx("", Moment.epoch())
+  saved_state.run_rules(@state, draft, edit tx)
+  expect tx.broken_rule is none
+  @state = draft
+}
+
+// Returns the reply. For a refusal, that's just ERR and its code.
+pub fn Desk.send(edit self, person: Str, line: Str) -> Text {
+  reply = @respond(person, line) catch e {
+    match e {
+      Refusal(reason) => "ERR {reason.name}"
+      WrongArguments(_) => "ERR usage"
+    }
+  }
+
+  reply.trim_end()
+}
+
+fn Desk.respond(edit self, person: Str, line: Str) -> Text {
+  match protocol.parse(line) {
+    :quit => "BYE"
+    :query(query) => queries.run(@state, @site, query)
+    :command(command) => {
+      var draft = copy @state
+      reply = commands.run(edit draft, person, command)
+      @save(draft)
+      reply
+    }
+  }
+}

@@ -1,0 +1,72 @@
+// Puts traces into words.
+import ./hazards { Hazard }
+import ./redundancy
+import ./sites { Feed, Name, Site, Watts }
+import ./supply { Flow, Tap }
+
+// One step can affect thousands of racks, so a summary lists only this many things of a kind.
+const max_listed = 10
+
+// A reply is any number of indented lines, and then one that begins with OK or ERR.
+pub fn reply(details: [Text], last_line: Str) -> Text {
+  var text = ""
+  for line in details { text.add("  {line}\n") }
+  text + last_line + "\n"
+}
+
+fn first_few<T>(items: [T], kind: Str, describe: fn(T) -> Text) -> List<Text> {
+  var lines = items.first_items(max_listed).map(item => describe(item))
+  if items.size > max_listed { lines.push("and {items.size - max_listed} more {kind}") }
+  lines
+}
+
+fn hazard_line(hazard: Hazard) -> Text { "HAZARD {hazard.text()}" }
+
+fn totals(site: Site, flow: Flow) -> Text {
+  "racks take {flow.supplied_load()} W, and sources give {flow.source_draw(site)} W"
+}
+
+pub fn summary(site: Site, closed: Set<Name>) -> List<Text> {
+  flow = supply.trace(site, closed)
+  first_few(hazards.find(site, closed, flow), "hazards", hazard => hazard_line(hazard))
+    + [totals(site, flow)]
+}
+
+// Lists every source, unit, cable, rack and hazard.
+pub fn full_trace(site: Site, closed: Set<Name>) -> List<Text> {
+  flow = supply.trace(site, closed)
+  var lines = List<Text>()
+  for index, unit in site.units {
+    kind = if index < site.source_count { "source" } else { "unit" }
+    lines.push("{kind} {unit.name} {load_text(flow.unit_load(index), unit.rating)}")
+  }
+
+  for index, cable in site.cables {
+    lines.push(cable_line(closed, cable.breaker, flow.cable_load(site, index), cable.rating))
+  }
+
+  for index, rack in site.racks {
+    kind = if rack.is_protected { "protected rack" } else { "rack" }
+    lines.push("{kind} {rack.name} has {redundancy.standing(site, flow, index).text(rack)}")
+    lines.push(feed_line(closed, rack.first, flow.racks[index].first))
+    if rack.second is some(feed) {
+      lines.push(feed_line(closed, feed, flow.racks[index].second))
+    }
+  }
+
+  lines + hazards.find(site, closed, flow).map(hazard => hazard_line(hazard)) + [totals(site, flow)]
+}
+
+fn feed_line(closed: Set<Name>, feed: Feed, tap: Tap?) -> Text {
+  "  " + cable_line(closed, feed.breaker, tap?.watts, feed.rating)
+}
+
+fn cable_line(closed: Set<Name>, breaker: Name, load: Int?, rating: Watts) -> Text {
+  if not closed.has(breaker) { return "cable {breaker} open" }
+  "cable {breaker} closed, {load_text(load, rating)}"
+}
+
+// This never says "dead". A cable that joins two supplies has no load in the trace, but it's live.
+fn load_text(load: Int?, rating: Watts) -> Text {
+  if load is some(watts) { "{watts} W of {rating} W" } else { "supplies nothing" }
+}
