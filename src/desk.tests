@@ -48,7 +48,7 @@ fn Desk.respond(edit self, person: Str, line: Str) -> Text {
     :query(query) => queries.run(@state, @site, query)
     :command(command) => {
       var draft = copy @state
-      reply = commands.run(edit draft, person, command)
+      reply = commands.run(edit draft, @site, person, command)
       @save(draft)
       reply
     }

@@ -1,13 +1,18 @@
 // Parses a line into a request.
-import ./plans { Title }
+import ./plans { PlanId, Title }
 import ./refusal { Refusal }
+import ./rehearsal { Step }
+import ./sites { Name, Position }
 
-pub table Verb | arguments: Str | purpose: Str {
-  status       | ""             | "sum up the site as it is now"
-  trace        | ""             | "list every load"
-  plan         | "title"        | "begin a plan"
-  help         | ""             | "list the commands"
-  quit         | ""             | "close this console"
+pub table Verb | arguments: Str                 | purpose: Str {
+  status       | ""                             | "sum up the site as it is now"
+  trace        | ""                             | "list every load"
+  plan         | "title"                        | "begin a plan"
+  add          | "plan OPEN|CLOSE breaker"      | "add a step, and see what it would do"
+  insert       | "plan step OPEN|CLOSE breaker" | "the same, before another step"
+  drop         | "plan step"                    | "remove a step"
+  help         | ""                             | "list the commands"
+  quit         | ""                             | "close this console"
 }
 
 pub fn Verb.usage(self) -> Text { "{@name.upper_ascii()} {@arguments}".trim_end() }
@@ -16,7 +21,11 @@ pub type Request = query(Query) | command(Command) | quit
 
 pub type Query = help | status | trace
 
-pub type Command = new_plan(title: Title)
+pub type Command =
+  | new_plan(title: Title)
+  | add_step(id: PlanId, step: Step)
+  | insert_step(id: PlanId, number: Int, step: Step)
+  | drop_step(id: PlanId, number: Int)
 
 // The verb is known, but what follows doesn't suit it.
 pub data WrongArguments { verb: Verb }
@@ -44,8 +53,28 @@ fn parse_arguments(verb: Verb, text: Str) -> Request? {
     (:status, []) => :query(:status)
     (:trace, []) => :query(:trace)
     (:plan, [_, ..]) => :command(:new_plan(Title.of(text) else fail Refusal.title))
+    (:add, [id, action, breaker]) => :command(:add_step(try plan_id(id), try step(action, breaker)))
+    (:insert, [id, at, action, breaker]) =>
+      :command(:insert_step(try plan_id(id), try number(at), try step(action, breaker)))
+    (:drop, [id, at]) => :command(:drop_step(try plan_id(id), try number(at)))
     (:help, []) => :query(:help)
     (:quit, []) => :quit
     else => none
   }
+}
+
+fn number(word: Str) -> Int? { word.parse_digits(10) }
+
+fn plan_id(word: Str) -> PlanId? { PlanId(try number(word)) }
+
+fn breaker_name(word: Str) -> Name { Name.of(word) else fail Refusal.breaker }
+
+fn step(action: Str, breaker: Str) -> Step? {
+  position: Position = match action.upper_ascii() {
+    "OPEN" => :open
+    "CLOSE" => :closed
+    else => return none
+  }
+
+  Step { breaker: breaker_name(breaker), position }
 }

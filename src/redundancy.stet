@@ -11,6 +11,12 @@ pub type Standing =
 
 pub data Change { rack: Size, before: Standing, after: Standing }
 
+pub table Kind    | plural: Str {
+  power_lost      | "lose power"
+  redundancy_lost | "lose redundancy"
+  no_worse        | "are no worse off"
+}
+
 pub fn standing(site: Site, flow: Flow, index: Size) -> Standing {
   rack = site.racks[index]
   match (flow.racks[index].first, flow.racks[index].second) {
@@ -41,7 +47,7 @@ fn compare_paths(site: Site, tree: Tree, first: Size, second: Size) -> Standing 
   :shared_path(site.units[tree.branches[earlier].unit].name, count)
 }
 
-// Returns the racks whose standing differs between two traces. Those that are worse off come first.
+// Returns the racks whose standing differs between two traces.
 pub fn changes(site: Site, before: Flow, after: Flow) -> List<Change> {
   var found = List<Change>()
   for rack in 0..site.racks.size {
@@ -49,25 +55,26 @@ pub fn changes(site: Site, before: Flow, after: Flow) -> List<Change> {
     if was != now { found.push(Change { rack, before: was, after: now }) }
   }
 
-  found.sort_by(change => not (change.loses_power() or change.loses_redundancy()))
   found
 }
 
-pub fn Change.loses_power(self) -> Bool { @after is :dark }
-
-pub fn Change.loses_redundancy(self) -> Bool {
+pub fn Change.kind(self) -> Kind {
   match (@before, @after) {
-    (:redundant, :one_feed(_) | :shared_path(_, _)) | (:shared_path(_, _), :one_feed(_)) => true
-    (:shared_path(_, count_before), :shared_path(_, count)) => count > count_before
-    else => false
+    (_, :dark) => :power_lost
+    (:redundant, _) | (:shared_path(_, _), :one_feed(_)) => :redundancy_lost
+    (:shared_path(_, count_before), :shared_path(_, count)) if count > count_before =>
+      :redundancy_lost
+    else => :no_worse
   }
 }
 
 pub fn Change.text(self, site: Site) -> Text {
   rack = site.racks[@rack]
-  if @loses_power() { return "{rack.name} loses power" }
-  verb = if @loses_redundancy() { "loses redundancy, and has" } else { "now has" }
-  "{rack.name} {verb} {@after.text(rack)}"
+  match @kind() {
+    :power_lost => "{rack.name} loses power"
+    :redundancy_lost => "{rack.name} loses redundancy, and has {@after.text(rack)}"
+    :no_worse => "{rack.name} now has {@after.text(rack)}"
+  }
 }
 
 pub fn Standing.text(self, rack: Rack) -> Text {

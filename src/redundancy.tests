@@ -39,9 +39,9 @@ test "a site on one source loses redundancy when its paths have more in common" 
     == "PHOTOS now has two feeds that both depend on BOARD-B"
 }
 
-test "losses come first, and a rack that's no different is left out" {
+test "a rack that's no different is left out" {
   expect changes_between(samples.site(), ["PHOTOS-A"], ["CHAT-A"]) == [
-    "CHAT loses redundancy, and has all 27001 W on CHAT-B",
     "PHOTOS now has two feeds from separate sources",
+    "CHAT loses redundancy, and has all 27001 W on CHAT-B",
   ]
 }

@@ -2,4 +2,9 @@
 pub table Refusal | advice: Str {
   unknown         | "that isn't a command, and HELP lists them"
   title           | "a title is 1 to 200 bytes of printable text"
+  plan            | "there's no such plan"
+  breaker         | "there's no such breaker"
+  step            | "that isn't one of the steps still to come"
+  author          | "only its author can edit a plan"
+  long            | "the plan has no room for another step"
 }

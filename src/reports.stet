@@ -1,6 +1,7 @@
 // Puts traces into words.
 import ./hazards { Hazard }
 import ./redundancy
+import ./rehearsal { Outcome, Step }
 import ./sites { Feed, Name, Site, Watts }
 import ./supply { Flow, Tap }
 
@@ -30,6 +31,40 @@ pub fn summary(site: Site, closed: Set<Name>) -> List<Text> {
   flow = supply.trace(site, closed)
   first_few(hazards.find(site, closed, flow), "hazards", hazard => hazard_line(hazard))
     + [totals(site, flow)]
+}
+
+pub data Rehearsal { lines: List<Text>, failed_steps: Size }
+
+// Says what each step would do, starting with these breakers closed.
+pub fn rehearse(site: Site, start: Set<Name>, steps: [Step], first_number: Int) -> Rehearsal {
+  var lines = List<Text>(), failed_steps = 0
+  var closed = copy start, flow = supply.trace(site, start)
+  for index, step in steps {
+    outcome = rehearsal.try_step(site, edit closed, step)
+    if not outcome.passes() { failed_steps += 1 }
+    lines.push("STEP {first_number + index} {step.text()}")
+    for line in effects(site, step, flow, outcome) { lines.push("  {line}") }
+    flow = outcome.flow
+  }
+
+  Rehearsal { lines, failed_steps }
+}
+
+fn effects(site: Site, step: Step, before: Flow, outcome: Outcome) -> List<Text> {
+  mistakes: List<Text> = match outcome.mistake {
+    none => []
+    some(:no_such_breaker) => ["MISTAKE the site no longer has {step.breaker}"]
+    some(:already_there) => ["MISTAKE {step.breaker} is already {step.position.name}"]
+  }
+
+  var lines = mistakes + first_few(outcome.hazards, "hazards", hazard => hazard_line(hazard))
+  changes = redundancy.changes(site, before, outcome.flow)
+  for kind in redundancy.Kind.all {
+    of_kind = changes.filter(change => change.kind() == kind)
+    lines += first_few(of_kind, "racks {kind.plural}", change => change.text(site))
+  }
+
+  lines + [totals(site, outcome.flow)]
 }
 
 // Lists every source, unit, cable, rack and hazard.

@@ -2,6 +2,8 @@
 import server/saved_state
 import server/store
 import ./plans { Plan, PlanId }
+import ./refusal { Refusal }
+import ./rehearsal
 import ./sites { Name, Position, Site }
 
 pub type State {
@@ -62,4 +64,19 @@ pub fn State.add_plan(edit self, take plan: Plan) -> PlanId {
   id = PlanId(@plans.size() + 1)
   @plans.insert(id, plan)
   id
+}
+
+pub fn State.plan(self, id: PlanId) -> Plan { @plans.get(id) else fail Refusal.plan }
+
+pub fn State.edit_plan(edit self, id: PlanId, make_edit: fn(edit Plan) fails Refusal) {
+  if not @plans.update(id, plan => make_edit(edit plan)) { fail Refusal.plan }
+}
+
+// Returns the breakers that would be closed if a plan were carried out up to this step.
+pub fn State.closed_after_step(self, id: PlanId, number: Int) -> Set<Name> {
+  plan = @plan(id)
+  if not 0 <= number <= plan.steps.size { fail Refusal.step }
+  var closed = @closed_breakers()
+  for step in plan.steps[..number] { closed = rehearsal.moved(closed, step) }
+  closed
 }

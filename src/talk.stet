@@ -68,8 +68,10 @@ fn carry_out(site: Site, person: Person, request: protocol.Request) -> Text? {
   match request {
     :quit => none
     :query(query) => queries.run(database.state(), site, query)
-    :command(command) =>
-      database.change(rules.no_caller(), (state, _) => commands.run(edit state, person, command))
+    :command(command) => database.change(
+      rules.no_caller(),
+      (state, _) => commands.run(edit state, site, person, command),
+    )
   }
 }
 

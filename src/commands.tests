@@ -1,0 +1,67 @@
+import ./desk { Desk }
+
+// Ann writes the plan, which is numbered `id`.
+fn Desk.write_plan(edit self, id: Int, steps: [Str]) {
+  expect @send("ann", "PLAN Service UPS A") == "OK plan {id}"
+  for step in steps { expect @send("ann", "ADD {id} {step}").ends_with(" added") }
+}
+
+fn desk_with_plan(steps: [Str]) -> Desk {
+  var desk = Desk()
+  desk.write_plan(1, steps)
+  desk
+}
+
+// ## Planning
+
+test "adding a step shows what it does, after the steps before it" {
+  var desk = desk_with_plan([])
+  expect desk.send("ann", "ADD 1 OPEN UPS-A-OUT").lines() == [
+    "  STEP 1 OPEN UPS-A-OUT",
+    "    HAZARD UPS-B carries 66001 W, and is rated 60000 W",
+    "    HAZARD cable UPS-B-OUT carries 66001 W, and is rated 65000 W",
+    "    PHOTOS loses redundancy, and has all 24000 W on PHOTOS-B",
+    "    CHAT loses redundancy, and has all 27001 W on CHAT-B",
+    "    racks take 66001 W, and sources give 66001 W",
+    "OK step 1 added",
+  ]
+  expect desk.send("ann", "add 1 open BATCH-B").lines() == [
+    "  STEP 2 OPEN BATCH-B",
+    "    BATCH loses power",
+    "    racks take 51001 W, and sources give 51001 W",
+    "OK step 2 added",
+  ]
+  expect desk.send("ann", "ADD 1 OPEN BATCH-B").contains("MISTAKE BATCH-B is already open")
+}
+
+test "steps can be inserted and dropped, and planning moves no real breaker" {
+  var desk = desk_with_plan(["OPEN UPS-A-OUT", "CLOSE TIE"])
+  expect desk.send("ann", "INSERT 1 1 OPEN BATCH-B").ends_with("OK step 1 added")
+  expect desk.send("ann", "DROP 1 3") == "OK step 3 dropped"
+  expect desk.state.plan(PlanId(1)).steps.map(step => step.text())
+    == ["OPEN BATCH-B", "OPEN UPS-A-OUT"]
+  expect desk.send("ann", "TRACE") == Desk().send("ann", "TRACE")
+}
+
+test "an edit that's refused is told why" {
+  var desk = desk_with_plan(["OPEN BATCH-B"])
+  (person, line, code) = each(
+    ("bob", "ADD 1 OPEN CHAT-A", "author"),
+    ("bob", "DROP 1 1", "author"),
+    ("ann", "ADD 2 OPEN CHAT-A", "plan"),
+    ("ann", "ADD 1 OPEN CHAT-C", "breaker"),
+    ("ann", "ADD 1 OPEN chat-a", "breaker"),
+    ("ann", "ADD 1 SHUT CHAT-A", "usage"),
+    ("ann", "ADD 99999999999999999999 OPEN CHAT-A", "usage"),
+    ("ann", "INSERT 1 0 OPEN CHAT-A", "step"),
+    ("ann", "INSERT 1 3 OPEN CHAT-A", "step"),
+    ("ann", "DROP 1 0", "step"),
+    ("ann", "DROP 1 2", "step"),
+  )
+  expect desk.send(person, line) == "ERR {code}"
+}
+
+test "a plan has 500 steps at most" {
+  var desk = desk_with_plan(List.filled(500, "OPEN BATCH-B"))
+  expect desk.send("ann", "ADD 1 OPEN CHAT-A") == "ERR long"
+}
