@@ -1,16 +1,4 @@
-import ./desk { Desk }
-
-// Ann writes the plan, which is numbered `id`.
-fn Desk.write_plan(edit self, id: Int, steps: [Str]) {
-  expect @send("ann", "PLAN Service UPS A") == "OK plan {id}"
-  for step in steps { expect @send("ann", "ADD {id} {step}").ends_with(" added") }
-}
-
-fn desk_with_plan(steps: [Str]) -> Desk {
-  var desk = Desk()
-  desk.write_plan(1, steps)
-  desk
-}
+import ./desk { Desk, desk_with_plan }
 
 // ## Planning
 

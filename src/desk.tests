@@ -54,3 +54,15 @@ fn Desk.respond(edit self, person: Str, line: Str) -> Text {
     }
   }
 }
+
+// Ann writes the plan, which is numbered `id`.
+pub fn Desk.write_plan(edit self, id: Int, steps: [Str]) {
+  expect @send("ann", "PLAN Service UPS A") == "OK plan {id}"
+  for step in steps { expect @send("ann", "ADD {id} {step}").ends_with(" added") }
+}
+
+pub fn desk_with_plan(steps: [Str]) -> Desk {
+  var desk = Desk()
+  desk.write_plan(1, steps)
+  desk
+}

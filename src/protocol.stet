@@ -6,11 +6,14 @@ import ./sites { Name, Position }
 
 pub table Verb | arguments: Str                 | purpose: Str {
   status       | ""                             | "sum up the site as it is now"
-  trace        | ""                             | "list every load"
+  trace        | "[plan step]"                  | "list every load, now or after a step"
+  plans        | "[before]"                     | "list the latest 100 plans"
+  show         | "plan"                         | "list a plan's steps"
   plan         | "title"                        | "begin a plan"
   add          | "plan OPEN|CLOSE breaker"      | "add a step, and see what it would do"
   insert       | "plan step OPEN|CLOSE breaker" | "the same, before another step"
   drop         | "plan step"                    | "remove a step"
+  check        | "plan"                         | "rehearse the steps still to come"
   help         | ""                             | "list the commands"
   quit         | ""                             | "close this console"
 }
@@ -19,7 +22,14 @@ pub fn Verb.usage(self) -> Text { "{@name.upper_ascii()} {@arguments}".trim_end(
 
 pub type Request = query(Query) | command(Command) | quit
 
-pub type Query = help | status | trace
+pub type Query =
+  | help
+  | status
+  | trace
+  | trace_after(id: PlanId, number: Int)
+  | plans(before: PlanId?)
+  | show(id: PlanId)
+  | check(id: PlanId)
 
 pub type Command =
   | new_plan(title: Title)
@@ -52,6 +62,11 @@ fn parse_arguments(verb: Verb, text: Str) -> Request? {
   match (verb, text.words().list()[..]) {
     (:status, []) => :query(:status)
     (:trace, []) => :query(:trace)
+    (:trace, [id, at]) => :query(:trace_after(try plan_id(id), try number(at)))
+    (:plans, []) => :query(:plans(none))
+    (:plans, [before]) => :query(:plans(try plan_id(before)))
+    (:show, [id]) => :query(:show(try plan_id(id)))
+    (:check, [id]) => :query(:check(try plan_id(id)))
     (:plan, [_, ..]) => :command(:new_plan(Title.of(text) else fail Refusal.title))
     (:add, [id, action, breaker]) => :command(:add_step(try plan_id(id), try step(action, breaker)))
     (:insert, [id, at, action, breaker]) =>

@@ -1,8 +1,11 @@
 // The commands that only read.
+import ./plans { Plan, PlanId }
 import ./protocol { Query, Verb }
 import ./reports { reply }
 import ./sites { Site }
 import ./state { State }
+
+const page_size = 100
 
 // Returns the reply.
 pub fn run(state: State, site: Site, query: Query) -> Text {
@@ -10,5 +13,33 @@ pub fn run(state: State, site: Site, query: Query) -> Text {
     :help => reply(Verb.all.map(verb => "{verb.usage().pad_end(38)} {verb.purpose}"), "OK")
     :status => reply(reports.summary(site, state.closed_breakers()), "OK")
     :trace => reply(reports.full_trace(site, state.closed_breakers()), "OK")
+    :trace_after(id, number) =>
+      reply(reports.full_trace(site, state.closed_after_step(id, number)), "OK")
+    :plans(before) => {
+      page = state.plans.all().before(before).reversed().limit(page_size).to_list()
+      reply(page.reversed().map(((id, plan)) => heading(id, plan)), "OK")
+    }
+    :show(id) => show(id, state.plan(id))
+    :check(id) => check_plan(state, site, id)
   }
+}
+
+fn heading(id: PlanId, plan: Plan) -> Text { "plan {id} by {plan.author}: {plan.title}" }
+
+fn show(id: PlanId, plan: Plan) -> Text {
+  var lines: List<Text> = [heading(id, plan)]
+  for index, step in plan.steps { lines.push(step.numbered(index + 1)) }
+  reply(lines, "OK")
+}
+
+fn check_plan(state: State, site: Site, id: PlanId) -> Text {
+  plan = state.plan(id)
+  report = reports.rehearse(site, state.closed_breakers(), plan.steps, 1)
+  verdict = if report.failed_steps > 0 {
+    "OK UNSAFE at {report.failed_steps.with_noun("step", "steps")}"
+  } else {
+    "OK safe"
+  }
+
+  reply([heading(id, plan)] + report.lines, verdict)
 }

@@ -1,4 +1,4 @@
-import ./desk { Desk }
+import ./desk { Desk, desk_with_plan }
 import ./samples
 
 test "STATUS gives the totals, and any hazards" {
@@ -39,4 +39,70 @@ test "HELP gives each command's arguments, and the wrong ones are refused" {
   expect desk.send("ann", "HELP").contains("  PLAN title  ")
   expect desk.send("ann", each("PLAN", "STATUS now")) == "ERR usage"
   expect desk.send("ann", "PLAN a\tb") == "ERR title"
+}
+
+test "CHECK rehearses every step, and counts those that fail" {
+  var desk = desk_with_plan(["OPEN UPS-A-OUT", "CLOSE BYPASS-A"])
+  expect desk.send("bob", "CHECK 1").lines() == [
+    "  plan 1 by ann: Service UPS A",
+    "  STEP 1 OPEN UPS-A-OUT",
+    "    HAZARD UPS-B carries 66001 W, and is rated 60000 W",
+    "    HAZARD cable UPS-B-OUT carries 66001 W, and is rated 65000 W",
+    "    PHOTOS loses redundancy, and has all 24000 W on PHOTOS-B",
+    "    CHAT loses redundancy, and has all 27001 W on CHAT-B",
+    "    racks take 66001 W, and sources give 66001 W",
+    "  STEP 2 CLOSE BYPASS-A",
+    "    PHOTOS now has two feeds from separate sources",
+    "    CHAT now has two feeds from separate sources",
+    "    racks take 66001 W, and sources give 66001 W",
+    "OK UNSAFE at 1 step",
+  ]
+
+  _ = desk.send("ann", "INSERT 1 1 OPEN BATCH-B")
+  expect desk.send("bob", "CHECK 1").contains("\nOK safe")
+}
+
+test "CHECK notices a breaker that has left the site" {
+  var desk = desk_with_plan(["OPEN BATCH-B"])
+  desk.restart(samples.site_file.replace("BATCH-B", "BATCH-2"))
+  reply = desk.send("bob", "CHECK 1")
+  expect reply.contains("MISTAKE the site no longer has BATCH-B")
+  expect reply.ends_with("OK UNSAFE at 1 step")
+}
+
+test "CHECK lists ten racks of a kind, and counts the rest" {
+  extra_racks = List.filled_by(11, i => {
+    feed = `{"breaker": "R#-B", "from": "PDU-B", "rating": 1}`
+    `{"name": "R#", "draw": 1, "protected": false, "feeds": [FEED]},`
+      .replace("FEED", feed)
+      .replace("#", "{i}")
+  })
+
+  var desk = Desk(samples.site_file.replace(`"racks": [`, `"racks": [` + extra_racks.join("")))
+  desk.write_plan(1, ["OPEN UPS-B-OUT"])
+  expect desk.send("bob", "CHECK 1")
+    .contains("R9 loses power\n    and 2 more racks lose power\n    PHOTOS loses redundancy")
+}
+
+test "TRACE can look ahead to any step of a plan" {
+  var desk = desk_with_plan(["OPEN BATCH-B", "OPEN UPS-A-IN"])
+  expect desk.send("bob", "TRACE 1 0") == desk.send("bob", "TRACE")
+  expect desk.send("bob", "TRACE 1 1").contains("unit UPS-B 25500 W of 60000 W")
+  expect desk.send("bob", "TRACE 1 2").contains("unit UPS-A supplies nothing")
+  expect desk.send("bob", "TRACE 1 3") == "ERR step"
+}
+
+test "SHOW lists a plan's steps" {
+  var desk = desk_with_plan(["OPEN BATCH-B", "CLOSE BATCH-B"])
+  expect desk.send("bob", "SHOW 1").lines()[1..]
+    == ["  STEP 1 OPEN BATCH-B", "  STEP 2 CLOSE BATCH-B", "OK"]
+  expect desk.send("bob", "SHOW 2") == "ERR plan"
+}
+
+test "PLANS lists the latest hundred, and can go further back" {
+  var desk = Desk()
+  for id in 1..=102 { desk.write_plan(id, []) }
+  reply = desk.send("bob", "PLANS")
+  expect reply.lines().size == 101 and reply.starts_with("  plan 3 by ann")
+  expect desk.send("bob", "PLANS 3").lines().size == 3
 }

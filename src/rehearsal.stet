@@ -12,6 +12,8 @@ pub fn Step.text(self) -> Text {
   }
 }
 
+pub fn Step.numbered(self, number: Int) -> Text { "STEP {number} {@text()}" }
+
 // Why a step makes no sense. Its author has the wrong picture of the site, so it isn't approved.
 pub type Mistake = no_such_breaker | already_there
 

@@ -42,7 +42,7 @@ pub fn rehearse(site: Site, start: Set<Name>, steps: [Step], first_number: Int) 
   for index, step in steps {
     outcome = rehearsal.try_step(site, edit closed, step)
     if not outcome.passes() { failed_steps += 1 }
-    lines.push("STEP {first_number + index} {step.text()}")
+    lines.push(step.numbered(first_number + index))
     for line in effects(site, step, flow, outcome) { lines.push("  {line}") }
     flow = outcome.flow
   }
