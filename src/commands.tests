@@ -53,3 +53,18 @@ test "a plan has 500 steps at most" {
   var desk = desk_with_plan(List.filled(500, "OPEN BATCH-B"))
   expect desk.send("ann", "ADD 1 OPEN CHAT-A") == "ERR long"
 }
+
+// ## Reports
+
+test "a report is recorded even if it's unsafe, and plans are rehearsed from there" {
+  var desk = desk_with_plan(["OPEN CHAT-B"])
+  expect desk.send("cy", "REPORT UPS-A-IN OPEN").lines() == [
+    "  HAZARD UPS-B carries 66001 W, and is rated 60000 W",
+    "  HAZARD cable UPS-B-OUT carries 66001 W, and is rated 65000 W",
+    "  racks take 66001 W, and sources give 66001 W",
+    "OK UPS-A-IN is now open",
+  ]
+  expect desk.send("cy", "REPORT UPS-A-IN open") == "OK UPS-A-IN was already open"
+  expect desk.send("cy", "REPORT UPS-C-IN OPEN") == "ERR breaker"
+  expect desk.send("ann", "CHECK 1").contains("HAZARD protected rack CHAT has no power")
+}

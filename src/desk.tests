@@ -1,6 +1,7 @@
 // A console for tests. It handles lines as talk.stet does, but with no network or disk.
 import server/saved_state
 import ./commands
+import ./events { Stamp }
 import ./protocol { WrongArguments }
 import ./queries
 import ./refusal { Refusal }
@@ -19,7 +20,7 @@ pub fn Desk.new(site_file: Str = samples.site_file) -> Desk {
 pub fn Desk.restart(edit self, site_file: Str) {
   @site = sites.parse(site_file) catch e { panic("the site isn't valid: {e}") }
   var draft = copy @state
-  draft.load_site(@site)
+  commands.load_site(edit draft, @site, Moment.epoch())
   @save(draft)
 }
 
@@ -48,7 +49,7 @@ fn Desk.respond(edit self, person: Str, line: Str) -> Text {
     :query(query) => queries.run(@state, @site, query)
     :command(command) => {
       var draft = copy @state
-      reply = commands.run(edit draft, @site, person, command)
+      reply = commands.run(edit draft, @site, Stamp { person, at: Moment.epoch() }, command)
       @save(draft)
       reply
     }

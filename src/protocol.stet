@@ -14,6 +14,9 @@ pub table Verb | arguments: Str                 | purpose: Str {
   insert       | "plan step OPEN|CLOSE breaker" | "the same, before another step"
   drop         | "plan step"                    | "remove a step"
   check        | "plan"                         | "rehearse the steps still to come"
+  report       | "breaker OPEN|CLOSED"          | "record a change that no step made"
+  log          | "[before]"                     | "list the log's latest 100 entries"
+  history      | "plan [before]"                | "the same, for one plan"
   help         | ""                             | "list the commands"
   quit         | ""                             | "close this console"
 }
@@ -30,12 +33,15 @@ pub type Query =
   | plans(before: PlanId?)
   | show(id: PlanId)
   | check(id: PlanId)
+  | log(before: Int?)
+  | history(id: PlanId, before: Int?)
 
 pub type Command =
   | new_plan(title: Title)
   | add_step(id: PlanId, step: Step)
   | insert_step(id: PlanId, number: Int, step: Step)
   | drop_step(id: PlanId, number: Int)
+  | report(breaker: Name, position: Position)
 
 // The verb is known, but what follows doesn't suit it.
 pub data WrongArguments { verb: Verb }
@@ -72,6 +78,12 @@ fn parse_arguments(verb: Verb, text: Str) -> Request? {
     (:insert, [id, at, action, breaker]) =>
       :command(:insert_step(try plan_id(id), try number(at), try step(action, breaker)))
     (:drop, [id, at]) => :command(:drop_step(try plan_id(id), try number(at)))
+    (:report, [breaker, word]) =>
+      :command(:report(breaker_name(breaker), try Position.from_name(word.lower_ascii())))
+    (:log, []) => :query(:log(none))
+    (:log, [before]) => :query(:log(try number(before)))
+    (:history, [id]) => :query(:history(try plan_id(id), none))
+    (:history, [id, before]) => :query(:history(try plan_id(id), try number(before)))
     (:help, []) => :query(:help)
     (:quit, []) => :quit
     else => none

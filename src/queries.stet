@@ -1,6 +1,8 @@
 // The commands that only read.
+import ./events { Entry }
 import ./plans { Plan, PlanId }
 import ./protocol { Query, Verb }
+import ./refusal { Refusal }
 import ./reports { reply }
 import ./sites { Site }
 import ./state { State }
@@ -21,7 +23,17 @@ pub fn run(state: State, site: Site, query: Query) -> Text {
     }
     :show(id) => show(id, state.plan(id))
     :check(id) => check_plan(state, site, id)
+    :log(before) => log_page(state.log.all().before(before).reversed().limit(page_size).to_list())
+    :history(id, before) => {
+      if not state.plans.has(id) { fail Refusal.plan }
+      entries = state.log.all_with_key(it => it.plan, id)
+      log_page(entries.before(before).reversed().limit(page_size).to_list())
+    }
   }
+}
+
+fn log_page(latest_first: [(Int, Entry)]) -> Text {
+  reply(latest_first.reversed().map(((number, entry)) => "{number} {entry.text()}"), "OK")
 }
 
 fn heading(id: PlanId, plan: Plan) -> Text { "plan {id} by {plan.author}: {plan.title}" }

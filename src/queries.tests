@@ -106,3 +106,20 @@ test "PLANS lists the latest hundred, and can go further back" {
   expect reply.lines().size == 101 and reply.starts_with("  plan 3 by ann")
   expect desk.send("bob", "PLANS 3").lines().size == 3
 }
+
+test "LOG lists the latest hundred entries, and HISTORY only a plan's" {
+  var desk = desk_with_plan([])
+  for _ in 0..50 {
+    for position in ["OPEN", "CLOSED"] { _ = desk.send("cy", "REPORT BATCH-B {position}") }
+  }
+
+  reply = desk.send("bob", "LOG")
+  expect reply.lines().size == 101
+  expect reply.lines()[0] == "  3 1970-01-01T00:00:00.000Z cy reported BATCH-B open"
+
+  created = "  2 1970-01-01T00:00:00.000Z plan 1: ann began the plan"
+  expect desk.send("bob", "LOG 3").lines()[1..] == [created, "OK"]
+  expect desk.send("bob", "HISTORY 1").lines() == [created, "OK"]
+  expect desk.send("bob", "HISTORY 1 2") == "OK"
+  expect desk.send("bob", "HISTORY 2") == "ERR plan"
+}

@@ -1,12 +1,22 @@
 // The stored data, and the rules that every change to it has to follow.
 import server/saved_state
 import server/store
+import ./events { Entry, Event, Stamp }
 import ./plans { Plan, PlanId }
 import ./refusal { Refusal }
 import ./rehearsal
 import ./sites { Name, Position, Site }
 
+pub data LogIndexes { plan: store.Index<PlanId> }
+
+pub LogIndexes is store.Indexes<Int, Entry> {
+  fn add_keys(edit self, _number: Int, entry: Entry) {
+    if entry.plan is some(id) { @plan.add(id) }
+  }
+}
+
 pub type State {
+  pub readonly log: store.Table<Int, Entry, store.InMemory, LogIndexes> = store.Table(),
   pub readonly plans: store.Table<PlanId, Plan> = store.Table(),
   // A breaker that's dropped from the site keeps its row, so that starting the server with the
   // wrong file doesn't lose any positions.
@@ -31,7 +41,13 @@ pub State is saved_state.Stored {
       "the revision goes up if a breaker or the site changes, and never goes down",
       after.revision > before.revision or (after.revision == before.revision and is_same_site),
     )
+
+    tx.guard_rule("the log is never rewritten", after.log.all_old_rows(before.log, _ => false))
   }
+}
+
+pub fn State.add_to_log(edit self, by: Stamp, plan: PlanId?, event: Event) {
+  @log.insert(@log.size() + 1, Entry { by, plan, event })
 }
 
 // ## Breakers
@@ -45,6 +61,15 @@ pub fn State.load_site(edit self, site: Site) {
   }
 
   @site_digest = site.digest
+  @revision += 1
+}
+
+pub fn State.is_at(self, breaker: Name, position: Position) -> Bool {
+  @breakers.get(breaker) == position
+}
+
+pub fn State.move_breaker(edit self, breaker: Name, position: Position) {
+  @breakers.put(breaker, position)
   @revision += 1
 }
 

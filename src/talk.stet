@@ -7,6 +7,7 @@ import server/config
 import server/listener
 import server/rules
 import ./commands
+import ./events { Stamp }
 import ./plans { Person }
 import ./protocol { WrongArguments }
 import ./queries
@@ -70,7 +71,7 @@ fn carry_out(site: Site, person: Person, request: protocol.Request) -> Text? {
     :query(query) => queries.run(database.state(), site, query)
     :command(command) => database.change(
       rules.no_caller(),
-      (state, _) => commands.run(edit state, site, person, command),
+      (state, tx) => commands.run(edit state, site, Stamp { person, at: tx.now }, command),
     )
   }
 }

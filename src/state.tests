@@ -1,0 +1,23 @@
+// These tests break each rule in `State.rules` on purpose, which the commands never do.
+import ./desk { desk_with_plan }
+
+fn is_allowed(before: State, make_edit: fn(edit State)) -> Bool {
+  var after = copy before, tx = saved_state.fake_tx("", Moment.epoch())
+  make_edit(edit after)
+  saved_state.run_rules(before, after, edit tx)
+  tx.broken_rule is none
+}
+
+test "a breaker or the site can't change unless the revision does" {
+  before = desk_with_plan([]).state
+  expect is_allowed(before, state => state.move_breaker("TIE", :closed))
+  expect not is_allowed(before, state => state.breakers.put("TIE", :closed))
+  expect not is_allowed(before, state => state.site_digest = "other")
+  expect not is_allowed(before, state => state.revision -= 1)
+}
+
+test "the log can't be rewritten" {
+  before = desk_with_plan([]).state
+  expect not is_allowed(before, state => state.log.remove(2))
+  expect not is_allowed(before, state => _ = state.log.update(2, entry => entry.by.person = "bob"))
+}
