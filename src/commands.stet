@@ -25,6 +25,12 @@ pub fn run(edit state: State, site: Site, by: Stamp, command: Command) -> Text {
       state.edit_plan(id, plan => plan.drop_step(person, number))
       reply([], "OK step {number} dropped")
     }
+    :approve(id, seen) => {
+      board = state.board(site)
+      state.edit_plan(id, plan => plan.approve(person, board, seen))
+      state.add_to_log(by, id, :approved(seen))
+      reply([], "OK plan {id} approved")
+    }
     :report(breaker, position) => report(edit state, site, by, breaker, position)
   }
 }

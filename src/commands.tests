@@ -54,6 +54,43 @@ test "a plan has 500 steps at most" {
   expect desk.send("ann", "ADD 1 OPEN CHAT-A") == "ERR long"
 }
 
+// ## Approval
+
+test "it takes a second person to approve a plan" {
+  var desk = desk_with_plan(["OPEN BATCH-B"])
+  expect desk.send("ann", "APPROVE 1 1.1") == "ERR second"
+  expect desk.send("bob", "APPROVE 1 1.1") == "OK plan 1 approved"
+  expect desk.mode(1) == "approved by bob"
+  expect desk.send("cy", "HISTORY 1").contains("plan 1: bob approved version 1.1")
+}
+
+test "an unsafe or empty plan isn't approved, even with its version guessed" {
+  var desk = desk_with_plan([])
+  expect desk.send("bob", "APPROVE 1 0.1") == "ERR empty"
+  _ = desk.send("ann", "ADD 1 {each("OPEN UPS-A-OUT", "CLOSE TIE", "CLOSE MAIN-A")}")
+  expect desk.send("bob", "APPROVE 1 1.1") == "ERR unsafe"
+}
+
+test "an approval is refused if anything has changed since the approver's CHECK" {
+  var desk = desk_with_plan(["OPEN BATCH-B", "OPEN CHAT-A"])
+  expect desk.send("bob", "CHECK 1").ends_with("version 2.1")
+  line = each("ADD 1 OPEN PHOTOS-A", "DROP 1 2", "REPORT PHOTOS-B OPEN")
+  expect not desk.send("ann", line).starts_with("ERR")
+  expect desk.send("bob", "APPROVE 1 2.1") == "ERR changed"
+}
+
+test "an edit or a breaker change voids an approval" {
+  var desk = desk_with_plan(["OPEN BATCH-B"])
+  expect desk.approve(1) == "OK plan 1 approved"
+  _ = desk.send("ann", "ADD 1 CLOSE BATCH-B")
+  expect desk.mode(1) == "planning"
+
+  expect desk.approve(1) == "OK plan 1 approved"
+  _ = desk.send("cy", "REPORT CHAT-A OPEN")
+  expect desk.mode(1) == "approval out of date"
+  expect desk.approve(1) == "OK plan 1 approved"
+}
+
 // ## Reports
 
 test "a report is recorded even if it's unsafe, and plans are rehearsed from there" {

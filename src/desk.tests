@@ -67,3 +67,14 @@ pub fn desk_with_plan(steps: [Str]) -> Desk {
   desk.write_plan(1, steps)
   desk
 }
+
+// Bob checks a plan, and approves what he saw.
+pub fn Desk.approve(edit self, id: Int) -> Text {
+  version = @send("bob", "CHECK {id}").cut_text("OK safe, version ").1 else return "unsafe"
+  @send("bob", "APPROVE {id} {version}")
+}
+
+// Returns what SHOW says of a plan's mode.
+pub fn Desk.mode(edit self, id: Int) -> Text {
+  @send("cy", "SHOW {id}").split_in(ascii_set("()")).get(1) else panic("SHOW has no mode")
+}

@@ -1,5 +1,5 @@
 // Parses a line into a request.
-import ./plans { PlanId, Title }
+import ./plans { PlanId, Title, Version }
 import ./refusal { Refusal }
 import ./rehearsal { Step }
 import ./sites { Name, Position }
@@ -14,6 +14,7 @@ pub table Verb | arguments: Str                 | purpose: Str {
   insert       | "plan step OPEN|CLOSE breaker" | "the same, before another step"
   drop         | "plan step"                    | "remove a step"
   check        | "plan"                         | "rehearse the steps still to come"
+  approve      | "plan version"                 | "approve someone else's plan, as CHECK showed it"
   report       | "breaker OPEN|CLOSED"          | "record a change that no step made"
   log          | "[before]"                     | "list the log's latest 100 entries"
   history      | "plan [before]"                | "the same, for one plan"
@@ -41,6 +42,7 @@ pub type Command =
   | add_step(id: PlanId, step: Step)
   | insert_step(id: PlanId, number: Int, step: Step)
   | drop_step(id: PlanId, number: Int)
+  | approve(id: PlanId, seen: Version)
   | report(breaker: Name, position: Position)
 
 // The verb is known, but what follows doesn't suit it.
@@ -78,6 +80,7 @@ fn parse_arguments(verb: Verb, text: Str) -> Request? {
     (:insert, [id, at, action, breaker]) =>
       :command(:insert_step(try plan_id(id), try number(at), try step(action, breaker)))
     (:drop, [id, at]) => :command(:drop_step(try plan_id(id), try number(at)))
+    (:approve, [id, seen]) => :command(:approve(try plan_id(id), try version(seen)))
     (:report, [breaker, word]) =>
       :command(:report(breaker_name(breaker), try Position.from_name(word.lower_ascii())))
     (:log, []) => :query(:log(none))
@@ -93,6 +96,11 @@ fn parse_arguments(verb: Verb, text: Str) -> Request? {
 fn number(word: Str) -> Int? { word.parse_digits(10) }
 
 fn plan_id(word: Str) -> PlanId? { PlanId(try number(word)) }
+
+fn version(word: Str) -> Version? {
+  (edits, revision) = word.cut('.')
+  Version { edits: try number(edits), revision: try number(try revision) }
+}
 
 fn breaker_name(word: Str) -> Name { Name.of(word) else fail Refusal.breaker }
 

@@ -19,9 +19,9 @@ pub fn run(state: State, site: Site, query: Query) -> Text {
       reply(reports.full_trace(site, state.closed_after_step(id, number)), "OK")
     :plans(before) => {
       page = state.plans.all().before(before).reversed().limit(page_size).to_list()
-      reply(page.reversed().map(((id, plan)) => heading(id, plan)), "OK")
+      reply(page.reversed().map(((id, plan)) => heading(state, id, plan)), "OK")
     }
-    :show(id) => show(id, state.plan(id))
+    :show(id) => show(state, id)
     :check(id) => check_plan(state, site, id)
     :log(before) => log_page(state.log.all().before(before).reversed().limit(page_size).to_list())
     :history(id, before) => {
@@ -36,10 +36,19 @@ fn log_page(latest_first: [(Int, Entry)]) -> Text {
   reply(latest_first.reversed().map(((number, entry)) => "{number} {entry.text()}"), "OK")
 }
 
-fn heading(id: PlanId, plan: Plan) -> Text { "plan {id} by {plan.author}: {plan.title}" }
+fn heading(state: State, id: PlanId, plan: Plan) -> Text {
+  mode: Text = match plan.mode {
+    :planning => "planning"
+    :approved(approval) if approval.revision == state.revision => "approved by {approval.by}"
+    :approved(_) => "approval out of date"
+  }
 
-fn show(id: PlanId, plan: Plan) -> Text {
-  var lines: List<Text> = [heading(id, plan)]
+  "plan {id} by {plan.author} ({mode}): {plan.title}"
+}
+
+fn show(state: State, id: PlanId) -> Text {
+  plan = state.plan(id)
+  var lines: List<Text> = [heading(state, id, plan)]
   for index, step in plan.steps { lines.push(step.numbered(index + 1)) }
   reply(lines, "OK")
 }
@@ -50,8 +59,8 @@ fn check_plan(state: State, site: Site, id: PlanId) -> Text {
   verdict = if report.failed_steps > 0 {
     "OK UNSAFE at {report.failed_steps.with_noun("step", "steps")}"
   } else {
-    "OK safe"
+    "OK safe, version {plan.version(state.revision).text()}"
   }
 
-  reply([heading(id, plan)] + report.lines, verdict)
+  reply([heading(state, id, plan)] + report.lines, verdict)
 }

@@ -44,7 +44,7 @@ test "HELP gives each command's arguments, and the wrong ones are refused" {
 test "CHECK rehearses every step, and counts those that fail" {
   var desk = desk_with_plan(["OPEN UPS-A-OUT", "CLOSE BYPASS-A"])
   expect desk.send("bob", "CHECK 1").lines() == [
-    "  plan 1 by ann: Service UPS A",
+    "  plan 1 by ann (planning): Service UPS A",
     "  STEP 1 OPEN UPS-A-OUT",
     "    HAZARD UPS-B carries 66001 W, and is rated 60000 W",
     "    HAZARD cable UPS-B-OUT carries 66001 W, and is rated 65000 W",
@@ -59,7 +59,7 @@ test "CHECK rehearses every step, and counts those that fail" {
   ]
 
   _ = desk.send("ann", "INSERT 1 1 OPEN BATCH-B")
-  expect desk.send("bob", "CHECK 1").contains("\nOK safe")
+  expect desk.send("bob", "CHECK 1").ends_with("\nOK safe, version 3.1")
 }
 
 test "CHECK notices a breaker that has left the site" {

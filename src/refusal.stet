@@ -7,4 +7,8 @@ pub table Refusal | advice: Str {
   step            | "that isn't one of the steps still to come"
   author          | "only its author can edit a plan"
   long            | "the plan has no room for another step"
+  second          | "someone other than its author has to approve a plan"
+  changed         | "the plan or the site has changed since that version, so CHECK it again"
+  empty           | "the plan has no steps still to come"
+  unsafe          | "a step isn't safe, and CHECK shows why"
 }

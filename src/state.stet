@@ -2,7 +2,7 @@
 import server/saved_state
 import server/store
 import ./events { Entry, Event, Stamp }
-import ./plans { Plan, PlanId }
+import ./plans { Board, Plan, PlanId }
 import ./refusal { Refusal }
 import ./rehearsal
 import ./sites { Name, Position, Site }
@@ -80,6 +80,12 @@ pub fn State.closed_breakers(self) -> Set<Name> {
   }
 
   closed
+}
+
+pub fn State.board(self, site: Site) -> Board {
+  from site
+
+  Board { site, closed: @closed_breakers(), revision: @revision }
 }
 
 // ## Plans
