@@ -1,6 +1,7 @@
 // The commands that write. Each one edits a draft of the State, which is discarded if the command
 // is refused.
 import ./events { Stamp }
+import ./execution
 import ./plans { Person, Plan, PlanId }
 import ./protocol { Command }
 import ./refusal { Refusal }
@@ -31,6 +32,10 @@ pub fn run(edit state: State, site: Site, by: Stamp, command: Command) -> Text {
       state.add_to_log(by, id, :approved(seen))
       reply([], "OK plan {id} approved")
     }
+    :start(id) => execution.start(edit state, by, id)
+    :read_back(id, words) => execution.read_back(edit state, site, by, id, words)
+    :done(id, number) => execution.done(edit state, by, id, number)
+    :abort(id) => execution.abort(edit state, by, id)
     :report(breaker, position) => report(edit state, site, by, breaker, position)
   }
 }

@@ -1,5 +1,6 @@
 // The switching log's entries.
 import ./plans { Person, PlanId, Version }
+import ./rehearsal { Step }
 import ./sites { Name, Position }
 
 // Who did something, and when.
@@ -10,6 +11,12 @@ pub type Event =
   | reported(breaker: Name, position: Position)
   | created
   | approved(version: Version)
+  | started
+  | read_back(number: Int, step: Step)
+  | misread(number: Int)
+  | recorded(number: Int, step: Step)
+  | completed
+  | aborted
 
 pub data Entry { by: Stamp, plan: PlanId?, event: Event }
 
@@ -19,6 +26,12 @@ pub fn Event.text(self) -> Text {
     :reported(breaker, position) => "reported {breaker} {position.name}"
     :created => "began the plan"
     :approved(version) => "approved version {version.text()}"
+    :started => "started executing"
+    :read_back(number, step) => "read back {step.numbered(number)}"
+    :misread(number) => "misread step {number}"
+    :recorded(number, step) => "recorded {step.numbered(number)}"
+    :completed => "completed the plan"
+    :aborted => "aborted the plan"
   }
 }
 

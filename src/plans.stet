@@ -27,17 +27,24 @@ pub fn Version.text(self) -> Text { "{@edits}.{@revision}" }
 // An approval holds only while the board is at `revision`.
 pub data Approval { by: Person, revision: Int }
 
-pub type Mode = planning | approved(Approval)
+// The approval follows the board through the plan's own steps, and through no other change.
+pub data Run { approval: Approval, operator: Person, is_read_back: Bool = false }
+
+pub type Mode = planning | approved(Approval) | executing(Run) | completed | aborted
 
 pub type Plan {
   pub readonly title: Title,
   pub readonly author: Person,
   pub readonly steps: List<Step> = [],  // People number these from 1.
+  pub readonly recorded: Size = 0,      // How many of the steps have been carried out.
   pub readonly edits: Int = 0,
   pub readonly mode: Mode = :planning,
-} where steps.size <= max_steps
+}
+  where recorded <= steps.size <= max_steps
+    and (mode is not :approved(_) | :executing(_) or recorded < steps.size)
   // **Two people.** Nobody approves their own plan.
   claim if @mode is :approved(approval) { approval.by != @author }
+  claim if @mode is :executing(run) { run.approval.by != @author }
 
 pub Plan is store.Row
 
@@ -45,13 +52,19 @@ pub fn Plan.new(title: Title, author: Person) -> Plan { Plan { title, author } }
 
 pub fn Plan.version(self, revision: Int) -> Version { Version { edits: @edits, revision } }
 
+pub fn Plan.remaining(self) -> [Step] { @steps[@recorded..] }
+
+pub fn Plan.is_underway(self) -> Bool { @mode is :executing(_) }
+
+pub fn Plan.has_ended(self) -> Bool { @mode is :completed | :aborted }
+
 // ## Planning
 
 pub fn Plan.insert_step(edit self, person: Person, number: Int, step: Step) {
   claim if succeeds { is_fair_edit(old self, self, person) }
 
   @check_can_edit(person)
-  if not 1 <= number <= @steps.size + 1 { fail Refusal.step }
+  if not @recorded < number <= @steps.size + 1 { fail Refusal.step }
   if @steps.size == max_steps { fail Refusal.long }
   @note_edit()
   @steps.insert(number - 1, step)
@@ -61,7 +74,7 @@ pub fn Plan.drop_step(edit self, person: Person, number: Int) {
   claim if succeeds { is_fair_edit(old self, self, person) }
 
   @check_can_edit(person)
-  if not 1 <= number <= @steps.size { fail Refusal.step }
+  if not @recorded < number <= @steps.size { fail Refusal.step }
   @note_edit()
   _ = @steps.remove(number - 1)
 }
@@ -74,6 +87,12 @@ spec fn is_fair_edit(before: Plan, after: Plan, person: Person) -> Bool {
 // If others could edit a plan, one of them could then approve their own steps.
 fn Plan.check_can_edit(self, person: Person) {
   if person != @author { fail Refusal.author }
+  @check_is_at_rest()
+}
+
+fn Plan.check_is_at_rest(self) {
+  if @has_ended() { fail Refusal.ended }
+  if @mode is :executing(_) { fail Refusal.executing }
 }
 
 fn Plan.note_edit(edit self) {
@@ -86,23 +105,123 @@ fn Plan.note_edit(edit self) {
 pub fn Plan.approve(edit self, person: Person, board: Board, seen: Version) {
   // **Safe steps.** A plan is approved just when a second person has seen it as it is now, and
   // each of its steps leaves the site safe.
-  claim succeeds
-    == (person != @author
-      and seen.edits == @edits
-      and seen.revision == board.revision
-      and not @steps.is_empty()
-      and every i in 0..@steps.size {
-        rehearsal.is_sound_step(board.site, board.closed, @steps, i)
-      })
+  spec steps = (old @steps)[old @recorded..]
+  spec is_current = seen.edits == old @edits and seen.revision == board.revision
+  spec is_safe = every i in 0..steps.size {
+    rehearsal.is_sound_step(board.site, board.closed, steps, i)
+  }
 
-  claim @steps == old @steps
+  spec is_waiting = old @mode is :planning | :approved(_) and not steps.is_empty()
+
+  claim succeeds == (person != @author and is_current and is_safe and is_waiting)
+  claim @steps == old @steps and @recorded == old @recorded
   claim if succeeds {
     @mode == :approved(Approval { by: person, revision: board.revision })
   }
 
+  @check_is_at_rest()
   if person == @author { fail Refusal.second }
   if seen != @version(board.revision) { fail Refusal.changed }
-  if @steps.is_empty() { fail Refusal.empty }
-  if rehearsal.first_failure(board.site, board.closed, @steps) is not none { fail Refusal.unsafe }
+  if @remaining().is_empty() { fail Refusal.empty }
+  if rehearsal.first_failure(board.site, board.closed, @remaining()) is not none {
+    fail Refusal.unsafe
+  }
+
   @mode = :approved(Approval { by: person, revision: board.revision })
+}
+
+// ## Execution
+
+pub fn Plan.start(edit self, operator: Person, revision: Int) {
+  claim if succeeds {
+    old @mode is :approved(approval)
+      and approval.revision == revision
+      and @mode == :executing(Run { approval, operator, is_read_back: false })
+  }
+
+  @check_is_at_rest()
+  :approved(approval) = @mode else fail Refusal.unapproved
+  if approval.revision != revision { fail Refusal.stale }
+  @mode = :executing(Run { approval, operator })
+}
+
+// The words that have to be read back. They include the number, so a read-back of an earlier step
+// on the same breaker won't do.
+pub fn Plan.instruction(self) -> Text { @steps[@recorded].numbered(@recorded + 1) }
+
+// Returns whether the operator may go ahead. Wrong words withdraw an earlier go-ahead.
+pub fn Plan.read_back(edit self, person: Person, board: Board, words: Str) -> Bool {
+  // **Exact words.** Only the operator gets a go-ahead, and only by repeating the next step.
+  claim if succeeds {
+    old @mode is :executing(run)
+      and run.operator == person
+      and run.approval.revision == board.revision
+      and result == (words == old @instruction())
+      and @mode == :executing(Run { ..run, is_read_back: result })
+  }
+
+  claim @steps == old @steps and @recorded == old @recorded
+
+  // Whatever was approved, nobody is told to make the site unsafe.
+  claim if succeeds and result {
+    rehearsal.is_sound_step(board.site, board.closed, @steps[@recorded..@recorded + 1], 0)
+  }
+
+  run = @run_at(board.revision)
+  if person != run.operator { fail Refusal.operator }
+
+  // The approval has covered this, unless an older build with other hazards gave it.
+  if rehearsal.first_failure(board.site, board.closed, @steps[@recorded..@recorded + 1])
+      is not none {
+    fail Refusal.unsafe
+  }
+
+  is_read_back = words == @instruction()
+  @mode = :executing(Run { ..run, is_read_back })
+  is_read_back
+}
+
+// Returns the step, for the caller to move its breaker. That takes the board to the next revision.
+pub fn Plan.record_step(edit self, person: Person, revision: Int, number: Int) -> Step {
+  // **In order, once.** A step is recorded just when it's the next, and has been read back.
+  claim succeeds
+    == (old @mode is :executing(run)
+      and run.is_read_back
+      and run.operator == person
+      and run.approval.revision == revision
+      and number == old @recorded + 1)
+  claim @steps == old @steps
+  claim if succeeds { @recorded == number and result == @steps[number - 1] }
+  claim if succeeds { not (@mode is :executing(run) and run.is_read_back) }
+
+  run = @run_at(revision)
+  if person != run.operator { fail Refusal.operator }
+  if number != @recorded + 1 { fail Refusal.order }
+  if not run.is_read_back { fail Refusal.unread }
+
+  mode: Mode = if number == @steps.size {
+    :completed
+  } else {
+    :executing(Run {
+      approval: Approval { ..run.approval, revision: revision + 1 },
+      operator: person,
+    })
+  }
+
+  self = Plan { ..self, recorded: number, mode }
+  @steps[number - 1]
+}
+
+fn Plan.run_at(self, revision: Int) -> Run {
+  match @mode {
+    :executing(run) => if run.approval.revision == revision { run } else { fail Refusal.stale }
+    :planning | :approved(_) => fail Refusal.unstarted
+    :completed | :aborted => fail Refusal.ended
+  }
+}
+
+// Anyone may stop the work.
+pub fn Plan.abort(edit self) {
+  if @has_ended() { fail Refusal.ended }
+  @mode = :aborted
 }

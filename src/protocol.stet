@@ -14,7 +14,11 @@ pub table Verb | arguments: Str                 | purpose: Str {
   insert       | "plan step OPEN|CLOSE breaker" | "the same, before another step"
   drop         | "plan step"                    | "remove a step"
   check        | "plan"                         | "rehearse the steps still to come"
-  approve      | "plan version"                 | "approve someone else's plan, as CHECK showed it"
+  approve      | "plan version"                 | "approve what CHECK showed, as a second person"
+  start        | "plan"                         | "begin executing an approved plan"
+  readback     | "plan words"                   | "repeat the next step exactly"
+  done         | "plan step"                    | "record that the step has been carried out"
+  abort        | "plan"                         | "end a plan where it is"
   report       | "breaker OPEN|CLOSED"          | "record a change that no step made"
   log          | "[before]"                     | "list the log's latest 100 entries"
   history      | "plan [before]"                | "the same, for one plan"
@@ -43,6 +47,10 @@ pub type Command =
   | insert_step(id: PlanId, number: Int, step: Step)
   | drop_step(id: PlanId, number: Int)
   | approve(id: PlanId, seen: Version)
+  | start(id: PlanId)
+  | read_back(id: PlanId, words: Text)
+  | done(id: PlanId, number: Int)
+  | abort(id: PlanId)
   | report(breaker: Name, position: Position)
 
 // The verb is known, but what follows doesn't suit it.
@@ -81,6 +89,10 @@ fn parse_arguments(verb: Verb, text: Str) -> Request? {
       :command(:insert_step(try plan_id(id), try number(at), try step(action, breaker)))
     (:drop, [id, at]) => :command(:drop_step(try plan_id(id), try number(at)))
     (:approve, [id, seen]) => :command(:approve(try plan_id(id), try version(seen)))
+    (:start, [id]) => :command(:start(try plan_id(id)))
+    (:readback, [id, _, ..]) => :command(:read_back(try plan_id(id), first_word(text).1))
+    (:done, [id, at]) => :command(:done(try plan_id(id), try number(at)))
+    (:abort, [id]) => :command(:abort(try plan_id(id)))
     (:report, [breaker, word]) =>
       :command(:report(breaker_name(breaker), try Position.from_name(word.lower_ascii())))
     (:log, []) => :query(:log(none))

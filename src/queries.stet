@@ -1,5 +1,6 @@
 // The commands that only read.
 import ./events { Entry }
+import ./execution
 import ./plans { Plan, PlanId }
 import ./protocol { Query, Verb }
 import ./refusal { Refusal }
@@ -13,7 +14,7 @@ const page_size = 100
 pub fn run(state: State, site: Site, query: Query) -> Text {
   match query {
     :help => reply(Verb.all.map(verb => "{verb.usage().pad_end(38)} {verb.purpose}"), "OK")
-    :status => reply(reports.summary(site, state.closed_breakers()), "OK")
+    :status => status(state, site)
     :trace => reply(reports.full_trace(site, state.closed_breakers()), "OK")
     :trace_after(id, number) =>
       reply(reports.full_trace(site, state.closed_after_step(id, number)), "OK")
@@ -41,21 +42,35 @@ fn heading(state: State, id: PlanId, plan: Plan) -> Text {
     :planning => "planning"
     :approved(approval) if approval.revision == state.revision => "approved by {approval.by}"
     :approved(_) => "approval out of date"
+    :executing(run) => "being executed by {run.operator}"
+    :completed => "completed"
+    :aborted => "aborted"
   }
 
   "plan {id} by {plan.author} ({mode}): {plan.title}"
 }
 
+fn status(state: State, site: Site) -> Text {
+  summary = reports.summary(site, state.closed_breakers())
+  id = state.underway else return reply(summary, "OK no plan is underway")
+  plan = state.plan(id)
+  reply(summary + [heading(state, id, plan)], "OK {execution.prompt(id, plan)}")
+}
+
 fn show(state: State, id: PlanId) -> Text {
   plan = state.plan(id)
   var lines: List<Text> = [heading(state, id, plan)]
-  for index, step in plan.steps { lines.push(step.numbered(index + 1)) }
+  for index, step in plan.steps {
+    lines.push(step.numbered(index + 1) + if index < plan.recorded { " (recorded)" } else { "" })
+  }
+
   reply(lines, "OK")
 }
 
 fn check_plan(state: State, site: Site, id: PlanId) -> Text {
   plan = state.plan(id)
-  report = reports.rehearse(site, state.closed_breakers(), plan.steps, 1)
+  if plan.has_ended() { fail Refusal.ended }
+  report = reports.rehearse(site, state.closed_breakers(), plan.remaining(), plan.recorded + 1)
   verdict = if report.failed_steps > 0 {
     "OK UNSAFE at {report.failed_steps.with_noun("step", "steps")}"
   } else {

@@ -3,7 +3,8 @@ import ./samples
 
 test "STATUS gives the totals, and any hazards" {
   var desk = Desk()
-  expect desk.send("ann", "status") == "  racks take 66001 W, and sources give 66001 W\nOK"
+  expect desk.send("ann", "status").lines()
+    == ["  racks take 66001 W, and sources give 66001 W", "OK no plan is underway"]
 
   desk.restart(samples.site_file.replace("15000", "20001"))
   expect desk.send("ann", "STATUS").lines()[0]

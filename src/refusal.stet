@@ -11,4 +11,13 @@ pub table Refusal | advice: Str {
   changed         | "the plan or the site has changed since that version, so CHECK it again"
   empty           | "the plan has no steps still to come"
   unsafe          | "a step isn't safe, and CHECK shows why"
+  unapproved      | "the plan hasn't been approved"
+  stale           | "the site has changed since the plan was approved, so it needs approving again"
+  busy            | "another plan is underway"
+  executing       | "the plan is being executed"
+  unstarted       | "the plan hasn't been started"
+  ended           | "the plan has ended"
+  operator        | "only the person who started the plan can do that"
+  order           | "that isn't the next step"
+  unread          | "the step hasn't been read back"
 }

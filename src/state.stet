@@ -22,6 +22,7 @@ pub type State {
   // wrong file doesn't lose any positions.
   breakers: store.Table<Name, Position> = store.Table(),
   site_digest: Text = "",
+  pub readonly underway: PlanId? = none,
   // This goes up whenever a breaker or the site changes.
   pub readonly revision: Int = 0,
 }
@@ -99,15 +100,31 @@ pub fn State.add_plan(edit self, take plan: Plan) -> PlanId {
 
 pub fn State.plan(self, id: PlanId) -> Plan { @plans.get(id) else fail Refusal.plan }
 
-pub fn State.edit_plan(edit self, id: PlanId, make_edit: fn(edit Plan) fails Refusal) {
-  if not @plans.update(id, plan => make_edit(edit plan)) { fail Refusal.plan }
+// Only one plan can be underway, since each was rehearsed as if it had the site to itself.
+pub fn State.edit_plan<T: Owned>(
+  edit self,
+  id: PlanId,
+  make_edit: fn(edit Plan) -> T fails Refusal,
+) -> T {
+  var plan = @plan(id)
+  answer = make_edit(edit plan)
+  if plan.is_underway() {
+    if @underway is some(other) and other != id { fail Refusal.busy }
+    @underway = id
+  } else if @underway == id {
+    @underway = none
+  }
+
+  @plans.put(id, plan)
+  answer
 }
 
 // Returns the breakers that would be closed if a plan were carried out up to this step.
 pub fn State.closed_after_step(self, id: PlanId, number: Int) -> Set<Name> {
   plan = @plan(id)
-  if not 0 <= number <= plan.steps.size { fail Refusal.step }
+  if plan.has_ended() { fail Refusal.ended }
+  if not plan.recorded <= number <= plan.steps.size { fail Refusal.step }
   var closed = @closed_breakers()
-  for step in plan.steps[..number] { closed = rehearsal.moved(closed, step) }
+  for step in plan.steps[plan.recorded..number] { closed = rehearsal.moved(closed, step) }
   closed
 }

@@ -1,0 +1,105 @@
+import ./desk { Desk, desk_with_plan }
+
+// Ann has started plan 1, which puts UPS A on bypass.
+fn desk_executing() -> Desk {
+  var desk = desk_with_plan(["OPEN BATCH-B", "OPEN UPS-A-OUT", "CLOSE BYPASS-A"])
+  expect desk.approve(1) == "OK plan 1 approved"
+  expect desk.send("ann", "START 1") == "OK read back: STEP 1 OPEN BATCH-B"
+  desk
+}
+
+fn Desk.carry_out(edit self, number: Int, step: Str) -> Text {
+  expect @send("ann", "READBACK 1 STEP {number} {step}")
+    == "OK go ahead: {step}, and then send DONE 1 {number}"
+  @send("ann", "DONE 1 {number}")
+}
+
+// Returns a plan's history, without the numbers and times.
+fn Desk.history(edit self) -> List<Text> {
+  @send("cy", "HISTORY 1")
+    .lines()
+    .filter_map(line => line.cut_text("plan 1: ").1.map(it => copy it))
+}
+
+test "a plan is executed a step at a time, and each step is logged" {
+  var desk = desk_executing()
+  expect desk.carry_out(1, "OPEN BATCH-B")
+    == "  step 1 recorded\nOK read back: STEP 2 OPEN UPS-A-OUT"
+  expect desk.send("cy", "STATUS").lines() == [
+    "  racks take 51001 W, and sources give 51001 W",
+    "  plan 1 by ann (being executed by ann): Service UPS A",
+    "OK read back: STEP 2 OPEN UPS-A-OUT",
+  ]
+  expect desk.send("cy", "SHOW 1").contains("BATCH-B (recorded)\n  STEP 2 OPEN UPS-A-OUT\n")
+
+  _ = desk.carry_out(2, "OPEN UPS-A-OUT")
+  expect desk.carry_out(3, "CLOSE BYPASS-A") == "  step 3 recorded\nOK plan 1 is completed"
+  expect desk.send("cy", "TRACE").contains("cable BYPASS-A closed, 25501 W")
+  expect desk.history()[1..] == [
+    "bob approved version 3.1",
+    "ann started executing",
+    "ann read back STEP 1 OPEN BATCH-B",
+    "ann recorded STEP 1 OPEN BATCH-B",
+    "ann read back STEP 2 OPEN UPS-A-OUT",
+    "ann recorded STEP 2 OPEN UPS-A-OUT",
+    "ann read back STEP 3 CLOSE BYPASS-A",
+    "ann recorded STEP 3 CLOSE BYPASS-A",
+    "ann completed the plan",
+  ]
+}
+
+test "only the exact words get a go-ahead, and wrong ones withdraw it" {
+  var desk = desk_executing()
+  if each(false, true) { _ = desk.send("ann", "READBACK 1 STEP 1 OPEN BATCH-B") }
+  words = each(
+    "STEP 1 CLOSE BATCH-B",
+    "STEP 2 OPEN BATCH-B",
+    "STEP 2 OPEN UPS-A-OUT",
+    "STEP 1 OPEN BATCH-",
+    "STEP 1 OPEN BATCH-B NOW",
+    "STEP 1  OPEN BATCH-B",
+    "step 1 open batch-b",
+  )
+  expect desk.send("ann", "READBACK 1 {words}")
+    == "ERR mismatch don't operate, and read back: STEP 1 OPEN BATCH-B"
+  expect desk.send("ann", "DONE 1 1") == "ERR unread"
+  expect desk.history().last() == "ann misread step 1"
+}
+
+test "steps are recorded in order, once, and by the operator" {
+  var desk = desk_executing()
+  expect desk.send("bob", "READBACK 1 STEP 1 OPEN BATCH-B") == "ERR operator"
+  _ = desk.send("ann", "READBACK 1 STEP 1 OPEN BATCH-B")
+  expect desk.send("bob", "DONE 1 1") == "ERR operator"
+  expect desk.send("ann", "DONE 1 {each(0, 2)}") == "ERR order"
+  expect desk.send("ann", "DONE 1 1").starts_with("  step 1 recorded")
+  expect desk.send("ann", "DONE 1 2") == "ERR unread"
+
+  _ = desk.send("ann", "READBACK 1 STEP 2 OPEN UPS-A-OUT")
+  expect desk.send("ann", "DONE 1 1") == "  step 1 was already recorded\nOK waiting for DONE 1 2"
+}
+
+test "a plan starts only with a current approval, and while no other is underway" {
+  var desk = desk_executing()
+  desk.write_plan(2, ["OPEN CHAT-A"])
+  expect desk.send("ann", "START 2") == "ERR unapproved"
+  expect desk.approve(2) == "OK plan 2 approved"
+  expect desk.send("ann", "READBACK 2 STEP 1 OPEN CHAT-A") == "ERR unstarted"
+  expect desk.send("ann", "START 2") == "ERR busy"
+
+  _ = desk.carry_out(1, "OPEN BATCH-B")
+  expect desk.send("cy", "ABORT 1") == "OK plan 1 is aborted"
+  expect desk.send("ann", "START 2") == "ERR stale"
+  expect desk.approve(2) == "OK plan 2 approved"
+  expect desk.send("cy", "START 2") == "OK read back: STEP 1 OPEN CHAT-A"
+}
+
+test "a plan can't be edited, approved or started while it's executed, or once it has ended" {
+  var desk = desk_executing()
+  (person, line) = each(("ann", "DROP 1 3"), ("bob", "APPROVE 1 3.1"), ("cy", "START 1"))
+  expect desk.send(person, line) == "ERR executing"
+  _ = desk.send("cy", "ABORT 1")
+  for late in [line, "READBACK 1 STEP 1 OPEN BATCH-B", "DONE 1 1", "ABORT 1", "CHECK 1"] {
+    expect desk.send(person, late) == "ERR ended"
+  }
+}
