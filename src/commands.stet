@@ -2,12 +2,12 @@
 // is refused.
 import ./events { Stamp }
 import ./execution
-import ./plans { Person, Plan, PlanId }
+import ./plans { Person, Plan, PlanId, Version }
 import ./protocol { Command }
 import ./refusal { Refusal }
 import ./rehearsal { Step }
 import ./reports { reply }
-import ./sites { Name, Position, Site }
+import ./sites { Site }
 import ./state { State }
 
 // Returns the reply.
@@ -26,17 +26,12 @@ pub fn run(edit state: State, site: Site, by: Stamp, command: Command) -> Text {
       state.edit_plan(id, plan => plan.drop_step(person, number))
       reply([], "OK step {number} dropped")
     }
-    :approve(id, seen) => {
-      board = state.board(site)
-      state.edit_plan(id, plan => plan.approve(person, board, seen))
-      state.add_to_log(by, id, :approved(seen))
-      reply([], "OK plan {id} approved")
-    }
+    :approve(id, seen) => approve(edit state, site, by, id, seen)
     :start(id) => execution.start(edit state, by, id)
     :read_back(id, words) => execution.read_back(edit state, site, by, id, words)
     :done(id, number) => execution.done(edit state, by, id, number)
     :abort(id) => execution.abort(edit state, by, id)
-    :report(breaker, position) => report(edit state, site, by, breaker, position)
+    :report(breaker, position) => execution.report(edit state, site, by, breaker, position)
   }
 }
 
@@ -56,18 +51,12 @@ fn insert_step(
   reply(reports.rehearse(site, before, [step], number).lines, "OK step {number} added")
 }
 
-// A report says what has already happened, so it's recorded however unsafe that is.
-fn report(edit state: State, site: Site, by: Stamp, breaker: Name, position: Position) -> Text {
-  if not site.breakers.has(breaker) { fail Refusal.breaker }
-  if state.is_at(breaker, position) { return reply([], "OK {breaker} was already {position.name}") }
+fn approve(edit state: State, site: Site, by: Stamp, id: PlanId, seen: Version) -> Text {
+  board = state.board(site)
+  state.edit_plan(id, plan => plan.approve(by.person, board, seen))
+  state.add_to_log(by, id, :approved(seen))
+  if state.underway != id { return reply([], "OK plan {id} approved") }
 
-  state.move_breaker(breaker, position)
-  state.add_to_log(by, none, :reported(breaker, position))
-  reply(reports.summary(site, state.closed_breakers()), "OK {breaker} is now {position.name}")
-}
-
-// Takes up a new or edited site file, as the server starts.
-pub fn load_site(edit state: State, site: Site, now: Moment) {
-  state.load_site(site)
-  state.add_to_log(Stamp { person: "(server)", at: now }, none, :site_loaded(site.digest))
+  state.add_to_log(by, id, :resumed)
+  reply([], "OK plan {id} approved and resumed")
 }

@@ -2,6 +2,7 @@
 import server/saved_state
 import ./commands
 import ./events { Stamp }
+import ./execution
 import ./protocol { WrongArguments }
 import ./queries
 import ./refusal { Refusal }
@@ -20,7 +21,7 @@ pub fn Desk.new(site_file: Str = samples.site_file) -> Desk {
 pub fn Desk.restart(edit self, site_file: Str) {
   @site = sites.parse(site_file) catch e { panic("the site isn't valid: {e}") }
   var draft = copy @state
-  commands.load_site(edit draft, @site, Moment.epoch())
+  execution.load_site(edit draft, @site, Moment.epoch())
   @save(draft)
 }
 
@@ -77,4 +78,18 @@ pub fn Desk.approve(edit self, id: Int) -> Text {
 // Returns what SHOW says of a plan's mode.
 pub fn Desk.mode(edit self, id: Int) -> Text {
   @send("cy", "SHOW {id}").split_in(ascii_set("()")).get(1) else panic("SHOW has no mode")
+}
+
+// Ann has started plan 1, which puts UPS A on bypass.
+pub fn desk_executing() -> Desk {
+  var desk = desk_with_plan(["OPEN BATCH-B", "OPEN UPS-A-OUT", "CLOSE BYPASS-A"])
+  expect desk.approve(1) == "OK plan 1 approved"
+  expect desk.send("ann", "START 1") == "OK read back: STEP 1 OPEN BATCH-B"
+  desk
+}
+
+pub fn Desk.carry_out(edit self, number: Int, step: Str) -> Text {
+  expect @send("ann", "READBACK 1 STEP {number} {step}")
+    == "OK go ahead: {step}, and then send DONE 1 {number}"
+  @send("ann", "DONE 1 {number}")
 }

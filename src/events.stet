@@ -15,6 +15,8 @@ pub type Event =
   | read_back(number: Int, step: Step)
   | misread(number: Int)
   | recorded(number: Int, step: Step)
+  | suspended
+  | resumed
   | completed
   | aborted
 
@@ -30,6 +32,8 @@ pub fn Event.text(self) -> Text {
     :read_back(number, step) => "read back {step.numbered(number)}"
     :misread(number) => "misread step {number}"
     :recorded(number, step) => "recorded {step.numbered(number)}"
+    :suspended => "suspended the plan"
+    :resumed => "resumed the plan"
     :completed => "completed the plan"
     :aborted => "aborted the plan"
   }

@@ -1,8 +1,10 @@
 // The commands of execution mode. Each returns its reply.
 import ./events { Stamp }
-import ./plans { Plan, PlanId }
+import ./plans { Person, Plan, PlanId }
+import ./refusal { Refusal }
+import ./rehearsal { Step }
 import ./reports { reply }
-import ./sites { Site }
+import ./sites { Name, Position, Site }
 import ./state { State }
 
 // Says what a plan is waiting for. It never says to go ahead, which only a read-back earns.
@@ -10,6 +12,7 @@ pub fn prompt(id: PlanId, plan: Plan) -> Text {
   match plan.mode {
     :executing(run) if run.is_read_back => "waiting for DONE {id} {plan.recorded + 1}"
     :executing(_) => "read back: {plan.instruction()}"
+    :suspended(_) => "plan {id} is suspended, until its remaining steps are approved again"
     :planning | :approved(_) => "plan {id} hasn't been started"
     :completed => "plan {id} is completed"
     :aborted => "plan {id} is aborted"
@@ -45,8 +48,12 @@ pub fn done(edit state: State, by: Stamp, id: PlanId, number: Int) -> Text {
     return reply(["step {number} was already recorded"], "OK {prompt(id, state.plan(id))}")
   }
 
+  record(edit state, by, id, by.person, number)
+}
+
+fn record(edit state: State, by: Stamp, id: PlanId, operator: Person, number: Int) -> Text {
   revision = state.revision
-  step = state.edit_plan(id, plan => plan.record_step(by.person, revision, number))
+  step = state.edit_plan(id, plan => plan.record_step(operator, revision, number))
   state.move_breaker(step.breaker, step.position)
   state.add_to_log(by, id, :recorded(number, step))
   plan = state.plan(id)
@@ -58,4 +65,46 @@ pub fn abort(edit state: State, by: Stamp, id: PlanId) -> Text {
   state.edit_plan(id, plan => plan.abort())
   state.add_to_log(by, id, :aborted)
   reply([], "OK {prompt(id, state.plan(id))}")
+}
+
+// ## Unexpected changes
+
+// A report says what has already happened, so it's recorded however unsafe that is.
+pub fn report(edit state: State, site: Site, by: Stamp, breaker: Name, position: Position) -> Text {
+  if not site.breakers.has(breaker) { fail Refusal.breaker }
+  if state.is_at(breaker, position) { return reply([], "OK {breaker} was already {position.name}") }
+
+  // A monitor may see the operator's own step before the operator records it.
+  if state.underway is some(id) {
+    plan = state.plan(id)
+    is_next_step = plan.remaining().first() == Step { breaker, position }
+    if is_next_step and plan.mode is :executing(run) and run.is_read_back {
+      return record(edit state, by, id, run.operator, plan.recorded + 1)
+    }
+  }
+
+  state.move_breaker(breaker, position)
+  state.add_to_log(by, none, :reported(breaker, position))
+  suspend(edit state, by)
+
+  var details = reports.summary(site, state.closed_breakers())
+  if state.underway is some(id) { details.push(prompt(id, state.plan(id))) }
+  reply(details, "OK {breaker} is now {position.name}")
+}
+
+// Takes up a new or edited site file, as the server starts.
+pub fn load_site(edit state: State, site: Site, now: Moment) {
+  by = Stamp { person: "(server)", at: now }
+  state.load_site(site)
+  state.add_to_log(by, none, :site_loaded(site.digest))
+  suspend(edit state, by)
+}
+
+fn suspend(edit state: State, by: Stamp) {
+  id = state.underway else return
+  was_executing = state.edit_plan(id, plan => plan.suspend()) catch _ {
+    panic("the plan that's underway exists, and no other is")
+  }
+
+  if was_executing { state.add_to_log(by, id, :suspended) }
 }

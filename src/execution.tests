@@ -1,18 +1,5 @@
-import ./desk { Desk, desk_with_plan }
-
-// Ann has started plan 1, which puts UPS A on bypass.
-fn desk_executing() -> Desk {
-  var desk = desk_with_plan(["OPEN BATCH-B", "OPEN UPS-A-OUT", "CLOSE BYPASS-A"])
-  expect desk.approve(1) == "OK plan 1 approved"
-  expect desk.send("ann", "START 1") == "OK read back: STEP 1 OPEN BATCH-B"
-  desk
-}
-
-fn Desk.carry_out(edit self, number: Int, step: Str) -> Text {
-  expect @send("ann", "READBACK 1 STEP {number} {step}")
-    == "OK go ahead: {step}, and then send DONE 1 {number}"
-  @send("ann", "DONE 1 {number}")
-}
+import ./desk { Desk, desk_executing }
+import ./samples
 
 // Returns a plan's history, without the numbers and times.
 fn Desk.history(edit self) -> List<Text> {
@@ -102,4 +89,77 @@ test "a plan can't be edited, approved or started while it's executed, or once i
   for late in [line, "READBACK 1 STEP 1 OPEN BATCH-B", "DONE 1 1", "ABORT 1", "CHECK 1"] {
     expect desk.send(person, late) == "ERR ended"
   }
+}
+
+// ## Unexpected changes
+
+test "an unexpected change suspends the plan, until a second person approves the rest" {
+  var desk = desk_executing()
+  _ = desk.carry_out(1, "OPEN BATCH-B")
+  _ = desk.send("ann", "READBACK 1 STEP 2 OPEN UPS-A-OUT")
+  expect desk.send("cy", "REPORT CHAT-A OPEN").contains("plan 1 is suspended")
+  for line in ["DONE 1 2", "READBACK 1 STEP 2 OPEN UPS-A-OUT", "START 1"] {
+    expect desk.send("ann", line) == "ERR suspended"
+  }
+
+  reply = desk.send("bob", "CHECK 1")
+  expect reply.lines()[1] == "  STEP 2 OPEN UPS-A-OUT" and reply.ends_with("OK safe, version 3.3")
+  expect desk.send("ann", "APPROVE 1 3.3") == "ERR second"
+  expect desk.send("bob", "APPROVE 1 3.3") == "OK plan 1 approved and resumed"
+
+  // The earlier read-back no longer counts.
+  expect desk.send("ann", "DONE 1 2") == "ERR unread"
+  expect desk.carry_out(2, "OPEN UPS-A-OUT").starts_with("  step 2 recorded")
+  expect desk.history()[6..9]
+    == ["cy suspended the plan", "bob approved version 3.3", "bob resumed the plan"]
+}
+
+test "a breaker that goes back doesn't lift the suspension" {
+  var desk = desk_executing()
+  for position in ["OPEN", "CLOSED"] { _ = desk.send("cy", "REPORT CHAT-A {position}") }
+  expect desk.mode(1) == "suspended"
+}
+
+test "a plan whose remaining steps have become unsafe stays suspended until they're mended" {
+  var desk = desk_executing()
+  _ = desk.carry_out(1, "OPEN BATCH-B")
+  _ = desk.send("cy", "REPORT CHAT-B OPEN")
+  expect desk.send("bob", "APPROVE 1 3.3") == "ERR unsafe"
+
+  expect desk.send("ann", each("DROP 1 1", "INSERT 1 1 CLOSE CHAT-B")) == "ERR step"
+  expect desk.send("ann", "INSERT 1 2 CLOSE CHAT-B").ends_with("OK step 2 added")
+  expect desk.mode(1) == "suspended"
+  expect desk.approve(1) == "OK plan 1 approved and resumed"
+  expect desk.carry_out(2, "CLOSE CHAT-B").ends_with("read back: STEP 3 OPEN UPS-A-OUT")
+}
+
+test "a suspended plan keeps other plans from starting" {
+  var desk = desk_executing()
+  _ = desk.send("cy", "REPORT CHAT-B OPEN")
+  desk.write_plan(2, ["CLOSE CHAT-B"])
+  expect desk.approve(2) == "OK plan 2 approved"
+  expect desk.send("ann", "START 2") == "ERR busy"
+}
+
+test "the next step's own change is expected only after its read-back" {
+  var early = desk_executing(), in_turn = desk_executing()
+  _ = early.send("cy", "REPORT BATCH-B OPEN")
+  expect early.mode(1) == "suspended" and early.approve(1) == "unsafe"
+
+  _ = in_turn.send("ann", "READBACK 1 STEP 1 OPEN BATCH-B")
+  expect in_turn.send("cy", "REPORT BATCH-B OPEN").starts_with("  step 1 recorded")
+  expect in_turn.send("ann", "DONE 1 1")
+    == "  step 1 was already recorded\nOK read back: STEP 2 OPEN UPS-A-OUT"
+}
+
+test "a report that changes nothing suspends nothing" {
+  var desk = desk_executing()
+  _ = desk.send("cy", "REPORT TIE OPEN")
+  expect desk.mode(1) == "being executed by ann"
+}
+
+test "an edited site suspends the plan, and its new loads count" {
+  var desk = desk_executing()
+  desk.restart(samples.site_file.replace("24000", "30001"))
+  expect desk.mode(1) == "suspended" and desk.approve(1) == "unsafe"
 }

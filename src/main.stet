@@ -10,7 +10,7 @@ import server/config
 import server/listener
 import server/rules
 import server/saved_state
-import ./commands
+import ./execution
 import ./sites { Site }
 import ./state { database }
 import ./talk
@@ -27,7 +27,7 @@ fn read_site(file: Path) -> Site {
 
 fn take_up(site: Site) {
   if database.state().has_site(site) { return }
-  database.change(rules.no_caller(), (state, tx) => commands.load_site(edit state, site, tx.now))
+  database.change(rules.no_caller(), (state, tx) => execution.load_site(edit state, site, tx.now))
   Log.line("the site is new or edited, and has {site.breakers.size} breakers")
 }
 

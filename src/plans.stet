@@ -30,7 +30,13 @@ pub data Approval { by: Person, revision: Int }
 // The approval follows the board through the plan's own steps, and through no other change.
 pub data Run { approval: Approval, operator: Person, is_read_back: Bool = false }
 
-pub type Mode = planning | approved(Approval) | executing(Run) | completed | aborted
+pub type Mode =
+  | planning
+  | approved(Approval)
+  | executing(Run)
+  | suspended(operator: Person)
+  | completed
+  | aborted
 
 pub type Plan {
   pub readonly title: Title,
@@ -54,7 +60,7 @@ pub fn Plan.version(self, revision: Int) -> Version { Version { edits: @edits, r
 
 pub fn Plan.remaining(self) -> [Step] { @steps[@recorded..] }
 
-pub fn Plan.is_underway(self) -> Bool { @mode is :executing(_) }
+pub fn Plan.is_underway(self) -> Bool { @mode is :executing(_) | :suspended(_) }
 
 pub fn Plan.has_ended(self) -> Bool { @mode is :completed | :aborted }
 
@@ -80,8 +86,12 @@ pub fn Plan.drop_step(edit self, person: Person, number: Int) {
 }
 
 // Only the author edits a plan. That voids its approval, and the version of every earlier CHECK.
+// It leaves the recorded steps alone.
 spec fn is_fair_edit(before: Plan, after: Plan, person: Person) -> Bool {
-  person == before.author and after.edits > before.edits and after.mode is :planning
+  person == before.author
+    and after.edits > before.edits
+    and after.mode is :planning | :suspended(_)
+    and after.steps[..after.recorded] == before.steps[..before.recorded]
 }
 
 // If others could edit a plan, one of them could then approve their own steps.
@@ -97,26 +107,29 @@ fn Plan.check_is_at_rest(self) {
 
 fn Plan.note_edit(edit self) {
   @edits += 1
-  @mode = :planning
+  if @mode is :approved(_) { @mode = :planning }
 }
 
 // ## Approval
 
+// Approving a suspended plan resumes it.
 pub fn Plan.approve(edit self, person: Person, board: Board, seen: Version) {
   // **Safe steps.** A plan is approved just when a second person has seen it as it is now, and
-  // each of its steps leaves the site safe.
+  // each step that is still to come leaves the site safe.
   spec steps = (old @steps)[old @recorded..]
   spec is_current = seen.edits == old @edits and seen.revision == board.revision
   spec is_safe = every i in 0..steps.size {
     rehearsal.is_sound_step(board.site, board.closed, steps, i)
   }
 
-  spec is_waiting = old @mode is :planning | :approved(_) and not steps.is_empty()
+  spec is_waiting = old @mode is :planning | :approved(_) | :suspended(_) and not steps.is_empty()
 
   claim succeeds == (person != @author and is_current and is_safe and is_waiting)
   claim @steps == old @steps and @recorded == old @recorded
   claim if succeeds {
-    @mode == :approved(Approval { by: person, revision: board.revision })
+    given = Approval { by: person, revision: board.revision }
+    @mode == :approved(given)
+      or (@mode is :executing(run) and run.approval == given and not run.is_read_back)
   }
 
   @check_is_at_rest()
@@ -127,7 +140,12 @@ pub fn Plan.approve(edit self, person: Person, board: Board, seen: Version) {
     fail Refusal.unsafe
   }
 
-  @mode = :approved(Approval { by: person, revision: board.revision })
+  approval = Approval { by: person, revision: board.revision }
+  @mode = if @mode is :suspended(operator) {
+    :executing(Run { approval, operator })
+  } else {
+    :approved(approval)
+  }
 }
 
 // ## Execution
@@ -140,6 +158,7 @@ pub fn Plan.start(edit self, operator: Person, revision: Int) {
   }
 
   @check_is_at_rest()
+  if @mode is :suspended(_) { fail Refusal.suspended }
   :approved(approval) = @mode else fail Refusal.unapproved
   if approval.revision != revision { fail Refusal.stale }
   @mode = :executing(Run { approval, operator })
@@ -215,9 +234,19 @@ pub fn Plan.record_step(edit self, person: Person, revision: Int, number: Int) -
 fn Plan.run_at(self, revision: Int) -> Run {
   match @mode {
     :executing(run) => if run.approval.revision == revision { run } else { fail Refusal.stale }
+    :suspended(_) => fail Refusal.suspended
     :planning | :approved(_) => fail Refusal.unstarted
     :completed | :aborted => fail Refusal.ended
   }
+}
+
+// Returns whether the plan was being executed. Any go-ahead is withdrawn.
+pub fn Plan.suspend(edit self) -> Bool {
+  claim @mode is not :executing(_)
+
+  :executing(run) = @mode else return false
+  @mode = :suspended(run.operator)
+  true
 }
 
 // Anyone may stop the work.

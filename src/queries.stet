@@ -43,6 +43,7 @@ fn heading(state: State, id: PlanId, plan: Plan) -> Text {
     :approved(approval) if approval.revision == state.revision => "approved by {approval.by}"
     :approved(_) => "approval out of date"
     :executing(run) => "being executed by {run.operator}"
+    :suspended(_) => "suspended"
     :completed => "completed"
     :aborted => "aborted"
   }

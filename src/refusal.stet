@@ -16,6 +16,7 @@ pub table Refusal | advice: Str {
   busy            | "another plan is underway"
   executing       | "the plan is being executed"
   unstarted       | "the plan hasn't been started"
+  suspended       | "STOP, since the plan is suspended. REPORT any breaker that has moved"
   ended           | "the plan has ended"
   operator        | "only the person who started the plan can do that"
   order           | "that isn't the next step"

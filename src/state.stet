@@ -43,8 +43,41 @@ pub State is saved_state.Stored {
       after.revision > before.revision or (after.revision == before.revision and is_same_site),
     )
 
+    tx.guard_rule("a plan is executed only while its approval is current", after.is_run_current())
+
+    is_underway_known = after.plans.all_changes(
+      before.plans,
+      (id, _, now) => (now is some(plan) and plan.is_underway()) == (after.underway == id),
+    )
+    tx.guard_rule("only one plan is underway", is_underway_known and after.keeps_underway(before))
+
+    past_is_kept = after.plans.all_changes(before.plans, (_, was, now) => keeps_past(was, now))
+    tx.guard_rule("recorded steps and ended plans never change", past_is_kept)
+
     tx.guard_rule("the log is never rewritten", after.log.all_old_rows(before.log, _ => false))
   }
+}
+
+fn State.is_run_current(self) -> Bool {
+  id = @underway else return true
+  match @plans.get(id)?.mode {
+    some(:executing(run)) => run.approval.revision == @revision
+    some(:suspended(_)) => true
+    else => false
+  }
+}
+
+// A plan that was underway gives up its place only by ending.
+fn State.keeps_underway(self, before: State) -> Bool {
+  id = before.underway else return true
+  @underway == id or (@plans.get(id) is some(plan) and plan.has_ended())
+}
+
+fn keeps_past(before: Plan?, after: Plan?) -> Bool {
+  was = before else return true
+  now = after else return false
+  if was.has_ended() { return now == was }
+  was.recorded <= now.recorded and now.steps[..was.recorded] == was.steps[..was.recorded]
 }
 
 pub fn State.add_to_log(edit self, by: Stamp, plan: PlanId?, event: Event) {
