@@ -18,7 +18,7 @@ pub type Event =
   | suspended
   | resumed
   | completed
-  | aborted
+  | aborted(was_underway: Bool)
 
 pub data Entry { by: Stamp, plan: PlanId?, event: Event }
 
@@ -35,7 +35,7 @@ pub fn Event.text(self) -> Text {
     :suspended => "suspended the plan"
     :resumed => "resumed the plan"
     :completed => "completed the plan"
-    :aborted => "aborted the plan"
+    :aborted(_) => "aborted the plan"
   }
 }
 

@@ -62,8 +62,9 @@ fn record(edit state: State, by: Stamp, id: PlanId, operator: Person, number: In
 }
 
 pub fn abort(edit state: State, by: Stamp, id: PlanId) -> Text {
+  was_underway = state.underway == id
   state.edit_plan(id, plan => plan.abort())
-  state.add_to_log(by, id, :aborted)
+  state.add_to_log(by, id, :aborted(was_underway))
   reply([], "OK {prompt(id, state.plan(id))}")
 }
 

@@ -33,6 +33,27 @@ fn sign_in_again(person: Str) {
   sign_in(person)
 }
 
+fn receive(connection: Str) -> Text {
+  write_bytes(connection, "", 1s).bytes().utf8_lossy().trim_end()
+}
+
+// Ann, Bob and Cy are signed in, and Bob has approved Ann's plan 1.
+fn approve_plan() {
+  for person in ["ann", "bob", "cy"] { sign_in(person) }
+  for line in ["PLAN Service UPS A", "ADD 1 OPEN BATCH-B", "ADD 1 OPEN UPS-A-OUT"] {
+    _ = send("ann", line)
+  }
+
+  expect send("bob", "APPROVE 1 2.1") == "OK plan 1 approved"
+}
+
+// Ann has been told to go ahead with step 1.
+fn read_back_first_step() {
+  approve_plan()
+  _ = send("ann", "START 1")
+  expect send("ann", "READBACK 1 STEP 1 OPEN BATCH-B").starts_with("OK go ahead")
+}
+
 test "nothing runs without a known token" {
   with_server(() => {
     (first_line, goodbye) = each(
@@ -91,5 +112,50 @@ test "a shutdown doesn't wait for an idle console" {
     expect since.exit_codes() == [0]
     elapsed_ms = checkpoint().at - since.at
     expect elapsed_ms < 1000
+  })
+}
+
+// ## Alerts
+
+const stop_alert = "ALERT STOP: plan 1 is suspended. REPORT any breaker that has moved."
+
+test "the operator is told to stop, and to resume, without asking" {
+  with_server(() => {
+    read_back_first_step()
+    _ = send("cy", "REPORT CHAT-A OPEN")
+    expect receive("ann").lines() == ["ALERT cy reported CHAT-A open", stop_alert]
+
+    _ = send("bob", "APPROVE 1 2.2")
+    expect receive("ann") == "ALERT bob has resumed plan 1. STATUS shows what to read back."
+
+    _ = send("cy", "ABORT 1")
+    expect receive("ann") == "ALERT STOP: plan 1 is aborted. REPORT any breaker that has moved."
+  })
+}
+
+test "an alert doesn't lose a line that's half typed" {
+  with_server(() => {
+    read_back_first_step()
+    _ = write_bytes("ann", "DONE 1", 1s)
+    _ = send("cy", "REPORT CHAT-A OPEN")
+    expect receive("ann").ends_with(stop_alert)
+    expect send("ann", " 1").starts_with("ERR suspended ")
+  })
+}
+
+test "someone who was cut off is told to stop when they sign in again" {
+  with_server(() => {
+    read_back_first_step()
+    scenarios.close("ann")
+    _ = send("cy", "REPORT CHAT-A OPEN")
+    expect send("ann", "LOGIN {token_of("ann")}").ends_with(stop_alert)
+  })
+}
+
+test "aborting a plan that isn't underway alerts nobody" {
+  with_server(() => {
+    approve_plan()
+    expect send("cy", "ABORT 1") == "OK plan 1 is aborted"
+    expect receive("ann") == ""
   })
 }

@@ -6,6 +6,7 @@ import server/auth_throttle
 import server/config
 import server/listener
 import server/rules
+import ./alerts
 import ./commands
 import ./events { Stamp }
 import ./plans { Person }
@@ -22,9 +23,13 @@ pub const options: listener.Options = listener.Options { shutdown_timeout: 4s }
 pub fn handle_connection(edit connection: listener.Connection, site: Site, tokens: config.Tokens) {
   person = sign_in(edit connection, tokens) else return
   connection.idle_timeout = forever  // Switching is slow work. TCP keepalive drops a dead console.
+  var feed = alerts.Feed(database.state())
   loop {
+    connection.send(feed.take_news(database.state()))
+    news = database.watch(state => feed.has_news(state)) catch _ { fail listener.EndReason.aborted }
+
     connection.mark_idle()  // A shutdown doesn't wait for a connection that is between commands.
-    line = connection.read_line(max_line_size)
+    line = connection.read_line_or(max_line_size, news.key, () => news.is_due()) else continue
     if line.trim().is_empty() { continue }
     reply = respond(site, person, line) else return connection.send("BYE\n")
     connection.send(reply)
