@@ -1,6 +1,8 @@
 // These tests run the real main on a simulated network, disk and clock.
 import tasks
-import server/scenarios { checkpoint, power_loss, send_sigterm, start, wait, write_bytes }
+import server/scenarios {
+  checkpoint, power_loss, send_sigterm, set_disk_fault, start, wait, write_bytes,
+}
 import ./samples
 
 with scenarios
@@ -157,5 +159,119 @@ test "aborting a plan that isn't underway alerts nobody" {
     approve_plan()
     expect send("cy", "ABORT 1") == "OK plan 1 is aborted"
     expect receive("ann") == ""
+  })
+}
+
+// ## Races
+
+fn is_go_ahead(reply: Str) -> Bool { reply.contains("OK go ahead") }
+
+test "one person with two tokens isn't two people" {
+  with_server(() => {
+    approve_plan()
+    sign_in("Ann")
+    expect send("Ann", "APPROVE 1 2.1").starts_with("ERR second ")
+  })
+}
+
+test "when two plans are started at once, only one is" {
+  with_server(() => {
+    approve_plan()
+    for line in ["PLAN Move a feed", "ADD 2 OPEN CHAT-A"] { _ = send("cy", line) }
+    expect send("bob", "APPROVE 2 1.1") == "OK plan 2 approved"
+
+    (first, second) =
+      simulate(only: [], () => tasks.all(() => send("ann", "START 1"), () => send("cy", "START 2")))
+    expect [first, second].map(reply => reply.first_bytes(8)).sorted() == ["ERR busy", "OK read "]
+  })
+}
+
+test "a step that's added during an approval is never approved unseen" {
+  with_server(() => {
+    approve_plan()
+    _ = simulate(
+      only: [],
+      () => tasks.all(() => send("ann", "ADD 1 OPEN CHAT-B"), () => send("bob", "APPROVE 1 2.1")),
+    )
+    expect send("ann", "START 1").starts_with("ERR unapproved ")
+  })
+}
+
+test "a go-ahead that races with a report is refused, or followed by STOP" {
+  with_server(() => {
+    approve_plan()
+    _ = send("ann", "START 1")
+    (reply, _) = simulate(
+      only: [],
+      () => tasks.all(
+        () => send("ann", "READBACK 1 STEP 1 OPEN BATCH-B"),
+        () => send("cy", "REPORT CHAT-A OPEN"),
+      ),
+    )
+
+    seen = reply + receive("ann")
+    (before_stop, after_stop) = seen.cut_text(stop_alert)
+    expect after_stop is some(rest) and not is_go_ahead(rest)
+    expect is_go_ahead(before_stop) or seen.contains("ERR suspended ")
+    expect send("ann", "DONE 1 1").starts_with("ERR suspended ")
+  })
+}
+
+// ## Failures
+
+// A fault may have closed the other connections, so this opens one with Ann's second token.
+fn ask_afresh(line: Str) -> Text {
+  sign_in("Ann")
+  _ = receive("Ann")
+  reply = send("Ann", line)
+  scenarios.close("Ann")
+  reply
+}
+
+// These two run many times, each with a different fault inside `simulate`: a crash, a power loss,
+// a full disk or a failed sync, at each write and sync in turn.
+test "whatever fails, a step and its breaker are recorded together, and stay so once confirmed" {
+  with_server(() => {
+    read_back_first_step()
+    reply = simulate(() => send("ann", "DONE 1 1"))
+
+    status = ask_afresh("STATUS")
+    was_saved = status.contains("take 51001 W") and status.ends_with("STEP 2 OPEN UPS-A-OUT")
+    was_dropped = status.contains("take 66001 W") and status.ends_with("waiting for DONE 1 1")
+    expect was_saved or (was_dropped and not reply.contains("step 1 recorded"))
+    expect was_dropped or not reply.starts_with("ERR unsaved")
+    expect ask_afresh("HISTORY 1").contains("ann recorded STEP 1") == was_saved
+  })
+}
+
+test "whatever fails, a reported change is never on record without the suspension" {
+  with_server(() => {
+    read_back_first_step()
+    reply = simulate(() => send("cy", "REPORT CHAT-A OPEN"))
+
+    was_saved = ask_afresh("TRACE").contains("cable CHAT-A open")
+    expect ask_afresh("SHOW 1").contains("(suspended)") == was_saved
+    expect was_saved or not reply.contains("OK CHAT-A is now open")
+  })
+}
+
+test "a read-back that can't be saved gets no go-ahead" {
+  with_server(() => {
+    approve_plan()
+    _ = send("ann", "START 1")
+    set_disk_fault(:full)
+    expect send("ann", "READBACK 1 STEP 1 OPEN BATCH-B").starts_with("ERR unsaved ")
+    set_disk_fault(:ok)
+    expect send("ann", "DONE 1 1").starts_with("ERR unread ")
+  })
+}
+
+test "a restart with the same site leaves a plan as it was" {
+  with_server(() => {
+    read_back_first_step()
+    power_loss()
+    start([])
+    sign_in_again("ann")
+    expect send("ann", "DONE 1 1").starts_with("  step 1 recorded")
   })
 }

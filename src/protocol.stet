@@ -53,6 +53,9 @@ pub type Command =
   | abort(id: PlanId)
   | report(breaker: Name, position: Position)
 
+// These record what has already happened, or stop the work, so they mustn't wait for more room.
+pub fn Command.is_urgent(self) -> Bool { self is :report(_, _) | :done(_, _) | :abort(_) }
+
 // The verb is known, but what follows doesn't suit it.
 pub data WrongArguments { verb: Verb }
 

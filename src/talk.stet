@@ -74,10 +74,10 @@ fn carry_out(site: Site, person: Person, request: protocol.Request) -> Text? {
   match request {
     :quit => none
     :query(query) => queries.run(database.state(), site, query)
-    :command(command) => database.change(
-      rules.no_caller(),
-      (state, tx) => commands.run(edit state, site, Stamp { person, at: tx.now }, command),
-    )
+    :command(command) => database.change(rules.no_caller(), (state, tx) => {
+      if command.is_urgent() { tx.allow_when_full() }
+      commands.run(edit state, site, Stamp { person, at: tx.now }, command)
+    })
   }
 }
 
