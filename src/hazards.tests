@@ -1,3 +1,5 @@
+import random
+import ./model { Model }
 import ./samples
 
 fn hazards_at(site: Site, moved: [Str]) -> List<Hazard> {
@@ -44,4 +46,26 @@ test "two supplies can't be joined, even if they come from one source" {
 test "a bypass mustn't feed the UPS from behind" {
   expect hazards_after(["UPS-A-IN", "BYPASS-A"]) == [:backfeed("UPS-A-OUT")]
   expect hazards_after(["UPS-A-IN", "UPS-A-OUT", "BYPASS-A"]) == []
+}
+
+test "loads and hazards agree with the plain model, on random sites" (seed: u32) {
+  var rng = random.new(seed), plain = Model.random(edit rng)
+  site = sites.parse(plain.site_file())
+  for _ in 0..20 {
+    var closed = Set<Name>()
+    for (breaker, was_closed) in plain.breakers() {
+      is_closed = if rng.below(5) == 0 { not was_closed } else { was_closed }
+      plain.set(breaker, is_closed)
+      if is_closed { closed.add(breaker) }
+    }
+
+    flow = supply.trace(site, closed)
+    found = find(site, closed, flow)
+    expect found.is_empty() == plain.is_safe()
+    expect found.any(hazard => hazard is :parallel(_)) == (plain.loads() is none)
+
+    loads = plain.loads() else continue
+    for i, watts in loads.units { expect (flow.unit_load(i) else 0) == watts }
+    for i, watts in loads.cables { expect (flow.cable_load(site, i) else 0) == watts }
+  }
 }

@@ -1,0 +1,152 @@
+// A slow, plain power model, written from the spec's words. It lists every path from each unit to
+// a source, and shares no code with the real one.
+import random
+
+// Units are numbered, and the first two are sources. A feed's `to` is its rack's number.
+pub data Wire { from: Int, to: Int, rating: Int, is_tie: Bool, is_closed: Bool }
+pub data ModelRack { draw: Int, is_protected: Bool, feeds: List<Wire> }
+pub data Model { ratings: List<Int>, cables: List<Wire>, racks: List<ModelRack> }
+
+const source_count = 2
+
+// Makes two strings of units with some open cross-links, and ratings that are often just too low.
+pub fn Model.random(edit rng: random.Rng) -> Model {
+  unit_count = 4 + rng.below(4)
+  var cables = List<Wire>(), racks = List<ModelRack>()
+  for to in source_count..unit_count { cables.push(random_wire(edit rng, to - 2, to, true)) }
+  for _ in 0..rng.below(4) {
+    (from, to) = (rng.below(unit_count), source_count + rng.below(unit_count - source_count))
+    if from != to { cables.push(random_wire(edit rng, from, to, false)) }
+  }
+
+  for rack in 0..1 + rng.below(3) {
+    var feeds = List<Wire>()
+    for _ in 0..min(2, 1 + rng.below(4)) {
+      from = rng.below(unit_count)
+      feeds.push(random_wire(edit rng, from, rack, true))
+    }
+
+    racks.push(ModelRack { draw: rng.below(8), is_protected: rng.below(2) == 0, feeds })
+  }
+
+  Model { ratings: List.filled_by(unit_count, _ => 6 + rng.below(20)), cables, racks }
+}
+
+fn random_wire(edit rng: random.Rng, from: Int, to: Int, is_closed: Bool) -> Wire {
+  Wire { from, to, rating: 4 + rng.below(20), is_tie: rng.below(2) == 0, is_closed }
+}
+
+// ## Breakers
+
+// Cable i has the breaker Ci, and feed j of rack i has Fi-j.
+pub fn Model.breakers(self) -> List<(Text, Bool)> {
+  var all = List<(Text, Bool)>()
+  for i, cable in @cables { all.push(("C{i}", cable.is_closed)) }
+  for i, rack in @racks {
+    for j, feed in rack.feeds { all.push(("F{i}-{j}", feed.is_closed)) }
+  }
+
+  all
+}
+
+pub fn Model.set(edit self, breaker: Str, is_closed: Bool) {
+  for i, edit cable in @cables {
+    if breaker == "C{i}" { cable.is_closed = is_closed }
+  }
+
+  for i, edit rack in @racks {
+    for j, edit feed in rack.feeds {
+      if breaker == "F{i}-{j}" { feed.is_closed = is_closed }
+    }
+  }
+}
+
+pub fn Model.site_file(self) -> Text {
+  units = List.filled_by(@ratings.size, i => "\{\"name\": \"U{i}\", \"rating\": {@ratings[i]}}")
+  cables = List.filled_by(@cables.size, i => {
+    cable = @cables[i]
+    "\{{wire_fields("C{i}", cable)}, \"to\": \"U{cable.to}\", \"tie\": {cable.is_tie}}"
+  })
+
+  racks = List.filled_by(@racks.size, i => {
+    rack = @racks[i]
+    feeds = List.filled_by(rack.feeds.size, j => "\{{wire_fields("F{i}-{j}", rack.feeds[j])}}")
+    load = "\"draw\": {rack.draw}, \"protected\": {rack.is_protected}"
+    "\{\"name\": \"R{i}\", {load}, \"feeds\": [{feeds.join(",")}]}"
+  })
+
+  """
+    \{"sources": [{units[..source_count].join(",")}], "units": [{units[source_count..].join(",")}],
+    "cables": [{cables.join(",")}], "racks": [{racks.join(",")}]}
+    """
+}
+
+fn wire_fields(breaker: Str, wire: Wire) -> Text {
+  position = if wire.is_closed { "closed" } else { "open" }
+  ends = "\"breaker\": \"{breaker}\", \"from\": \"U{wire.from}\""
+  "{ends}, \"rating\": {wire.rating}, \"initially\": \"{position}\""
+}
+
+// ## Power
+
+// The units and cables on the way from a unit to a source. Cable i lies between units i and i + 1.
+data Route { units: List<Int>, cables: List<Int> }
+
+fn Model.routes(self, so_far: Route) -> List<Route> {
+  unit = so_far.units[so_far.units.size - 1]
+  var found: List<Route> = if unit < source_count { [copy so_far] } else { [] }
+  for i, cable in @cables {
+    if not cable.is_closed or (cable.from != unit and cable.to != unit) { continue }
+    next = cable.from + cable.to - unit
+    if so_far.units.has(next) { continue }
+    found += @routes(Route { units: so_far.units + [next], cables: so_far.cables + [i] })
+  }
+
+  found
+}
+
+fn Model.routes_from(self, unit: Int) -> List<Route> {
+  @routes(Route { units: [unit], cables: [] })
+}
+
+pub data Loads { units: List<Int>, cables: List<Int>, is_safe: Bool }
+
+// Returns none if power can reach some unit in two ways.
+pub fn Model.loads(self) -> Loads? {
+  var loads = Loads {
+    units: List.filled(@ratings.size, 0),
+    cables: List.filled(@cables.size, 0),
+    is_safe: true,
+  }
+
+  for unit in 0..@ratings.size {
+    routes = @routes_from(unit)
+    if routes.size > 1 { return none }
+    cable = @cables[routes.first()?.cables.first() else continue]
+    if cable.from == unit and not cable.is_tie { loads.is_safe = false }
+  }
+
+  for rack in @racks {
+    live = rack.feeds.filter(feed => feed.is_closed and not @routes_from(feed.from).is_empty())
+    if live.is_empty() and rack.is_protected { loads.is_safe = false }
+    for i, feed in live {
+      watts = rack.draw / live.size + if i == 0 { rack.draw % live.size } else { 0 }
+      if watts > feed.rating { loads.is_safe = false }
+      route = @routes_from(feed.from)[0]
+      for unit in route.units { loads.units[unit] += watts }
+      for cable in route.cables { loads.cables[cable] += watts }
+    }
+  }
+
+  for i, watts in loads.units {
+    if watts > @ratings[i] { loads.is_safe = false }
+  }
+
+  for i, watts in loads.cables {
+    if watts > @cables[i].rating { loads.is_safe = false }
+  }
+
+  loads
+}
+
+pub fn Model.is_safe(self) -> Bool { @loads()?.is_safe == true }
