@@ -1,4 +1,5 @@
 // Handles one connection. A write gets its reply only once it's safely on disk.
+import cores
 import error
 import net
 import unicode
@@ -66,6 +67,7 @@ fn respond(site: Site, person: Person, line: [u8]) -> Text? {
       Refusal(reason) => "ERR {reason.name} {reason.advice}\n"
       WrongArguments(wrong) => "ERR usage {wrong.verb.usage()}\n"
       error.Error(failure) => failure_line(failure)
+      listener.EndReason(reason) => fail reason
     }
   }
 }
@@ -73,7 +75,11 @@ fn respond(site: Site, person: Person, line: [u8]) -> Text? {
 fn carry_out(site: Site, person: Person, request: protocol.Request) -> Text? {
   match request {
     :quit => none
-    :query(query) => queries.run(database.state(), site, query)
+    :query(query) => {
+      // Rehearsing a long plan takes a while, and mustn't hold up a report or an alert.
+      snapshot = database.state()
+      cores.compute(() => queries.run(snapshot, site, query)) else fail listener.EndReason.aborted
+    }
     :command(command) => database.change(rules.no_caller(), (state, tx) => {
       if command.is_urgent() { tx.allow_when_full() }
       commands.run(edit state, site, Stamp { person, at: tx.now }, command)

@@ -1,0 +1,137 @@
+#!/usr/bin/env python3
+"""Runs the built server on a site of 10,000 racks, with a plan of the greatest length."""
+import json
+import os
+import socket
+import subprocess
+import time
+
+HALLS, RACKS_PER_HALL, DRAW, STEPS = 50, 200, 9_001, 500
+PORT = int(os.environ["PORT"])
+
+
+def write_site():
+    site = {"sources": [], "units": [], "cables": [], "racks": []}
+    hall_draw = RACKS_PER_HALL * DRAW
+    for side in "AB":
+        site["sources"].append({"name": f"GRID-{side}", "rating": HALLS * hall_draw})
+        site["units"].append({"name": f"BOARD-{side}", "rating": HALLS * hall_draw})
+        site["cables"].append({"breaker": f"MAIN-{side}", "from": f"GRID-{side}",
+                               "to": f"BOARD-{side}", "rating": HALLS * hall_draw})
+        for hall in range(HALLS):
+            ups = f"UPS-{hall}-{side}"
+            site["units"].append({"name": ups, "rating": hall_draw})
+            site["cables"].append({"breaker": f"{ups}-IN", "from": f"BOARD-{side}",
+                                   "to": ups, "rating": hall_draw})
+    for rack in range(HALLS * RACKS_PER_HALL):
+        feeds = [{"breaker": f"R{rack}-{side}", "from": f"UPS-{rack % HALLS}-{side}",
+                  "rating": DRAW} for side in "AB"]
+        site["racks"].append({"name": f"R{rack}", "draw": DRAW, "protected": True, "feeds": feeds})
+    with open("site.json", "w") as file:
+        json.dump(site, file)
+
+
+def start_server():
+    tokens = ",".join(f"{name}:{name}-0123456789abcdef" for name in ["ann", "bob"])
+    server = subprocess.Popen(
+        [os.environ["PROGRAM"], "--listen", f"127.0.0.1:{PORT}", "--site", "site.json"],
+        env={**os.environ, "TOKENS": tokens}, stdout=subprocess.PIPE, text=True)
+    assert server.stdout.readline().startswith("listening"), "the server didn't start"
+    return server
+
+
+class Console:
+    def __init__(self, name):
+        self.socket = socket.create_connection(("127.0.0.1", PORT), timeout=60)
+        self.lines = self.socket.makefile("r")
+        assert self.ask(f"LOGIN {name}-0123456789abcdef")[-1] == f"OK signed in as {name}"
+
+    def send(self, line):
+        self.socket.sendall(f"{line}\n".encode())
+
+    def reply(self):
+        lines = []
+        while not lines or not lines[-1].startswith(("OK", "ERR")):
+            line = self.lines.readline()
+            assert line, "the server closed the connection"
+            lines.append(line.rstrip("\n"))
+        return lines
+
+    def ask(self, line):
+        self.send(line)
+        return self.reply()
+
+
+def timed(what, work):
+    began = time.monotonic()
+    result = work()
+    print(f"{what}: {time.monotonic() - began:.2f} s")
+    return result
+
+
+def action(number):
+    """Each step moves every rack onto one side, or back."""
+    return "OPEN MAIN-A" if number % 2 else "CLOSE MAIN-A"
+
+
+def write_plan(ann):
+    assert ann.ask("PLAN Exercise the main breaker") == ["OK plan 1"]
+    for number in range(1, STEPS + 1):
+        assert ann.ask(f"ADD 1 {action(number)}")[-1] == f"OK step {number} added"
+
+
+def execute(ann, numbers):
+    for number in numbers:
+        assert ann.ask(f"READBACK 1 STEP {number} {action(number)}")[-1].startswith("OK go ahead")
+        assert f"  step {number} recorded" in ann.ask(f"DONE 1 {number}")
+
+
+def approve(bob):
+    report = timed("CHECK", lambda: bob.ask("CHECK 1"))
+    total = HALLS * RACKS_PER_HALL * DRAW
+    assert report[-2] == f"    racks take {total} W, and sources give {total} W"
+    assert "    and 9990 more racks lose redundancy" in report
+    version = report[-1].removeprefix("OK safe, version ")
+    assert timed("APPROVE", lambda: bob.ask(f"APPROVE 1 {version}"))[-1].startswith("OK")
+
+
+def main():
+    write_site()
+    server = timed("start", start_server)
+    try:
+        ann, bob = Console("ann"), Console("bob")
+        timed("ADD every step", lambda: write_plan(ann))
+        assert len(timed("TRACE", lambda: bob.ask("TRACE 1 499"))) == 30_208
+        approve(bob)
+        assert ann.ask("START 1") == ["OK read back: STEP 1 OPEN MAIN-A"]
+        timed("execute half", lambda: execute(ann, range(1, 251)))
+
+        server.kill()
+        server.wait()
+        server = timed("restart", start_server)
+        ann, bob = Console("ann"), Console("bob")
+        watchers = [Console("bob") for _ in range(100)]
+        checkers = [Console("bob") for _ in range(10)]
+        for checker in checkers:
+            checker.send("CHECK 1")
+        timed("REPORT during 10 CHECKs", lambda: bob.ask("REPORT R7-A OPEN"))
+        for watcher in watchers:
+            assert watcher.lines.readline() == "ALERT bob reported R7-A open\n"
+            assert watcher.lines.readline().startswith("ALERT STOP")
+
+        for checker in checkers:
+            assert checker.reply()[-1].startswith("OK safe")
+
+        assert ann.ask("READBACK 1 STEP 251 OPEN MAIN-A")[-1].startswith("ERR suspended")
+        bob.ask("REPORT R7-A CLOSED")
+        approve(bob)
+        timed("execute the rest", lambda: execute(ann, range(251, STEPS + 1)))
+        assert ann.ask("HISTORY 1")[-2].endswith("ann completed the plan")
+
+        server.terminate()
+        assert server.wait(timeout=20) == 0
+    finally:
+        server.kill()
+
+
+main()
