@@ -64,6 +64,24 @@ spec fn has_feeder(flow: Flow, unit: Int, cable: Int) -> Bool {
     and feeder.cable == cable
 }
 
+// What must never happen where `find` finds nothing: a protected rack with no closed feed from a
+// live unit, or a cable that TRACE shows above its rating.
+pub proof fn safe_means_no_harm(site: Site, closed: Set<Name>) {
+  claim if supply.trace(site, closed) returns flow {
+    every rack in site.racks {
+      if is_safe(site, closed, flow) and rack.is_protected {
+        supply.has_live_feed(flow.tree, closed, rack)
+      }
+    }
+  }
+
+  claim if supply.trace(site, closed) returns flow {
+    every i, cable in site.cables {
+      if is_safe(site, closed, flow) { (flow.cable_load(site, i) else 0) <= cable.rating }
+    }
+  }
+}
+
 // `flow` is the trace of `closed`.
 pub fn find(site: Site, closed: Set<Name>, flow: Flow) -> List<Hazard> {
   claim result.is_empty() == is_safe(site, closed, flow)

@@ -35,7 +35,14 @@ pub type Site {
   pub readonly cables_at: List<List<Size>>,  // The cables that end at each unit.
   pub readonly breakers: Map<Name, Position>,  // Every breaker, and where it starts out.
   pub readonly digest: Text,  // The file's SHA-256, which tells whether it has been edited.
-} where source_count <= units.size
+}
+  where source_count <= units.size
+    and cables_at.size == units.size
+    and cables.all(cable => cable.from < units.size and cable.to < units.size)
+    and racks.all(rack => rack.first.from < units.size and (rack.second?.from else 0) < units.size)
+    and (every unit, indexes in cables_at {
+      indexes.all(i => cables.get(i) is some(cable) and (cable.from == unit or cable.to == unit))
+    })
 
 // ## The file
 

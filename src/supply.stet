@@ -31,6 +31,8 @@ pub fn trace(site: Site, closed: Set<Name>) -> Flow {
   claim result.loads[..site.source_count].sum()
     == site.racks.sum(rack => if has_live_feed(result.tree, closed, rack) { rack.draw } else { 0 })
 
+  claim result.loads[..site.source_count].sum() == result.racks.sum(rack => rack.watts())
+
   // A unit counts as live only if closed cables lead to it from a source.
   claim is_rooted(site, closed, result.tree)
 
