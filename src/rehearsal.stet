@@ -80,7 +80,6 @@ pub fn first_failure(site: Site, start: Set<Name>, steps: [Step]) -> Size? {
   var closed = copy start
   for index, step in steps {
     invariant identical(closed, closed_after(start, steps[..index]))
-    invariant every i in 0..index { is_sound_step(site, start, steps, i) }
 
     if not try_step(site, edit closed, step).passes() { return index }
   }

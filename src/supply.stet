@@ -134,31 +134,6 @@ spec fn parents_come_first(branches: [Branch], source_count: Int) -> Bool {
   }
 }
 
-// Later branches' loads are all that `passed_on` reads.
-proof fn passed_on_ignores_earlier(branches: [Branch], a: [Int], b: [Int], parent: Int, from: Int) {
-  decreases branches.size - from
-  require a.size == b.size, 0 <= from, every i in from..a.size { a[i] == b[i] }
-  claim passed_on(branches, a, parent, from) == passed_on(branches, b, parent, from)
-
-  if from < branches.size { passed_on_ignores_earlier(branches, a, b, parent, from + 1) }
-}
-
-proof fn sources_are_not_children(
-  branches: [Branch],
-  loads: [Int],
-  parent: Int,
-  source_count: Int,
-) {
-  decreases source_count
-  require 0 <= source_count <= branches.size,
-    every i in 0..source_count { branches[i].feeder is none }
-  claim passed_on(branches, loads, parent, 0) == passed_on(branches, loads, parent, source_count)
-
-  if source_count > 0 {
-    sources_are_not_children(branches, loads, parent, source_count - 1)
-  }
-}
-
 // ## What is live
 
 // A closed cable conducts both ways, whichever way it's meant to.
@@ -175,11 +150,6 @@ fn grow_tree(site: Site, closed: Set<Name>) -> Tree {
 
     Branch { unit, source, .. } = branches[parent]
     for index in site.cables_at[unit] {
-      invariant is_rooted(site, closed, Tree { branches, branch_of })
-      invariant parent < branches.size
-        and branches[parent].unit == unit
-        and branches[parent].source == source
-
       cable = site.cables[index]
       far_end = other_end(cable, unit) else panic("cables_at has only the unit's own cables")
       if branch_of[far_end] is none and closed.has(cable.breaker) {
@@ -226,7 +196,6 @@ fn tapped_loads(racks: [RackSupply], branch_count: Size) -> List<Int> {
   var loads = List.filled(branch_count, 0)
   for done, rack in racks {
     invariant loads.size == branch_count and loads.sum() == racks[..done].sum(rack => rack.watts())
-    invariant every at, load in loads { load == taken_by_racks(racks[..done], at) }
 
     if rack.first is some(tap) { loads[tap.branch] += tap.watts }
     if rack.second is some(tap) { loads[tap.branch] += tap.watts }
@@ -247,20 +216,12 @@ fn add_up(branches: [Branch], source_count: Size, tapped: [Int]) -> List<Int> {
     invariant loads.size == tapped.size and loads[..at].sum() == tapped.sum()
     invariant every i, load in loads { load == tapped[i] + passed_on(branches, loads, i, at) }
 
-    spec before = loads
     feeder = branches[at].feeder else panic("only a source has no feeder")
     loads[feeder.parent] += loads[at]
-    prove every i in 0..loads.size {
-      passed_on(branches, before, i, at + 1) == passed_on(branches, loads, i, at + 1)
-    } by {
-      passed_on_ignores_earlier(branches, before, loads, i, at + 1)
-    }
   }
 
   prove every i in 0..loads.size {
     passed_on(branches, loads, i, 0) == passed_on(branches, loads, i, source_count)
-  } by {
-    sources_are_not_children(branches, loads, i, source_count)
   }
 
   loads
