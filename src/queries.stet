@@ -71,6 +71,7 @@ fn show(state: State, id: PlanId) -> Text {
 fn check_plan(state: State, site: Site, id: PlanId) -> Text {
   plan = state.plan(id)
   if plan.has_ended() { fail Refusal.ended }
+  if plan.remaining().is_empty() { fail Refusal.empty }
   report = reports.rehearse(site, state.closed_breakers(), plan.remaining(), plan.recorded + 1)
   verdict = if report.failed_steps > 0 {
     "OK UNSAFE at {report.failed_steps.with_noun("step", "steps")}"

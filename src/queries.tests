@@ -63,6 +63,11 @@ test "CHECK rehearses every step, and counts those that fail" {
   expect desk.send("bob", "CHECK 1").ends_with("\nOK safe, version 3.1")
 }
 
+test "CHECK doesn't call a plan with no steps safe" {
+  var desk = desk_with_plan([])
+  expect desk.send("bob", "CHECK 1") == "ERR empty"
+}
+
 test "CHECK notices a breaker that has left the site" {
   var desk = desk_with_plan(["OPEN BATCH-B"])
   desk.restart(samples.site_file.replace("BATCH-B", "BATCH-2"))
