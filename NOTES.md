@@ -19,3 +19,33 @@
 5. After an unexpected breaker change, nobody is told to go ahead until the remaining steps have
    been checked again.
 6. What the console confirmed is still on record after a crash, and the record is never rewritten.
+
+## Other rules
+- Two live feeds take half of a rack's draw each, and the first listed takes an odd watt. Units have
+  no losses or batteries, so a UPS with no input is dead.
+- A load may equal its rating. Sources and units are held to their ratings, as cables are.
+- While two supplies are joined, the loads shown are those with the named cable carrying nothing.
+- A rack loses redundancy when it drops to one live feed, or when its two paths come to share a
+  source or more units than before.
+- A plan is rehearsed from the positions now on record. So a plan that restores a unit can't be
+  approved until the unit is out, unless both are one plan.
+- A step that would leave its breaker where it is keeps a plan from being approved.
+- Any breaker change voids every approval, apart from that of the plan whose step made it. It does so
+  even if the breaker goes back.
+- One plan is underway at a time, and a suspended one keeps its place until it's resumed or aborted.
+- Anyone may START an approved plan, even its approver, and is then its only operator. There's no
+  handover: abort the plan, and write the rest as a new one.
+- Anyone may REPORT or ABORT. An aborted plan's recorded steps stay done.
+- A wrong read-back is logged, and withdraws an earlier go-ahead. So does a suspension, after which
+  DONE is refused, and a breaker that was already thrown has to be reported.
+- A REPORT of just the step that has the go-ahead is expected, and records that step.
+- Sending DONE again for a recorded step changes nothing.
+- `ERR unsaved` means that a command had no effect, so a REPORT that gets it has suspended nothing.
+- Starting the server with an edited site file counts as an unexpected change. Breakers that it
+  already knows keep their recorded positions, whatever `initially` says.
+- Commands may be in either case, but names and read-backs have to be exact. People's names that
+  differ only in case are one person.
+- A signed-in console never times out. A first line that isn't a good LOGIN closes the connection.
+- A plan has at most 500 steps, a title 200 bytes and a line 1,024. A step's report lists ten racks
+  or hazards of a kind and counts the rest, and TRACE lists them all.
+- Plans and the log are kept for good, in memory as well as on disk, and nobody has a quota.

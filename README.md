@@ -1,4 +1,102 @@
 # Power Switching Rehearsal
 
-A TCP console where data center electricians rehearse a switching sequence on a power model, and
-then record it step by step.
+A TCP console where data center electricians rehearse a switching sequence on a power model, have a
+second person approve it, and then record it step by step with read-back.
+
+    stet build
+    export TOKENS=ann:ann-0123456789abcdef,bob:bob-0123456789abcdef
+    tmp/main --listen 127.0.0.1:7000 --site sample/site.json --data data
+
+Connect with a line client such as `nc 127.0.0.1 7000`, and send `LOGIN ann-0123456789abcdef`. For
+real use, give each person 16 random bytes as their token. Nothing is encrypted, so reach the server
+through SSH or a VPN. It operates no breakers, and knows only what it's told.
+
+## A session
+This is the sample site. PHOTOS and CHAT are protected, and have a feed from each PDU.
+
+    UTILITY-A, GENERATOR ── BOARD-A ── UPS-A or BYPASS-A ── PDU-A ── PHOTOS, CHAT
+                               │ TIE
+               UTILITY-B ── BOARD-B ── UPS-B ────────────── PDU-B ── PHOTOS, CHAT, BATCH
+
+`…` stands for lines that are left out.
+
+    ann> PLAN Take UPS A out
+    OK plan 1
+    ann> ADD 1 OPEN UPS-A-OUT
+      STEP 1 OPEN UPS-A-OUT
+        HAZARD UPS-B carries 66001 W, and is rated 60000 W
+        HAZARD cable UPS-B-OUT carries 66001 W, and is rated 65000 W
+        PHOTOS loses redundancy, and has all 24000 W on PHOTOS-B
+        CHAT loses redundancy, and has all 27001 W on CHAT-B
+        racks take 66001 W, and sources give 66001 W
+    OK step 1 added
+    ann> INSERT 1 1 OPEN BATCH-B
+    …
+    bob> CHECK 1
+    …
+    OK safe, version 2.1
+    bob> APPROVE 1 2.1
+    OK plan 1 approved
+    ann> START 1
+    OK read back: STEP 1 OPEN BATCH-B
+    ann> READBACK 1 STEP 1 OPEN BATCH-B
+    OK go ahead: OPEN BATCH-B, and then send DONE 1 1
+    ann> DONE 1 1
+      step 1 recorded
+    OK read back: STEP 2 OPEN UPS-A-OUT
+    bob> REPORT CHAT-B OPEN
+    …
+    ALERT STOP: plan 1 is suspended. REPORT any breaker that has moved.
+    bob> CHECK 1
+    …
+        HAZARD protected rack CHAT has no power
+    …
+    OK UNSAFE at 1 step
+
+Ann can now mend the remaining steps, and Bob's next APPROVE resumes the plan.
+
+## Commands
+| To | Send |
+|-|-|
+| Plan | `PLAN title`, `ADD plan OPEN\|CLOSE breaker`, `INSERT plan step OPEN\|CLOSE breaker`, `DROP plan step` |
+| Rehearse and approve | `CHECK plan`, `APPROVE plan version` |
+| Execute | `START plan`, `READBACK plan words`, `DONE plan step`, `ABORT plan` |
+| Record a trip, or any change that no step made | `REPORT breaker OPEN\|CLOSED` |
+| Look | `STATUS`, `TRACE [plan step]`, `SHOW plan`, `PLANS [before]`, `LOG [before]`, `HISTORY plan [before]` |
+| The rest | `HELP`, `QUIT` |
+
+A reply is any number of indented lines, and then one that begins with `OK`, or with `ERR` and a code.
+`ALERT` lines come between replies, and `BYE` closes the connection.
+
+## The site file
+sample/site.json shows every field. Ratings and draws are whole watts, up to a billion.
+- `sources` and `units` (switchboards, UPSs and PDUs) have a name and a rating.
+- `cables` join them. Each has one breaker, which is closed at first unless `initially` is `"open"`.
+  Only a `tie` may carry power from `to` back to `from`.
+- `racks` have a draw, and one feed or two. A `protected` one must never lose power.
+
+A step is **safe** if it leaves every protected rack powered, nothing above its rating, no two
+supplies joined and nothing fed backward. Lost redundancy is reported, and left to the approver.
+
+## What's proved
+These are about the functions in supply.stet, hazards.stet, rehearsal.stet and plans.stet, for any
+site and any breaker positions that they're given.
+- The sources give exactly what the powered racks draw. What goes into each unit is what its racks
+  take and what it passes on. A rack's live feeds share its whole draw evenly, to within a watt.
+- A unit counts as live only if closed cables lead to it from a source.
+- A plan is approved just when it's waiting for that, the approver isn't its author and names its
+  current version, and each remaining step moves a real breaker and is safe.
+- Only its author can edit a plan. An edit voids the approval, and leaves the recorded steps alone.
+- A plan starts only with an approval for the site's current revision, which counts its changes.
+- A go-ahead goes only to the operator, for words that equal the instruction. A step is recorded
+  only after one, in order, and once.
+
+**Checked as it runs.** Each go-ahead rehearses its step again. Nothing is saved that would leave a
+plan executing after an unexpected change, put two plans underway, or rewrite the log or a recorded
+step.
+
+**Only tested.** Reading the site file, the redundancy report, the wording of instructions and
+replies, sign-in, alerts, that each command gives those functions the right person and positions,
+that DONE moves the right breaker, and that what was confirmed survives a crash. Loads and verdicts
+are also compared with a separate, plain model on random sites. On a site of 10,000 racks, a CHECK of
+500 steps takes about half a second.
