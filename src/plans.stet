@@ -151,6 +151,7 @@ pub fn Plan.approve(edit self, person: Person, board: Board, seen: Version) {
 // ## Execution
 
 pub fn Plan.start(edit self, operator: Person, revision: Int) {
+  claim @steps == old @steps and @recorded == old @recorded
   claim if succeeds {
     old @mode is :approved(approval)
       and approval.revision == revision
@@ -243,6 +244,7 @@ fn Plan.run_at(self, revision: Int) -> Run {
 // Returns whether the plan was being executed. Any go-ahead is withdrawn.
 pub fn Plan.suspend(edit self) -> Bool {
   claim @mode is not :executing(_)
+  claim @steps == old @steps and @recorded == old @recorded
 
   :executing(run) = @mode else return false
   @mode = :suspended(run.operator)
@@ -251,6 +253,9 @@ pub fn Plan.suspend(edit self) -> Bool {
 
 // Anyone may stop the work.
 pub fn Plan.abort(edit self) {
+  claim @has_ended()
+  claim @steps == old @steps and @recorded == old @recorded
+
   if @has_ended() { fail Refusal.ended }
   @mode = :aborted
 }
