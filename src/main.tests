@@ -25,9 +25,11 @@ fn send(connection: Str, line: Str) -> Text {
 }
 
 // Opens a new connection, which is named after the person.
-fn sign_in(person: Str) {
-  expect write_bytes(person, "", 10s).bytes().starts_with("HELLO")
-  expect send(person, "LOGIN {token_of(person)}").starts_with("OK signed in as ")
+fn sign_in(person: Str) { sign_in_on(person, person) }
+
+fn sign_in_on(connection: Str, person: Str) {
+  expect write_bytes(connection, "", 10s).bytes().starts_with("HELLO")
+  expect send(connection, "LOGIN {token_of(person)}").starts_with("OK signed in as ")
 }
 
 fn sign_in_again(person: Str) {
@@ -114,6 +116,68 @@ test "a shutdown doesn't wait for an idle console" {
     expect since.exit_codes() == [0]
     elapsed_ms = checkpoint().at - since.at
     expect elapsed_ms < 1000
+  })
+}
+
+// ## Approval
+
+const unseen = "ERR unseen CHECK this plan on this console before you approve it"
+
+// Returns the line that ends the reply, whatever alerts come before or after it.
+fn verdict(connection: Str, line: Str) -> Text {
+  lines = send(connection, line).lines()
+  lines.first_where(it => it.starts_with("OK") or it.starts_with("ERR")) else panic("no reply")
+}
+
+// Ann, Bob and Cy are signed in, and Ann's plans 1 and 2 are both at version 1.1.
+fn write_matching_plans() {
+  for person in ["ann", "bob", "cy"] { sign_in(person) }
+  for line in ["PLAN Feed A", "ADD 1 OPEN PHOTOS-A", "PLAN Feed B", "ADD 2 OPEN PHOTOS-B"] {
+    expect verdict("ann", line).starts_with("OK")
+  }
+}
+
+test "a plan is approved or resumed only on a connection that has checked it" {
+  with_server(() => {
+    write_matching_plans()
+
+    // A CHECK of another plan doesn't count.
+    expect verdict("bob", "CHECK 1") == "OK safe, version 1.1"
+    expect verdict("bob", "APPROVE 2 1.1") == unseen
+    expect verdict("ann", "START 2").starts_with("ERR unapproved ")
+    history = send("ann", "HISTORY 2")
+    expect history.lines().size == 2 and history.ends_with("ann began the plan\nOK")
+
+    // Nor does another command, and the other refusals come first.
+    for line in ["SHOW 1", "TRACE 1 1"] { expect verdict("cy", line) == "OK" }
+    expect verdict("cy", "APPROVE 1 1.1") == unseen
+    expect verdict("cy", "APPROVE 1 9.1").starts_with("ERR changed ")
+    expect verdict("ann", "APPROVE 1 1.1").starts_with("ERR second ")
+
+    // Checking one plan doesn't undo the CHECK of another.
+    expect verdict("bob", "CHECK 2") == "OK safe, version 1.1"
+    expect verdict("bob", "APPROVE 1 1.1") == "OK plan 1 approved"
+    expect verdict("bob", "APPROVE 2 1.1") == "OK plan 2 approved"
+
+    // A CHECK from before a suspension doesn't count.
+    expect verdict("ann", "START 1").starts_with("OK read back")
+    expect send("cy", "REPORT BATCH-B OPEN").contains("plan 1 is suspended")
+    expect verdict("bob", "APPROVE 1 1.1").starts_with("ERR changed ")
+    expect verdict("bob", "APPROVE 1 1.2") == unseen
+    expect verdict("ann", "READBACK 1 STEP 1 OPEN PHOTOS-A").starts_with("ERR suspended ")
+
+    // Nor does the same person's on another connection.
+    expect verdict("bob", "CHECK 1") == "OK safe, version 1.2"
+    sign_in_on("bob's second", "bob")
+    expect verdict("bob's second", "APPROVE 1 1.2") == unseen
+    expect verdict("bob", "APPROVE 1 1.2") == "OK plan 1 approved and resumed"
+    expect is_go_ahead(verdict("ann", "READBACK 1 STEP 1 OPEN PHOTOS-A"))
+
+    // An unsafe plan is refused as unsafe, checked or not.
+    expect verdict("ann", "ADD 2 OPEN PHOTOS-A") == "OK step 2 added"
+    expect verdict("bob", "APPROVE 2 2.2").starts_with("ERR unsafe ")
+    expect verdict("bob", "CHECK 2") == "OK UNSAFE at 1 step"
+    expect verdict("bob", "APPROVE 2 2.2").starts_with("ERR unsafe ")
   })
 }
 
