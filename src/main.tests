@@ -1,4 +1,5 @@
 // These tests run the real main on a simulated network, disk and clock.
+import random
 import tasks
 import server/scenarios {
   checkpoint, power_loss, send_sigterm, set_disk_fault, start, wait, write_bytes,
@@ -178,6 +179,97 @@ test "a plan is approved or resumed only on a connection that has checked it" {
     expect verdict("bob", "APPROVE 2 2.2").starts_with("ERR unsafe ")
     expect verdict("bob", "CHECK 2") == "OK UNSAFE at 1 step"
     expect verdict("bob", "APPROVE 2 2.2").starts_with("ERR unsafe ")
+  })
+}
+
+// What each connection has been shown of each plan, and is still true. It's kept from the replies
+// alone, and knows nothing of versions.
+type Sightings = Map<(Text, Int), List<Text>>
+
+// Returns a reply's indented lines, which leaves out any alerts.
+fn details(reply: Str) -> List<Text> {
+  reply.lines().filter(line => line.starts_with("  ")).map(line => copy line)
+}
+
+fn safe_version(reply: Str) -> Text? { (try reply.cut_text("\nOK safe, version ").1).cut('\n').0 }
+
+fn on_record() -> List<Text> { details(send("ann", "PLANS")) + details(send("ann", "LOG")) }
+
+// If a plan is safe and waiting, Ann reads its version out to an approver. Returns their verdict.
+fn ask_for_approval(sightings: Sightings, connection: Text, id: Int) -> Text? {
+  rehearsal = send("ann", "CHECK {id}")
+  version = try safe_version(rehearsal)
+  if rehearsal.contains("being executed") { return none }
+
+  before = on_record()
+  answer = verdict(connection, "APPROVE {id} {version}")
+  if sightings.get((connection, id)) is some(steps) {
+    expect answer.starts_with("OK plan {id} approved") and steps == details(rehearsal)[1..]
+  } else {
+    expect answer == unseen and on_record() == before
+  }
+
+  answer
+}
+
+// Ann tries to take a plan's next step. Returns whether a breaker moved.
+fn try_next_step(id: Int) -> Bool {
+  _ = send("ann", "START {id}")
+  words = copy verdict("ann", "STATUS").strip_prefix("OK read back: ") else return false
+  done = copy verdict("ann", "READBACK {id} {words}").cut_text("send ").1 else return false
+  verdict("ann", done).starts_with("OK")
+}
+
+// Returns the verdicts on the approvals that were asked for.
+fn approve_at_random(seed: u32) -> Set<Text> {
+  var rng = random.new(seed), sightings = Sightings(), verdicts = Set<Text>()
+  write_matching_plans()
+  sign_in_on("bob's second", "bob")
+  approvers: List<(Text, Text)> = [("bob", "bob"), ("bob's second", "bob"), ("cy", "cy")]
+  for _ in 0..100 {
+    (connection, person) = approvers[rng.below(3)]
+    id = 1 + rng.below(2)
+    match rng.below(16) {
+      0..=4 => {
+        reply = send(connection, "CHECK {id}")
+        if safe_version(reply) is not none { sightings[(connection, id)] = details(reply)[1..] }
+      }
+      5..=9 => if ask_for_approval(sightings, connection, id) is some(it) { verdicts.add(it) }
+      10 => for line in ["SHOW {id}", "TRACE {id} 1", "HISTORY {id}", "PLANS", "STATUS"] {
+        _ = send(connection, line)
+      }
+      11 => {
+        scenarios.close(connection)
+        sign_in_on(connection, person)
+        sightings.retain((key, _) => key.0 != connection)
+      }
+      12 => for action in ["OPEN", "CLOSE"] {
+        if verdict("ann", "ADD {id} {action} BATCH-B").starts_with("OK") {
+          sightings.retain((key, _) => key.1 != id)
+        }
+      }
+      13 => {
+        position = if rng.below(3) == 0 { "OPEN" } else { "CLOSED" }
+        if verdict("ann", "REPORT CHAT-A {position}").contains(" is now ") { sightings.clear() }
+      }
+      14 => _ = send("ann", "START {id}")
+      else => if try_next_step(id) { sightings.clear() }
+    }
+  }
+
+  verdicts
+}
+
+test "whatever people send, a safe plan is approved just by those who have seen it" (seed: u32) {
+  with_server(() => _ = approve_at_random(seed))
+}
+
+test "random approvals get far enough to refuse, approve and resume" {
+  with_server(() => {
+    verdicts = approve_at_random(1)
+    expect verdicts.has(unseen)
+    expect verdicts.any(it => it.ends_with("approved"))
+      and verdicts.any(it => it.ends_with("resumed"))
   })
 }
 
