@@ -13,12 +13,15 @@
 ## Rules that must always hold
 1. No approved step leaves a protected rack unpowered, or a cable above its rating.
 2. The loads that are supplied add up to the draw on the sources, to the watt.
-3. Nobody approves their own plan, and an approval covers only the steps and the breaker positions
-   that the approver was shown.
+3. Nobody approves their own plan. Nobody approves or resumes a plan without having been shown its
+   remaining steps, rehearsed from the breaker positions now on record, and an approval covers only
+   those steps and positions.
 4. A step is recorded only after its exact read-back, in order, and once.
 5. After an unexpected breaker change, nobody is told to go ahead until the remaining steps have
    been checked again.
 6. What the console confirmed is still on record after a crash, and the record is never rewritten.
+7. A second person who has just checked a safe plan that's waiting for approval can approve it, if
+   nothing has changed since.
 
 ## Other rules
 - Two live feeds take half of a rack's draw each, and the first listed takes an odd watt. Units have
@@ -30,6 +33,7 @@
 - A plan is rehearsed from the positions now on record. So a plan that restores a unit can't be
   approved until the unit is out, unless both are one plan.
 - A step that would leave its breaker where it is keeps a plan from being approved.
+- An APPROVE gets `ERR unseen` only if there's no other reason to refuse it.
 - Any breaker change voids every approval, apart from that of the plan whose step made it. It does so
   even if the breaker goes back.
 - One plan is underway at a time, and a suspended one keeps its place until it's resumed or aborted.

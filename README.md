@@ -53,7 +53,7 @@ This is the sample site. PHOTOS and CHAT are protected, and have a feed from eac
     …
     OK UNSAFE at 1 step
 
-Ann can now mend the remaining steps, and Bob's next APPROVE resumes the plan.
+Ann can now mend the remaining steps, and Bob resumes the plan with another CHECK and APPROVE.
 
 ## Commands
 | To | Send |
@@ -67,6 +67,10 @@ Ann can now mend the remaining steps, and Bob's next APPROVE resumes the plan.
 
 A reply is any number of indented lines, and then one that begins with `OK`, or with `ERR` and a code.
 `ALERT` lines come between replies, and `BYE` closes the connection.
+
+To approve or resume a plan, the same connection must have been answered `OK safe` by a CHECK of that
+plan at that version. Otherwise APPROVE gets `ERR unseen`, and changes and logs nothing. You may check
+other plans in between, but after reconnecting you have to CHECK again.
 
 ## The site file
 sample/site.json shows every field. Ratings and draws are whole watts, up to a billion.

@@ -2,7 +2,7 @@
 // is refused.
 import ./events { Stamp }
 import ./execution
-import ./plans { Person, Plan, PlanId, Version }
+import ./plans { Checked, Person, Plan, PlanId, Version }
 import ./protocol { Command }
 import ./refusal { Refusal }
 import ./rehearsal { Step }
@@ -11,7 +11,7 @@ import ./sites { Site }
 import ./state { State }
 
 // Returns the reply.
-pub fn run(edit state: State, site: Site, by: Stamp, command: Command) -> Text {
+pub fn run(edit state: State, site: Site, by: Stamp, checked: Checked, command: Command) -> Text {
   person = by.person
   match command {
     :new_plan(title) => {
@@ -26,7 +26,7 @@ pub fn run(edit state: State, site: Site, by: Stamp, command: Command) -> Text {
       state.edit_plan(id, plan => plan.drop_step(person, number))
       reply([], "OK step {number} dropped")
     }
-    :approve(id, seen) => approve(edit state, site, by, id, seen)
+    :approve(id, named) => approve(edit state, site, by, checked, id, named)
     :start(id) => execution.start(edit state, by, id)
     :read_back(id, words) => execution.read_back(edit state, site, by, id, words)
     :done(id, number) => execution.done(edit state, by, id, number)
@@ -51,10 +51,17 @@ fn insert_step(
   reply(reports.rehearse(site, before, [step], number).lines, "OK step {number} added")
 }
 
-fn approve(edit state: State, site: Site, by: Stamp, id: PlanId, seen: Version) -> Text {
+fn approve(
+  edit state: State,
+  site: Site,
+  by: Stamp,
+  checked: Checked,
+  id: PlanId,
+  named: Version,
+) -> Text {
   board = state.board(site)
-  state.edit_plan(id, plan => plan.approve(by.person, board, seen))
-  state.add_to_log(by, id, :approved(seen))
+  state.edit_plan(id, plan => plan.approve(by.person, board, named, checked.get(id)))
+  state.add_to_log(by, id, :approved(named))
   if state.underway != id { return reply([], "OK plan {id} approved") }
 
   state.add_to_log(by, id, :resumed)

@@ -58,6 +58,7 @@ test "a plan has 500 steps at most" {
 
 test "it takes a second person to approve a plan" {
   var desk = desk_with_plan(["OPEN BATCH-B"])
+  for person in ["ann", "bob"] { _ = desk.send(person, "CHECK 1") }
   expect desk.send("ann", "APPROVE 1 1.1") == "ERR second"
   expect desk.send("bob", "APPROVE 1 1.1") == "OK plan 1 approved"
   expect desk.mode(1) == "approved by bob"

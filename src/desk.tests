@@ -1,8 +1,10 @@
-// A console for tests. It handles lines as talk.stet does, but with no network or disk.
+// A console for tests. It handles lines as talk.stet does, but with no network or disk. Each
+// person has one connection.
 import server/saved_state
 import ./commands
 import ./events { Stamp }
 import ./execution
+import ./plans { Checked, Person }
 import ./protocol { WrongArguments }
 import ./queries
 import ./refusal { Refusal }
@@ -10,7 +12,7 @@ import ./samples
 import ./sites { Site }
 import ./state { State }
 
-pub data Desk { site: Site, state: State }
+pub data Desk { site: Site, state: State, checked: Map<Person, Checked> = Map() }
 
 pub fn Desk.new(site_file: Str = samples.site_file) -> Desk {
   var desk = Desk { site: samples.site(), state: State.new() }
@@ -23,6 +25,7 @@ pub fn Desk.restart(edit self, site_file: Str) {
   var draft = copy @state
   execution.load_site(edit draft, @site, Moment.epoch())
   @save(draft)
+  @checked.clear()
 }
 
 fn Desk.save(edit self, take draft: State) {
@@ -45,12 +48,18 @@ pub fn Desk.send(edit self, person: Str, line: Str) -> Text {
 }
 
 fn Desk.respond(edit self, person: Str, line: Str) -> Text {
+  edit checked = @checked.get_or_insert(person, Checked())
   match protocol.parse(line) {
     :quit => "BYE"
-    :query(query) => queries.run(@state, @site, query)
+    :query(query) => {
+      answer = queries.run(@state, @site, query)
+      if answer.safe_plan is some((id, version)) { checked[id] = version }
+      answer.text
+    }
     :command(command) => {
       var draft = copy @state
-      reply = commands.run(edit draft, @site, Stamp { person, at: Moment.epoch() }, command)
+      by = Stamp { person, at: Moment.epoch() }
+      reply = commands.run(edit draft, @site, by, checked, command)
       @save(draft)
       reply
     }

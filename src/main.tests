@@ -49,6 +49,7 @@ fn approve_plan() {
     _ = send("ann", line)
   }
 
+  _ = send("bob", "CHECK 1")
   expect send("bob", "APPROVE 1 2.1") == "OK plan 1 approved"
 }
 
@@ -252,7 +253,13 @@ fn approve_at_random(seed: u32) -> Set<Text> {
         position = if rng.below(3) == 0 { "OPEN" } else { "CLOSED" }
         if verdict("ann", "REPORT CHAT-A {position}").contains(" is now ") { sightings.clear() }
       }
-      14 => _ = send("ann", "START {id}")
+      14 => {
+        for line in ["START 1", "START 2", "REPORT CHAT-B OPEN", "REPORT CHAT-B CLOSED"] {
+          _ = send("ann", line)
+        }
+
+        sightings.clear()  // A trip counts as a change even if the breaker goes back.
+      }
       else => if try_next_step(id) { sightings.clear() }
     }
   }
@@ -283,7 +290,7 @@ test "the operator is told to stop, and to resume, without asking" {
     _ = send("cy", "REPORT CHAT-A OPEN")
     expect receive("ann").lines() == ["ALERT cy reported CHAT-A open", stop_alert]
 
-    _ = send("bob", "APPROVE 1 2.2")
+    for line in ["CHECK 1", "APPROVE 1 2.2"] { _ = send("bob", line) }
     expect receive("ann") == "ALERT bob has resumed plan 1. STATUS shows what to read back."
 
     _ = send("cy", "ABORT 1")
@@ -334,6 +341,7 @@ test "when two plans are started at once, only one is" {
   with_server(() => {
     approve_plan()
     for line in ["PLAN Move a feed", "ADD 2 OPEN CHAT-A"] { _ = send("cy", line) }
+    _ = send("bob", "CHECK 2")
     expect send("bob", "APPROVE 2 1.1") == "OK plan 2 approved"
 
     (first, second) =
@@ -384,7 +392,7 @@ fn ask_afresh(line: Str) -> Text {
   reply
 }
 
-// These two run many times, each with a different fault inside `simulate`: a crash, a power loss,
+// These three run many times, each with a different fault inside `simulate`: a crash, a power loss,
 // a full disk or a failed sync, at each write and sync in turn.
 test "whatever fails, a step and its breaker are recorded together, and stay so once confirmed" {
   with_server(() => {
@@ -408,6 +416,17 @@ test "whatever fails, a reported change is never on record without the suspensio
     was_saved = ask_afresh("TRACE").contains("cable CHAT-A open")
     expect ask_afresh("SHOW 1").contains("(suspended)") == was_saved
     expect was_saved or not reply.contains("OK CHAT-A is now open")
+  })
+}
+
+test "whatever fails, an APPROVE that's sent along with its CHECK isn't on record unseen" {
+  with_server(() => {
+    write_matching_plans()
+    reply = simulate(() => send("bob", "CHECK 1\nAPPROVE 1 1.1"))
+
+    was_saved = ask_afresh("SHOW 1").contains("(approved by bob)")
+    expect reply.contains("OK safe, version 1.1") or not was_saved
+    expect was_saved or not reply.contains("OK plan 1 approved")
   })
 }
 

@@ -19,10 +19,14 @@ fn is_title(text: Str) -> Bool {
 // The site as it stands. `revision` goes up whenever a breaker or the site changes.
 pub data Board { site: read Site, closed: Set<Name>, revision: Int }
 
-// Names what a CHECK showed: these steps, starting from these breaker positions.
+// Names one plan's remaining steps, starting from these breaker positions. Other plans may have the
+// same version, and it's easy to guess, so knowing it doesn't mean that someone has seen them.
 pub data Version { edits: Int, revision: Int }
 
 pub fn Version.text(self) -> Text { "{@edits}.{@revision}" }
+
+// For one connection, the version at which CHECK last showed it each plan as safe.
+pub type Checked = Map<PlanId, Version>
 
 // An approval holds only while the board is at `revision`.
 pub data Approval { by: Person, revision: Int }
@@ -112,19 +116,20 @@ fn Plan.note_edit(edit self) {
 
 // ## Approval
 
+// `named` is the version that the person sent, and `seen` is the one that CHECK last showed them.
 // Approving a suspended plan resumes it.
-pub fn Plan.approve(edit self, person: Person, board: Board, seen: Version) {
+pub fn Plan.approve(edit self, person: Person, board: Board, named: Version, seen: Version?) {
   // **Safe steps.** A plan is approved just when a second person has seen it as it is now, and
   // each step that is still to come leaves the site safe.
   spec steps = (old @steps)[old @recorded..]
-  spec is_current = seen.edits == old @edits and seen.revision == board.revision
+  spec is_current = named.edits == old @edits and named.revision == board.revision
   spec is_safe = every i in 0..steps.size {
     rehearsal.is_sound_step(board.site, board.closed, steps, i)
   }
 
   spec is_waiting = old @mode is :planning | :approved(_) | :suspended(_) and not steps.is_empty()
 
-  claim succeeds == (person != @author and is_current and is_safe and is_waiting)
+  claim succeeds == (person != @author and is_current and seen == named and is_safe and is_waiting)
   claim @steps == old @steps and @recorded == old @recorded
   claim if succeeds {
     given = Approval { by: person, revision: board.revision }
@@ -134,11 +139,14 @@ pub fn Plan.approve(edit self, person: Person, board: Board, seen: Version) {
 
   @check_is_at_rest()
   if person == @author { fail Refusal.second }
-  if seen != @version(board.revision) { fail Refusal.changed }
+  if named != @version(board.revision) { fail Refusal.changed }
   if @remaining().is_empty() { fail Refusal.empty }
   if rehearsal.first_failure(board.site, board.closed, @remaining()) is not none {
     fail Refusal.unsafe
   }
+
+  // This comes last, so that nobody is sent to CHECK a plan that they still couldn't approve.
+  if seen != named { fail Refusal.unseen }
 
   approval = Approval { by: person, revision: board.revision }
   @mode = if @mode is :suspended(operator) {

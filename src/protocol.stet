@@ -46,7 +46,7 @@ pub type Command =
   | add_step(id: PlanId, step: Step)
   | insert_step(id: PlanId, number: Int, step: Step)
   | drop_step(id: PlanId, number: Int)
-  | approve(id: PlanId, seen: Version)
+  | approve(id: PlanId, named: Version)
   | start(id: PlanId)
   | read_back(id: PlanId, words: Text)
   | done(id: PlanId, number: Int)
@@ -91,7 +91,7 @@ fn parse_arguments(verb: Verb, text: Str) -> Request? {
     (:insert, [id, at, action, breaker]) =>
       :command(:insert_step(try plan_id(id), try number(at), try step(action, breaker)))
     (:drop, [id, at]) => :command(:drop_step(try plan_id(id), try number(at)))
-    (:approve, [id, seen]) => :command(:approve(try plan_id(id), try version(seen)))
+    (:approve, [id, named]) => :command(:approve(try plan_id(id), try version(named)))
     (:start, [id]) => :command(:start(try plan_id(id)))
     (:readback, [id, _, ..]) => :command(:read_back(try plan_id(id), first_word(text).1))
     (:done, [id, at]) => :command(:done(try plan_id(id), try number(at)))

@@ -1,7 +1,7 @@
 // The commands that only read.
 import ./events { Entry }
 import ./execution
-import ./plans { Plan, PlanId }
+import ./plans { Plan, PlanId, Version }
 import ./protocol { Query, Verb }
 import ./refusal { Refusal }
 import ./reports { reply }
@@ -10,9 +10,11 @@ import ./state { State }
 
 const page_size = 100
 
-// Returns the reply.
-pub fn run(state: State, site: Site, query: Query) -> Text {
-  match query {
+// A reply. If it's from a CHECK that ends "OK safe", `safe_plan` says what it shows.
+pub data Answer { text: Text, safe_plan: (PlanId, Version)? = none }
+
+pub fn run(state: State, site: Site, query: Query) -> Answer {
+  text = match query {
     :help => reply(Verb.all.map(verb => "{verb.usage().pad_end(38)} {verb.purpose}"), "OK")
     :status => status(state, site)
     :trace => reply(reports.full_trace(site, state.closed_breakers()), "OK")
@@ -23,7 +25,7 @@ pub fn run(state: State, site: Site, query: Query) -> Text {
       reply(page.reversed().map(((id, plan)) => heading(state, id, plan)), "OK")
     }
     :show(id) => show(state, id)
-    :check(id) => check_plan(state, site, id)
+    :check(id) => return check_plan(state, site, id)
     :log(before) => log_page(state.log.all().before(before).reversed().limit(page_size).to_list())
     :history(id, before) => {
       if not state.plans.has(id) { fail Refusal.plan }
@@ -31,6 +33,8 @@ pub fn run(state: State, site: Site, query: Query) -> Text {
       log_page(entries.before(before).reversed().limit(page_size).to_list())
     }
   }
+
+  Answer { text }
 }
 
 fn log_page(latest_first: [(Int, Entry)]) -> Text {
@@ -68,16 +72,17 @@ fn show(state: State, id: PlanId) -> Text {
   reply(lines, "OK")
 }
 
-fn check_plan(state: State, site: Site, id: PlanId) -> Text {
+fn check_plan(state: State, site: Site, id: PlanId) -> Answer {
   plan = state.plan(id)
   if plan.has_ended() { fail Refusal.ended }
   if plan.remaining().is_empty() { fail Refusal.empty }
   report = reports.rehearse(site, state.closed_breakers(), plan.remaining(), plan.recorded + 1)
-  verdict = if report.failed_steps > 0 {
-    "OK UNSAFE at {report.failed_steps.with_noun("step", "steps")}"
-  } else {
-    "OK safe, version {plan.version(state.revision).text()}"
+  lines = [heading(state, id, plan)] + report.lines
+  if report.failed_steps > 0 {
+    verdict = "OK UNSAFE at {report.failed_steps.with_noun("step", "steps")}"
+    return Answer { text: reply(lines, verdict) }
   }
 
-  reply([heading(state, id, plan)] + report.lines, verdict)
+  version = plan.version(state.revision)
+  Answer { text: reply(lines, "OK safe, version {version.text()}"), safe_plan: (id, version) }
 }

@@ -11,6 +11,7 @@ pub table Refusal | advice: Str {
   changed         | "the plan or the site has changed since that version, so CHECK it again"
   empty           | "the plan has no steps still to come"
   unsafe          | "a step isn't safe, and CHECK shows why"
+  unseen          | "CHECK this plan on this console before you approve it"
   unapproved      | "the plan hasn't been approved"
   stale           | "the site has changed since the plan was approved, so it needs approving again"
   busy            | "another plan is underway"

@@ -88,6 +88,7 @@ fn Witness.act(edit self, edit rng: random.Rng) {
 // If the plan is unsafe, Ann drops a step, or else few plans would ever start.
 fn Witness.approve(edit self, person: Str, id: Int) {
   plan = @desk.state.plans.get(PlanId(id)) else panic("both plans exist")
+  _ = @desk.send(person, "CHECK {id}")
   reply = @desk.send(person, "APPROVE {id} {plan.edits}.{@desk.state.revision}")
   if reply == "ERR unsafe" { _ = @desk.send("ann", "DROP {id} {plan.recorded + 1}") }
   if reply.starts_with("OK") {

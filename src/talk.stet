@@ -10,9 +10,9 @@ import server/rules
 import ./alerts
 import ./commands
 import ./events { Stamp }
-import ./plans { Person }
+import ./plans { Checked, Person }
 import ./protocol { WrongArguments }
-import ./queries
+import ./queries { Answer }
 import ./refusal { Refusal }
 import ./sites { Site }
 import ./state { database }
@@ -24,7 +24,7 @@ pub const options: listener.Options = listener.Options { shutdown_timeout: 4s }
 pub fn handle_connection(edit connection: listener.Connection, site: Site, tokens: config.Tokens) {
   person = sign_in(edit connection, tokens) else return
   connection.idle_timeout = forever  // Switching is slow work. TCP keepalive drops a dead console.
-  var feed = alerts.Feed(database.state())
+  var feed = alerts.Feed(database.state()), checked = Checked()
   loop {
     connection.send(feed.take_news(database.state()))
     news = database.watch(state => feed.has_news(state)) catch _ { fail listener.EndReason.aborted }
@@ -32,8 +32,13 @@ pub fn handle_connection(edit connection: listener.Connection, site: Site, token
     connection.mark_idle()  // A shutdown doesn't wait for a connection that is between commands.
     line = connection.read_line_or(max_line_size, news.key, () => news.is_due()) else continue
     if line.trim().is_empty() { continue }
-    reply = respond(site, person, line) else return connection.send("BYE\n")
-    connection.send(reply)
+    answer = respond(site, person, checked, line) else return connection.send("BYE\n")
+    connection.send(answer.text)
+    if answer.safe_plan is some((id, version)) {
+      // If an APPROVE has already arrived, `send` holds this reply back until after it's saved.
+      connection.flush()
+      checked[id] = version
+    }
   }
 }
 
@@ -61,18 +66,20 @@ fn sign_in(edit connection: listener.Connection, tokens: config.Tokens) -> Perso
 }
 
 // Returns the reply, or none if the person has quit.
-fn respond(site: Site, person: Person, line: [u8]) -> Text? {
-  carry_out(site, person, protocol.parse(line)) catch e {
-    match e {
+fn respond(site: Site, person: Person, checked: Checked, line: [u8]) -> Answer? {
+  carry_out(site, person, checked, protocol.parse(line)) catch e {
+    text = match e {
       Refusal(reason) => "ERR {reason.name} {reason.advice}\n"
       WrongArguments(wrong) => "ERR usage {wrong.verb.usage()}\n"
       error.Error(failure) => failure_line(failure)
       listener.EndReason(reason) => fail reason
     }
+
+    Answer { text }
   }
 }
 
-fn carry_out(site: Site, person: Person, request: protocol.Request) -> Text? {
+fn carry_out(site: Site, person: Person, checked: Checked, request: protocol.Request) -> Answer? {
   match request {
     :quit => none
     :query(query) => {
@@ -82,7 +89,8 @@ fn carry_out(site: Site, person: Person, request: protocol.Request) -> Text? {
     }
     :command(command) => database.change(rules.no_caller(), (state, tx) => {
       if command.is_urgent() { tx.allow_when_full() }
-      commands.run(edit state, site, Stamp { person, at: tx.now }, command)
+      by = Stamp { person, at: tx.now }
+      Answer { text: commands.run(edit state, site, by, checked, command) }
     })
   }
 }
