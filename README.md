@@ -83,13 +83,16 @@ A step is **safe** if it leaves every protected rack powered, nothing above its 
 supplies joined and nothing fed backward. Lost redundancy is reported, and left to the approver.
 
 ## What's proved
-These are about the functions in supply.stet, hazards.stet, rehearsal.stet and plans.stet, for any
-site and any breaker positions that they're given.
+These are about the functions in supply.stet, hazards.stet, rehearsal.stet, plans.stet, queries.stet
+and commands.stet, for any site, breaker positions and record of CHECKs that they're given.
 - The sources give exactly what the powered racks draw. What goes into each unit is what its racks
   take and what it passes on. A rack's live feeds share its whole draw evenly, to within a watt.
 - A unit counts as live only if closed cables lead to it from a source.
-- A plan is approved just when it's waiting for that, the approver isn't its author and names its
-  current version, and each remaining step moves a real breaker and is safe.
+- A plan is approved just when it's waiting for that, the approver isn't its author, they name its
+  current version and have checked that plan at that version, and each remaining step moves a real
+  breaker and is safe.
+- A CHECK counts just when the plan hasn't ended, and has remaining steps that all pass that test. It
+  counts only for the plan that it names, at its current version, and no other query counts.
 - Only its author can edit a plan. An edit voids the approval, and leaves the recorded steps alone.
 - A plan starts only with an approval for the site's current revision, which counts its changes.
 - A go-ahead goes only to the operator, for words that equal the instruction. A step is recorded
@@ -101,6 +104,7 @@ step.
 
 **Only tested.** Reading the site file, the redundancy report, the wording of instructions and
 replies, sign-in, alerts, that each command gives those functions the right person and positions,
+that a CHECK lists every remaining step, that it's remembered once sent and only by its connection,
 that DONE moves the right breaker, and that what was confirmed survives a crash. Loads and verdicts
 are also compared with a separate, plain model on random sites. On a site of 10,000 racks, a CHECK of
 500 steps takes about half a second.

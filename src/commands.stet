@@ -12,6 +12,13 @@ import ./state { State }
 
 // Returns the reply.
 pub fn run(edit state: State, site: Site, by: Stamp, checked: Checked, command: Command) -> Text {
+  // **Seen first.** A plan is approved or resumed only if this connection has checked that very
+  // plan, since its last edit and the site's last change.
+  claim if succeeds and command is :approve(id, _) {
+    (old state).plans.get(id) is some(plan)
+      and checked.get(id) == Version { edits: plan.edits, revision: (old state).revision }
+  }
+
   person = by.person
   match command {
     :new_plan(title) => {

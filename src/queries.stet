@@ -4,6 +4,7 @@ import ./execution
 import ./plans { Plan, PlanId, Version }
 import ./protocol { Query, Verb }
 import ./refusal { Refusal }
+import ./rehearsal
 import ./reports { reply }
 import ./sites { Site }
 import ./state { State }
@@ -14,6 +15,24 @@ const page_size = 100
 pub data Answer { text: Text, safe_plan: (PlanId, Version)? = none }
 
 pub fn run(state: State, site: Site, query: Query) -> Answer {
+  // Only a CHECK counts as seeing a plan, and only the plan that it names, as it is now.
+  claim if succeeds and result.safe_plan is some((id, version)) {
+    query == :check(id)
+      and state.plans.get(id) is some(plan)
+      and version == Version { edits: plan.edits, revision: state.revision }
+  }
+
+  // It counts just when the remaining steps are safe, by the test that APPROVE uses.
+  claim if query is :check(id) and state.plans.get(id) is some(plan) {
+    steps = plan.steps[plan.recorded..]
+    is_safe = every i in 0..steps.size {
+      rehearsal.is_sound_step(site, state.closed_breakers(), steps, i)
+    }
+
+    (succeeds and result.safe_plan is not none)
+      == (is_safe and not steps.is_empty() and not plan.has_ended())
+  }
+
   text = match query {
     :help => reply(Verb.all.map(verb => "{verb.usage().pad_end(38)} {verb.purpose}"), "OK")
     :status => status(state, site)

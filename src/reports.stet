@@ -37,9 +37,16 @@ pub data Rehearsal { lines: List<Text>, failed_steps: Size }
 
 // Says what each step would do, starting with these breakers closed.
 pub fn rehearse(site: Site, start: Set<Name>, steps: [Step], first_number: Int) -> Rehearsal {
+  claim (result.failed_steps == 0)
+    == every i in 0..steps.size { rehearsal.is_sound_step(site, start, steps, i) }
+
   var lines = List<Text>(), failed_steps = 0
   var closed = copy start, flow = supply.trace(site, start)
   for index, step in steps {
+    invariant identical(closed, rehearsal.closed_after(start, steps[..index]))
+    invariant (failed_steps == 0)
+      == every i in 0..index { rehearsal.is_sound_step(site, start, steps, i) }
+
     outcome = rehearsal.try_step(site, edit closed, step)
     if not outcome.passes() { failed_steps += 1 }
     lines.push(step.numbered(first_number + index))
