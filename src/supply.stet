@@ -213,6 +213,7 @@ fn add_up(branches: [Branch], source_count: Size, tapped: [Int]) -> List<Int> {
 
   var loads = copy tapped
   for at in reverse source_count..branches.size {
+    // Each unit hands its load to an earlier one, so those still to be visited hold the whole draw.
     invariant loads.size == tapped.size and loads[..at].sum() == tapped.sum()
     invariant every i, load in loads { load == tapped[i] + passed_on(branches, loads, i, at) }
 
