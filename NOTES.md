@@ -1,14 +1,7 @@
 # Notes
 
 ## Open questions
-- **Make-before-break transfers.** The model can't say how current divides between two paths, so a
-  step that joins two supplies or closes a ring is a hazard, and can't be approved. That rules out
-  moving a protected rack that has only one feed. Does the site need closed transitions?
-- **Restoring after a fault.** The spec allows no approved step to leave a protected rack unpowered.
-  So once one is dark, a plan can only be approved if its first step restores it. A longer
-  restoration has to be done outside a plan, and reported. Should there be an emergency mode?
-- **Who checks a suspended plan again?** The spec doesn't say. Here it takes a new approval by a
-  second person, since the remaining steps may now cost redundancy that the approver never saw.
+None.
 
 ## Rules that must always hold
 1. No approved step leaves a protected rack unpowered, or a cable above its rating.
@@ -24,6 +17,12 @@
    nothing has changed since.
 
 ## Other rules
+The owner has settled the first three.
+- Joining two supplies or closing a ring is a hazard, so a make-before-break transfer can't be
+  approved.
+- There's no emergency mode. No approved step leaves a protected rack dark, even one that was dark
+  before. A restoration that takes more than one step is done outside a plan, and reported.
+- A suspended plan needs a new approval by someone other than its author.
 - Two live feeds take half of a rack's draw each, and the first listed takes an odd watt. Units have
   no losses or batteries, so a UPS with no input is dead.
 - A load may equal its rating. Sources and units are held to their ratings, as cables are.
