@@ -92,6 +92,7 @@ def approve(bob):
     assert report[-2] == f"    racks take {total} W, and sources give {total} W"
     assert "    and 9990 more racks lose redundancy" in report
     version = report[-1].removeprefix("OK safe, version ")
+    assert Console("bob").ask(f"APPROVE 1 {version}")[-1].startswith("ERR unseen")
     assert timed("APPROVE", lambda: bob.ask(f"APPROVE 1 {version}"))[-1].startswith("OK")
 
 
