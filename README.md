@@ -90,9 +90,9 @@ and commands.stet, for any site, breaker positions and record of CHECKs that the
 - A unit counts as live only if closed cables lead to it from a source.
 - A plan is approved just when it's waiting for that, the approver isn't its author, they name its
   current version and have checked that plan at that version, and each remaining step moves a real
-  breaker and is safe.
-- A CHECK counts just when the plan hasn't ended, and has remaining steps that all pass that test. It
-  counts only for the plan that it names, at its current version, and no other query counts.
+  breaker and is safe. That the APPROVE command adds no refusal of its own is only tested.
+- A CHECK counts just when the plan hasn't ended, has steps remaining, and each moves a real breaker
+  and is safe. It counts only for that plan at its current version, and no other query counts.
 - Only its author can edit a plan. An edit voids the approval, and leaves the recorded steps alone.
 - A plan starts only with an approval for the site's current revision, which counts its changes.
 - A go-ahead goes only to the operator, for words that equal the instruction. A step is recorded
