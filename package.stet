@@ -5,3 +5,4 @@ limits src/main.stet
   may listen on $--listen
   may edit $--data, data
   may read $--site, $BACKUP_SENT
+  nobody may use saved_state.Tx.skip_proof

@@ -34,29 +34,62 @@ pub const database = saved_state.Database<State>.new()
 pub fn State.new() -> State { State {} }
 
 pub State is saved_state.Stored {
-  // This runs after every change, and nothing is saved if a rule is broken.
+  // This runs after every change, and nothing is saved if a rule is broken. That would refuse the
+  // REPORT of a real trip, so each rule is also proved never to be.
   fn rules(before: State, after: State, edit tx: saved_state.Tx) {
     is_same_site = after.site_digest == before.site_digest
       and after.breakers.all_changes(before.breakers, (_, was, now) => was == now)
-    tx.guard_rule(
+    kept_revision = tx.keeps_rule(
       "the revision goes up if a breaker or the site changes, and never goes down",
       after.revision > before.revision or (after.revision == before.revision and is_same_site),
     )
+    proved require kept_revision
 
-    tx.guard_rule("a plan is executed only while its approval is current", after.is_run_current())
+    past_is_kept = after.plans.all_changes(before.plans, (_, was, now) => keeps_past(was, now))
+    kept_past = tx.keeps_rule("recorded steps and ended plans never change", past_is_kept)
+    proved require kept_past
+
+    log_is_kept = after.log.all_old_rows(before.log, _ => false)
+    kept_log = tx.keeps_rule("the log is never rewritten", log_is_kept)
+    proved require kept_log
+
+    is_run_current = after.is_run_current()
+    tx.guard_rule("a plan is executed only while its approval is current", is_run_current)
 
     is_underway_known = after.plans.all_changes(
       before.plans,
       (id, _, now) => (now is some(plan) and plan.is_underway()) == (after.underway == id),
     )
-    tx.guard_rule("only one plan is underway", is_underway_known and after.keeps_underway(before))
+    is_one_underway = is_underway_known and after.keeps_underway(before)
+    tx.guard_rule("only one plan is underway", is_one_underway)
 
-    past_is_kept = after.plans.all_changes(before.plans, (_, was, now) => keeps_past(was, now))
-    tx.guard_rule("recorded steps and ended plans never change", past_is_kept)
-
-    tx.guard_rule("the log is never rewritten", after.log.all_old_rows(before.log, _ => false))
+    // Those two depend on plans that the change doesn't read. Only tests skip the proof.
+    if not tx.skips_proof {
+      proved require if before.is_valid() { is_run_current and is_one_underway }
+      proved require if before.is_valid() { after.is_valid() }
+    }
   }
 }
+
+// A new server starts out like this, and every change keeps it so.
+pub spec fn State.is_valid(self) -> Bool {
+  (if @underway is some(id) { @plans.row(id) is not none }) and every id: PlanId {
+    if @plans.row(id) is some(plan) { fits(plan, @underway == id, @revision) }
+  }
+}
+
+// `underway` names just the plan that's being executed or is suspended. One that's being executed
+// has an approval for the site as it is now, and no approval is for a revision that's yet to come.
+spec fn fits(plan: Plan, is_underway: Bool, revision: Int) -> Bool {
+  match plan.mode {
+    :executing(run) => is_underway and run.approval.revision == revision
+    :suspended(_) => is_underway
+    :approved(approval) => not is_underway and approval.revision <= revision
+    :planning | :completed | :aborted => not is_underway
+  }
+}
+
+pub proof fn new_state_is_valid() { claim State.new().is_valid() }
 
 fn State.is_run_current(self) -> Bool {
   id = @underway else return true
