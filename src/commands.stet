@@ -19,6 +19,36 @@ pub fn run(edit state: State, site: Site, by: Stamp, checked: Checked, command: 
       and checked.get(id) == Version { edits: plan.edits, revision: (old state).revision }
   }
 
+  // **One step, one breaker.** Whatever the command, a step is recorded only if it's the next and
+  // has the go-ahead. The record then has that step's breaker moved, and no other.
+  claim if succeeds {
+    every id: PlanId {
+      if state.recorded(id) != (old state).recorded(id) {
+        state.recorded(id) == (old state).recorded(id) + 1
+          and (old state).go_ahead(id) is some(step)
+          and state.has_moved_only(old state, step.breaker, step.position)
+      }
+    }
+  }
+
+  // Otherwise only a REPORT moves a breaker.
+  claim if succeeds and command is not :report(_, _) {
+    state.has_moved_nothing(old state)
+      or (command is :done(id, number)
+        and state.recorded(id) == number
+        and (old state).recorded(id) == number - 1)
+  }
+
+  // The operator's DONE is accepted for the step that has the go-ahead.
+  claim if (old state).is_valid()
+      and command is :done(id, number)
+      and (old state).plans.row(id)?.mode is some(:executing(run))
+      and run.is_read_back
+      and run.operator == by.person
+      and number == (old state).recorded(id) + 1 {
+    succeeds and state.recorded(id) == number
+  }
+
   person = by.person
   match command {
     :new_plan(title) => {

@@ -95,6 +95,11 @@ pub fn report(edit state: State, site: Site, by: Stamp, breaker: Name, position:
 
 // Takes up a new or edited site file, as the server starts.
 pub fn load_site(edit state: State, site: Site, now: Moment) {
+  // A breaker that's already known stays where it is, and a new one starts where the file says.
+  claim every name: Name {
+    state.position(name) == ((old state).position(name) else site.breakers.get(name))
+  }
+
   by = Stamp { person: "(server)", at: now }
   state.load_site(site)
   state.add_to_log(by, none, :site_loaded(site.digest))

@@ -4,7 +4,7 @@ import server/store
 import ./events { Entry, Event, Stamp }
 import ./plans { Board, Plan, PlanId }
 import ./refusal { Refusal }
-import ./rehearsal
+import ./rehearsal { Step }
 import ./sites { Name, Position, Site }
 
 pub data LogIndexes { plan: store.Index<PlanId> }
@@ -119,11 +119,34 @@ pub fn State.add_to_log(edit self, by: Stamp, plan: PlanId?, event: Event) {
 
 // ## Breakers
 
+// Where the record has a breaker.
+pub spec fn State.position(self, breaker: Name) -> Position? { @breakers.row(breaker) }
+
+// The record differs from `before` in this breaker's position, and in no other's.
+pub spec fn State.has_moved_only(self, before: State, breaker: Name, position: Position) -> Bool {
+  every name: Name {
+    @position(name) == if name == breaker { position } else { before.position(name) }
+  }
+}
+
+pub spec fn State.has_moved_nothing(self, before: State) -> Bool {
+  every name: Name { @position(name) == before.position(name) }
+}
+
 pub fn State.has_site(self, site: Site) -> Bool { @site_digest == site.digest }
 
 // Takes up a new or edited site. The breakers that are already known stay where they are.
 pub fn State.load_site(edit self, site: Site) {
+  claim every name: Name {
+    @position(name) == ((old self).position(name) else site.breakers.get(name))
+  }
+
   for name, position in site.breakers {
+    invariant every other: Name {
+      loaded = if _rest.has(other) { none } else { site.breakers.get(other) }
+      @position(other) == ((old self).position(other) else loaded)
+    }
+
     if not @breakers.has(name) { @breakers.insert(name, position) }
   }
 
@@ -141,6 +164,8 @@ pub fn State.move_breaker(edit self, breaker: Name, position: Position) {
 }
 
 pub fn State.closed_breakers(self) -> Set<Name> {
+  claim every name: Name { result.has(name) == (@position(name) == :closed) }
+
   var closed = Set<Name>()
   for row in @breakers.all() {
     if row.value() is :closed { closed.add(row.key()) }
@@ -156,6 +181,18 @@ pub fn State.board(self, site: Site) -> Board {
 }
 
 // ## Plans
+
+pub spec fn State.recorded(self, id: PlanId) -> Int { @plans.row(id)?.recorded else 0 }
+
+// The step of this plan that its operator may now carry out.
+pub spec fn State.go_ahead(self, id: PlanId) -> Step? {
+  plan = try @plans.row(id)
+  if plan.mode is :executing(run) and run.is_read_back {
+    plan.steps.get(plan.recorded)
+  } else {
+    none
+  }
+}
 
 // Plans are numbered from 1, so that people can say the numbers aloud.
 pub fn State.add_plan(edit self, take plan: Plan) -> PlanId {
