@@ -49,6 +49,34 @@ pub fn run(edit state: State, site: Site, by: Stamp, checked: Checked, command: 
     succeeds and state.recorded(id) == number
   }
 
+  // **Every trip is recorded.** A REPORT of a real breaker is accepted, whatever is underway.
+  claim if (old state).is_valid() and command is :report(breaker, position) {
+    succeeds == site.breakers.has(breaker)
+      and (if succeeds { state.has_moved_only(old state, breaker, position) })
+  }
+
+  // **Stop on a surprise.** If a breaker moves, and that wasn't a step with the go-ahead, no plan
+  // is left executing. The one that was is suspended.
+  claim if succeeds and (old state).is_valid() and command is :report(breaker, position) {
+    every id: PlanId {
+      if (old state).is_executing(id) and (old state).position(breaker) != position {
+        if (old state).go_ahead(id) == Step { breaker, position } {
+          state.recorded(id) == (old state).recorded(id) + 1
+        } else {
+          state.is_suspended(id)
+        }
+      }
+    }
+  }
+
+  // It stays suspended until it's approved again, or aborted.
+  claim every id: PlanId {
+    if succeeds and (old state).is_suspended(id) and not state.is_suspended(id) {
+      (command is :approve(named, _) and named == id)
+        or (command == :abort(id) and not state.is_executing(id))
+    }
+  }
+
   person = by.person
   match command {
     :new_plan(title) => {

@@ -100,6 +100,13 @@ pub fn load_site(edit state: State, site: Site, now: Moment) {
     state.position(name) == ((old state).position(name) else site.breakers.get(name))
   }
 
+  // An edited site is an unexpected change.
+  claim every id: PlanId {
+    if (old state).is_valid() and ((old state).is_executing(id) or (old state).is_suspended(id)) {
+      state.is_suspended(id)
+    }
+  }
+
   by = Stamp { person: "(server)", at: now }
   state.load_site(site)
   state.add_to_log(by, none, :site_loaded(site.digest))

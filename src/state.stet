@@ -184,6 +184,14 @@ pub fn State.board(self, site: Site) -> Board {
 
 pub spec fn State.recorded(self, id: PlanId) -> Int { @plans.row(id)?.recorded else 0 }
 
+pub spec fn State.is_executing(self, id: PlanId) -> Bool {
+  @plans.row(id)?.mode is some(:executing(_))
+}
+
+pub spec fn State.is_suspended(self, id: PlanId) -> Bool {
+  @plans.row(id)?.mode is some(:suspended(_))
+}
+
 // The step of this plan that its operator may now carry out.
 pub spec fn State.go_ahead(self, id: PlanId) -> Step? {
   plan = try @plans.row(id)
