@@ -12,11 +12,40 @@ import ./state { State }
 
 // Returns the reply.
 pub fn run(edit state: State, site: Site, by: Stamp, checked: Checked, command: Command) -> Text {
+  // The proofs in `State.rules` rest on this.
+  claim if succeeds and (old state).is_valid() { state.is_valid() }
+
   // **Seen first.** A plan is approved or resumed only if this connection has checked that very
   // plan, since its last edit and the site's last change.
   claim if succeeds and command is :approve(id, _) {
     (old state).plans.get(id) is some(plan)
       and checked.get(id) == Version { edits: plan.edits, revision: (old state).revision }
+  }
+
+  // **Exact words.** A plan gets a go-ahead only from its operator's read-back of its next step.
+  claim every id: PlanId {
+    if succeeds
+        and state.go_ahead(id) is not none
+        and state.go_ahead(id) != (old state).go_ahead(id) {
+      is_exact_read_back(old state, by.person, command, id)
+    }
+  }
+
+  // Only that is answered "go ahead", and the reply names the step that was read back.
+  claim if succeeds and result.starts_with("OK go ahead") {
+    command is :read_back(id, _)
+      and is_exact_read_back(old state, by.person, command, id)
+      and state.go_ahead(id) is some(step)
+      and is_go_ahead_for(result, id, state.recorded(id) + 1, step)
+  }
+
+  // Any other words get an error, and withdraw an earlier go-ahead.
+  claim if succeeds and command is :read_back(id, _) {
+    if is_exact_read_back(old state, by.person, command, id) {
+      result.starts_with("OK go ahead")
+    } else {
+      result.starts_with("ERR mismatch") and state.go_ahead(id) is none
+    }
   }
 
   // **One step, one breaker.** Whatever the command, a step is recorded only if it's the next and
@@ -131,4 +160,22 @@ fn approve(
 
   state.add_to_log(by, id, :resumed)
   reply([], "OK plan {id} approved and resumed")
+}
+
+// ## Terms for the claims
+
+spec fn is_exact_read_back(state: State, person: Person, command: Command, id: PlanId) -> Bool {
+  command is :read_back(named, words)
+    and named == id
+    and state.plans.row(id) is some(plan)
+    and plan.mode is :executing(run)
+    and run.operator == person
+    and plan.names_next_step(words)
+}
+
+spec fn is_go_ahead_for(text: [u8], id: PlanId, number: Int, step: Step) -> Bool {
+  match step.position {
+    :open => text == "OK go ahead: OPEN {step.breaker}, and then send DONE {id} {number}\n"
+    :closed => text == "OK go ahead: CLOSE {step.breaker}, and then send DONE {id} {number}\n"
+  }
 }

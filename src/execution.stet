@@ -39,7 +39,7 @@ pub fn read_back(edit state: State, site: Site, by: Stamp, id: PlanId, words: St
 
   step = plan.steps[plan.recorded]
   state.add_to_log(by, id, :read_back(number, step))
-  reply([], "OK go ahead: {step.text()}, and then send DONE {id} {number}")
+  "OK go ahead: {step.text()}, and then send DONE {id} {number}\n"
 }
 
 // An operator who missed the reply can safely send this again.

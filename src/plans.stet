@@ -175,7 +175,20 @@ pub fn Plan.start(edit self, operator: Person, revision: Int) {
 
 // The words that have to be read back. They include the number, so a read-back of an earlier step
 // on the same breaker won't do.
-pub fn Plan.instruction(self) -> Text { @steps[@recorded].numbered(@recorded + 1) }
+pub fn Plan.instruction(self) -> Text {
+  claim @names_next_step(result)
+
+  @steps[@recorded].numbered(@recorded + 1)
+}
+
+// This spells the words out again, so that a slip in `instruction` can't change the claims too.
+pub spec fn Plan.names_next_step(self, words: [u8]) -> Bool {
+  step = @steps.get(@recorded) else return false
+  match step.position {
+    :open => words == "STEP {@recorded + 1} OPEN {step.breaker}"
+    :closed => words == "STEP {@recorded + 1} CLOSE {step.breaker}"
+  }
+}
 
 // Returns whether the operator may go ahead. Wrong words withdraw an earlier go-ahead.
 pub fn Plan.read_back(edit self, person: Person, board: Board, words: Str) -> Bool {
@@ -184,7 +197,7 @@ pub fn Plan.read_back(edit self, person: Person, board: Board, words: Str) -> Bo
     old @mode is :executing(run)
       and run.operator == person
       and run.approval.revision == board.revision
-      and result == (words == old @instruction())
+      and result == (old self).names_next_step(words)
       and @mode == :executing(Run { ..run, is_read_back: result })
   }
 

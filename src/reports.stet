@@ -10,6 +10,10 @@ const max_listed = 10
 
 // A reply is any number of indented lines, and then one that begins with OK or ERR.
 pub fn reply(details: [Text], last_line: Str) -> Text {
+  // Only `execution.read_back` may say this, and it writes that reply itself.
+  proved require not last_line.starts_with("OK go ahead")
+  claim if details.is_empty() { result == last_line + "\n" } else { result.starts_with("  ") }
+
   var text = ""
   for line in details { text.add("  {line}\n") }
   text + last_line + "\n"
