@@ -2,11 +2,11 @@
 // is refused.
 import ./events { Stamp }
 import ./execution
-import ./plans { Checked, Person, Plan, PlanId, Version }
+import ./plans { Approval, Checked, Person, Plan, PlanId, Version }
 import ./protocol { Command }
 import ./refusal { Refusal }
 import ./rehearsal { Step }
-import ./reports { reply }
+import ./reports { reply, says_go_ahead }
 import ./sites { Site }
 import ./state { State }
 
@@ -22,6 +22,25 @@ pub fn run(edit state: State, site: Site, by: Stamp, checked: Checked, command: 
       and checked.get(id) == Version { edits: plan.edits, revision: (old state).revision }
   }
 
+  // **Approvable.** APPROVE is accepted just when a second person names the version that they've
+  // checked, and the plan is safe and waiting. It adds no refusal of its own, even if another plan
+  // is underway.
+  claim if (old state).is_valid() and command is :approve(id, named) {
+    succeeds
+      == ((old state).plans.row(id) is some(plan)
+        and plan.is_approvable(by.person, (old state).board(site), named, checked.get(id)))
+  }
+
+  // The plan is then approved, or resumed if it was suspended.
+  claim if succeeds and command is :approve(id, _) {
+    given = Approval { by: by.person, revision: state.revision }
+    match state.plans.row(id)?.mode {
+      some(:approved(approval)) => approval == given and not (old state).is_suspended(id)
+      some(:executing(run)) => run.approval == given and (old state).is_suspended(id)
+      else => false
+    }
+  }
+
   // **Exact words.** A plan gets a go-ahead only from its operator's read-back of its next step.
   claim every id: PlanId {
     if succeeds
@@ -32,7 +51,7 @@ pub fn run(edit state: State, site: Site, by: Stamp, checked: Checked, command: 
   }
 
   // Only that is answered "go ahead", and the reply names the step that was read back.
-  claim if succeeds and result.starts_with("OK go ahead") {
+  claim if succeeds and says_go_ahead(result) {
     command is :read_back(id, _)
       and is_exact_read_back(old state, by.person, command, id)
       and state.go_ahead(id) is some(step)
@@ -42,7 +61,7 @@ pub fn run(edit state: State, site: Site, by: Stamp, checked: Checked, command: 
   // Any other words get an error, and withdraw an earlier go-ahead.
   claim if succeeds and command is :read_back(id, _) {
     if is_exact_read_back(old state, by.person, command, id) {
-      result.starts_with("OK go ahead")
+      says_go_ahead(result)
     } else {
       result.starts_with("ERR mismatch") and state.go_ahead(id) is none
     }
@@ -138,6 +157,8 @@ fn insert_step(
   number: Int,
   step: Step,
 ) -> Text {
+  claim if succeeds { not says_go_ahead(result) }
+
   if not site.breakers.has(step.breaker) { fail Refusal.breaker }
   state.edit_plan(id, plan => plan.insert_step(person, number, step))
 
@@ -153,6 +174,8 @@ fn approve(
   id: PlanId,
   named: Version,
 ) -> Text {
+  claim if succeeds { not says_go_ahead(result) }
+
   board = state.board(site)
   state.edit_plan(id, plan => plan.approve(by.person, board, named, checked.get(id)))
   state.add_to_log(by, id, :approved(named))

@@ -3,7 +3,7 @@ import ./events { Stamp }
 import ./plans { Person, Plan, PlanId }
 import ./refusal { Refusal }
 import ./rehearsal { Step }
-import ./reports { reply }
+import ./reports { reply, says_go_ahead }
 import ./sites { Name, Position, Site }
 import ./state { State }
 
@@ -20,6 +20,8 @@ pub fn prompt(id: PlanId, plan: Plan) -> Text {
 }
 
 pub fn start(edit state: State, by: Stamp, id: PlanId) -> Text {
+  claim if succeeds { not says_go_ahead(result) }
+
   revision = state.revision
   state.edit_plan(id, plan => plan.start(by.person, revision))
   state.add_to_log(by, id, :started)
@@ -44,6 +46,8 @@ pub fn read_back(edit state: State, site: Site, by: Stamp, id: PlanId, words: St
 
 // An operator who missed the reply can safely send this again.
 pub fn done(edit state: State, by: Stamp, id: PlanId, number: Int) -> Text {
+  claim if succeeds { not says_go_ahead(result) }
+
   if 1 <= number <= state.plan(id).recorded {
     return reply(["step {number} was already recorded"], "OK {prompt(id, state.plan(id))}")
   }
@@ -62,6 +66,8 @@ fn record(edit state: State, by: Stamp, id: PlanId, operator: Person, number: In
 }
 
 pub fn abort(edit state: State, by: Stamp, id: PlanId) -> Text {
+  claim if succeeds { not says_go_ahead(result) }
+
   was_underway = state.underway == id
   state.edit_plan(id, plan => plan.abort())
   state.add_to_log(by, id, :aborted(was_underway))
@@ -72,6 +78,8 @@ pub fn abort(edit state: State, by: Stamp, id: PlanId) -> Text {
 
 // A report says what has already happened, so it's recorded however unsafe that is.
 pub fn report(edit state: State, site: Site, by: Stamp, breaker: Name, position: Position) -> Text {
+  claim if succeeds { not says_go_ahead(result) }
+
   if not site.breakers.has(breaker) { fail Refusal.breaker }
   if state.is_at(breaker, position) { return reply([], "OK {breaker} was already {position.name}") }
 

@@ -116,20 +116,26 @@ fn Plan.note_edit(edit self) {
 
 // ## Approval
 
+// **Safe steps.** A plan is approved just when a second person has seen it as it is now, and each
+// step that is still to come leaves the site safe.
+pub spec fn Plan.is_approvable(
+  self,
+  person: Person,
+  board: Board,
+  named: Version,
+  seen: Version?,
+) -> Bool {
+  steps = @steps[@recorded..]
+  is_current = named.edits == @edits and named.revision == board.revision
+  is_safe = every i in 0..steps.size { rehearsal.is_sound_step(board.site, board.closed, steps, i) }
+  is_waiting = @mode is :planning | :approved(_) | :suspended(_) and not steps.is_empty()
+  person != @author and is_current and seen == named and is_safe and is_waiting
+}
+
 // `named` is the version that the person sent, and `seen` is the one that CHECK last showed them.
 // Approving a suspended plan resumes it.
 pub fn Plan.approve(edit self, person: Person, board: Board, named: Version, seen: Version?) {
-  // **Safe steps.** A plan is approved just when a second person has seen it as it is now, and
-  // each step that is still to come leaves the site safe.
-  spec steps = (old @steps)[old @recorded..]
-  spec is_current = named.edits == old @edits and named.revision == board.revision
-  spec is_safe = every i in 0..steps.size {
-    rehearsal.is_sound_step(board.site, board.closed, steps, i)
-  }
-
-  spec is_waiting = old @mode is :planning | :approved(_) | :suspended(_) and not steps.is_empty()
-
-  claim succeeds == (person != @author and is_current and seen == named and is_safe and is_waiting)
+  claim succeeds == (old self).is_approvable(person, board, named, seen)
   claim @steps == old @steps and @recorded == old @recorded
   claim if succeeds {
     given = Approval { by: person, revision: board.revision }

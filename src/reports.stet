@@ -8,11 +8,14 @@ import ./supply { Flow, Tap }
 // One step can affect thousands of racks, so a summary lists only this many things of a kind.
 const max_listed = 10
 
+pub spec fn says_go_ahead(text: [u8]) -> Bool { text.starts_with("OK go ahead") }
+
 // A reply is any number of indented lines, and then one that begins with OK or ERR.
 pub fn reply(details: [Text], last_line: Str) -> Text {
   // Only `execution.read_back` may say this, and it writes that reply itself.
-  proved require not last_line.starts_with("OK go ahead")
-  claim if details.is_empty() { result == last_line + "\n" } else { result.starts_with("  ") }
+  proved require not says_go_ahead(last_line)
+  claim not says_go_ahead(result)
+  claim if details.is_empty() { result == last_line + "\n" }
 
   var text = ""
   for line in details { text.add("  {line}\n") }

@@ -176,6 +176,8 @@ pub fn State.closed_breakers(self) -> Set<Name> {
 
 pub fn State.board(self, site: Site) -> Board {
   from site
+  claim identical(result.site, site) and result.revision == @revision
+  claim identical(result.closed, @closed_breakers())
 
   Board { site, closed: @closed_breakers(), revision: @revision }
 }
