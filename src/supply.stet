@@ -34,7 +34,7 @@ pub fn trace(site: Site, closed: Set<Name>) -> Flow {
   claim result.loads[..site.source_count].sum() == result.racks.sum(rack => rack.watts())
 
   // A unit counts as live only if closed cables lead to it from a source.
-  claim is_rooted(site, closed, result.tree)
+  claim is_rooted(site, site.cables.map(cable => closed.has(cable.breaker)), result.tree)
 
   // A rack's feeds take its whole draw if either is live, and a dead one takes nothing.
   claim result.racks.size == site.racks.size
@@ -45,32 +45,38 @@ pub fn trace(site: Site, closed: Set<Name>) -> Flow {
     load == taken_by_racks(result.racks, at) + passed_on(result.tree.branches, result.loads, at, 0)
   }
 
-  tree = grow_tree(site, closed)
+  tree = grow_tree(site, site.cables.map(cable => closed.has(cable.breaker)))
   racks = site.racks.map(rack => tree.supply_rack(closed, rack))
   loads = add_up(tree.branches, site.source_count, tapped_loads(racks, tree.branches.size))
   Flow { tree, racks, loads }
 }
 
+// A trace depends on which breakers are closed, and not on the order in which they were.
+pub proof fn order_is_ignored(site: Site, a: Set<Name>, b: Set<Name>) {
+  require every name: Name { a.has(name) == b.has(name) }
+  claim if trace(site, a) returns first and trace(site, b) returns second { first == second }
+}
+
 // ## Terms for the claims
 
-spec fn is_rooted(site: Site, closed: Set<Name>, tree: Tree) -> Bool {
+spec fn is_rooted(site: Site, is_closed: [Bool], tree: Tree) -> Bool {
   tree.branch_of.size == site.units.size
     and site.source_count <= tree.branches.size
     and (every unit, place in tree.branch_of {
       if place is some(at) { at < tree.branches.size and tree.branches[at].unit == unit }
     })
-    and (every at in 0..tree.branches.size { is_attached(site, closed, tree.branches, at) })
+    and (every at in 0..tree.branches.size { is_attached(site, is_closed, tree.branches, at) })
 }
 
 // The branch is a source, or a closed cable joins it to an earlier branch that has the same source.
-spec fn is_attached(site: Site, closed: Set<Name>, branches: [Branch], at: Int) -> Bool {
+spec fn is_attached(site: Site, is_closed: [Bool], branches: [Branch], at: Int) -> Bool {
   branch = branches.get(at) else return false
   feeder =
     branch.feeder else return at < site.source_count and branch.unit == at and branch.source == at
   cable = site.cables.get(feeder.cable) else return false
   if not (site.source_count <= at and feeder.parent < at) { return false }
   parent = branches[feeder.parent]
-  closed.has(cable.breaker)
+  is_closed.get(feeder.cable) == true
     and branch.source == parent.source
     and ((cable.from == parent.unit and cable.to == branch.unit)
       or (cable.to == parent.unit and cable.from == branch.unit))
@@ -136,9 +142,10 @@ spec fn parents_come_first(branches: [Branch], source_count: Int) -> Bool {
 
 // ## What is live
 
-// A closed cable conducts both ways, whichever way it's meant to.
-fn grow_tree(site: Site, closed: Set<Name>) -> Tree {
-  claim is_rooted(site, closed, result)
+// A closed cable conducts both ways, whichever way it's meant to. `is_closed` has an item for
+// each of the site's cables.
+fn grow_tree(site: Site, is_closed: [Bool]) -> Tree {
+  claim is_rooted(site, is_closed, result)
 
   var branches =
     List.filled_by(site.source_count, unit => Branch { unit, source: unit, feeder: none })
@@ -146,13 +153,13 @@ fn grow_tree(site: Site, closed: Set<Name>) -> Tree {
     List.filled_by(site.units.size, unit => if unit < site.source_count { unit } else { none })
   var parent = 0
   while parent < branches.size {
-    invariant is_rooted(site, closed, Tree { branches, branch_of })
+    invariant is_rooted(site, is_closed, Tree { branches, branch_of })
 
     Branch { unit, source, .. } = branches[parent]
     for index in site.cables_at[unit] {
       cable = site.cables[index]
       far_end = other_end(cable, unit) else panic("cables_at has only the unit's own cables")
-      if branch_of[far_end] is none and closed.has(cable.breaker) {
+      if branch_of[far_end] is none and is_closed[index] {
         branch_of[far_end] = branches.size
         branches.push(Branch { unit: far_end, source, feeder: Feeder { cable: index, parent } })
       }
