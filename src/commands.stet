@@ -7,6 +7,7 @@ import ./protocol { Command }
 import ./refusal { Refusal }
 import ./rehearsal { Step }
 import ./reports { reply, says_go_ahead }
+import ./safety
 import ./sites { Site }
 import ./state { State }
 
@@ -14,6 +15,10 @@ import ./state { State }
 pub fn run(edit state: State, site: Site, by: Stamp, checked: Checked, command: Command) -> Text {
   // The proofs in `State.rules` rest on this.
   claim if succeeds and (old state).is_valid() { state.is_valid() }
+
+  // **No harm on record.** Every current approval stays safe for the positions on record, and a
+  // step that's recorded leaves those with no hazards.
+  claim if succeeds { state.keeps_safe(old state, site) }
 
   // **Seen first.** A plan is approved or resumed only if this connection has checked that very
   // plan, since its last edit and the site's last change.
@@ -103,8 +108,8 @@ pub fn run(edit state: State, site: Site, by: Stamp, checked: Checked, command: 
       and (if succeeds { state.has_moved_only(old state, breaker, position) })
   }
 
-  // **Stop on a surprise.** If a breaker moves, and that wasn't a step with the go-ahead, no plan
-  // is left executing. The one that was is suspended.
+  // **Stop on a surprise.** If a breaker moves, and that wasn't a step with the go-ahead, the
+  // plan that was being executed is suspended.
   claim if succeeds and (old state).is_valid() and command is :report(breaker, position) {
     every id: PlanId {
       if (old state).is_executing(id) and (old state).position(breaker) != position {
@@ -157,6 +162,7 @@ fn insert_step(
   number: Int,
   step: Step,
 ) -> Text {
+  claim if succeeds { state.keeps_safe(old state, site) }
   claim if succeeds { not says_go_ahead(result) }
 
   if not site.breakers.has(step.breaker) { fail Refusal.breaker }
@@ -174,6 +180,7 @@ fn approve(
   id: PlanId,
   named: Version,
 ) -> Text {
+  claim if succeeds { state.keeps_safe(old state, site) }
   claim if succeeds { not says_go_ahead(result) }
 
   board = state.board(site)

@@ -4,6 +4,7 @@ import ./plans { Person, Plan, PlanId }
 import ./refusal { Refusal }
 import ./rehearsal { Step }
 import ./reports { reply, says_go_ahead }
+import ./safety
 import ./sites { Name, Position, Site }
 import ./state { State }
 
@@ -20,6 +21,10 @@ pub fn prompt(id: PlanId, plan: Plan) -> Text {
 }
 
 pub fn start(edit state: State, by: Stamp, id: PlanId) -> Text {
+  claim every site: Site {
+    if succeeds { state.keeps_safe(old state, site) }
+  }
+
   claim if succeeds { not says_go_ahead(result) }
 
   revision = state.revision
@@ -30,6 +35,8 @@ pub fn start(edit state: State, by: Stamp, id: PlanId) -> Text {
 
 // Wrong words aren't a Refusal, since they're logged, and that has to be saved.
 pub fn read_back(edit state: State, site: Site, by: Stamp, id: PlanId, words: Str) -> Text {
+  claim if succeeds { state.keeps_safe(old state, site) }
+
   board = state.board(site)
   may_go_ahead = state.edit_plan(id, plan => plan.read_back(by.person, board, words))
   plan = state.plan(id)
@@ -46,6 +53,10 @@ pub fn read_back(edit state: State, site: Site, by: Stamp, id: PlanId, words: St
 
 // An operator who missed the reply can safely send this again.
 pub fn done(edit state: State, by: Stamp, id: PlanId, number: Int) -> Text {
+  claim every site: Site {
+    if succeeds { state.keeps_safe(old state, site) }
+  }
+
   claim if succeeds { not says_go_ahead(result) }
 
   if 1 <= number <= state.plan(id).recorded {
@@ -56,9 +67,28 @@ pub fn done(edit state: State, by: Stamp, id: PlanId, number: Int) -> Text {
 }
 
 fn record(edit state: State, by: Stamp, id: PlanId, operator: Person, number: Int) -> Text {
+  claim every site: Site {
+    if succeeds { state.keeps_safe(old state, site) }
+  }
+
   revision = state.revision
   step = state.edit_plan(id, plan => plan.record_step(operator, revision, number))
   state.move_breaker(step.breaker, step.position)
+
+  // The record is now where the rehearsal had the site after this step.
+  spec rehearsed = safety.after_step((old state).closed(), step)
+  spec rest = state.steps_to_come(id)
+  prove every name: Name { state.closed().has(name) == rehearsed.has(name) }
+  prove (old state).steps_to_come(id) == [step] + rest
+  prove every site: Site {
+    if (old state).approvals_are_safe(site) {
+      safety.is_safe_with(site, state.closed()) and safety.stays_safe(site, state.closed(), rest)
+    }
+  } by {
+    prove safety.stays_safe(site, (old state).closed(), (old state).steps_to_come(id))
+    prove safety.is_safe_with(site, rehearsed) and safety.stays_safe(site, rehearsed, rest)
+  }
+
   state.add_to_log(by, id, :recorded(number, step))
   plan = state.plan(id)
   if plan.has_ended() { state.add_to_log(by, id, :completed) }
@@ -66,6 +96,10 @@ fn record(edit state: State, by: Stamp, id: PlanId, operator: Person, number: In
 }
 
 pub fn abort(edit state: State, by: Stamp, id: PlanId) -> Text {
+  claim every site: Site {
+    if succeeds { state.keeps_safe(old state, site) }
+  }
+
   claim if succeeds { not says_go_ahead(result) }
 
   was_underway = state.underway == id
@@ -78,6 +112,7 @@ pub fn abort(edit state: State, by: Stamp, id: PlanId) -> Text {
 
 // A report says what has already happened, so it's recorded however unsafe that is.
 pub fn report(edit state: State, site: Site, by: Stamp, breaker: Name, position: Position) -> Text {
+  claim if succeeds { state.keeps_safe(old state, site) }
   claim if succeeds { not says_go_ahead(result) }
 
   if not site.breakers.has(breaker) { fail Refusal.breaker }
@@ -107,6 +142,9 @@ pub fn load_site(edit state: State, site: Site, now: Moment) {
   claim every name: Name {
     state.position(name) == ((old state).position(name) else site.breakers.get(name))
   }
+
+  // No approval carries over to the new site, where it might not be safe.
+  claim if (old state).is_valid() { state.approvals_are_safe(site) }
 
   // An edited site is an unexpected change.
   claim every id: PlanId {

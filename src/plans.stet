@@ -3,6 +3,7 @@
 import server/store
 import ./refusal { Refusal }
 import ./rehearsal { Step }
+import ./safety
 import ./sites { Name, Site }
 
 pub const max_steps = 500
@@ -116,6 +117,14 @@ fn Plan.note_edit(edit self) {
 
 // ## Approval
 
+pub spec fn Plan.approval(self) -> Approval? {
+  match @mode {
+    :approved(approval) => approval
+    :executing(run) => run.approval
+    :planning | :suspended(_) | :completed | :aborted => none
+  }
+}
+
 // **Safe steps.** A plan is approved just when a second person has seen it as it is now, and each
 // step that is still to come leaves the site safe.
 pub spec fn Plan.is_approvable(
@@ -136,6 +145,10 @@ pub spec fn Plan.is_approvable(
 // Approving a suspended plan resumes it.
 pub fn Plan.approve(edit self, person: Person, board: Board, named: Version, seen: Version?) {
   claim succeeds == (old self).is_approvable(person, board, named, seen)
+  claim if succeeds {
+    safety.stays_safe(board.site, SpecSet.of(board.closed.keys()), @steps[@recorded..])
+  }
+
   claim @steps == old @steps and @recorded == old @recorded
   claim if succeeds {
     given = Approval { by: person, revision: board.revision }

@@ -1,5 +1,6 @@
 // Tries a sequence of steps on the model.
 import ./hazards { Hazard }
+import ./safety
 import ./sites { Name, Position, Site }
 import ./supply { Flow }
 
@@ -76,12 +77,20 @@ pub spec fn is_sound_step(site: Site, start: Set<Name>, steps: [Step], index: In
 pub fn first_failure(site: Site, start: Set<Name>, steps: [Step]) -> Size? {
   claim every i in 0..(result else steps.size) { is_sound_step(site, start, steps, i) }
   claim if result is some(i) { i < steps.size and not is_sound_step(site, start, steps, i) }
+  claim if result is none { safety.stays_safe(site, SpecSet.of(start.keys()), steps) }
 
   var closed = copy start
+  spec var so_far = SpecSet.of(start.keys())
   for index, step in steps {
     invariant identical(closed, closed_after(start, steps[..index]))
+    invariant safety.lists(closed, so_far)
+    invariant if safety.stays_safe(site, so_far, steps[index..]) {
+      safety.stays_safe(site, SpecSet.of(start.keys()), steps)
+    }
 
     if not try_step(site, edit closed, step).passes() { return index }
+    spec so_far = safety.after_step(so_far, step)
+    proof safety.one_trace_is_enough(site, closed, so_far)
   }
 
   none

@@ -5,6 +5,7 @@ import ./events { Entry, Event, Stamp }
 import ./plans { Board, Plan, PlanId }
 import ./refusal { Refusal }
 import ./rehearsal { Step }
+import ./safety
 import ./sites { Name, Position, Site }
 
 pub data LogIndexes { plan: store.Index<PlanId> }
@@ -122,6 +123,12 @@ pub fn State.add_to_log(edit self, by: Stamp, plan: PlanId?, event: Event) {
 // Where the record has a breaker.
 pub spec fn State.position(self, breaker: Name) -> Position? { @breakers.row(breaker) }
 
+pub spec fn State.closed(self) -> SpecSet<Name> {
+  claim every name: Name { result.has(name) == (@position(name) == :closed) }
+
+  SpecSet.of(@breakers.contents().keys()).filter(name => @position(name) == :closed)
+}
+
 // The record differs from `before` in this breaker's position, and in no other's.
 pub spec fn State.has_moved_only(self, before: State, breaker: Name, position: Position) -> Bool {
   every name: Name {
@@ -164,7 +171,7 @@ pub fn State.move_breaker(edit self, breaker: Name, position: Position) {
 }
 
 pub fn State.closed_breakers(self) -> Set<Name> {
-  claim every name: Name { result.has(name) == (@position(name) == :closed) }
+  claim safety.lists(result, @closed())
 
   var closed = Set<Name>()
   for row in @breakers.all() {
@@ -184,6 +191,11 @@ pub fn State.board(self, site: Site) -> Board {
 
 // ## Plans
 
+pub spec fn State.steps_to_come(self, id: PlanId) -> [Step] {
+  plan = @plans.row(id) else return []
+  plan.steps[plan.recorded..]
+}
+
 pub spec fn State.recorded(self, id: PlanId) -> Int { @plans.row(id)?.recorded else 0 }
 
 pub spec fn State.is_executing(self, id: PlanId) -> Bool {
@@ -201,6 +213,29 @@ pub spec fn State.go_ahead(self, id: PlanId) -> Step? {
     plan.steps.get(plan.recorded)
   } else {
     none
+  }
+}
+
+// Each plan whose approval is current has only safe steps to come, from the positions on record.
+pub spec fn State.approvals_are_safe(self, site: Site) -> Bool {
+  every id: PlanId {
+    if @plans.row(id) is some(plan) and plan.approval()?.revision == @revision {
+      safety.stays_safe(site, @closed(), @steps_to_come(id))
+    }
+  }
+}
+
+// If that held before a change, it still does, and a step that the change recorded has left the
+// site with no hazards.
+pub spec fn State.keeps_safe(self, before: State, site: Site) -> Bool {
+  opaque
+
+  if before.is_valid() and before.approvals_are_safe(site) {
+    @approvals_are_safe(site) and every id: PlanId {
+      if @recorded(id) != before.recorded(id) { safety.is_safe_with(site, @closed()) }
+    }
+  } else {
+    true
   }
 }
 
