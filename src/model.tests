@@ -150,3 +150,10 @@ pub fn Model.loads(self) -> Loads? {
 }
 
 pub fn Model.is_safe(self) -> Bool { @loads()?.is_safe == true }
+
+// For each of a rack's live feeds, the units on its path, from the rack's end to the source.
+pub fn Model.paths(self, rack: Int) -> List<List<Int>> {
+  @racks[rack].feeds
+    .filter(feed => feed.is_closed)
+    .flat_map(feed => @routes_from(feed.from).map(route => copy route.units))
+}

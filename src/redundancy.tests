@@ -1,3 +1,6 @@
+import random
+import ./desk { Desk }
+import ./model { Model }
 import ./samples
 
 fn changes_between(site: Site, before: [Str], after: [Str]) -> List<Text> {
@@ -44,4 +47,120 @@ test "a rack that's no different is left out" {
     "PHOTOS now has two feeds from separate sources",
     "CHAT loses redundancy, and has all 27001 W on CHAT-B",
   ]
+}
+
+// ## Against the plain model
+
+fn Model.closed(self) -> Set<Name> {
+  var closed = Set<Name>()
+  for (breaker, is_closed) in @breakers() {
+    if is_closed { closed.add(breaker) }
+  }
+
+  closed
+}
+
+// The units that both of a rack's paths go through, nearest first.
+fn Model.shared_units(self, rack: Int) -> List<Int> {
+  [first, second] = @paths(rack) else return []
+  first.filter(unit => second.has(unit))
+}
+
+fn Model.supply_text(self, rack: Int) -> Text {
+  paths = @paths(rack)
+  if paths.size == 2 {
+    unit = @shared_units(rack).first() else return "two feeds from separate sources"
+    return "two feeds that both depend on U{unit}"
+  }
+
+  live = @racks[rack].feeds.find_where(feed => feed.is_closed and feed.from == paths[0][0])
+  "all {@racks[rack].draw} W on F{rack}-{live else panic("one feed is live")}"
+}
+
+// What NOTES.md says that an approver has to be warned of.
+fn warnings(before: Model, after: Model) -> List<Text> {
+  var lines = List<Text>()
+  for rack in 0..before.racks.size {
+    (had, has) = (before.paths(rack).size, after.paths(rack).size)
+    shares_more = after.shared_units(rack).size > before.shared_units(rack).size
+    if had > 0 and has == 0 {
+      lines.push("R{rack} loses power")
+    } else if had == 2 and (has == 1 or shares_more) {
+      lines.push("R{rack} loses redundancy, and has {after.supply_text(rack)}")
+    }
+  }
+
+  lines.sorted()
+}
+
+// Where supplies are joined, the model has no one path to a unit, so it has nothing to compare.
+fn Model.is_radial(self) -> Bool { @loads() is not none }
+
+// Returns the plain model, as it starts and after each of a random plan's steps.
+fn write_random_plan(edit desk: Desk, edit rng: random.Rng, start: Model) -> List<Model> {
+  var models: List<Model> = [copy start], plain = copy start
+  desk.write_plan(1, [])
+  for _ in 0..30 {
+    breakers = plain.breakers()
+    (breaker, is_closed) = breakers[rng.below(breakers.size)]
+    var next = copy plain
+    next.set(breaker, not is_closed)
+    if not next.is_radial() or (is_closed and rng.below(2) == 0) { continue }
+
+    _ = desk.send("ann", "ADD 1 {if is_closed { "OPEN" } else { "CLOSE" }} {breaker}")
+    models.push(copy next)
+    plain = next
+  }
+
+  models
+}
+
+test "CHECK warns of just the losses that the plain model finds, at every step" (seed: u32) {
+  var rng = random.new(seed), start = Model.random(edit rng), desk = Desk(start.site_file())
+  models = write_random_plan(edit desk, edit rng, start)
+  reports = desk.send("bob", "CHECK 1").split_text("\n  STEP ").map(it => copy it)[1..]
+  expect reports.size == models.size - 1
+  for index, report in reports {
+    shown = report.lines().filter(line => line.contains(" loses ")).map(line => copy line.trim())
+    expect shown.sorted() == warnings(models[index], models[index + 1])
+  }
+}
+
+// One step can't lead from two radial paths to two others, so this compares any two positions.
+fn compare_at_random(seed: u32) -> List<Change> {
+  var rng = random.new(seed), before = Model.random(edit rng), compared = List<Change>()
+  site = sites.parse(before.site_file()) catch e { panic("the site isn't valid: {e}") }
+  for _ in 0..40 {
+    var after = copy before
+    for (breaker, _) in before.breakers() { after.set(breaker, rng.below(5) > 0) }
+    if not after.is_radial() { continue }
+
+    found = changes(site, supply.trace(site, before.closed()), supply.trace(site, after.closed()))
+    losses = found.filter(change => change.kind() != :no_worse)
+    expect losses.map(change => change.text(site)).sorted() == warnings(before, after)
+    for change in found {
+      if change.kind() == :no_worse {
+        expect change.text(site) == "R{change.rack} now has {after.supply_text(change.rack)}"
+      }
+    }
+
+    compared += found
+    before = after
+  }
+
+  compared
+}
+
+test "changes agree with the plain model, between random positions" (seed: u32) {
+  _ = compare_at_random(seed)
+}
+
+test "random positions lose redundancy in each way" {
+  losses = List
+    .filled_by(100, seed => compare_at_random(u32(seed)))
+    .flat_map(found => found.filter(change => change.kind() == :redundancy_lost))
+  expect losses.any(it => (it.before, it.after) is (:redundant, :one_feed(_)))
+  expect losses.any(it => (it.before, it.after) is (:redundant, :shared_path(_, _)))
+  expect losses.any(it => (it.before, it.after) is (:shared_path(_, _), :one_feed(_)))
+  expect losses.any(it => (it.before, it.after) is (:shared_path(_, _), :shared_path(_, _)))
 }
