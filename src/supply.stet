@@ -19,6 +19,7 @@ pub type Tree {
   pub readonly branches: List<Branch>,  // The sources come first, and a parent before its children.
   pub readonly branch_of: List<Size?>,  // For each of the site's units. A dead one has none.
 }
+  claim is_tree(@branches, @branch_of)
 
 pub type Flow {
   pub readonly tree: Tree,
@@ -58,6 +59,19 @@ pub proof fn order_is_ignored(site: Site, a: Set<Name>, b: Set<Name>) {
 }
 
 // ## Terms for the claims
+
+// Each branch leads back to its source, and no unit has two.
+spec fn is_tree(branches: [Branch], branch_of: [Size?]) -> Bool {
+  every at, branch in branches {
+    branch_of.get(branch.unit) is some(some(place))
+      and place == at
+      and if branch.feeder is some(feeder) {
+        feeder.parent < at and branches[feeder.parent].source == branch.source
+      } else {
+        branch.source == at
+      }
+  }
+}
 
 spec fn is_rooted(site: Site, is_closed: [Bool], tree: Tree) -> Bool {
   tree.branch_of.size == site.units.size
@@ -153,6 +167,7 @@ fn grow_tree(site: Site, is_closed: [Bool]) -> Tree {
     List.filled_by(site.units.size, unit => if unit < site.source_count { unit } else { none })
   var parent = 0
   while parent < branches.size {
+    invariant is_tree(branches, branch_of)
     invariant is_rooted(site, is_closed, Tree { branches, branch_of })
 
     Branch { unit, source, .. } = branches[parent]
