@@ -19,17 +19,31 @@ pub fn Model.random(edit rng: random.Rng) -> Model {
     if from != to { cables.push(random_wire(edit rng, from, to, false)) }
   }
 
-  for rack in 0..1 + rng.below(3) {
-    var feeds = List<Wire>()
-    for _ in 0..min(2, 1 + rng.below(4)) {
-      from = rng.below(unit_count)
-      feeds.push(random_wire(edit rng, from, rack, true))
-    }
-
-    racks.push(ModelRack { draw: rng.below(8), is_protected: rng.below(2) == 0, feeds })
-  }
+  for rack in 0..1 + rng.below(3) { racks.push(random_rack(edit rng, rack, unit_count)) }
 
   Model { ratings: List.filled_by(unit_count, _ => 6 + rng.below(20)), cables, racks }
+}
+
+// Makes one change to the site: a rating or a draw, or a rack that's added, removed or rewired.
+pub fn Model.edit_at_random(edit self, edit rng: random.Rng) {
+  (unit, rack) = (rng.below(@ratings.size), rng.below(@racks.size))
+  match rng.below(5) {
+    0 => @ratings[unit] = 6 + rng.below(20)
+    1 => @racks[rack].draw = rng.below(12)
+    2 => @racks[rack] = random_rack(edit rng, rack, @ratings.size)
+    3 if @racks.size > 1 => _ = @racks.pop()
+    else => @racks.push(random_rack(edit rng, @racks.size, @ratings.size))
+  }
+}
+
+fn random_rack(edit rng: random.Rng, rack: Int, unit_count: Int) -> ModelRack {
+  var feeds = List<Wire>()
+  for _ in 0..min(2, 1 + rng.below(4)) {
+    from = rng.below(unit_count)
+    feeds.push(random_wire(edit rng, from, rack, true))
+  }
+
+  ModelRack { draw: rng.below(8), is_protected: rng.below(2) == 0, feeds }
 }
 
 fn random_wire(edit rng: random.Rng, from: Int, to: Int, is_closed: Bool) -> Wire {

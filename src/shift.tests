@@ -1,5 +1,6 @@
-// Three people send random commands about two plans. A witness who sees only the replies keeps the
-// plain model up to date, and fails the test if one of the rules in NOTES.md is broken.
+// Three people send random commands about two plans at a time, and the server restarts, often with
+// an edited site. A witness who sees only the replies keeps the plain model up to date, and fails
+// the test if one of the rules in NOTES.md is broken, or if a command that's in order is refused.
 import random
 import ./desk { Desk }
 import ./model { Model }
@@ -7,13 +8,42 @@ import ./plans { PlanId }
 
 const people: List<Text> = ["ann", "bob", "cy"]
 
-data WitnessedPlan { is_approved: Bool = false, has_go_ahead: Bool = false, recorded: Int = 0 }
+data WitnessedPlan {
+  is_approved: Bool = false,
+  operator: Text? = none,  // Only a plan that's underway has one.
+  has_go_ahead: Bool = false,
+  recorded: Int = 0,
+  has_ended: Bool = false,
+}
 
-// Ann writes both plans.
-type Witness { desk: Desk, plain: Model, plans: Map<Int, WitnessedPlan>, steps_seen: Int = 0 }
+// Ann writes every plan.
+type Witness {
+  desk: Desk,
+  plain: Model,
+  written: Model,              // The site as its file has it, with each breaker's `initially`.
+  positions: Map<Text, Bool>,  // Whether each breaker that the site has ever had is closed.
+  plans: Map<Int, WitnessedPlan> = Map(),
+  seen: List<Text> = [],  // The things of note that have happened.
+}
 
 fn Witness.plan(edit self, id: Int) -> edit WitnessedPlan {
   @plans.get_or_insert(id, WitnessedPlan {})
+}
+
+fn Witness.write_plan(edit self) {
+  id = @plans.size + 1
+  @desk.write_plan(id, [])
+  @plans[id] = WitnessedPlan {}
+}
+
+// Usually the older of the two plans that haven't ended.
+fn Witness.choose_plan(self, edit rng: random.Rng) -> Int {
+  if rng.below(10) == 0 { return 1 + rng.below(@plans.size) }
+  @plans.keys().filter(id => not @plans[id].has_ended)[rng.below(5) / 4]
+}
+
+fn Witness.underway(self) -> Int? {
+  @plans.keys().first_where(id => @plans[id].operator is not none)
 }
 
 // Returns a plan's next step as SHOW gives it, such as "STEP 1 OPEN C0".
@@ -25,6 +55,7 @@ fn Witness.next_step(edit self, id: Int) -> Text {
 
 fn Witness.model_after(self, instruction: Str) -> Model {
   ["STEP", _, action, breaker] = instruction.words().list() else panic("there's no next step")
+  expect @plain.breakers().has((breaker, action == "OPEN"))
   var after = copy @plain
   after.set(breaker, action == "CLOSE")
   after
@@ -35,24 +66,35 @@ fn Witness.see_step(edit self, id: Int, instruction: Str) {
   @plain = @model_after(instruction)
   expect @plain.is_safe()
 
-  recorded = @plan(id).recorded + 1
-  @void_approvals()
-  @plans[id] = WitnessedPlan { is_approved: true, recorded }
-  @steps_seen += 1
+  @see_change()
+  @plan(id).recorded += 1
+  if @next_step(id) == "OK" { @see_end(id) } else { @plan(id).is_approved = true }
+  @seen.push("step")
 }
 
-fn Witness.void_approvals(edit self) {
-  for id in [1, 2] { @plans[id] = WitnessedPlan { recorded: @plan(id).recorded } }
+// A breaker has moved, or the site has been edited.
+fn Witness.see_change(edit self) {
+  for (breaker, is_closed) in @plain.breakers() { @positions[breaker] = is_closed }
+  for _, edit plan in @plans {
+    plan.is_approved = false
+    plan.has_go_ahead = false
+  }
+}
+
+fn Witness.see_end(edit self, id: Int) {
+  @plans[id] = WitnessedPlan { recorded: @plan(id).recorded, has_ended: true }
+  @write_plan()
 }
 
 fn Witness.act(edit self, edit rng: random.Rng) {
   person = people[max(rng.below(5) - 2, 0)]
-  id = 1 + rng.below(5) / 4
+  id = @choose_plan(edit rng)
   breakers = @plain.breakers()
   (breaker, is_closed) = breakers[rng.below(breakers.size)]
   next = @next_step(id)
   number = @plan(id).recorded + 1
-  match rng.below(24) {
+  plan = copy @plan(id)
+  match rng.below(25) {
     0..=3 => {
       action = if is_closed { "OPEN" } else { "CLOSE" }
       line: Text = if rng.below(3) == 0 {
@@ -64,72 +106,122 @@ fn Witness.act(edit self, edit rng: random.Rng) {
       if not @desk.send(person, line).starts_with("ERR") { @plan(id).is_approved = false }
     }
     4..=8 => @approve(people[rng.below(3)], id)
-    9..=12 => _ = @desk.send(person, "START {id}")
+    9..=12 => {
+      may_start = plan.is_approved and @underway() is none
+      expect @desk.send(person, "START {id}").starts_with("OK") == may_start
+      if may_start { @plan(id).operator = person }
+    }
     13..=17 => {
       words: Text = if rng.below(5) == 0 { next.lower_ascii() } else { copy next }
       reply = @desk.send(person, "READBACK {id} {words}")
       if reply.starts_with("ERR mismatch") { @plan(id).has_go_ahead = false }
+      expect reply.contains("go ahead")
+        == (words == next and plan.is_approved and plan.operator == person)
       if reply.contains("go ahead") {
-        expect words == next and @plan(id).is_approved and @model_after(next).is_safe()
+        expect @model_after(next).is_safe()
         @plan(id).has_go_ahead = true
       }
     }
     18..=22 => {
       sent = number + rng.below(5) / 4
-      if @desk.send(person, "DONE {id} {sent}").contains("step {sent} recorded") {
-        expect sent == number
-        @see_step(id, next)
-      }
+      was_recorded = @desk.send(person, "DONE {id} {sent}").contains("step {sent} recorded")
+      expect was_recorded == (sent == number and plan.has_go_ahead and plan.operator == person)
+      if was_recorded { @see_step(id, next) }
     }
-    else => if rng.below(2) == 0 { @report(person, breaker, not is_closed) }
+    23 => if rng.below(2) == 0 { @report(person, breaker, not is_closed) }
+    else => match rng.below(4) {
+      0 => @abort(person, id)
+      1 => @edit_site(edit rng)
+      else => @restart()
+    }
   }
+
+  closed = @desk.state.closed_breakers()
+  expect @positions.all((name, was_closed) => closed.has(name) == was_closed)
+}
+
+// Notes an event, and what it interrupted.
+fn Witness.note(edit self, event: Str) {
+  id = @underway() else return
+  @seen.push(if @plan(id).has_go_ahead { "{event} after a go-ahead" } else { "{event} underway" })
+}
+
+fn Witness.abort(edit self, person: Str, id: Int) {
+  reply = @desk.send(person, "ABORT {id}")
+  expect reply == if @plan(id).has_ended { "ERR ended" } else { "OK plan {id} is aborted" }
+  if @underway() == id { @note("abort") }
+  if not @plan(id).has_ended { @see_end(id) }
+}
+
+// With the same file, every approval and go-ahead still holds.
+fn Witness.restart(edit self) {
+  @note("restart")
+  @desk.restart(@written.site_file())
+}
+
+// The file goes on giving the positions that the breakers first had.
+fn Witness.edit_site(edit self, edit rng: random.Rng) {
+  before = copy @written
+  while @written.site_file() == before.site_file() { @written.edit_at_random(edit rng) }
+  @note("edit")
+  @desk.restart(@written.site_file())
+  @plain = copy @written
+  for breaker, is_closed in @positions { @plain.set(breaker, is_closed) }
+  @see_change()
+  if @underway() is some(id) { expect @desk.mode(id) == "suspended" }
 }
 
 // If the plan is unsafe, Ann drops a step, or else few plans would ever start.
 fn Witness.approve(edit self, person: Str, id: Int) {
-  plan = @desk.state.plans.get(PlanId(id)) else panic("both plans exist")
+  plan = @desk.state.plans.get(PlanId(id)) else panic("Ann has written it")
   _ = @desk.send(person, "CHECK {id}")
   reply = @desk.send(person, "APPROVE {id} {plan.edits}.{@desk.state.revision}")
   if reply == "ERR unsafe" { _ = @desk.send("ann", "DROP {id} {plan.recorded + 1}") }
   if reply.starts_with("OK") {
-    expect person != "ann"
+    expect person != "ann" and not @plan(id).has_ended
     @plan(id).is_approved = true
   }
 }
 
 fn Witness.report(edit self, person: Str, breaker: Str, is_closed: Bool) {
-  next_steps = [@next_step(1), @next_step(2)]
-  underway = @desk.state.underway
+  underway = @underway()
+  next: Text = if underway is some(id) { @next_step(id) } else { "" }
   reply = @desk.send(person, "REPORT {breaker} {if is_closed { "CLOSED" } else { "OPEN" }}")
   if reply.starts_with("  step ") {
-    id = Int(underway else panic("no plan was underway"))
-    expect next_steps[id - 1].ends_with(" {breaker}")
-    return @see_step(id, next_steps[id - 1])
+    expect next.ends_with(" {breaker}")
+    return @see_step(underway else panic("no plan was underway"), next)
   }
 
   expect reply.contains("OK {breaker} is now ")
   @plain.set(breaker, is_closed)
-  @void_approvals()
+  @see_change()
+  if underway is some(id) { expect @desk.mode(id) == "suspended" }
 }
 
-// Returns the number of steps that were recorded.
-fn work_shift(seed: u32) -> Int {
+// Returns the things of note that happened.
+fn work_shift(seed: u32) -> List<Text> {
   var rng = random.new(seed), plain = Model.random(edit rng)
-  var witness = Witness { desk: Desk(plain.site_file()), plain, plans: Map() }
-  for id in [1, 2] { witness.desk.write_plan(id, []) }
-  for _ in 0..300 { witness.act(edit rng) }
+  var witness = Witness {
+    desk: Desk(plain.site_file()),
+    plain,
+    written: plain,
+    positions: Map.of_pairs(plain.breakers()),
+  }
 
-  closed = witness.desk.state.closed_breakers()
-  for (breaker, is_closed) in witness.plain.breakers() { expect closed.has(breaker) == is_closed }
-  witness.steps_seen
+  for _ in 0..2 { witness.write_plan() }
+  for _ in 0..300 { witness.act(edit rng) }
+  witness.seen
 }
 
 test "whatever people send, a step is only taken if it's approved, read back and safe" (seed: u32) {
   _ = work_shift(seed)
 }
 
-test "random shifts get far enough to record steps" {
-  var steps = 0
-  for seed in 0..100 { steps += work_shift(u32(seed)) }
-  expect steps >= 50
+test "random shifts get far enough to record steps, and to interrupt them in each way" {
+  var seen = List<Text>()
+  for seed in 0..100 { seen += work_shift(u32(seed)) }
+  expect seen.count(it => it == "step") >= 50
+  for event in ["abort", "restart", "edit"] {
+    expect seen.has("{event} underway") and seen.has("{event} after a go-ahead")
+  }
 }
