@@ -2,7 +2,7 @@
 import random
 import tasks
 import server/scenarios {
-  checkpoint, power_loss, send_sigterm, set_disk_fault, start, wait, write_bytes,
+  checkpoint, kill, power_loss, send_sigterm, set_disk_fault, start, wait, write_bytes, write_file,
 }
 import ./samples
 
@@ -213,24 +213,89 @@ fn ask_for_approval(sightings: Sightings, connection: Text, id: Int) -> Text? {
   answer
 }
 
+// Ann tries to start a plan and read back its next step. Returns the DONE that she's told to send.
+fn try_read_back(id: Int) -> Text? {
+  _ = send("ann", "START {id}")
+  words = copy try verdict("ann", "STATUS").strip_prefix("OK read back: ")
+  copy try verdict("ann", "READBACK {id} {words}").cut_text("send ").1
+}
+
 // Ann tries to take a plan's next step. Returns whether a breaker moved.
 fn try_next_step(id: Int) -> Bool {
-  _ = send("ann", "START {id}")
-  words = copy verdict("ann", "STATUS").strip_prefix("OK read back: ") else return false
-  done = copy verdict("ann", "READBACK {id} {words}").cut_text("send ").1 else return false
+  done = try_read_back(id) else return false
   verdict("ann", done).starts_with("OK")
 }
 
-// Returns the verdicts on the approvals that were asked for.
+// Cy approves a plan if it's safe. Returns whether Ann then gets a go-ahead.
+fn try_go_ahead(id: Int) -> Bool {
+  version = safe_version(send("cy", "CHECK {id}")) else return false
+  _ = send("cy", "APPROVE {id} {version}")
+  try_read_back(id) is not none
+}
+
+// Each connection that approves, and who is signed in on it.
+const approvers: List<(Text, Text)> = [("bob", "bob"), ("bob's second", "bob"), ("cy", "cy")]
+
+// Stops the server in one of three ways, and starts it with this site.
+fn restart(edit rng: random.Rng, site_file: Str) {
+  match rng.below(3) {
+    0 => kill()
+    1 => power_loss()
+    else => send_sigterm()
+  }
+
+  write_file("site.json", site_file)
+  start([])
+  sign_in_again("ann")
+  for (connection, person) in approvers {
+    scenarios.close(connection)
+    sign_in_on(connection, person)
+  }
+}
+
+fn restart_unchanged(edit rng: random.Rng, site_file: Str) {
+  before = (on_record(), details(send("ann", "TRACE")), verdict("ann", "STATUS"))
+  restart(edit rng, site_file)
+  expect (on_record(), details(send("ann", "TRACE")), verdict("ann", "STATUS")) == before
+}
+
+fn open_cables() -> List<Text> {
+  details(send("ann", "TRACE")).filter(it => it.ends_with(" open"))
+}
+
+fn restart_edited(edit rng: random.Rng, site_file: Str) {
+  (cables, was_executing) = (open_cables(), send("ann", "PLANS").contains("being executed"))
+  restart(edit rng, site_file)
+  plans = send("ann", "PLANS")
+  expect not plans.contains("being executed") and not plans.contains("approved by")
+  expect plans.contains("(suspended)") or not was_executing
+  expect open_cables() == cables
+}
+
+// Cy aborts a plan, unless it has been completed, and Ann writes another. Returns its number.
+fn replace_plan(id: Int, breaker: Str) -> Int {
+  was_completed = send("ann", "SHOW {id}").contains("(completed)")
+  cables = open_cables()
+  expect verdict("cy", "ABORT {id}").starts_with(if was_completed { "ERR ended " } else { "OK" })
+  expect verdict("ann", "START {id}").starts_with("ERR ended ") and open_cables() == cables
+
+  next = verdict("ann", "PLAN Another").trim_prefix("OK plan ").to_int() else panic("no number")
+  action = if cables.any(it => it.contains(" {breaker} ")) { "CLOSE" } else { "OPEN" }
+  expect verdict("ann", "ADD {next} {action} {breaker}") == "OK step 1 added"
+  next
+}
+
+// Returns the verdicts on the approvals that were asked for, and on the work that was interrupted.
 fn approve_at_random(seed: u32) -> Set<Text> {
   var rng = random.new(seed), sightings = Sightings(), verdicts = Set<Text>()
   write_matching_plans()
   sign_in_on("bob's second", "bob")
-  approvers: List<(Text, Text)> = [("bob", "bob"), ("bob's second", "bob"), ("cy", "cy")]
-  for _ in 0..100 {
+  var ids = [1, 2], site_file: Text = samples.site_file
+  for turn in 0..150 {
     (connection, person) = approvers[rng.below(3)]
-    id = 1 + rng.below(2)
-    match rng.below(16) {
+    slot = rng.below(2)
+    id = ids[slot]
+    match rng.below(17) {
       0..=4 => {
         reply = send(connection, "CHECK {id}")
         if safe_version(reply) is not none { sightings[(connection, id)] = details(reply)[1..] }
@@ -254,11 +319,37 @@ fn approve_at_random(seed: u32) -> Set<Text> {
         if verdict("ann", "REPORT CHAT-A {position}").contains(" is now ") { sightings.clear() }
       }
       14 => {
-        for line in ["START 1", "START 2", "REPORT CHAT-B OPEN", "REPORT CHAT-B CLOSED"] {
+        for line in [
+          "START {ids[0]}",
+          "START {ids[1]}",
+          "REPORT CHAT-B OPEN",
+          "REPORT CHAT-B CLOSED",
+        ] {
           _ = send("ann", line)
         }
 
         sightings.clear()  // A trip counts as a change even if the breaker goes back.
+      }
+      // These share one case, since each undoes CHECKs that an approval would need.
+      15 => {
+        is_underway = rng.below(3) > 0 and try_go_ahead(id)
+        match rng.below(3) {
+          0 => {
+            ids[slot] = replace_plan(id, ["PHOTOS-A", "PHOTOS-B"][slot])
+            if is_underway { verdicts.add("abort underway") }
+          }
+          1 => {
+            restart_unchanged(edit rng, site_file)
+            sightings.clear()
+            if is_underway { verdicts.add("restart underway") }
+          }
+          else => {
+            site_file = samples.site_file.replace("15000", "{14_000 + turn}")
+            restart_edited(edit rng, site_file)
+            sightings.clear()
+            if is_underway { verdicts.add("edit underway") }
+          }
+        }
       }
       else => if try_next_step(id) { sightings.clear() }
     }
@@ -271,13 +362,22 @@ test "whatever people send, a safe plan is approved just by those who have seen 
   with_server(() => _ = approve_at_random(seed))
 }
 
-test "random approvals get far enough to refuse, approve and resume" {
-  with_server(() => {
-    verdicts = approve_at_random(1)
-    expect verdicts.has(unseen)
-    expect verdicts.any(it => it.ends_with("approved"))
-      and verdicts.any(it => it.ends_with("resumed"))
-  })
+test "random approvals get far enough to refuse, approve, resume and be interrupted" {
+  var verdicts = List<Text>()
+  for seed in 1..=10 {
+    with_server(() => verdicts += approve_at_random(u32(seed)).keys())
+  }
+
+  for ending in [
+    unseen,
+    "approved",
+    "resumed",
+    "abort underway",
+    "restart underway",
+    "edit underway",
+  ] {
+    expect verdicts.count(it => it.ends_with(ending)) >= 3
+  }
 }
 
 // ## Alerts
@@ -448,5 +548,18 @@ test "a restart with the same site leaves a plan as it was" {
     start([])
     sign_in_again("ann")
     expect send("ann", "DONE 1 1").starts_with("  step 1 recorded")
+  })
+}
+
+test "a restart with an edited site withdraws the go-ahead, and the new loads count" {
+  with_server(() => {
+    read_back_first_step()
+    kill()
+    write_file("site.json", samples.site_file.replace("24000", "30001"))
+    start([])
+    scenarios.close("ann")
+    expect send("ann", "LOGIN {token_of("ann")}").ends_with(stop_alert)
+    expect verdict("ann", "DONE 1 1").starts_with("ERR suspended ")
+    expect verdict("ann", "CHECK 1") == "OK UNSAFE at 1 step"
   })
 }
