@@ -1,7 +1,10 @@
 # Notes
 
 ## Open questions
-None.
+- Should an APPROVE be refused if it arrives before the reply to its CHECK has been sent? A client
+  that sends both at once can't have read that reply. Today the reply is sent first, and the APPROVE
+  is then accepted. So if the server loses power while the reply is on its way, the approval can be
+  on record though the reply never arrived.
 
 ## Rules that must always hold
 1. No approved step leaves a protected rack unpowered, or a cable above its rating.

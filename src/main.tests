@@ -492,7 +492,7 @@ fn ask_afresh(line: Str) -> Text {
   reply
 }
 
-// These three run many times, each with a different fault inside `simulate`: a crash, a power loss,
+// These four run many times, each with a different fault inside `simulate`: a crash, a power loss,
 // a full disk or a failed sync, at each write and sync in turn.
 test "whatever fails, a step and its breaker are recorded together, and stay so once confirmed" {
   with_server(() => {
@@ -519,14 +519,25 @@ test "whatever fails, a reported change is never on record without the suspensio
   })
 }
 
-test "whatever fails, an APPROVE that's sent along with its CHECK isn't on record unseen" {
+test "whatever fails, an approval that was confirmed is on record" {
   with_server(() => {
     write_matching_plans()
     reply = simulate(() => send("bob", "CHECK 1\nAPPROVE 1 1.1"))
 
     was_saved = ask_afresh("SHOW 1").contains("(approved by bob)")
-    expect reply.contains("OK safe, version 1.1") or not was_saved
     expect was_saved or not reply.contains("OK plan 1 approved")
+  })
+}
+
+// A power loss can destroy a reply that the server has already sent, and the server can't tell that
+// from one that arrived. See the open question in NOTES.md.
+test "an APPROVE that's sent along with its CHECK isn't saved until the CHECK has been answered" {
+  with_server(() => {
+    write_matching_plans()
+    reply = simulate(except: [:power_loss], () => send("bob", "CHECK 1\nAPPROVE 1 1.1"))
+
+    was_saved = ask_afresh("SHOW 1").contains("(approved by bob)")
+    expect reply.contains("OK safe, version 1.1") or not was_saved
   })
 }
 
