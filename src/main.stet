@@ -15,6 +15,10 @@ import ./sites { Site }
 import ./state { database }
 import ./talk
 
+// The claims on `execution.load_site` and `commands.run` cover every write, since nothing else may
+// make one.
+claim never uses saved_state.Database.change except [take_up, talk.carry_out]
+
 data Options is cli.Cli {
   listen: net.Address,  // where consoles connect
   site: cli.File,       // the power model, in JSON
