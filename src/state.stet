@@ -171,7 +171,7 @@ pub fn State.move_breaker(edit self, breaker: Name, position: Position) {
 }
 
 pub fn State.closed_breakers(self) -> Set<Name> {
-  claim safety.lists(result, @closed())
+  claim every name: Name { result.has(name) == (@position(name) == :closed) }
 
   var closed = Set<Name>()
   for row in @breakers.all() {
