@@ -74,15 +74,7 @@ pub fn run(edit state: State, site: Site, by: Stamp, checked: Checked, command: 
 
   // **One step, one breaker.** Whatever the command, a step is recorded only if it's the next and
   // has the go-ahead. The record then has that step's breaker moved, and no other.
-  claim if succeeds {
-    every id: PlanId {
-      if state.recorded(id) != (old state).recorded(id) {
-        state.recorded(id) == (old state).recorded(id) + 1
-          and (old state).go_ahead(id) is some(step)
-          and state.has_moved_only(old state, step.breaker, step.position)
-      }
-    }
-  }
+  claim if succeeds { state.records_only_go_aheads(old state) }
 
   // Otherwise only a REPORT moves a breaker.
   claim if succeeds and command is not :report(_, _) {

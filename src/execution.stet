@@ -53,6 +53,7 @@ pub fn read_back(edit state: State, site: Site, by: Stamp, id: PlanId, words: St
 
 // An operator who missed the reply can safely send this again.
 pub fn done(edit state: State, by: Stamp, id: PlanId, number: Int) -> Text {
+  claim if succeeds { state.records_only_go_aheads(old state) }
   claim every site: Site {
     if succeeds { state.keeps_safe(old state, site) }
   }
@@ -112,6 +113,7 @@ pub fn abort(edit state: State, by: Stamp, id: PlanId) -> Text {
 
 // A report says what has already happened, so it's recorded however unsafe that is.
 pub fn report(edit state: State, site: Site, by: Stamp, breaker: Name, position: Position) -> Text {
+  claim if succeeds { state.records_only_go_aheads(old state) }
   claim if succeeds { state.keeps_safe(old state, site) }
   claim if succeeds { not says_go_ahead(result) }
 

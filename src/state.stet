@@ -216,6 +216,17 @@ pub spec fn State.go_ahead(self, id: PlanId) -> Step? {
   }
 }
 
+// A change records just a plan's next step, if that had the go-ahead, and moves just its breaker.
+pub spec fn State.records_only_go_aheads(self, before: State) -> Bool {
+  every id: PlanId {
+    if @recorded(id) != before.recorded(id) {
+      @recorded(id) == before.recorded(id) + 1
+        and before.go_ahead(id) is some(step)
+        and @has_moved_only(before, step.breaker, step.position)
+    }
+  }
+}
+
 // Each plan whose approval is current has only safe steps to come, from the positions on record.
 pub spec fn State.approvals_are_safe(self, site: Site) -> Bool {
   every id: PlanId {
