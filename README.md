@@ -83,28 +83,49 @@ A step is **safe** if it leaves every protected rack powered, nothing above its 
 supplies joined and nothing fed backward. Lost redundancy is reported, and left to the approver.
 
 ## What's proved
-These are about the functions in supply.stet, hazards.stet, rehearsal.stet, plans.stet, queries.stet
-and commands.stet, for any site, breaker positions and record of CHECKs that they're given.
+The model, for any site and any breaker positions:
 - The sources give exactly what the powered racks draw. What goes into each unit is what its racks
   take and what it passes on. A rack's live feeds share its whole draw evenly, to within a watt.
 - A unit counts as live only if closed cables lead to it from a source.
-- A plan is approved just when it's waiting for that, the approver isn't its author, they name its
-  current version and have checked that plan at that version, and each remaining step moves a real
-  breaker and is safe. That the APPROVE command adds no refusal of its own is only tested.
+- Between two traces, just the racks that lose power or redundancy are found to, as NOTES.md defines
+  that. Two live feeds are called separate just when their paths have no source or unit in common.
+
+Planning and approval:
+- Only its author can edit a plan. An edit voids the approval, and leaves the recorded steps alone.
 - A CHECK counts just when the plan hasn't ended, has steps remaining, and each moves a real breaker
   and is safe. It counts only for that plan at its current version, and no other query counts.
-- Only its author can edit a plan. An edit voids the approval, and leaves the recorded steps alone.
+- APPROVE is accepted just when the plan is waiting for that, the approver isn't its author, they
+  name its current version and have checked that plan at that version, and each remaining step moves
+  a real breaker and is safe. The plan is then approved, or resumed.
+
+Execution:
 - A plan starts only with an approval for the site's current revision, which counts its changes.
-- A go-ahead goes only to the operator, for words that equal the instruction. A step is recorded
-  only after one, in order, and once.
+- A command is answered `OK go ahead` only if it's the operator's read-back of exactly the next
+  step's number, action and breaker. The reply names that step. Other words withdraw the go-ahead.
+- A step is recorded only if it has the go-ahead, in order, and once. The operator's DONE for it is
+  accepted. Recording it moves its breaker and no other, and only a REPORT moves one otherwise.
+- While a plan's approval is current, each of its remaining steps is safe from the positions on
+  record. So a recorded step leaves those positions with no hazard.
+- A REPORT of any of the site's breakers is accepted, and moves that one alone. If that's a change,
+  and not the step with the go-ahead, it suspends the plan that's being executed. So does loading an
+  edited site, which moves no known breaker. The plan stays suspended until an APPROVE or an ABORT.
+- No change leaves a plan executing with an old approval, puts two plans underway, or rewrites the
+  log, a recorded step or an ended plan.
 
-**Checked as it runs.** Each go-ahead rehearses its step again. Nothing is saved that would leave a
-plan executing after an unexpected change, put two plans underway, or rewrite the log or a recorded
-step.
+**Where the proofs stop.** They start at a parsed command and end at its reply and the state to be
+saved. They take the store's word for what its tables do, and they don't rule out a panic, or a full
+disk that makes an accepted command `ERR unsaved`. They follow a new server through every change, so
+they assume that its data was written by these rules, and that a site file with the same SHA-256 is
+the same site.
 
-**Only tested.** Reading the site file, the redundancy report, the wording of instructions and
-replies, sign-in, alerts, that each command gives those functions the right person and positions,
-that a CHECK lists every remaining step, that it's remembered once sent and only by its connection,
-that DONE moves the right breaker, and that what was confirmed survives a crash. Loads and verdicts
-are also compared with a separate, plain model on random sites. On a site of 10,000 racks, a CHECK of
-500 steps takes about half a second.
+**Checked as it runs, as well.** In case an older build wrote the data, each go-ahead rehearses its
+step again, and nothing is saved that breaks the last rule above.
+
+**Only tested.** Reading the site file and noticing that it was edited, parsing commands, sign-in,
+alerts, what goes in the log, and the wording of other replies. That a START or a READBACK that's in
+order is accepted. That a CHECK lists every remaining step with the losses that it causes, and is
+remembered once sent and only by its connection. That what was confirmed survives a crash.
+
+Loads, verdicts and CHECK's warnings are also compared with a separate, plain model on random sites.
+Random sessions include aborts, restarts and edited sites, and on the real server, kills and power
+losses. On a site of 10,000 racks, a CHECK of 500 steps takes about half a second.
