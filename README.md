@@ -101,7 +101,8 @@ Planning and approval:
 Execution:
 - A plan starts only with an approval for the site's current revision, which counts its changes.
 - A command is answered `OK go ahead` only if it's the operator's read-back of exactly the next
-  step's number, action and breaker. The reply names that step. Other words withdraw the go-ahead.
+  step's number, action and breaker. The reply names that step. A read-back that's logged with any
+  other words gets `ERR mismatch`, and withdraws the go-ahead.
 - A step is recorded only if it has the go-ahead, in order, and once. The operator's DONE for it is
   accepted. Recording it moves its breaker and no other, and only a REPORT moves one otherwise.
 - While a plan's approval is current, each of its remaining steps is safe from the positions on
