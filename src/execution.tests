@@ -53,6 +53,12 @@ test "only the exact words get a go-ahead, and wrong ones withdraw it" {
   expect desk.history().last() == "ann misread step 1"
 }
 
+test "a word that follows a tab is part of the read-back" {
+  var desk = desk_executing()
+  expect desk.send("ann", "READBACK 1\tNOT STEP 1 OPEN BATCH-B").starts_with("ERR mismatch")
+  expect desk.send("ann", "READBACK 1\tSTEP 1 OPEN BATCH-B").starts_with("OK go ahead")
+}
+
 test "steps are recorded in order, once, and by the operator" {
   var desk = desk_executing()
   expect desk.send("bob", "READBACK 1 STEP 1 OPEN BATCH-B") == "ERR operator"
