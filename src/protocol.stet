@@ -73,8 +73,8 @@ pub fn parse(line: [u8]) -> Request {
 
 // Returns the first word, and what comes after it.
 fn first_word(text: Str) -> (Str, Str) {
-  (word, rest) = text.trim().cut(' ')
-  (word, (rest else "").trim())
+  word = text.words().first() else ""
+  (word, text.trim().trim_prefix(word).trim())
 }
 
 fn parse_arguments(verb: Verb, text: Str) -> Request? {
