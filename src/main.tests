@@ -417,6 +417,15 @@ test "someone who was cut off is told to stop when they sign in again" {
   })
 }
 
+test "an operator who was cut off with a go-ahead is told that the plan was aborted" {
+  with_server(() => {
+    read_back_first_step()
+    scenarios.close("ann")
+    for line in ["REPORT CHAT-A OPEN", "ABORT 1"] { _ = send("cy", line) }
+    expect send("ann", "LOGIN {token_of("ann")}").contains("ALERT STOP: plan 1 is aborted. ")
+  })
+}
+
 test "aborting a plan that isn't underway alerts nobody" {
   with_server(() => {
     approve_plan()
