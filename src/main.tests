@@ -426,6 +426,37 @@ test "an operator who was cut off with a go-ahead is told that the plan was abor
   })
 }
 
+fn alerts_about_plan_1(text: Str) -> List<Text> {
+  text.lines().filter(it => it.starts_with("ALERT") and it.contains("plan 1")).map(it => copy it)
+}
+
+test "whatever an operator missed, signing in stops them just if the others were stopped" {
+  with_server(() => {
+    read_back_first_step()
+    _ = send("ann", "PLAN The next job")
+    scenarios.close("ann")
+    for _ in 0..3 {
+      line = each("REPORT CHAT-A OPEN", "REPORT BATCH-B OPEN", "CHECK 1", "ABORT 1")
+      if safe_version(send("cy", line)) is some(version) { _ = send("cy", "APPROVE 1 {version}") }
+    }
+
+    heard = alerts_about_plan_1(receive("bob"))
+    if each(false, true) {
+      kill()
+      start([])
+    }
+
+    told = alerts_about_plan_1(send("ann", "LOGIN {token_of("ann")}"))
+    expect told.last() == heard.last()
+    expect told.any(it => it.contains("STOP")) == heard.any(it => it.contains("STOP"))
+
+    // Once she has gone on to other work, it's repeated only while the plan is suspended.
+    _ = send("ann", "PLAN Another job")
+    is_suspended = send("ann", "SHOW 1").contains("(suspended)")
+    expect send("Ann", "LOGIN {token_of("ann")}").contains("ALERT") == is_suspended
+  })
+}
+
 test "aborting a plan that isn't underway alerts nobody" {
   with_server(() => {
     approve_plan()
