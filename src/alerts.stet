@@ -1,20 +1,37 @@
 // The lines that every console is sent without asking. They come from the log, so a slow console
 // needs no queue, and nobody is told of something that wasn't saved.
 import ./events { Entry }
-import ./plans { PlanId }
+import ./plans { Person, PlanId }
 import ./state { State }
 
 // One console's place in the log. `unsent` is what it's owed from before it signed in.
 pub type Feed { last_seen: Int, unsent: Text }
 
 // Someone who signs in may have been told to go ahead just before they were cut off.
-pub fn Feed.new(state: State) -> Feed {
-  var unsent = ""
+pub fn Feed.new(state: State, person: Person) -> Feed {
+  var unsent = missed_by_operator(state, person) else ""
   if state.underway is some(id) and state.plans.get(id)?.mode is some(:suspended(_)) {
-    unsent = stop_line(id, "suspended")
+    unsent.add(stop_line(id, "suspended"))
   }
 
   Feed { last_seen: state.log.size(), unsent }
+}
+
+// Says if the last plan that this person started has just been aborted, or resumed after a stop.
+// If they've done anything that's logged since then, they were on a console that told them.
+fn missed_by_operator(state: State, person: Person) -> Text? {
+  starts = state.log.all_with_key(it => it.started_by, person).reversed().limit(1).values()
+  id = try starts.first()?.plan
+  latest = state.log.all_with_key(it => it.plan, id).reversed().limit(1).to_list()
+  (number, entry) = latest[0]
+  acts_since = state.log.all_with_key(it => it.person, person).from(number).limit(1).count()
+  if acts_since > 0 { return none }
+
+  match entry.event {
+    :aborted(_) => alert_for(entry)
+    :resumed => stop_line(id, "suspended") + try alert_for(entry)
+    else => none
+  }
 }
 
 pub fn Feed.has_news(self, state: State) -> Bool { state.log.has(@last_seen + 1) }

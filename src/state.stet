@@ -2,17 +2,23 @@
 import server/saved_state
 import server/store
 import ./events { Entry, Event, Stamp }
-import ./plans { Board, Plan, PlanId }
+import ./plans { Board, Person, Plan, PlanId }
 import ./refusal { Refusal }
 import ./rehearsal { Step }
 import ./safety
 import ./sites { Name, Position, Site }
 
-pub data LogIndexes { plan: store.Index<PlanId> }
+pub data LogIndexes {
+  plan: store.Index<PlanId>,
+  person: store.Index<Person>,
+  started_by: store.Index<Person>,
+}
 
 pub LogIndexes is store.Indexes<Int, Entry> {
   fn add_keys(edit self, _number: Int, entry: Entry) {
     if entry.plan is some(id) { @plan.add(id) }
+    @person.add(entry.by.person)
+    if entry.event is :started { @started_by.add(entry.by.person) }
   }
 }
 

@@ -24,7 +24,7 @@ pub const options: listener.Options = listener.Options { shutdown_timeout: 4s }
 pub fn handle_connection(edit connection: listener.Connection, site: Site, tokens: config.Tokens) {
   person = sign_in(edit connection, tokens) else return
   connection.idle_timeout = forever  // Switching is slow work. TCP keepalive drops a dead console.
-  var feed = alerts.Feed(database.state()), checked = Checked()
+  var feed = alerts.Feed(database.state(), person), checked = Checked()
   loop {
     connection.send(feed.take_news(database.state()))
     news = database.watch(state => feed.has_news(state)) catch _ { fail listener.EndReason.aborted }
