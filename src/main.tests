@@ -408,6 +408,22 @@ test "an alert doesn't lose a line that's half typed" {
   })
 }
 
+test "STOP doesn't wait behind the lines that an operator has pasted" {
+  with_server(() => {
+    read_back_first_step()
+    set_disk_fault(:slow(200ms))
+    _ = write_bytes("ann", "PLAN The next job\n".repeat(50), 100ms)
+    _ = send("cy", "REPORT CHAT-A OPEN")
+    expect hears_soon("ann", "", stop_alert)
+  })
+}
+
+// Writes to a connection, and returns whether these words come back within two seconds.
+fn hears_soon(connection: Str, lines: Str, words: Str) -> Bool {
+  heard = scenarios.write_bytes_until(connection, lines, 2s, it => it.bytes().contains(words))
+  heard.bytes().contains(words)
+}
+
 test "someone who was cut off is told to stop when they sign in again" {
   with_server(() => {
     read_back_first_step()
