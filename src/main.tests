@@ -418,6 +418,18 @@ test "STOP doesn't wait behind the lines that an operator has pasted" {
   })
 }
 
+test "whatever is pasted after a read-back, neither its go-ahead nor a STOP is held back" {
+  with_server(() => {
+    approve_plan()
+    for line in ["START 1", "PLAN The next job"] { _ = send("ann", line) }
+    set_disk_fault(:slow(200ms))
+    pasted = each("ADD 2 OPEN TIE\n", "STATUS\nPLAN Test\n", "\nREADBACK 1 STEP\n").repeat(50)
+    expect hears_soon("ann", "READBACK 1 STEP 1 OPEN BATCH-B\n{pasted}", "OK go ahead")
+    _ = send("cy", each("REPORT CHAT-A OPEN", "ABORT 1"))
+    expect hears_soon("ann", "", "ALERT STOP")
+  })
+}
+
 // Writes to a connection, and returns whether these words come back within two seconds.
 fn hears_soon(connection: Str, lines: Str, words: Str) -> Bool {
   heard = scenarios.write_bytes_until(connection, lines, 2s, it => it.bytes().contains(words))

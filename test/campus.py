@@ -96,6 +96,16 @@ def approve(bob):
     assert timed("APPROVE", lambda: bob.ask(f"APPROVE 1 {version}"))[-1].startswith("OK")
 
 
+def report_and_hang_up(watcher):
+    """A monitor that reads no replies still has each of its reports recorded."""
+    reports = [(f"R{rack}-B", position) for rack in range(5) for position in ["open", "closed"]]
+    lines = ["LOGIN bob-0123456789abcdef"] + [f"REPORT {name} {to}" for name, to in reports]
+    with socket.create_connection(("127.0.0.1", PORT)) as monitor:
+        monitor.sendall("".join(f"{line}\n" for line in lines).encode())
+    for name, to in reports:
+        assert watcher.lines.readline() == f"ALERT bob reported {name} {to}\n"
+
+
 def main():
     write_site()
     server = timed("start", start_server)
@@ -128,6 +138,7 @@ def main():
         approve(bob)
         timed("execute the rest", lambda: execute(ann, range(251, STEPS + 1)))
         assert ann.ask("HISTORY 1")[-2].endswith("ann completed the plan")
+        report_and_hang_up(Console("ann"))
 
         server.terminate()
         assert server.wait(timeout=20) == 0
