@@ -24,22 +24,39 @@ pub const options: listener.Options = listener.Options { shutdown_timeout: 4s }
 pub fn handle_connection(edit connection: listener.Connection, site: Site, tokens: config.Tokens) {
   person = sign_in(edit connection, tokens) else return
   connection.idle_timeout = forever  // Switching is slow work. TCP keepalive drops a dead console.
+  converse(edit connection, site, person) catch :aborted {
+    // A monitor may hang up without reading its replies, and what it has reported still counts.
+    lines = connection.buffered().split('\n').list()
+    for line in lines[..lines.size - 1] {
+      request = protocol.parse(line) catch _ { continue }
+      if request is :command(command) and command.is_urgent() {
+        _ = respond(site, person, Checked(), line)
+      }
+    }
+
+    fail listener.EndReason.aborted
+  }
+}
+
+fn converse(edit connection: listener.Connection, site: Site, person: Person) {
   var feed = alerts.Feed(database.state(), person), checked = Checked()
   loop {
-    connection.send(feed.take_news(database.state()))
+    send_now(edit connection, feed.take_news(database.state()))
     news = database.watch(state => feed.has_news(state)) catch _ { fail listener.EndReason.aborted }
 
     connection.mark_idle()  // A shutdown doesn't wait for a connection that is between commands.
     line = connection.read_line_or(max_line_size, news.key, () => news.is_due()) else continue
     if line.trim().is_empty() { continue }
     answer = respond(site, person, checked, line) else return connection.send("BYE\n")
-    connection.send(answer.text)
-    if answer.safe_plan is some((id, version)) {
-      // If an APPROVE has already arrived, `send` holds this reply back until after it's saved.
-      connection.flush()
-      checked[id] = version
-    }
+    send_now(edit connection, answer.text)
+    if answer.safe_plan is some((id, version)) { checked[id] = version }
   }
+}
+
+// `send` alone would hold the text back for as long as there are more lines to read.
+fn send_now(edit connection: listener.Connection, text: Str) {
+  connection.send(text)
+  connection.flush()
 }
 
 // A connection gets one try, so that a client of some other protocol can't go on to run commands.
