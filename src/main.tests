@@ -620,6 +620,20 @@ test "a read-back that can't be saved gets no go-ahead" {
   })
 }
 
+test "a trip whose report can't be saved still stops the plan" {
+  with_server(() => {
+    read_back_first_step()
+    _ = send("ann", "DONE 1 1")
+    set_disk_fault(:full)
+    expect send("cy", "REPORT CHAT-B OPEN").starts_with("ERR unsaved ")
+    set_disk_fault(:ok)
+    wait(10s)
+
+    // This step would take away CHAT's other feed.
+    expect not is_go_ahead(send("ann", "READBACK 1 STEP 2 OPEN UPS-A-OUT"))
+  })
+}
+
 test "a restart with the same site leaves a plan as it was" {
   with_server(() => {
     read_back_first_step()
