@@ -634,6 +634,63 @@ test "a trip whose report can't be saved still stops the plan" {
   })
 }
 
+test "however saving a report fails, everyone is stopped until the plan is approved again" {
+  with_server(() => {
+    read_back_first_step()
+    read_back = "READBACK 1 STEP 1 OPEN BATCH-B"
+    trips = ["REPORT CHAT-A OPEN", "REPORT PHOTOS-A OPEN"]
+    set_disk_fault(each(:full, :error))
+    for trip in trips { expect verdict("cy", trip).starts_with("ERR un") }
+    for person in ["ann", "bob"] { expect receive(person).starts_with("ALERT STOP") }
+    set_disk_fault(:ok)
+    wait(10s)
+    expect send("Ann", "LOGIN {token_of("ann")}").contains("ALERT STOP")
+
+    // Nothing but sending both reports again will do, not even a new approval.
+    _ = send("cy", each("STATUS", "REPORT CHAT-A CLOSED", trips[0], trips[1]))
+    expect not try_go_ahead(1) and not is_go_ahead(send("ann", read_back))
+
+    for trip in trips { expect verdict("bob", trip).starts_with("OK") }
+    expect verdict("ann", read_back).starts_with("ERR suspended ")
+    expect try_go_ahead(1)
+  })
+}
+
+// A server that's killed before it saves a report can't tell that from one that was never sent.
+test "whatever fails while the server runs, a go-ahead that races with a report ends in STOP" {
+  with_server(() => {
+    approve_plan()
+    _ = send("ann", "START 1")
+    read_back = "READBACK 1 STEP 1 OPEN BATCH-B"
+    (reply, answer) = simulate(
+      except: [:crash, :power_loss],
+      () => tasks.all(() => send("ann", read_back), () => send("cy", "REPORT CHAT-A OPEN")),
+    )
+
+    wait(10s)
+    if answer.is_empty() { return }
+    later = write_bytes("ann", "", 1s)
+    if (reply + later.bytes().utf8_lossy()).cut_text("OK go ahead").1 is some(rest) {
+      was_cut_off = later.is_closed() or rest.contains("HELLO")
+      expect rest.contains("ALERT STOP") or was_cut_off
+    }
+
+    expect send("Ann", "LOGIN {token_of("ann")}").contains("ALERT STOP")
+    expect not is_go_ahead(send("Ann", read_back))
+  })
+}
+
+test "a report of no change, or of no real breaker, stops nobody even if the disk has failed" {
+  with_server(() => {
+    read_back_first_step()
+    set_disk_fault(each(:full, :error))
+    for line in ["PLAN Test", "REPORT TIE OPEN", "REPORT NONE OPEN"] { _ = send("cy", line) }
+    set_disk_fault(:ok)
+    wait(10s)
+    expect send("ann", "READBACK 1 STEP 1 OPEN BATCH-B").starts_with("OK go ahead")
+  })
+}
+
 test "a restart with the same site leaves a plan as it was" {
   with_server(() => {
     read_back_first_step()
