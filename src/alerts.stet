@@ -1,11 +1,13 @@
-// The lines that every console is sent without asking. They come from the log, so a slow console
-// needs no queue, and nobody is told of something that wasn't saved.
+// The lines that every console is sent without asking. They come from the log and the unsaved
+// reports, so a slow console needs no queue.
 import ./events { Entry }
 import ./plans { Person, PlanId }
 import ./state { State }
+import ./unsaved { Report }
 
 // One console's place in the log. `unsent` is what it's owed from before it signed in.
-pub type Feed { last_seen: Int, unsent: Text }
+// `warned_of` is the unsaved report that it has been told of.
+pub type Feed { last_seen: Int, unsent: Text, pub readonly warned_of: Report? = none }
 
 // Someone who signs in may have been told to go ahead just before they were cut off.
 pub fn Feed.new(state: State, person: Person) -> Feed {
@@ -36,10 +38,16 @@ fn missed_by_operator(state: State, person: Person) -> Text? {
 
 pub fn Feed.has_news(self, state: State) -> Bool { state.log.has(@last_seen + 1) }
 
-pub fn Feed.take_news(edit self, state: State) -> Text {
+pub fn Feed.take_news(edit self, state: State, first_unsaved: Report?) -> Text {
   var lines = replace(edit @unsent, "")
   for row in state.log.all().after(@last_seen) { lines.add(alert_for(row.value()) else continue) }
   @last_seen = state.log.size()
+
+  if first_unsaved != @warned_of and first_unsaved is some(report) {
+    lines.add("ALERT STOP: a breaker has moved, and that wasn't saved. Send {report.command()}\n")
+  }
+
+  @warned_of = first_unsaved
   lines
 }
 

@@ -14,10 +14,11 @@ import ./execution
 import ./sites { Site }
 import ./state { database }
 import ./talk
+import ./unsaved { Unsaved }
 
 // The claims on `execution.load_site` and `commands.run` cover every write, since nothing else may
 // make one.
-claim never uses saved_state.Database.change except [take_up, talk.carry_out]
+claim never uses saved_state.Database.change except [take_up, talk.save]
 
 data Options is cli.Cli {
   listen: net.Address,  // where consoles connect
@@ -55,7 +56,8 @@ fn main() {
   tokens = config.tokens_from_env("TOKENS")
   site = read_site(options.site.path())
   folder: Path = options.data?.path() else "data"
-  with saved_state.Store = database.open_in(folder, saved_state.Options {}) {
+  with saved_state.Store = database.open_in(folder, saved_state.Options {}),
+      Unsaved = unsaved.Reports() {
     take_up(site)
     database.upkeep().run(() => run_listener(options.listen, site, tokens))
   }

@@ -656,27 +656,30 @@ test "however saving a report fails, everyone is stopped until the plan is appro
   })
 }
 
+// Sends a line, and listens for a minute, or until the connection is closed.
+fn hear_all(connection: Str, line: Str) -> scenarios.Reply {
+  scenarios.write_bytes_until(connection, "{line}\n", 1m, _ => false)
+}
+
 // A server that's killed before it saves a report can't tell that from one that was never sent.
 test "whatever fails while the server runs, a go-ahead that races with a report ends in STOP" {
   with_server(() => {
     approve_plan()
     _ = send("ann", "START 1")
     read_back = "READBACK 1 STEP 1 OPEN BATCH-B"
-    (reply, answer) = simulate(
-      except: [:crash, :power_loss],
-      () => tasks.all(() => send("ann", read_back), () => send("cy", "REPORT CHAT-A OPEN")),
-    )
+    simulate(except: [:crash, :power_loss], () => {
+      (reply, answer) =
+        tasks.all(() => hear_all("ann", read_back), () => send("cy", "REPORT CHAT-A OPEN"))
+      if answer.is_empty() { return }
 
-    wait(10s)
-    if answer.is_empty() { return }
-    later = write_bytes("ann", "", 1s)
-    if (reply + later.bytes().utf8_lossy()).cut_text("OK go ahead").1 is some(rest) {
-      was_cut_off = later.is_closed() or rest.contains("HELLO")
-      expect rest.contains("ALERT STOP") or was_cut_off
-    }
+      if reply.bytes().cut_bytes("OK go ahead").1 is some(rest) {
+        expect rest.contains("ALERT STOP") or reply.is_closed()
+      }
 
-    expect send("Ann", "LOGIN {token_of("ann")}").contains("ALERT STOP")
-    expect not is_go_ahead(send("Ann", read_back))
+      heard = hear_all("Ann", "LOGIN {token_of("ann")}\n{read_back}")
+      expect heard.bytes().contains("ALERT STOP") or heard.is_closed()
+      expect not heard.bytes().contains("OK go ahead")
+    })
   })
 }
 

@@ -18,6 +18,7 @@ pub table Refusal | advice: Str {
   executing       | "the plan is being executed"
   unstarted       | "the plan hasn't been started"
   suspended       | "STOP, since the plan is suspended. REPORT any breaker that has moved"
+  unreported      | "STOP, since a REPORT wasn't saved, and has to be sent again"
   ended           | "the plan has ended"
   operator        | "only the person who started the plan can do that"
   order           | "that isn't the next step"

@@ -2,6 +2,7 @@
 import cores
 import error
 import net
+import tasks
 import unicode
 import server/auth_throttle
 import server/config
@@ -11,11 +12,12 @@ import ./alerts
 import ./commands
 import ./events { Stamp }
 import ./plans { Checked, Person }
-import ./protocol { WrongArguments }
+import ./protocol { Command, WrongArguments }
 import ./queries { Answer }
 import ./refusal { Refusal }
 import ./sites { Site }
 import ./state { database }
+import ./unsaved { Report, Unsaved }
 
 const max_line_size = 1_024
 
@@ -41,16 +43,32 @@ pub fn handle_connection(edit connection: listener.Connection, site: Site, token
 fn converse(edit connection: listener.Connection, site: Site, person: Person) {
   var feed = alerts.Feed(database.state(), person), checked = Checked()
   loop {
-    send_now(edit connection, feed.take_news(database.state()))
-    news = database.watch(state => feed.has_news(state)) catch _ { fail listener.EndReason.aborted }
-
-    connection.mark_idle()  // A shutdown doesn't wait for a connection that is between commands.
-    line = connection.read_line_or(max_line_size, news.key, () => news.is_due()) else continue
+    send_now(edit connection, feed.take_news(database.state(), Unsaved.first()))
+    line = read_line_or_news(edit connection, feed) else continue
     if line.trim().is_empty() { continue }
     answer = respond(site, person, checked, line) else return connection.send("BYE\n")
     send_now(edit connection, answer.text)
     if answer.safe_plan is some((id, version)) { checked[id] = version }
   }
+}
+
+// Returns none if there may be an alert to send first.
+fn read_line_or_news(edit connection: listener.Connection, feed: alerts.Feed) -> List<u8>? {
+  news = database.watch(state => feed.has_news(state)) catch _ { fail listener.EndReason.aborted }
+
+  connection.mark_idle()  // A shutdown doesn't wait for a connection that is between commands.
+  tasks.cancel_when(
+    () => connection.read_line_or(
+      max_line_size,
+      news.key,
+      () => news.is_due() or Unsaved.first() != feed.warned_of,
+    ),
+    // A read waits on just one key, so this passes on the wakes of the other.
+    () => loop {
+      if Unsaved.first() != feed.warned_of { news.key.wake_all() }
+      if unsaved.changed.wait() is not :woke { return }
+    },
+  )
 }
 
 // `send` alone would hold the text back for as long as there are more lines to read.
@@ -104,12 +122,32 @@ fn carry_out(site: Site, person: Person, checked: Checked, request: protocol.Req
       snapshot = database.state()
       cores.compute(() => queries.run(snapshot, site, query)) else fail listener.EndReason.aborted
     }
-    :command(command) => database.change(rules.no_caller(), (state, tx) => {
-      if command.is_urgent() { tx.allow_when_full() }
-      by = Stamp { person, at: tx.now }
-      Answer { text: commands.run(edit state, site, by, checked, command) }
-    })
+    :command(:report(breaker, position)) => save_report(site, person, Report { breaker, position })
+    :command(command) => save(site, person, checked, command)
   }
+}
+
+// A report that isn't saved suspends nothing, so it holds up every go-ahead until it's sent again.
+fn save_report(site: Site, person: Person, report: Report) -> Answer {
+  Report { breaker, position } = report
+  answer = save(site, person, Checked(), :report(breaker, position)) catch error.Error(failure) {
+    is_change = site.breakers.has(breaker) and not database.state().is_at(breaker, position)
+    if is_change { Unsaved.add(report) }
+    fail failure
+  }
+
+  Unsaved.remove(report)
+  answer
+}
+
+fn save(site: Site, person: Person, checked: Checked, command: Command) -> Answer {
+  if command is :read_back(_, _) and Unsaved.first() is not none { fail Refusal.unreported }
+
+  database.change(rules.no_caller(), (state, tx) => {
+    if command.is_urgent() { tx.allow_when_full() }
+    by = Stamp { person, at: tx.now }
+    Answer { text: commands.run(edit state, site, by, checked, command) }
+  })
 }
 
 fn failure_line(failure: error.Error) -> Text {
