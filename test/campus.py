@@ -96,6 +96,31 @@ def approve(bob):
     assert timed("APPROVE", lambda: bob.ask(f"APPROVE 1 {version}"))[-1].startswith("OK")
 
 
+def report_amid(line, reporter):
+    """Returns how long a trip takes to report just after 60 consoles have sent this line."""
+    crowd = [Console("bob") for _ in range(60)]
+    for console in crowd:
+        console.send(line)
+    took = seconds_for(reporter, "REPORT R9-A OPEN")
+    for console in crowd:
+        console.reply()
+    reporter.ask("REPORT R9-A CLOSED")
+    print(f"REPORT amid {line}: {took:.2f} s")
+    return took
+
+
+def seconds_for(console, line):
+    began = time.monotonic()
+    assert console.ask(line)[-1].startswith("OK")
+    return time.monotonic() - began
+
+
+def report_under_load(bob):
+    limit = 1 + 8 * seconds_for(bob, "CHECK 1")  # A slower machine gets longer.
+    version = bob.ask("CHECK 1")[-1].removeprefix("OK safe, version ")
+    assert report_amid(f"APPROVE 1 {version}", bob) < limit
+
+
 def report_and_hang_up(watcher):
     """A monitor that reads no replies still has each of its reports recorded."""
     reports = [(f"R{rack}-B", position) for rack in range(5) for position in ["open", "closed"]]
@@ -135,6 +160,7 @@ def main():
 
         assert ann.ask("READBACK 1 STEP 251 OPEN MAIN-A")[-1].startswith("ERR suspended")
         bob.ask("REPORT R7-A CLOSED")
+        report_under_load(bob)
         approve(bob)
         timed("execute the rest", lambda: execute(ann, range(251, STEPS + 1)))
         assert ann.ask("HISTORY 1")[-2].endswith("ann completed the plan")
