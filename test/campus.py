@@ -118,7 +118,9 @@ def seconds_for(console, line):
 def report_under_load(bob):
     limit = 1 + 8 * seconds_for(bob, "CHECK 1")  # A slower machine gets longer.
     version = bob.ask("CHECK 1")[-1].removeprefix("OK safe, version ")
-    assert report_amid(f"APPROVE 1 {version}", bob) < limit
+    assert bob.ask("PLAN Another")[-1] == "OK plan 2"
+    for line in [f"APPROVE 1 {version}", "ADD 2 OPEN MAIN-B", "CHECK 1", "TRACE 1 500", "STATUS"]:
+        assert report_amid(line, bob) < limit, f"{line} held up a REPORT"
 
 
 def report_and_hang_up(watcher):
