@@ -4,6 +4,7 @@
 import cli
 import io
 import net
+import semaphore
 import system
 import tasks
 import server/config
@@ -57,7 +58,8 @@ fn main() {
   site = read_site(options.site.path())
   folder: Path = options.data?.path() else "data"
   with saved_state.Store = database.open_in(folder, saved_state.Options {}),
-      Unsaved = unsaved.Reports() {
+      Unsaved = unsaved.Reports(),
+      talk.Turns = semaphore.Semaphore.new(1) {
     take_up(site)
     database.upkeep().run(() => run_listener(options.listen, site, tokens))
   }

@@ -2,6 +2,7 @@
 import cores
 import error
 import net
+import semaphore
 import tasks
 import unicode
 import server/auth_throttle
@@ -22,6 +23,10 @@ import ./unsaved { Report, Unsaved }
 const max_line_size = 1_024
 
 pub const options: listener.Options = listener.Options { shutdown_timeout: 4s }
+
+// A command keeps every other waiting while it runs, and an APPROVE rehearses a whole plan. So
+// those that aren't urgent take turns, and at most one of them is ever ahead of a REPORT.
+pub shared port Turns = semaphore.Semaphore
 
 pub fn handle_connection(edit connection: listener.Connection, site: Site, tokens: config.Tokens) {
   person = sign_in(edit connection, tokens) else return
@@ -123,7 +128,12 @@ fn carry_out(site: Site, person: Person, checked: Checked, request: protocol.Req
       cores.compute(() => queries.run(snapshot, site, query)) else fail listener.EndReason.aborted
     }
     :command(:report(breaker, position)) => save_report(site, person, Report { breaker, position })
-    :command(command) => save(site, person, checked, command)
+    :command(command) if command.is_urgent() => save(site, person, checked, command)
+    :command(command) => {
+      semaphore.with_permit(Turns, () => save(site, person, checked, command))
+    } catch tasks.CancelReason(_) {
+      fail listener.EndReason.aborted
+    }
   }
 }
 
