@@ -84,6 +84,15 @@ test "a console outlasts a typing mistake and a long silence, until QUIT" {
   })
 }
 
+test "a console doesn't time out partway through a line" {
+  with_server(() => {
+    sign_in("ann")
+    _ = write_bytes("ann", "PLAN Te", 1s)
+    wait(2h, jumps: 4)
+    expect send("ann", "st") == "OK plan 1"
+  })
+}
+
 test "plans are numbered in turn, even after a power failure" {
   with_server(() => {
     sign_in("ann")
