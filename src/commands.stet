@@ -184,6 +184,72 @@ fn approve(
   reply([], "OK plan {id} approved and resumed")
 }
 
+// ## More claims about `run`
+// Nothing calls these. They stand apart so that the proofs in `State.rules` stay small enough.
+
+// **One author.** A plan belongs to the person who began it. Only they change its steps, which
+// voids its approval and every earlier CHECK. So nobody approves steps that they wrote.
+pub fn only_authors_edit(
+  edit state: State,
+  site: Site,
+  by: Stamp,
+  checked: Checked,
+  command: Command,
+) {
+  claim every id: PlanId {
+    if succeeds and state.plans.row(id) is some(plan) {
+      if (old state).plans.row(id) is some(was) {
+        plan.author == was.author
+          and (plan.steps == was.steps or plans.is_fair_edit(was, plan, by.person))
+      } else {
+        plan.author == by.person
+      }
+    }
+  }
+
+  _ = run(edit state, site, by, checked, command)
+}
+
+// No other command gives a plan an approval, and only its own steps bring one up to date.
+pub fn only_approve_approves(
+  edit state: State,
+  site: Site,
+  by: Stamp,
+  checked: Checked,
+  command: Command,
+) {
+  claim every id: PlanId {
+    if succeeds and state.plans.row(id) is some(plan) and plan.approval() is some(approval) {
+      (command is :approve(named, _) and named == id)
+        or ((old state).plans.row(id) is some(was)
+          and (was.approval() == approval or plan.recorded > was.recorded))
+    }
+  }
+
+  _ = run(edit state, site, by, checked, command)
+}
+
+// START is accepted just when the plan's approval is current, and no plan is underway.
+pub fn anyone_can_start(edit state: State, site: Site, by: Stamp, checked: Checked, id: PlanId) {
+  claim if (old state).is_valid() {
+    succeeds == ((old state).has_current_approval(id) and (old state).underway is none)
+  }
+
+  claim if succeeds {
+    state.plans.row(id)?.mode is some(:executing(started)) and started.operator == by.person
+  }
+
+  _ = run(edit state, site, by, checked, :start(id))
+}
+
+pub fn anyone_can_abort(edit state: State, site: Site, by: Stamp, checked: Checked, id: PlanId) {
+  claim if (old state).plans.row(id) is some(plan) and plan.mode is not :completed | :aborted {
+    succeeds and state.plans.row(id)?.mode is some(:aborted)
+  }
+
+  _ = run(edit state, site, by, checked, :abort(id))
+}
+
 // ## Terms for the claims
 
 spec fn is_exact_read_back(state: State, person: Person, command: Command, id: PlanId) -> Bool {

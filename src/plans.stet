@@ -92,7 +92,7 @@ pub fn Plan.drop_step(edit self, person: Person, number: Int) {
 
 // Only the author edits a plan. That voids its approval, and the version of every earlier CHECK.
 // It leaves the recorded steps alone.
-spec fn is_fair_edit(before: Plan, after: Plan, person: Person) -> Bool {
+pub spec fn is_fair_edit(before: Plan, after: Plan, person: Person) -> Bool {
   person == before.author
     and after.edits > before.edits
     and after.mode is :planning | :suspended(_)

@@ -204,6 +204,10 @@ pub spec fn State.steps_to_come(self, id: PlanId) -> [Step] {
 
 pub spec fn State.recorded(self, id: PlanId) -> Int { @plans.row(id)?.recorded else 0 }
 
+pub spec fn State.has_current_approval(self, id: PlanId) -> Bool {
+  @plans.row(id) is some(plan) and plan.approval()?.revision == @revision
+}
+
 pub spec fn State.is_executing(self, id: PlanId) -> Bool {
   @plans.row(id)?.mode is some(:executing(_))
 }
