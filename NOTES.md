@@ -1,10 +1,20 @@
 # Notes
 
 ## Open questions
-- Should an APPROVE be refused if it arrives before the reply to its CHECK has been sent? A client
-  that sends both at once can't have read that reply. Today the reply is sent first, and the APPROVE
-  is then accepted. So if the server loses power while the reply is on its way, the approval can be
-  on record though the reply never arrived.
+- Should an ABORT of a step that has the go-ahead hold up other plans until its breaker's position is
+  reported? Today the operator is told to STOP, and the breaker is taken not to have moved. If Ann
+  has already opened PHOTOS-A, her DONE is refused, and until she REPORTs it another approved plan
+  can get the go-ahead to open PHOTOS-B. The same goes for a plan that's suspended, edited and resumed.
+- Should every restart suspend the plan that's being executed? Today none does, unless the site was
+  edited. But a restart forgets a REPORT that couldn't be saved, so the plan can then go on, though
+  that report hasn't been sent again.
+- Should an APPROVE be refused if it arrives before the reply to its CHECK has been sent? Today the
+  reply is sent first, and the APPROVE is then accepted. So a client can guess the version, send both
+  at once and hang up, and the plan is approved though nobody read its steps. To stop that for sure,
+  CHECK would have to end with a code that can't be guessed.
+- Should each person have a quota of plans? Today nobody does, so a runaway script with a token can
+  fill the memory: 141,000 plans fill 64 MB. READBACK then gets `ERR unsaved`, and nothing frees the
+  room. REPORT and ABORT still work, from a small reserve.
 
 ## Rules that must always hold
 1. No approved step leaves a protected rack unpowered, or a cable above its rating.
@@ -42,11 +52,19 @@ The owner has settled the first three.
 - Anyone may START an approved plan, even its approver, and is then its only operator. There's no
   handover: abort the plan, and write the rest as a new one.
 - Anyone may REPORT or ABORT. An aborted plan's recorded steps stay done.
+- A READBACK with no words, or that isn't UTF-8, is refused as a typing mistake, and changes nothing.
 - A wrong read-back is logged, and withdraws an earlier go-ahead. So does a suspension, after which
   DONE is refused, and a breaker that was already thrown has to be reported.
 - A REPORT of just the step that has the go-ahead is expected, and records that step.
 - Sending DONE again for a recorded step changes nothing.
-- `ERR unsaved` means that a command had no effect, so a REPORT that gets it has suspended nothing.
+- `ERR unsaved` means that a command isn't on record. If the REPORT of a change gets that or
+  `ERR uncertain`, every console is told to STOP, and READBACK gets `ERR unreported` until someone
+  sends the same REPORT again and it's saved. If several are unsaved, the alerts name one at a time.
+- Everyone who signs in is told of a suspended plan or an unsaved REPORT. An operator is also told
+  that their last plan was aborted or resumed, until they next do something that's logged.
+- A console gets an alert once the command that it's running has been answered, and before the next.
+- REPORT, DONE and ABORT go ahead of other consoles' waiting commands. If a client hangs up, those
+  that the server has already read from it are still carried out. Its other lines may be dropped.
 - Starting the server with an edited site file counts as an unexpected change. Breakers that it
   already knows keep their recorded positions, whatever `initially` says.
 - Commands may be in either case, but names and read-backs have to be exact. People's names that
@@ -54,4 +72,4 @@ The owner has settled the first three.
 - A signed-in console never times out. A first line that isn't a good LOGIN closes the connection.
 - A plan has at most 500 steps, a title 200 bytes and a line 1,024. A step's report lists ten racks
   or hazards of a kind and counts the rest, and TRACE lists them all.
-- Plans and the log are kept for good, in memory as well as on disk, and nobody has a quota.
+- Plans and the log are kept for good, in memory as well as on disk.

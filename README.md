@@ -91,15 +91,17 @@ The model, for any site and any breaker positions:
   that. Two live feeds are called separate just when their paths have no source or unit in common.
 
 Planning and approval:
-- Only its author can edit a plan. An edit voids the approval, and leaves the recorded steps alone.
+- A plan's author is the person who began it, and only they can edit it. An edit voids the approval,
+  and leaves the recorded steps alone.
 - A CHECK counts just when the plan hasn't ended, has steps remaining, and each moves a real breaker
   and is safe. It counts only for that plan at its current version, and no other query counts.
 - APPROVE is accepted just when the plan is waiting for that, the approver isn't its author, they
   name its current version and have checked that plan at that version, and each remaining step moves
-  a real breaker and is safe. The plan is then approved, or resumed.
+  a real breaker and is safe. The plan is then approved, or resumed. No other command approves one.
 
 Execution:
-- A plan starts only with an approval for the site's current revision, which counts its changes.
+- START is accepted just when no plan is underway, and this one has an approval for the site's current
+  revision, which counts its changes. Anyone's ABORT ends a plan that hasn't ended.
 - A command is answered `OK go ahead` only if it's the operator's read-back of exactly the next
   step's number, action and breaker. The reply names that step. A read-back that's logged with any
   other words gets `ERR mismatch`, and withdraws the go-ahead.
@@ -123,9 +125,10 @@ the same site.
 step again, and nothing is saved that breaks the last rule above.
 
 **Only tested.** Reading the site file and noticing that it was edited, parsing commands, sign-in,
-alerts, what goes in the log, and the wording of other replies. That a START or a READBACK that's in
-order is accepted. That a CHECK lists every remaining step with the losses that it causes, and is
-remembered once sent and only by its connection. That what was confirmed survives a crash.
+alerts, what goes in the log, and the wording of other replies. That a READBACK that's in order is
+accepted, and that none is while a REPORT is unsaved. That a CHECK lists every remaining step with the
+losses that it causes, and is remembered once sent and only by its connection. That what was confirmed
+survives a crash. That busy consoles don't hold up a REPORT or a STOP.
 
 Loads, verdicts and CHECK's warnings are also compared with a separate, plain model on random sites.
 Random sessions include aborts, restarts and edited sites, and on the real server, kills and power
