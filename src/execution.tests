@@ -169,3 +169,37 @@ test "an edited site suspends the plan, and its new loads count" {
   desk.restart(samples.site_file.replace("24000", "30001"))
   expect desk.mode(1) == "suspended" and desk.approve(1) == "unsafe"
 }
+
+// ## Unconfirmed breakers
+
+const read_back_a = "READBACK 1 STEP 1 OPEN PHOTOS-A"
+const read_back_b = "READBACK 2 STEP 1 OPEN PHOTOS-B"
+const unconfirmed = "ERR unconfirmed REPORT whether PHOTOS-A is OPEN or CLOSED"
+
+// Plans 1 and 2 are approved, and each opens one of PHOTOS's feeds. Ann has started plan 1.
+fn desk_with_rival_plans() -> Desk {
+  var desk = Desk()
+  desk.write_plan(1, ["OPEN PHOTOS-A"])
+  desk.write_plan(2, ["OPEN PHOTOS-B"])
+  for id in [1, 2] { expect desk.approve(id) == "OK plan {id} approved" }
+  expect desk.send("ann", "START 1") == "OK read back: STEP 1 OPEN PHOTOS-A"
+  desk
+}
+
+fn Desk.switch_to_plan_2(edit self) {
+  expect @send("bob", "ABORT 1") == "OK plan 1 is aborted"
+  expect @send("bob", "START 2") == "OK read back: STEP 1 OPEN PHOTOS-B"
+}
+
+test "a step that's aborted after its go-ahead holds up the rack's other feed" {
+  var desk = desk_with_rival_plans()
+  expect desk.send("ann", read_back_a).starts_with("OK go ahead")
+  desk.switch_to_plan_2()
+  expect desk.send("bob", read_back_b) == unconfirmed
+  expect desk.send("bob", "STATUS").starts_with("  UNCONFIRMED PHOTOS-A\n")
+
+  expect desk.send("ann", "REPORT PHOTOS-A OPEN").ends_with("\nOK PHOTOS-A is now open")
+  expect desk.mode(2) == "suspended"
+  expect not desk.send("bob", "STATUS").contains("UNCONFIRMED")
+  expect desk.send("bob", "CHECK 2").ends_with("OK UNSAFE at 1 step")
+}
