@@ -12,6 +12,7 @@ data WitnessedPlan {
   is_approved: Bool = false,
   operator: Text? = none,  // Only a plan that's underway has one.
   has_go_ahead: Bool = false,
+  told_to_throw: Text? = none,  // A wrong read-back can't undo that, unlike the go-ahead.
   recorded: Int = 0,
   has_ended: Bool = false,
 }
@@ -23,7 +24,8 @@ type Witness {
   written: Model,              // The site as its file has it, with each breaker's `initially`.
   positions: Map<Text, Bool>,  // Whether each breaker that the site has ever had is closed.
   plans: Map<Int, WitnessedPlan> = Map(),
-  seen: List<Text> = [],  // The things of note that have happened.
+  in_doubt: Set<Text> = Set(),  // The breakers of steps that were stopped, and may have been taken.
+  seen: List<Text> = [],        // The things of note that have happened.
 }
 
 fn Witness.plan(edit self, id: Int) -> edit WitnessedPlan {
@@ -66,6 +68,7 @@ fn Witness.see_step(edit self, id: Int, instruction: Str) {
   @plain = @model_after(instruction)
   expect @plain.is_safe()
 
+  @plan(id).told_to_throw = none
   @see_change()
   @plan(id).recorded += 1
   if @next_step(id) == "OK" { @see_end(id) } else { @plan(id).is_approved = true }
@@ -78,10 +81,17 @@ fn Witness.see_change(edit self) {
   for _, edit plan in @plans {
     plan.is_approved = false
     plan.has_go_ahead = false
+    if plan.told_to_throw.take() is some(breaker) { @in_doubt.add(breaker) }
   }
 }
 
+// Only the breakers that the site has count.
+fn Witness.unconfirmed(self) -> List<Text> {
+  @plain.breakers().map(it => it.0).filter(name => @in_doubt.has(name)).sorted()
+}
+
 fn Witness.see_end(edit self, id: Int) {
+  if @plan(id).told_to_throw is some(breaker) { @in_doubt.add(breaker) }
   @plans[id] = WitnessedPlan { recorded: @plan(id).recorded, has_ended: true }
   @write_plan()
 }
@@ -94,7 +104,7 @@ fn Witness.act(edit self, edit rng: random.Rng) {
   next = @next_step(id)
   number = @plan(id).recorded + 1
   plan = copy @plan(id)
-  match rng.below(25) {
+  match rng.below(26) {
     0..=3 => {
       action = if is_closed { "OPEN" } else { "CLOSE" }
       line: Text = if rng.below(3) == 0 {
@@ -111,17 +121,7 @@ fn Witness.act(edit self, edit rng: random.Rng) {
       expect @desk.send(person, "START {id}").starts_with("OK") == may_start
       if may_start { @plan(id).operator = person }
     }
-    13..=17 => {
-      words: Text = if rng.below(5) == 0 { next.lower_ascii() } else { copy next }
-      reply = @desk.send(person, "READBACK {id} {words}")
-      if reply.starts_with("ERR mismatch") { @plan(id).has_go_ahead = false }
-      expect reply.contains("go ahead")
-        == (words == next and plan.is_approved and plan.operator == person)
-      if reply.contains("go ahead") {
-        expect @model_after(next).is_safe()
-        @plan(id).has_go_ahead = true
-      }
-    }
+    13..=17 => @read_back(person, id, if rng.below(5) == 0 { next.lower_ascii() } else { next })
     18..=22 => {
       sent = number + rng.below(5) / 4
       was_recorded = @desk.send(person, "DONE {id} {sent}").contains("step {sent} recorded")
@@ -129,6 +129,11 @@ fn Witness.act(edit self, edit rng: random.Rng) {
       if was_recorded { @see_step(id, next) }
     }
     23 => if rng.below(2) == 0 { @report(person, breaker, not is_closed) }
+    24 => {
+      doubtful = breakers.filter(it => @in_doubt.has(it.0) or plan.told_to_throw == it.0)
+      (name, on_record) = rng.choice(doubtful) else (breaker, is_closed)
+      @report(person, name, on_record != (rng.below(3) == 0))
+    }
     else => match rng.below(4) {
       0 => @abort(person, id)
       1 => @edit_site(edit rng)
@@ -138,6 +143,30 @@ fn Witness.act(edit self, edit rng: random.Rng) {
 
   closed = @desk.state.closed_breakers()
   expect @positions.all((name, was_closed) => closed.has(name) == was_closed)
+
+  listed = @unconfirmed().map(name => "  UNCONFIRMED {name}\n").join("")
+  status = @desk.send("cy", "STATUS")
+  expect status.strip_prefix(listed) is some(rest) and not rest.contains("UNCONFIRMED")
+}
+
+fn Witness.read_back(edit self, person: Str, id: Int, words: Str) {
+  (plan, next, log_size) = (copy @plan(id), @next_step(id), @desk.state.log.size())
+  reply = @desk.send(person, "READBACK {id} {words}")
+  is_in_order = plan.is_approved and plan.operator == person
+  if is_in_order and @unconfirmed().first() is some(breaker) {
+    expect reply == "ERR unconfirmed REPORT whether {breaker} is OPEN or CLOSED"
+    expect @desk.state.log.size() == log_size
+    return @seen.push("held up")
+  }
+
+  expect not reply.starts_with("ERR unconfirmed")
+  if reply.starts_with("ERR mismatch") { @plan(id).has_go_ahead = false }
+  expect reply.contains("go ahead") == (words == next and is_in_order)
+  if reply.contains("go ahead") {
+    expect @model_after(next).is_safe()
+    @plan(id).has_go_ahead = true
+    @plan(id).told_to_throw = next.words().last()
+  }
 }
 
 // Notes an event, and what it interrupted.
@@ -186,7 +215,17 @@ fn Witness.approve(edit self, person: Str, id: Int) {
 fn Witness.report(edit self, person: Str, breaker: Str, is_closed: Bool) {
   underway = @underway()
   next: Text = if underway is some(id) { @next_step(id) } else { "" }
-  reply = @desk.send(person, "REPORT {breaker} {if is_closed { "CLOSED" } else { "OPEN" }}")
+  position = if is_closed { "closed" } else { "open" }
+  log_size = @desk.state.log.size()
+  reply = @desk.send(person, "REPORT {breaker} {position.upper_ascii()}")
+  if @positions[breaker] == is_closed {
+    expect reply == "OK {breaker} was already {position}"
+    is_confirmation = @in_doubt.swap_remove(breaker)
+    expect @desk.state.log.size() == log_size + if is_confirmation { 1 } else { 0 }
+    if is_confirmation { @seen.push("confirmed") }
+    return
+  }
+
   if reply.starts_with("  step ") {
     expect next.ends_with(" {breaker}")
     return @see_step(underway else panic("no plan was underway"), next)
@@ -195,6 +234,7 @@ fn Witness.report(edit self, person: Str, breaker: Str, is_closed: Bool) {
   expect reply.contains("OK {breaker} is now ")
   @plain.set(breaker, is_closed)
   @see_change()
+  if @in_doubt.swap_remove(breaker) { @seen.push("found thrown") }
   if underway is some(id) { expect @desk.mode(id) == "suspended" }
 }
 
@@ -221,6 +261,10 @@ test "random shifts get far enough to record steps, and to interrupt them in eac
   var seen = List<Text>()
   for seed in 0..100 { seen += work_shift(u32(seed)) }
   expect seen.count(it => it == "step") >= 50
+  for event in ["held up", "confirmed", "found thrown"] {
+    expect seen.count(it => it == event) >= 3
+  }
+
   for event in ["abort", "restart", "edit"] {
     expect seen.has("{event} underway") and seen.has("{event} after a go-ahead")
   }
