@@ -59,6 +59,7 @@ fn alert_for(entry: Entry) -> Text? {
     :resumed =>
       "ALERT {entry.by.person} has resumed plan {try entry.plan}. STATUS shows what to read back.\n"
     :site_loaded(_)
+      | :confirmed(_, _)
       | :created
       | :approved(_)
       | :started

@@ -7,7 +7,7 @@ import ./execution
 import ./plans { Checked, Person }
 import ./protocol { WrongArguments }
 import ./queries
-import ./refusal { Refusal }
+import ./refusal { Refusal, Unconfirmed }
 import ./samples
 import ./sites { Site }
 import ./state { State }
@@ -37,11 +37,12 @@ fn Desk.save(edit self, take draft: State) {
   @state = draft
 }
 
-// Returns the reply. For a refusal, that's just ERR and its code.
+// Returns the reply. For a Refusal, that's just ERR and its code.
 pub fn Desk.send(edit self, person: Str, line: Str) -> Text {
   reply = @respond(person, line) catch e {
     match e {
       Refusal(reason) => "ERR {reason.name}"
+      Unconfirmed(doubt) => doubt.line()
       WrongArguments(_) => "ERR usage"
     }
   }

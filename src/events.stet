@@ -19,6 +19,7 @@ pub type Event =
   | resumed
   | completed
   | aborted(was_underway: Bool)
+  | confirmed(breaker: Name, position: Position)
 
 pub data Entry { by: Stamp, plan: PlanId?, event: Event }
 
@@ -26,6 +27,7 @@ pub fn Event.text(self) -> Text {
   match self {
     :site_loaded(digest) => "loaded the site file with SHA-256 {digest}"
     :reported(breaker, position) => "reported {breaker} {position.name}"
+    :confirmed(breaker, position) => "confirmed {breaker} {position.name}"
     :created => "began the plan"
     :approved(version) => "approved version {version.text()}"
     :started => "started executing"

@@ -1,7 +1,7 @@
 // The commands of execution mode. Each returns its reply.
 import ./events { Stamp }
 import ./plans { Person, Plan, PlanId }
-import ./refusal { Refusal }
+import ./refusal { Refusal, Unconfirmed }
 import ./rehearsal { Step }
 import ./reports { reply, says_go_ahead }
 import ./safety
@@ -39,6 +39,10 @@ pub fn read_back(edit state: State, site: Site, by: Stamp, id: PlanId, words: St
 
   board = state.board(site)
   may_go_ahead = state.edit_plan(id, plan => plan.read_back(by.person, board, words))
+
+  // Every other refusal comes first. Failing discards the edit.
+  if state.unconfirmed_in(site).first() is some(breaker) { fail Unconfirmed { breaker } }
+
   plan = state.plan(id)
   number = plan.recorded + 1
   if not may_go_ahead {
@@ -118,7 +122,10 @@ pub fn report(edit state: State, site: Site, by: Stamp, breaker: Name, position:
   claim if succeeds { not says_go_ahead(result) }
 
   if not site.breakers.has(breaker) { fail Refusal.breaker }
-  if state.is_at(breaker, position) { return reply([], "OK {breaker} was already {position.name}") }
+  if state.is_at(breaker, position) {
+    if state.confirm(breaker) { state.add_to_log(by, none, :confirmed(breaker, position)) }
+    return reply([], "OK {breaker} was already {position.name}")
+  }
 
   // A monitor may see the operator's own step before the operator records it.
   if state.underway is some(id) {
@@ -132,6 +139,7 @@ pub fn report(edit state: State, site: Site, by: Stamp, breaker: Name, position:
   state.move_breaker(breaker, position)
   state.add_to_log(by, none, :reported(breaker, position))
   suspend(edit state, by)
+  _ = state.confirm(breaker)  // This comes last, since the suspension may have put it in doubt.
 
   var details = reports.summary(site, state.closed_breakers())
   if state.underway is some(id) { details.push(prompt(id, state.plan(id))) }

@@ -115,6 +115,7 @@ test "an unexpected change suspends the plan, until a second person approves the
 
   // The earlier read-back no longer counts.
   expect desk.send("ann", "DONE 1 2") == "ERR unread"
+  _ = desk.send("ann", "REPORT UPS-A-OUT CLOSED")
   expect desk.carry_out(2, "OPEN UPS-A-OUT").starts_with("  step 2 recorded")
   expect desk.history()[6..9]
     == ["cy suspended the plan", "bob approved version 3.3", "bob resumed the plan"]
@@ -202,4 +203,65 @@ test "a step that's aborted after its go-ahead holds up the rack's other feed" {
   expect desk.mode(2) == "suspended"
   expect not desk.send("bob", "STATUS").contains("UNCONFIRMED")
   expect desk.send("bob", "CHECK 2").ends_with("OK UNSAFE at 1 step")
+}
+
+test "a report of the position on record confirms a breaker, and the approval still holds" {
+  var desk = desk_with_rival_plans()
+  _ = desk.send("ann", read_back_a)
+  desk.switch_to_plan_2()
+  before = desk.send("bob", "LOG")
+  expect desk.send("bob", "READBACK 2 WRONG") == unconfirmed
+  expect desk.send("ann", "READBACK 2 WRONG") == "ERR operator"
+  expect desk.send("bob", "REPORT CHAT-A CLOSED") == "OK CHAT-A was already closed"
+  expect desk.send("bob", read_back_b) == unconfirmed
+  expect desk.send("bob", "DONE 2 1") == "ERR unread"
+  expect desk.send("bob", "LOG") == before
+
+  for _ in 0..2 {
+    expect desk.send("ann", "REPORT PHOTOS-A CLOSED") == "OK PHOTOS-A was already closed"
+    log = desk.send("bob", "LOG")
+    expect log.ends_with(" ann confirmed PHOTOS-A closed\nOK")
+    expect log.lines().size == before.lines().size + 1
+  }
+
+  expect desk.send("bob", "CHECK 2").ends_with("OK safe, version 1.1")
+  expect desk.send("bob", read_back_b).starts_with("OK go ahead")
+}
+
+test "neither a wrong read-back nor a report before the stop takes the doubt away" {
+  var desk = desk_with_rival_plans()
+  _ = desk.send("ann", read_back_a)
+  expect desk.send("ann", "READBACK 1 WRONG").starts_with("ERR mismatch")
+  _ = desk.send("bob", "REPORT PHOTOS-A CLOSED")
+  desk.switch_to_plan_2()
+  expect desk.send("bob", read_back_b) == unconfirmed
+}
+
+test "the report that suspends a plan confirms its own breaker" {
+  var desk = desk_with_rival_plans()
+  for line in [read_back_a, "READBACK 1 WRONG"] { _ = desk.send("ann", line) }
+  for (line, mode) in [("REPORT PHOTOS-A OPEN", "suspended"), ("ABORT 1", "aborted")] {
+    _ = desk.send("bob", line)
+    expect desk.mode(1) == mode and not desk.send("bob", "STATUS").contains("UNCONFIRMED")
+  }
+}
+
+test "a step that never had a go-ahead leaves no doubt" {
+  var desk = desk_with_rival_plans()
+  _ = desk.send("ann", "READBACK 1 WRONG")
+  desk.switch_to_plan_2()
+  expect desk.send("bob", read_back_b).starts_with("OK go ahead")
+}
+
+test "a step that's suspended and then dropped still holds up its own plan" {
+  var desk = desk_with_rival_plans()
+  _ = desk.send("ann", read_back_a)
+  _ = desk.send("bob", "REPORT BATCH-B OPEN")
+  for line in ["DROP 1 1", "ADD 1 OPEN PHOTOS-B"] { _ = desk.send("ann", line) }
+  _ = desk.send("bob", "CHECK 1")
+  expect desk.send("bob", "APPROVE 1 3.2") == "OK plan 1 approved and resumed"
+  expect desk.send("ann", "READBACK 1 STEP 1 OPEN PHOTOS-B") == unconfirmed
+
+  _ = desk.send("ann", "REPORT PHOTOS-A CLOSED")
+  expect desk.carry_out(1, "OPEN PHOTOS-B").ends_with("OK plan 1 is completed")
 }

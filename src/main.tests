@@ -222,9 +222,19 @@ fn ask_for_approval(sightings: Sightings, connection: Text, id: Int) -> Text? {
   answer
 }
 
+// Ann reports that each unconfirmed breaker is where the record has it.
+fn confirm_breakers() {
+  for line in details(send("ann", "STATUS")) {
+    breaker = line.strip_prefix("  UNCONFIRMED ") else continue
+    position = if open_cables().any(it => it.contains(" {breaker} ")) { "open" } else { "closed" }
+    expect verdict("ann", "REPORT {breaker} {position}") == "OK {breaker} was already {position}"
+  }
+}
+
 // Ann tries to start a plan and read back its next step. Returns the DONE that she's told to send.
 fn try_read_back(id: Int) -> Text? {
   _ = send("ann", "START {id}")
+  confirm_breakers()
   words = copy try verdict("ann", "STATUS").strip_prefix("OK read back: ")
   copy try verdict("ann", "READBACK {id} {words}").cut_text("send ").1
 }

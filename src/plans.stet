@@ -33,7 +33,12 @@ pub type Checked = Map<PlanId, Version>
 pub data Approval { by: Person, revision: Int }
 
 // The approval follows the board through the plan's own steps, and through no other change.
-pub data Run { approval: Approval, operator: Person, is_read_back: Bool = false }
+pub data Run {
+  approval: Approval,
+  operator: Person,
+  is_read_back: Bool = false,  // The next step has the go-ahead now.
+  had_go_ahead: Bool = false,  // It has had one, even if a wrong read-back has withdrawn that.
+}
 
 pub type Mode =
   | planning
@@ -68,6 +73,11 @@ pub fn Plan.remaining(self) -> [Step] { @steps[@recorded..] }
 pub fn Plan.is_underway(self) -> Bool { @mode is :executing(_) | :suspended(_) }
 
 pub fn Plan.has_ended(self) -> Bool { @mode is :completed | :aborted }
+
+// The step that the operator has been told to take, and hasn't recorded.
+pub fn Plan.step_in_hand(self) -> Step? {
+  if @mode is :executing(run) and run.had_go_ahead { @steps[@recorded] } else { none }
+}
 
 // ## Planning
 
@@ -217,7 +227,8 @@ pub fn Plan.read_back(edit self, person: Person, board: Board, words: Str) -> Bo
       and run.operator == person
       and run.approval.revision == board.revision
       and result == (old self).names_next_step(words)
-      and @mode == :executing(Run { ..run, is_read_back: result })
+      and @mode
+        == :executing(Run { ..run, is_read_back: result, had_go_ahead: run.had_go_ahead or result })
   }
 
   claim @steps == old @steps and @recorded == old @recorded
@@ -237,7 +248,7 @@ pub fn Plan.read_back(edit self, person: Person, board: Board, words: Str) -> Bo
   }
 
   is_read_back = words == @instruction()
-  @mode = :executing(Run { ..run, is_read_back })
+  @mode = :executing(Run { ..run, is_read_back, had_go_ahead: run.had_go_ahead or is_read_back })
   is_read_back
 }
 
@@ -265,6 +276,7 @@ pub fn Plan.record_step(edit self, person: Person, revision: Int, number: Int) -
     :executing(Run {
       approval: Approval { ..run.approval, revision: revision + 1 },
       operator: person,
+      had_go_ahead: false,
     })
   }
 

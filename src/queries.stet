@@ -75,7 +75,8 @@ fn heading(state: State, id: PlanId, plan: Plan) -> Text {
 }
 
 fn status(state: State, site: Site) -> Text {
-  summary = reports.summary(site, state.closed_breakers())
+  unconfirmed = state.unconfirmed_in(site).map(breaker => "UNCONFIRMED {breaker}")
+  summary = unconfirmed + reports.summary(site, state.closed_breakers())
   id = state.underway else return reply(summary, "OK no plan is underway")
   plan = state.plan(id)
   reply(summary + [heading(state, id, plan)], "OK {execution.prompt(id, plan)}")

@@ -1,3 +1,5 @@
+import ./sites { Name }
+
 // Why a command was refused. The console shows ERR, the case's name and the advice.
 pub table Refusal | advice: Str {
   unknown         | "that isn't a command, and HELP lists them"
@@ -23,4 +25,11 @@ pub table Refusal | advice: Str {
   operator        | "only the person who started the plan can do that"
   order           | "that isn't the next step"
   unread          | "the step hasn't been read back"
+}
+
+// A read-back was refused because this breaker's position is in doubt.
+pub data Unconfirmed { breaker: Name }
+
+pub fn Unconfirmed.line(self) -> Text {
+  "ERR unconfirmed REPORT whether {@breaker} is OPEN or CLOSED\n"
 }

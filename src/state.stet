@@ -28,6 +28,8 @@ pub type State {
   // A breaker that's dropped from the site keeps its row, so that starting the server with the
   // wrong file doesn't lose any positions.
   breakers: store.Table<Name, Position> = store.Table(),
+  // The breakers of steps that were stopped after a go-ahead, until each is reported.
+  pub readonly unconfirmed: Set<Name> = Set(),
   site_digest: Text = "",
   pub readonly underway: PlanId? = none,
   // This goes up whenever a breaker or the site changes.
@@ -176,6 +178,14 @@ pub fn State.move_breaker(edit self, breaker: Name, position: Position) {
   @revision += 1
 }
 
+// The unconfirmed breakers that the site has, in order of name.
+pub fn State.unconfirmed_in(self, site: Site) -> List<Name> {
+  @unconfirmed.keys().filter(name => site.breakers.has(name)).sorted()
+}
+
+// Returns whether the breaker was unconfirmed.
+pub fn State.confirm(edit self, breaker: Name) -> Bool { @unconfirmed.swap_remove(breaker) }
+
 pub fn State.closed_breakers(self) -> Set<Name> {
   claim every name: Name { result.has(name) == (@position(name) == :closed) }
 
@@ -276,12 +286,18 @@ pub fn State.edit_plan<T: Owned>(
   make_edit: fn(edit Plan) -> T fails Refusal,
 ) -> T {
   var plan = @plan(id)
+  in_hand = plan.step_in_hand()
   answer = make_edit(edit plan)
   if plan.is_underway() {
     if @underway is some(other) and other != id { fail Refusal.busy }
     @underway = id
   } else if @underway == id {
     @underway = none
+  }
+
+  // The operator may have thrown the breaker before they heard STOP.
+  if plan.mode is :suspended(_) | :aborted and in_hand is some(step) {
+    @unconfirmed.add(step.breaker)
   }
 
   @plans.put(id, plan)

@@ -15,7 +15,7 @@ import ./events { Stamp }
 import ./plans { Checked, Person }
 import ./protocol { Command, WrongArguments }
 import ./queries { Answer }
-import ./refusal { Refusal }
+import ./refusal { Refusal, Unconfirmed }
 import ./sites { Site }
 import ./state { database }
 import ./unsaved { Report, Unsaved }
@@ -110,6 +110,7 @@ fn respond(site: Site, person: Person, checked: Checked, line: [u8]) -> Answer? 
   carry_out(site, person, checked, protocol.parse(line)) catch e {
     text = match e {
       Refusal(reason) => "ERR {reason.name} {reason.advice}\n"
+      Unconfirmed(doubt) => doubt.line()
       WrongArguments(wrong) => "ERR usage {wrong.verb.usage()}\n"
       error.Error(failure) => failure_line(failure)
       listener.EndReason(reason) => fail reason
