@@ -735,3 +735,108 @@ test "a restart with an edited site withdraws the go-ahead, and the new loads co
     expect verdict("ann", "CHECK 1") == "OK UNSAFE at 1 step"
   })
 }
+
+// ## Unconfirmed breakers
+
+const read_back_a = "READBACK 1 STEP 1 OPEN PHOTOS-A"
+const read_back_b = "READBACK 2 STEP 1 OPEN PHOTOS-B"
+const unconfirmed = "ERR unconfirmed REPORT whether PHOTOS-A is OPEN or CLOSED"
+
+fn approve_at(id: Int, version: Str) {
+  expect verdict("bob", "CHECK {id}") == "OK safe, version {version}"
+  expect verdict("bob", "APPROVE {id} {version}").starts_with("OK plan {id} approved")
+}
+
+// Plans 1 and 2 are approved, and each opens one of PHOTOS's feeds. Ann has started plan 1.
+fn start_rival_plans() {
+  write_matching_plans()
+  for id in [1, 2] { approve_at(id, "1.1") }
+  expect verdict("ann", "START 1") == "OK read back: STEP 1 OPEN PHOTOS-A"
+}
+
+fn restart_on(site_file: Str) {
+  kill()
+  write_file("site.json", site_file)
+  start([])
+  for person in ["ann", "bob"] { sign_in_again(person) }
+}
+
+test "confirming a breaker alerts nobody, and lets the work go on" {
+  with_server(() => {
+    start_rival_plans()
+    _ = send("ann", read_back_a)
+    for line in ["ABORT 1", "START 2"] { _ = send("bob", line) }
+    expect verdict("bob", read_back_b) == unconfirmed
+    expect verdict("ann", "REPORT PHOTOS-A CLOSED") == "OK PHOTOS-A was already closed"
+    expect receive("bob") == ""
+    expect is_go_ahead(send("bob", read_back_b))
+  })
+}
+
+test "when a read-back races with an abort, only one of a rack's feeds gets a go-ahead" {
+  with_server(() => {
+    start_rival_plans()
+    (first, second) = simulate(
+      only: [],
+      () => tasks.all(
+        () => send("ann", read_back_a),
+        () => send("bob", "ABORT 1\nSTART 2\n{read_back_b}"),
+      ),
+    )
+
+    expect if is_go_ahead(first) { second.ends_with(unconfirmed) } else { is_go_ahead(second) }
+  })
+}
+
+test "whatever fails, a plan is never stopped on record without its breaker being unconfirmed" {
+  with_server(() => {
+    start_rival_plans()
+    _ = send("ann", read_back_a)
+    line = each("ABORT 1", "REPORT BATCH-B OPEN")
+    _ = simulate(() => send("bob", line))
+
+    status = ask_afresh("STATUS")
+    expect status.starts_with("  UNCONFIRMED PHOTOS-A\n") != status.contains("being executed")
+  })
+}
+
+test "whatever fails, a breaker is confirmed just if that's logged" {
+  with_server(() => {
+    start_rival_plans()
+    for line in [read_back_a, "ABORT 1"] { _ = send("ann", line) }
+    reply = simulate(() => send("ann", "REPORT PHOTOS-A CLOSED"))
+
+    was_saved = ask_afresh("LOG").contains("ann confirmed PHOTOS-A closed")
+    expect ask_afresh("STATUS").contains("UNCONFIRMED") != was_saved
+    expect not reply.starts_with(if was_saved { "ERR unsaved" } else { "OK" })
+  })
+}
+
+test "an unconfirmed breaker holds nothing up while the site lacks it, but isn't forgotten" {
+  with_server(() => {
+    start_rival_plans()
+    _ = send("ann", read_back_a)
+    _ = send("bob", "ABORT 1")
+    restart_on(samples.site_file_without_photos())
+    expect not send("ann", "STATUS").contains("UNCONFIRMED")
+    expect verdict("ann", "REPORT PHOTOS-A CLOSED").starts_with("ERR breaker ")
+
+    for line in ["PLAN Shed the batch jobs", "ADD 3 OPEN BATCH-B"] { _ = send("ann", line) }
+    approve_at(3, "1.2")
+    _ = send("ann", "START 3")
+    expect is_go_ahead(send("ann", "READBACK 3 STEP 1 OPEN BATCH-B"))
+
+    restart_on(samples.site_file)
+    expect send("ann", "STATUS").starts_with("  UNCONFIRMED BATCH-B\n  UNCONFIRMED PHOTOS-A\n")
+
+    // Each has to be reported, and they're asked for in order of name.
+    approve_at(3, "1.3")
+    for breaker in ["BATCH-B", "PHOTOS-A"] {
+      expect verdict("ann", "READBACK 3 STEP 1 OPEN BATCH-B")
+        == "ERR unconfirmed REPORT whether {breaker} is OPEN or CLOSED"
+      _ = send("ann", "REPORT {breaker} CLOSED")
+    }
+
+    expect is_go_ahead(send("ann", "READBACK 3 STEP 1 OPEN BATCH-B"))
+  })
+}

@@ -3,6 +3,11 @@ import ./sites { Name, Site }
 
 pub const site_file: Str = embed "../sample/site.json"
 
+pub fn site_file_without_photos() -> Text {
+  (photos, chat) = (`{"name": "PHOTOS"`, `{"name": "CHAT"`)
+  site_file.cut_text(photos).0 + chat + (site_file.cut_text(chat).1 else panic("CHAT comes next"))
+}
+
 pub fn site() -> Site {
   sites.parse(site_file) catch e { panic("the sample is valid: {e}") }
 }
