@@ -840,3 +840,24 @@ test "an unconfirmed breaker holds nothing up while the site lacks it, but isn't
     expect is_go_ahead(send("ann", "READBACK 3 STEP 1 OPEN BATCH-B"))
   })
 }
+
+// ## Restarts
+
+test "a trip that a restart has forgotten still stops the plan" {
+  with_server(() => {
+    start_rival_plans()
+    set_disk_fault(:full)
+    expect verdict("bob", "REPORT PHOTOS-B OPEN").starts_with("ERR unsaved ")
+    set_disk_fault(:ok)
+    start([])
+
+    scenarios.close("ann")
+    greeting = send("ann", "LOGIN {token_of("ann")}")
+    expect verdict("ann", read_back_a).starts_with("ERR suspended ")
+    expect greeting.ends_with(stop_alert)
+    expect not send("ann", "STATUS").contains("UNCONFIRMED")
+    expect verdict("ann", "CHECK 1") == "OK safe, version 1.2"
+    _ = send("ann", "ABORT 1")
+    expect verdict("ann", "START 2").starts_with("ERR stale ")
+  })
+}
