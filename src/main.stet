@@ -21,6 +21,9 @@ import ./unsaved { Unsaved }
 // make one.
 claim never uses saved_state.Database.change except [take_up, talk.save]
 
+// Nobody is served until this start is on record.
+claim before run_listener { take_up returned _ }
+
 data Options is cli.Cli {
   listen: net.Address,  // where consoles connect
   site: cli.File,       // the power model, in JSON
@@ -32,6 +35,8 @@ fn read_site(file: Path) -> Site {
 }
 
 fn take_up(site: Site) {
+  claim if succeeds { saved_state.Database.change returned _ }
+
   if database.state().has_site(site) { return }
   database.change(rules.no_caller(), (state, tx) => execution.load_site(edit state, site, tx.now))
   Log.line("the site is new or edited, and has {site.breakers.size} breakers")

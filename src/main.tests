@@ -272,23 +272,31 @@ fn restart(edit rng: random.Rng, site_file: Str) {
   }
 }
 
-fn restart_unchanged(edit rng: random.Rng, site_file: Str) {
-  before = (on_record(), details(send("ann", "TRACE")), verdict("ann", "STATUS"))
-  restart(edit rng, site_file)
-  expect (on_record(), details(send("ann", "TRACE")), verdict("ann", "STATUS")) == before
-}
-
 fn open_cables() -> List<Text> {
   details(send("ann", "TRACE")).filter(it => it.ends_with(" open"))
 }
 
-fn restart_edited(edit rng: random.Rng, site_file: Str) {
-  (cables, was_executing) = (open_cables(), send("ann", "PLANS").contains("being executed"))
+// That counts as one unexpected change, and leaves the rest of the record as it was.
+fn restart_and_compare(edit rng: random.Rng, site_file: Str) {
+  (plans, log) = (details(send("ann", "PLANS")), details(send("ann", "LOG")))
+  (cables, loads) = (open_cables(), details(send("ann", "TRACE")))
+  is_edited = scenarios.read_file("site.json") != site_file
   restart(edit rng, site_file)
-  plans = send("ann", "PLANS")
-  expect not plans.contains("being executed") and not plans.contains("approved by")
-  expect plans.contains("(suspended)") or not was_executing
-  expect open_cables() == cables
+  expect open_cables() == cables and (is_edited or details(send("ann", "TRACE")) == loads)
+  expect details(send("ann", "PLANS")) == plans.map(heading => without_approval(heading))
+
+  log_after = details(send("ann", "LOG"))
+  added = log_after.filter(entry => not log.has(entry))
+  expect added.size == 1 + plans.count(it => it.contains("being executed"))
+  expect added[0].contains(" (server) loaded the site file ")
+  expect log_after == (log + added).last_items(100)
+}
+
+fn without_approval(heading: Str) -> Text {
+  heading
+    .replace("being executed by ann", "suspended")
+    .replace("approved by bob", "approval out of date")
+    .replace("approved by cy", "approval out of date")
 }
 
 // Cy aborts a plan, unless it has been completed, and Ann writes another. Returns its number.
@@ -358,13 +366,13 @@ fn approve_at_random(seed: u32) -> Set<Text> {
             if is_underway { verdicts.add("abort underway") }
           }
           1 => {
-            restart_unchanged(edit rng, site_file)
+            restart_and_compare(edit rng, site_file)
             sightings.clear()
             if is_underway { verdicts.add("restart underway") }
           }
           else => {
             site_file = samples.site_file.replace("15000", "{14_000 + turn}")
-            restart_edited(edit rng, site_file)
+            restart_and_compare(edit rng, site_file)
             sightings.clear()
             if is_underway { verdicts.add("edit underway") }
           }
@@ -859,5 +867,26 @@ test "a trip that a restart has forgotten still stops the plan" {
     expect verdict("ann", "CHECK 1") == "OK safe, version 1.2"
     _ = send("ann", "ABORT 1")
     expect verdict("ann", "START 2").starts_with("ERR stale ")
+  })
+}
+
+test "a server that can't record its start exits with 1, and serves nobody" {
+  with_server(() => {
+    start_rival_plans()
+    send_sigterm()
+    set_disk_fault(each(:full, :error))
+    result = scenarios.run_command("--listen 127.0.0.1:8090 --site site.json")
+    expect result.exit_code == 1 and not result.stdout.contains("listening")
+  })
+}
+
+test "whatever fails as the server starts, no earlier approval gets a go-ahead" {
+  with_server(() => {
+    start_rival_plans()
+    kill()
+    simulate(() => start([]))
+
+    expect ask_afresh(read_back_a).starts_with("ERR suspended ")
+    expect ask_afresh("SHOW 2").contains("(approval out of date)")
   })
 }

@@ -75,7 +75,7 @@ fn Witness.see_step(edit self, id: Int, instruction: Str) {
   @seen.push("step")
 }
 
-// A breaker has moved, or the site has been edited.
+// A breaker has moved, or the server has restarted.
 fn Witness.see_change(edit self) {
   for (breaker, is_closed) in @plain.breakers() { @positions[breaker] = is_closed }
   for _, edit plan in @plans {
@@ -137,7 +137,7 @@ fn Witness.act(edit self, edit rng: random.Rng) {
     else => match rng.below(4) {
       0 => @abort(person, id)
       1 => @edit_site(edit rng)
-      else => @restart()
+      else => @restart("restart")
     }
   }
 
@@ -182,22 +182,21 @@ fn Witness.abort(edit self, person: Str, id: Int) {
   if not @plan(id).has_ended { @see_end(id) }
 }
 
-// With the same file, every approval and go-ahead still holds.
-fn Witness.restart(edit self) {
-  @note("restart")
+// Anything may have tripped while the server was down, whether or not the file was edited.
+fn Witness.restart(edit self, event: Str) {
+  @note(event)
   @desk.restart(@written.site_file())
+  @see_change()
+  if @underway() is some(id) { expect @desk.mode(id) == "suspended" }
 }
 
 // The file goes on giving the positions that the breakers first had.
 fn Witness.edit_site(edit self, edit rng: random.Rng) {
   before = copy @written
   while @written.site_file() == before.site_file() { @written.edit_at_random(edit rng) }
-  @note("edit")
-  @desk.restart(@written.site_file())
   @plain = copy @written
   for breaker, is_closed in @positions { @plain.set(breaker, is_closed) }
-  @see_change()
-  if @underway() is some(id) { expect @desk.mode(id) == "suspended" }
+  @restart("edit")
 }
 
 // If the plan is unsafe, Ann drops a step, or else few plans would ever start.
