@@ -23,7 +23,6 @@ pub fn Desk.new(site_file: Str = samples.site_file) -> Desk {
 pub fn Desk.restart(edit self, site_file: Str) {
   @site = sites.parse(site_file) catch e { panic("the site isn't valid: {e}") }
   @checked.clear()
-  if @state.has_site(@site) { return }
 
   var draft = copy @state
   execution.load_site(edit draft, @site, Moment.epoch())

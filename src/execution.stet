@@ -146,17 +146,23 @@ pub fn report(edit state: State, site: Site, by: Stamp, breaker: Name, position:
   reply(details, "OK {breaker} is now {position.name}")
 }
 
-// Takes up a new or edited site file, as the server starts.
+// Takes up the site file, as the server starts. That's an unexpected change even if the file is the
+// same, since a trip may have gone unrecorded.
 pub fn load_site(edit state: State, site: Site, now: Moment) {
   // A breaker that's already known stays where it is, and a new one starts where the file says.
   claim every name: Name {
     state.position(name) == ((old state).position(name) else site.breakers.get(name))
   }
 
-  // No approval carries over to the new site, where it might not be safe.
+  // No approval carries over, since it might no longer be safe. Nor does any version.
+  claim state.revision == (old state).revision + 1
+  claim every id: PlanId {
+    if (old state).is_valid() { not state.has_current_approval(id) }
+  }
+
   claim if (old state).is_valid() { state.approvals_are_safe(site) }
 
-  // An edited site is an unexpected change.
+  // The plan that was underway is suspended.
   claim every id: PlanId {
     if (old state).is_valid() and ((old state).is_executing(id) or (old state).is_suspended(id)) {
       state.is_suspended(id)

@@ -37,9 +37,15 @@ fn read_site(file: Path) -> Site {
 fn take_up(site: Site) {
   claim if succeeds { saved_state.Database.change returned _ }
 
-  if database.state().has_site(site) { return }
-  database.change(rules.no_caller(), (state, tx) => execution.load_site(edit state, site, tx.now))
-  Log.line("the site is new or edited, and has {site.breakers.size} breakers")
+  is_known = database.state().has_site(site)
+  database.change(rules.no_caller(), (state, tx) => {
+    tx.allow_when_full()  // A server that's full of plans still has to take REPORTs.
+    execution.load_site(edit state, site, tx.now)
+  })
+
+  if not is_known {
+    Log.line("the site is new or edited, and has {site.breakers.size} breakers")
+  }
 }
 
 fn run_listener(address: net.Address, site: Site, tokens: config.Tokens) {

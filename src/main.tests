@@ -495,8 +495,9 @@ test "whatever an operator missed, signing in stops them just if the others were
       if safe_version(send("cy", line)) is some(version) { _ = send("cy", "APPROVE 1 {version}") }
     }
 
-    heard = alerts_about_plan_1(receive("bob"))
+    var heard = alerts_about_plan_1(receive("bob"))
     if each(false, true) {
+      if send("bob", "SHOW 1").contains("being executed") { heard.push(stop_alert) }
       kill()
       start([])
     }
@@ -587,6 +588,9 @@ fn ask_afresh(line: Str) -> Text {
   reply
 }
 
+// A fault may have restarted the server, which suspends the plan and voids every approval.
+fn has_restarted() -> Bool { ask_afresh("LOG").count("loaded the site file") > 1 }
+
 // These four run many times, each with a different fault inside `simulate`: a crash, a power loss,
 // a full disk or a failed sync, at each write and sync in turn.
 test "whatever fails, a step and its breaker are recorded together, and stay so once confirmed" {
@@ -595,11 +599,18 @@ test "whatever fails, a step and its breaker are recorded together, and stay so 
     reply = simulate(() => send("ann", "DONE 1 1"))
 
     status = ask_afresh("STATUS")
-    was_saved = status.contains("take 51001 W") and status.ends_with("STEP 2 OPEN UPS-A-OUT")
-    was_dropped = status.contains("take 66001 W") and status.ends_with("waiting for DONE 1 1")
-    expect was_saved or (was_dropped and not reply.contains("step 1 recorded"))
-    expect was_dropped or not reply.starts_with("ERR unsaved")
+    was_saved = ask_afresh("SHOW 1").contains("BATCH-B (recorded)")
+    expect status.contains(if was_saved { "take 51001 W" } else { "take 66001 W" })
+    expect not reply.contains(if was_saved { "ERR unsaved" } else { "step 1 recorded" })
     expect ask_afresh("HISTORY 1").contains("ann recorded STEP 1") == was_saved
+    if has_restarted() {
+      expect status.contains("(suspended)")
+      expect status.starts_with(if was_saved { "  racks take" } else { "  UNCONFIRMED BATCH-B" })
+    } else {
+      expect status.ends_with(
+        if was_saved { "STEP 2 OPEN UPS-A-OUT" } else { "waiting for DONE 1 1" }
+      )
+    }
   })
 }
 
@@ -609,7 +620,8 @@ test "whatever fails, a reported change is never on record without the suspensio
     reply = simulate(() => send("cy", "REPORT CHAT-A OPEN"))
 
     was_saved = ask_afresh("TRACE").contains("cable CHAT-A open")
-    expect ask_afresh("SHOW 1").contains("(suspended)") == was_saved
+    expect ask_afresh("HISTORY 1").contains("cy suspended the plan") == was_saved
+    expect ask_afresh("SHOW 1").contains("(suspended)") == (was_saved or has_restarted())
     expect was_saved or not reply.contains("OK CHAT-A is now open")
   })
 }
@@ -619,19 +631,20 @@ test "whatever fails, an approval that was confirmed is on record" {
     write_matching_plans()
     reply = simulate(() => send("bob", "CHECK 1\nAPPROVE 1 1.1"))
 
-    was_saved = ask_afresh("SHOW 1").contains("(approved by bob)")
+    mode = if has_restarted() { "(approval out of date)" } else { "(approved by bob)" }
+    was_saved = ask_afresh("SHOW 1").contains(mode)
     expect was_saved or not reply.contains("OK plan 1 approved")
   })
 }
 
 // A power loss can destroy a reply that the server has already sent, and the server can't tell that
-// from one that arrived. See the open question in NOTES.md.
+// from one that arrived. See rule 3 in NOTES.md.
 test "an APPROVE that's sent along with its CHECK isn't saved until the CHECK has been answered" {
   with_server(() => {
     write_matching_plans()
     reply = simulate(except: [:power_loss], () => send("bob", "CHECK 1\nAPPROVE 1 1.1"))
 
-    was_saved = ask_afresh("SHOW 1").contains("(approved by bob)")
+    was_saved = ask_afresh("HISTORY 1").contains("bob approved")
     expect reply.contains("OK safe, version 1.1") or not was_saved
   })
 }
@@ -718,16 +731,6 @@ test "a report of no change, or of no real breaker, stops nobody even if the dis
     set_disk_fault(:ok)
     wait(10s)
     expect send("ann", "READBACK 1 STEP 1 OPEN BATCH-B").starts_with("OK go ahead")
-  })
-}
-
-test "a restart with the same site leaves a plan as it was" {
-  with_server(() => {
-    read_back_first_step()
-    power_loss()
-    start([])
-    sign_in_again("ann")
-    expect send("ann", "DONE 1 1").starts_with("  step 1 recorded")
   })
 }
 
@@ -867,6 +870,23 @@ test "a trip that a restart has forgotten still stops the plan" {
     expect verdict("ann", "CHECK 1") == "OK safe, version 1.2"
     _ = send("ann", "ABORT 1")
     expect verdict("ann", "START 2").starts_with("ERR stale ")
+  })
+}
+
+test "a step that a restart interrupts needs a new approval, and its breaker reported" {
+  with_server(() => {
+    start_rival_plans()
+    _ = send("ann", read_back_a)
+    for _ in 0..2 { restart_on(samples.site_file) }
+    expect verdict("ann", "DONE 1 1").starts_with("ERR suspended ")
+    approve_at(1, "1.3")
+    expect verdict("ann", read_back_a) == unconfirmed
+
+    _ = send("ann", "REPORT PHOTOS-A CLOSED")
+    expect is_go_ahead(send("ann", read_back_a))
+    expect verdict("ann", "DONE 1 1") == "OK plan 1 is completed"
+    restart_on(samples.site_file)
+    expect not send("ann", "STATUS").contains("UNCONFIRMED")
   })
 }
 

@@ -17,7 +17,7 @@ fn is_title(text: Str) -> Bool {
   1 <= text.size <= 200 and not text.chars.any(c => c.is_unsafe_to_print())
 }
 
-// The site as it stands. `revision` goes up whenever a breaker or the site changes.
+// The site as it stands. `revision` goes up whenever a breaker moves or the server starts.
 pub data Board { site: read Site, closed: Set<Name>, revision: Int }
 
 // Names one plan's remaining steps, starting from these breaker positions. Other plans may have the

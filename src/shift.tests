@@ -248,7 +248,7 @@ fn work_shift(seed: u32) -> List<Text> {
   }
 
   for _ in 0..2 { witness.write_plan() }
-  for _ in 0..300 { witness.act(edit rng) }
+  for _ in 0..400 { witness.act(edit rng) }
   witness.seen
 }
 

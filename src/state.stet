@@ -32,7 +32,7 @@ pub type State {
   pub readonly unconfirmed: Set<Name> = Set(),
   site_digest: Text = "",
   pub readonly underway: PlanId? = none,
-  // This goes up whenever a breaker or the site changes.
+  // This goes up whenever a breaker moves or the server starts.
   pub readonly revision: Int = 0,
 }
 
@@ -150,7 +150,7 @@ pub spec fn State.has_moved_nothing(self, before: State) -> Bool {
 
 pub fn State.has_site(self, site: Site) -> Bool { @site_digest == site.digest }
 
-// Takes up a new or edited site. The breakers that are already known stay where they are.
+// Takes up the site. The breakers that are already known stay where they are.
 pub fn State.load_site(edit self, site: Site) {
   claim every name: Name {
     @position(name) == ((old self).position(name) else site.breakers.get(name))

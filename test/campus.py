@@ -143,11 +143,18 @@ def main():
         approve(bob)
         assert ann.ask("START 1") == ["OK read back: STEP 1 OPEN MAIN-A"]
         timed("execute half", lambda: execute(ann, range(1, 251)))
+        assert ann.ask("READBACK 1 STEP 251 OPEN MAIN-A")[-1].startswith("OK go ahead")
 
         server.kill()
         server.wait()
         server = timed("restart", start_server)
         ann, bob = Console("ann"), Console("bob")
+        assert ann.ask("READBACK 1 STEP 251 OPEN MAIN-A")[-1].startswith("ERR suspended")
+        approve(bob)
+        assert ann.ask("READBACK 1 STEP 251 OPEN MAIN-A")[-1].startswith("ERR unconfirmed")
+        assert "  UNCONFIRMED MAIN-A" in timed("STATUS", lambda: ann.ask("STATUS"))
+        assert ann.ask("REPORT MAIN-A CLOSED") == ["OK MAIN-A was already closed"]
+
         watchers = [Console("bob") for _ in range(100)]
         checkers = [Console("bob") for _ in range(10)]
         for checker in checkers:
