@@ -172,6 +172,7 @@ pub fn load_site(edit state: State, site: Site, now: Moment) {
   by = Stamp { person: "(server)", at: now }
   state.load_site(site)
   state.add_to_log(by, none, :site_loaded(site.digest))
+  state.doubt_logged_go_ahead()
   suspend(edit state, by)
 }
 

@@ -186,6 +186,23 @@ pub fn State.unconfirmed_in(self, site: Site) -> List<Name> {
 // Returns whether the breaker was unconfirmed.
 pub fn State.confirm(edit self, breaker: Name) -> Bool { @unconfirmed.swap_remove(breaker) }
 
+// Older builds didn't save `Run.had_go_ahead`, so a start looks for that step in the log too.
+pub fn State.doubt_logged_go_ahead(edit self) {
+  if @logged_go_ahead() is some(step) { @unconfirmed.add(step.breaker) }
+}
+
+fn State.logged_go_ahead(self) -> Step? {
+  for row in @log.all_with_key(it => it.plan, try @underway).reversed() {
+    match row.value().event {
+      :misread(_) => continue
+      :read_back(_, step) => return step
+      else => break
+    }
+  }
+
+  none
+}
+
 pub fn State.closed_breakers(self) -> Set<Name> {
   claim every name: Name { result.has(name) == (@position(name) == :closed) }
 
