@@ -8,7 +8,7 @@ import ./refusal { Refusal }
 import ./rehearsal { Step }
 import ./reports { reply, says_go_ahead }
 import ./safety
-import ./sites { Site }
+import ./sites { Name, Site }
 import ./state { State }
 
 // Returns the reply.
@@ -250,7 +250,71 @@ pub fn anyone_can_abort(edit state: State, site: Site, by: Stamp, checked: Check
   _ = run(edit state, site, by, checked, :abort(id))
 }
 
+// **No go-ahead while in doubt.** Once a step has had one, no other step gets one until that step
+// is recorded or its breaker is reported, so long as the site has that breaker.
+pub fn doubt_holds_up_go_aheads(
+  edit state: State,
+  site: Site,
+  by: Stamp,
+  checked: Checked,
+  id: PlanId,
+  words: Text,
+) {
+  // A go-ahead takes a current approval, and puts its step in hand.
+  claim if succeeds and state.go_ahead(id) is some(step) {
+    (old state).has_current_approval(id) and state.step_in_hand(id) == step
+  }
+
+  // No read-back is accepted while another step is in hand, or a breaker is unconfirmed.
+  claim every other: PlanId {
+    if succeeds and (old state).is_valid() and other != id {
+      (old state).step_in_hand(other) is none
+    }
+  }
+
+  claim every name: Name {
+    if (old state).unconfirmed.has(name) and site.breakers.has(name) { fails }
+  }
+
+  _ = run(edit state, site, by, checked, :read_back(id, words))
+}
+
+pub fn doubt_lasts_until_reported(
+  edit state: State,
+  site: Site,
+  by: Stamp,
+  checked: Checked,
+  command: Command,
+) {
+  // A step stays in hand until it's recorded, or its breaker is unconfirmed or reported.
+  claim every id: PlanId {
+    if succeeds and (old state).step_in_hand(id) is some(step) {
+      state.step_in_hand(id) == step
+        or state.recorded(id) == (old state).recorded(id) + 1
+        or state.unconfirmed.has(step.breaker)
+        or is_report_of(command, step.breaker)
+    }
+  }
+
+  // A breaker is confirmed by any REPORT of it, and by nothing else.
+  claim every name: Name {
+    if succeeds and is_report_of(command, name) { not state.unconfirmed.has(name) }
+  }
+
+  claim every name: Name {
+    if succeeds and (old state).unconfirmed.has(name) and not is_report_of(command, name) {
+      state.unconfirmed.has(name)
+    }
+  }
+
+  _ = run(edit state, site, by, checked, command)
+}
+
 // ## Terms for the claims
+
+spec fn is_report_of(command: Command, breaker: Name) -> Bool {
+  command is :report(named, _) and named == breaker
+}
 
 spec fn is_exact_read_back(state: State, person: Person, command: Command, id: PlanId) -> Bool {
   command is :read_back(named, words)

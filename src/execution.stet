@@ -122,8 +122,9 @@ pub fn report(edit state: State, site: Site, by: Stamp, breaker: Name, position:
   claim if succeeds { not says_go_ahead(result) }
 
   if not site.breakers.has(breaker) { fail Refusal.breaker }
+  was_unconfirmed = state.confirm(breaker)
   if state.is_at(breaker, position) {
-    if state.confirm(breaker) { state.add_to_log(by, none, :confirmed(breaker, position)) }
+    if was_unconfirmed { state.add_to_log(by, none, :confirmed(breaker, position)) }
     return reply([], "OK {breaker} was already {position.name}")
   }
 
@@ -139,7 +140,7 @@ pub fn report(edit state: State, site: Site, by: Stamp, breaker: Name, position:
   state.move_breaker(breaker, position)
   state.add_to_log(by, none, :reported(breaker, position))
   suspend(edit state, by)
-  _ = state.confirm(breaker)  // This comes last, since the suspension may have put it in doubt.
+  _ = state.confirm(breaker)  // The suspension may have put this very breaker in doubt.
 
   var details = reports.summary(site, state.closed_breakers())
   if state.underway is some(id) { details.push(prompt(id, state.plan(id))) }
@@ -167,6 +168,17 @@ pub fn load_site(edit state: State, site: Site, now: Moment) {
     if (old state).is_valid() and ((old state).is_executing(id) or (old state).is_suspended(id)) {
       state.is_suspended(id)
     }
+  }
+
+  // Its step in hand leaves a breaker unconfirmed, and no breaker is confirmed by a restart.
+  claim every id: PlanId {
+    if (old state).is_valid() and (old state).step_in_hand(id) is some(step) {
+      state.unconfirmed.has(step.breaker)
+    }
+  }
+
+  claim every name: Name {
+    if (old state).unconfirmed.has(name) { state.unconfirmed.has(name) }
   }
 
   by = Stamp { person: "(server)", at: now }

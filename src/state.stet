@@ -180,6 +180,10 @@ pub fn State.move_breaker(edit self, breaker: Name, position: Position) {
 
 // The unconfirmed breakers that the site has, in order of name.
 pub fn State.unconfirmed_in(self, site: Site) -> List<Name> {
+  claim every name: Name {
+    result.has(name) == (@unconfirmed.has(name) and site.breakers.has(name))
+  }
+
   @unconfirmed.keys().filter(name => site.breakers.has(name)).sorted()
 }
 
@@ -247,6 +251,16 @@ pub spec fn State.is_suspended(self, id: PlanId) -> Bool {
 pub spec fn State.go_ahead(self, id: PlanId) -> Step? {
   plan = try @plans.row(id)
   if plan.mode is :executing(run) and run.is_read_back {
+    plan.steps.get(plan.recorded)
+  } else {
+    none
+  }
+}
+
+// The step of this plan that its operator may have carried out, even if its go-ahead was withdrawn.
+pub spec fn State.step_in_hand(self, id: PlanId) -> Step? {
+  plan = try @plans.row(id)
+  if plan.mode is :executing(run) and run.had_go_ahead {
     plan.steps.get(plan.recorded)
   } else {
     none
