@@ -1,33 +1,25 @@
 # Notes
 
 ## Open questions
-- Should an ABORT of a step that has the go-ahead hold up other plans until its breaker's position is
-  reported? Today the operator is told to STOP, and the breaker is taken not to have moved. If Ann
-  has already opened PHOTOS-A, her DONE is refused, and until she REPORTs it another approved plan
-  can get the go-ahead to open PHOTOS-B. The same goes for a plan that's suspended, edited and resumed.
-- Should every restart suspend the plan that's being executed? Today none does, unless the site was
-  edited. But a restart forgets a REPORT that couldn't be saved, so the plan can then go on, though
-  that report hasn't been sent again.
-- Should an APPROVE be refused if it arrives before the reply to its CHECK has been sent? Today the
-  reply is sent first, and the APPROVE is then accepted. So a client can guess the version, send both
-  at once and hang up, and the plan is approved though nobody read its steps. To stop that for sure,
-  CHECK would have to end with a code that can't be guessed.
-- Should each person have a quota of plans? Today nobody does, so a runaway script with a token can
-  fill the memory: 141,000 plans fill 64 MB. READBACK then gets `ERR unsaved`, and nothing frees the
-  room. REPORT and ABORT still work, from a small reserve.
+None.
 
 ## Rules that must always hold
 1. No approved step leaves a protected rack unpowered, or a cable above its rating.
 2. The loads that are supplied add up to the draw on the sources, to the watt.
 3. Nobody approves their own plan. Nobody approves or resumes a plan without having been shown its
    remaining steps, rehearsed from the breaker positions now on record, and an approval covers only
-   those steps and positions.
+   those steps and positions. "Shown" means that the CHECK's reply was sent first, since no server
+   can tell that a person read it.
 4. A step is recorded only after its exact read-back, in order, and once.
 5. After an unexpected breaker change, nobody is told to go ahead until the remaining steps have
    been checked again.
 6. What the console confirmed is still on record after a crash, and the record is never rewritten.
 7. A second person who has just checked a safe plan that's waiting for approval can approve it, if
    nothing has changed since.
+8. Once a step has had a go-ahead, no other step gets one until that step is recorded or its breaker
+   is reported, so long as the site has that breaker.
+9. After a restart, nobody is told to go ahead until the remaining steps have been checked and
+   approved again.
 
 ## Other rules
 The owner has settled the first three.
@@ -54,19 +46,26 @@ The owner has settled the first three.
 - Anyone may REPORT or ABORT. An aborted plan's recorded steps stay done.
 - A READBACK with no words, or that isn't UTF-8, is refused as a typing mistake, and changes nothing.
 - A wrong read-back is logged, and withdraws an earlier go-ahead. So does a suspension, after which
-  DONE is refused, and a breaker that was already thrown has to be reported.
+  DONE is refused.
+- A READBACK gets `ERR unconfirmed` only if it would have got a go-ahead or `ERR mismatch`. That names
+  the first unconfirmed breaker by name, and changes and logs nothing.
+- The REPORT that suspends a plan confirms its own breaker, but no earlier one counts.
+- While the site file lacks an unconfirmed breaker, it isn't shown and holds nothing up.
+- In older data, a plan that's still being executed is stopped like any other. One that was already
+  suspended or aborted leaves nothing unconfirmed.
 - A REPORT of just the step that has the go-ahead is expected, and records that step.
 - Sending DONE again for a recorded step changes nothing.
 - `ERR unsaved` means that a command isn't on record. If the REPORT of a change gets that or
   `ERR uncertain`, every console is told to STOP, and READBACK gets `ERR unreported` until someone
   sends the same REPORT again and it's saved. If several are unsaved, the alerts name one at a time.
+  A restart forgets them.
 - Everyone who signs in is told of a suspended plan or an unsaved REPORT. An operator is also told
   that their last plan was aborted or resumed, until they next do something that's logged.
 - A console gets an alert once the command that it's running has been answered, and before the next.
 - REPORT, DONE and ABORT go ahead of other consoles' waiting commands. If a client hangs up, those
   that the server has already read from it are still carried out. Its other lines may be dropped.
-- Starting the server with an edited site file counts as an unexpected change. Breakers that it
-  already knows keep their recorded positions, whatever `initially` says.
+- Every start is logged as `(server) loaded the site file`, and raises a version's second number by
+  one. Breakers that are already known keep their recorded positions, whatever `initially` says.
 - Commands may be in either case, but names and read-backs have to be exact. People's names that
   differ only in case are one person.
 - A signed-in console never times out. A first line that isn't a good LOGIN closes the connection.

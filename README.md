@@ -72,6 +72,38 @@ To approve or resume a plan, the same connection must have been answered `OK saf
 plan at that version. Otherwise APPROVE gets `ERR unseen`, and changes and logs nothing. You may check
 other plans in between, but after reconnecting you have to CHECK again.
 
+## Unconfirmed breakers
+If a plan is suspended or aborted after its next step has had a go-ahead, the operator may already
+have thrown that breaker, even if a wrong read-back came in between. STATUS then begins with
+`UNCONFIRMED` and its name, and no plan gets a go-ahead:
+
+    bob> READBACK 2 STEP 1 OPEN PHOTOS-B
+    ERR unconfirmed REPORT whether PHOTOS-A is OPEN or CLOSED
+
+Anyone can go and look, and REPORT it. The position on record is logged as confirmed, with no alert,
+and approvals still hold. The other position is an unexpected change.
+
+## Restarts
+The server can't know what it missed. Nobody can report a trip while it's down, and it forgets a
+REPORT that it couldn't save. So every start on existing data counts as an unexpected change, which
+suspends the plan that's being executed and voids every approval. If that can't be saved, the server
+exits with 1.
+
+**After a restart, compare the positions in TRACE with the floor, and REPORT any that differ, before
+anything is approved.**
+
+Older data opens as it is, but an older build can't read it again afterwards.
+
+## When memory is full
+Plans and the log are kept in memory for good. There's no quota, since everyone with a token is
+trusted, and about 140,000 plans fill a limit of 64 MB. At three quarters of the limit, commands that
+add to the record get `ERR unsaved`. That includes READBACK, so switching stops. REPORT, DONE, ABORT
+and a restart still work, until a small reserve runs out too.
+
+No command frees the room. To get going again, stop whatever was filling it, and restart on the same
+data with a higher limit, such as `STET_MEMORY=2G`. Without that variable, the limit is the container's
+or the machine's memory.
+
 ## The site file
 sample/site.json shows every field. Ratings and draws are whole watts, up to a billion.
 - `sources` and `units` (switchboards, UPSs and PDUs) have a name and a rating.
@@ -110,25 +142,30 @@ Execution:
 - While a plan's approval is current, each of its remaining steps is safe from the positions on
   record. So a recorded step leaves those positions with no hazard.
 - A REPORT of any of the site's breakers is accepted, and moves that one alone. If that's a change,
-  and not the step with the go-ahead, it suspends the plan that's being executed. So does loading an
-  edited site, which moves no known breaker. The plan stays suspended until an APPROVE or an ABORT.
+  and not the step with the go-ahead, it suspends the plan that's being executed. The plan stays
+  suspended until an APPROVE or an ABORT.
+- Once a step has had a go-ahead, no other step gets one until that step is recorded or its breaker is
+  reported, so long as the site has that breaker. Any REPORT of it confirms it, and nothing else does.
+- Nobody is served until the server's start has been saved. That suspends the plan that's being
+  executed, leaves no approval current, and moves no known breaker. A go-ahead needs a current approval.
 - No change leaves a plan executing with an old approval, puts two plans underway, or rewrites the
   log, a recorded step or an ended plan.
 
 **Where the proofs stop.** They start at a parsed command and end at its reply and the state to be
 saved. They take the store's word for what its tables do, and they don't rule out a panic, or a full
 disk that makes an accepted command `ERR unsaved`. They follow a new server through every change, so
-they assume that its data was written by these rules, and that a site file with the same SHA-256 is
-the same site.
+they assume that its data was written by these rules.
 
 **Checked as it runs, as well.** In case an older build wrote the data, each go-ahead rehearses its
 step again, and nothing is saved that breaks the last rule above.
 
-**Only tested.** Reading the site file and noticing that it was edited, parsing commands, sign-in,
-alerts, what goes in the log, and the wording of other replies. That a READBACK that's in order is
-accepted, and that none is while a REPORT is unsaved. That a CHECK lists every remaining step with the
-losses that it causes, and is remembered once sent and only by its connection. That what was confirmed
-survives a crash. That busy consoles don't hold up a REPORT or a STOP.
+**Only tested.** Reading the site file, parsing commands, sign-in, alerts, what goes in the log, and
+the wording of other replies. That a READBACK that's in order is accepted, and that none is while a
+REPORT is unsaved. That a breaker is unconfirmed only after a go-ahead, that an older build's go-ahead
+counts, and that confirming a position voids no approval. That a CHECK lists every remaining step with
+the losses that it causes, and is remembered once sent and only by its connection. That what was
+answered OK survives a crash. That busy consoles don't hold up a REPORT or a STOP. That a server that's
+full of plans still starts (slow/full.py, which is run by hand).
 
 Loads, verdicts and CHECK's warnings are also compared with a separate, plain model on random sites.
 Random sessions include aborts, restarts and edited sites, and on the real server, kills and power
