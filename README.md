@@ -146,8 +146,9 @@ Execution:
   suspended until an APPROVE or an ABORT.
 - Once a step has had a go-ahead, no other step gets one until that step is recorded or its breaker is
   reported, so long as the site has that breaker. Any REPORT of it confirms it, and nothing else does.
-- Nobody is served until the server's start has been saved. That suspends the plan that's being
-  executed, leaves no approval current, and moves no known breaker. A go-ahead needs a current approval.
+- Loading the site suspends the plan that's being executed, leaves no approval current, and moves no
+  known breaker. A go-ahead needs a current approval. Nobody is served until a start has saved its
+  change, though it's only tested that this change loads the site.
 - No change leaves a plan executing with an old approval, puts two plans underway, or rewrites the
   log, a recorded step or an ended plan.
 
