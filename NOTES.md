@@ -1,10 +1,12 @@
 # Notes
 
 ## Open questions
-None.
+- Should a REPORT that records the step with the go-ahead get the TRANSFER line? For now it doesn't.
+  It's answered as DONE is, with no loads or hazards.
 
 ## Rules that must always hold
-1. No approved step leaves a protected rack unpowered, or a cable above its rating.
+1. No approved step leaves a protected rack unpowered, or anything above its rating, whichever of a
+   transfer's breakers carries nothing.
 2. The loads that are supplied add up to the draw on the sources, to the watt.
 3. Nobody approves their own plan. Nobody approves or resumes a plan without having been shown its
    remaining steps, rehearsed from the breaker positions now on record, and an approval covers only
@@ -20,18 +22,24 @@ None.
    is reported, so long as the site has that breaker.
 9. After a restart, nobody is told to go ahead until the remaining steps have been checked and
    approved again.
+10. An approved step leaves supplies joined only in a listed transfer, and the plan's next step ends
+    it.
 
 ## Other rules
 The owner has settled the first three.
-- Joining two supplies or closing a ring is a hazard, so a make-before-break transfer can't be
-  approved.
+- Joining two supplies or closing a ring is a hazard, except in a transfer that the site file lists.
 - There's no emergency mode. No approved step leaves a protected rack dark, even one that was dark
   before. A restoration that takes more than one step is done outside a plan, and reported.
 - A suspended plan needs a new approval by someone other than its author.
 - Two live feeds take half of a rack's draw each, and the first listed takes an odd watt. Units have
   no losses or batteries, so a UPS with no input is dead.
 - A load may equal its rating. Sources and units are held to their ratings, as cables are.
-- While two supplies are joined, the loads shown are those with the named cable carrying nothing.
+- While two supplies are joined, the loads shown are those with the named cable carrying nothing. In
+  a transfer, the loads, totals and redundancy shown are those with its first breaker open.
+- A transfer's hazards begin with those that it has whichever breaker is open, in the same words. The
+  others follow in the order of its breakers, and the limit of ten covers them all.
+- A step gets one MISTAKE at most. A breaker that's missing or already there comes first, then one
+  that isn't part of the transfer, and then a plan that ends in one, which ADD and INSERT never say.
 - A rack loses redundancy when it drops to one live feed, or when its two paths come to share a
   source or more units than before.
 - A plan is rehearsed from the positions now on record. So a plan that restores a unit can't be
