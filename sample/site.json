@@ -35,5 +35,6 @@
     {"name": "BATCH", "draw": 15000, "protected": false, "feeds": [
       {"breaker": "BATCH-B", "from": "PDU-B", "rating": 20000}
     ]}
-  ]
+  ],
+  "transfers": [["BYPASS-A", "UPS-A-OUT"], ["TIE", "MAIN-A", "MAIN-B"]]
 }

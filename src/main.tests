@@ -910,3 +910,21 @@ test "whatever fails as the server starts, no earlier approval gets a go-ahead" 
     expect ask_afresh("SHOW 2").contains("(approval out of date)")
   })
 }
+
+// ## Transfers
+
+test "a transfer that makes no sense stops the server with 2, which names the breaker at fault" {
+  with_server(() => {
+    (transfer, complaint) = each(
+      ("[]", "two breakers or more"),
+      (`["TIE"]`, "two breakers or more"),
+      (`["TIE", "TIE"]`, "TIE"),
+      (`["TIE", "NOPE"]`, "NOPE"),
+      (`["TIE", "CHAT-A"]`, "CHAT-A"),
+    )
+    send_sigterm()
+    write_file("site.json", samples.site_file_with_transfers("[{transfer}]"))
+    result = scenarios.run_command("--listen 127.0.0.1:8090 --site site.json")
+    expect result.exit_code == 2 and result.stderr.contains(complaint)
+  })
+}

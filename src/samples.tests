@@ -8,6 +8,10 @@ pub fn site_file_without_photos() -> Text {
   site_file.cut_text(photos).0 + chat + (site_file.cut_text(chat).1 else panic("CHAT comes next"))
 }
 
+pub fn site_file_with_transfers(transfers: Str) -> Text {
+  site_file.replace(`[["BYPASS-A", "UPS-A-OUT"], ["TIE", "MAIN-A", "MAIN-B"]]`, transfers)
+}
+
 pub fn site() -> Site {
   sites.parse(site_file) catch e { panic("the sample is valid: {e}") }
 }

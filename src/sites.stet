@@ -27,11 +27,15 @@ pub data Feed { breaker: Name, from: Size, rating: Watts }
 
 pub data Rack { name: Name, draw: Watts, is_protected: Bool, first: Feed, second: Feed? }
 
+// The breakers of cables that the site's engineer allows to be closed together briefly.
+pub type Transfer = List<Name> where it.size >= 2
+
 pub type Site {
   pub readonly units: List<Unit>,  // The sources come first.
   pub readonly source_count: Size,
   pub readonly cables: List<Cable>,
   pub readonly racks: List<Rack>,
+  pub readonly transfers: List<Transfer>,
   pub readonly cables_at: List<List<Size>>,  // The cables that end at each unit.
   pub readonly breakers: Map<Name, Position>,  // Every breaker, and where it starts out.
   pub readonly digest: Text,  // The file's SHA-256, which tells whether it has been edited.
@@ -65,6 +69,7 @@ data SiteFile is Json {
   units: List<Unit>,
   cables: List<CableEntry>,
   racks: List<RackEntry>,
+  transfers: List<List<Text>> = [],  // These aren't read as Names, so that an error can quote one.
 }
 
 pub type WiringError =
@@ -74,6 +79,9 @@ pub type WiringError =
   | same_ends(breaker: Name)
   | into_source(breaker: Name)
   | feed_count(rack: Name)
+  | unknown_cable(breaker: Text)
+  | repeated_in_transfer(breaker: Name)
+  | short_transfer
 
 pub WiringError is Shown {
   fn text(self) -> LogLine {
@@ -84,6 +92,9 @@ pub WiringError is Shown {
       :same_ends(breaker) => "the cable {breaker} ends where it starts"
       :into_source(breaker) => "the cable {breaker} leads into a source"
       :feed_count(rack) => "the rack {rack} needs one feed or two"
+      :unknown_cable(breaker) => "a transfer lists {breaker}, which isn't in `cables`"
+      :repeated_in_transfer(breaker) => "a transfer lists {breaker} twice"
+      :short_transfer => "a transfer needs two breakers or more"
     }
   }
 }
@@ -103,6 +114,9 @@ pub fn parse(contents: [u8]) -> Site {
   for entry in file.cables { cables.push(wiring.connect_cable(entry)) }
   for entry in file.racks { racks.push(wiring.connect_rack(entry)) }
 
+  cable_breakers = Set.of(cables.map(cable => cable.breaker))
+  transfers = file.transfers.map(entry => read_transfer(entry, cable_breakers))
+
   var cables_at = List.filled(units.size, List<Size>())
   for index, cable in cables {
     cables_at[cable.from].push(index)
@@ -114,10 +128,21 @@ pub fn parse(contents: [u8]) -> Site {
     source_count: file.sources.size,
     cables,
     racks,
+    transfers,
     cables_at,
     breakers: wiring.breakers,
     digest: codec.hex(sha256.sha256(contents)),
   }
+}
+
+fn read_transfer(entry: [Text], cable_breakers: Set<Name>) -> Transfer {
+  var breakers = Set<Name>()
+  for breaker in entry {
+    if not cable_breakers.has(breaker) { fail WiringError.unknown_cable(breaker) }
+    if not breakers.add(breaker) { fail WiringError.repeated_in_transfer(breaker) }
+  }
+
+  Transfer.of(breakers.keys()) else fail WiringError.short_transfer
 }
 
 // Turns the file's names into places, and collects its breakers.

@@ -43,3 +43,23 @@ test "a value that's misspelled, missing or out of range is refused" {
   )
   expect parse_edited(from, to) fails json.Error { .. }
 }
+
+fn parse_transfers(transfers: Str) -> List<Transfer> {
+  parse(samples.site_file_with_transfers(transfers)).transfers
+}
+
+test "transfers keep their order, and there may be none, or the same one twice" {
+  expect samples.site().transfers == [["BYPASS-A", "UPS-A-OUT"], ["TIE", "MAIN-A", "MAIN-B"]]
+  expect parse_transfers("[]").is_empty()
+  expect parse_transfers(`[["TIE", "MAIN-A"], ["TIE", "MAIN-A"]]`).size == 2
+  expect parse(`{"sources": [], "units": [], "cables": [], "racks": []}`).transfers.is_empty()
+}
+
+test "a transfer is two or more different breakers of cables" {
+  expect parse_transfers(each("[[]]", `[["TIE"]]`)) fails WiringError.short_transfer
+  expect parse_transfers(`[["TIE", "MAIN-A", "TIE"]]`) fails WiringError.repeated_in_transfer("TIE")
+  expect parse_transfers(`[["NOPE"]]`) fails WiringError.unknown_cable("NOPE")
+  expect parse_transfers(`[["TIE", "CHAT-A"]]`) fails WiringError.unknown_cable("CHAT-A")
+  expect parse_transfers(`[["TIE", "main-a"]]`) fails WiringError.unknown_cable("main-a")
+  expect parse_transfers(each("null", `["TIE"]`, `[["TIE", 1]]`)) fails json.Error { .. }
+}
