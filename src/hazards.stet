@@ -86,19 +86,21 @@ pub proof fn safe_means_no_harm(site: Site, closed: Set<Name>) {
 pub fn find(site: Site, closed: Set<Name>, flow: Flow) -> List<Hazard> {
   claim result.is_empty() == is_safe(site, closed, flow)
 
-  parallel_cables(site, closed, flow) + branch_hazards(site, flow) + rack_hazards(site, flow)
+  joins = joining_cables(site, closed, flow).map(cable => Hazard.parallel(cable.breaker))
+  joins + branch_hazards(site, flow) + rack_hazards(site, flow)
 }
 
-fn parallel_cables(site: Site, closed: Set<Name>, flow: Flow) -> List<Hazard> {
+// The closed cables that join two supplies, or close a ring.
+pub fn joining_cables(site: Site, closed: Set<Name>, flow: Flow) -> List<Cable> {
   claim result.is_empty() == every i, cable in site.cables {
     if closed.has(cable.breaker) { is_accounted_for(flow, i, cable) }
   }
 
-  var found = List<Hazard>()
+  var found = List<Cable>()
   for index, cable in site.cables {
     is_live = flow.unit_load(cable.from) is not none or flow.unit_load(cable.to) is not none
     if is_live and flow.unit_fed_by(site, index) is none and closed.has(cable.breaker) {
-      found.push(:parallel(cable.breaker))
+      found.push(cable)
     }
   }
 

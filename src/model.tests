@@ -1,11 +1,18 @@
 // A slow, plain power model, written from the spec's words. It lists every path from each unit to
 // a source, and shares no code with the real one.
+import json
 import random
 
 // Units are numbered, and the first two are sources. A feed's `to` is its rack's number.
 pub data Wire { from: Int, to: Int, rating: Int, is_tie: Bool, is_closed: Bool }
 pub data ModelRack { draw: Int, is_protected: Bool, feeds: List<Wire> }
-pub data Model { ratings: List<Int>, cables: List<Wire>, racks: List<ModelRack> }
+
+pub data Model {
+  ratings: List<Int>,
+  cables: List<Wire>,
+  racks: List<ModelRack>,
+  transfers: List<List<Text>> = [],
+}
 
 const source_count = 2
 
@@ -22,6 +29,16 @@ pub fn Model.random(edit rng: random.Rng) -> Model {
   for rack in 0..1 + rng.below(3) { racks.push(random_rack(edit rng, rack, unit_count)) }
 
   Model { ratings: List.filled_by(unit_count, _ => 6 + rng.below(20)), cables, racks }
+}
+
+// Each transfer has two or three of the cables. Many never fit.
+pub fn Model.list_transfers(edit self, edit rng: random.Rng) {
+  for _ in 0..6 {
+    var cables = List.filled_by(@cables.size, i => i)
+    rng.shuffle(edit cables)
+    transfer = cables.first_items(2 + rng.below(2))
+    @transfers.push(transfer.map(i => "C{i}"))
+  }
 }
 
 // Makes one change to the site: a rating or a draw, or a rack that's added, removed or rewired.
@@ -91,7 +108,8 @@ pub fn Model.site_file(self) -> Text {
 
   """
     \{"sources": [{units[..source_count].join(",")}], "units": [{units[source_count..].join(",")}],
-    "cables": [{cables.join(",")}], "racks": [{racks.join(",")}]}
+    "cables": [{cables.join(",")}], "racks": [{racks.join(",")}],
+    "transfers": {json.encode(@transfers)}}
     """
 }
 
@@ -170,4 +188,30 @@ pub fn Model.paths(self, rack: Int) -> List<List<Int>> {
   @racks[rack].feeds
     .filter(feed => feed.is_closed)
     .flat_map(feed => @routes_from(feed.from).map(route => copy route.units))
+}
+
+// ## Transfers
+
+fn Model.is_live(self, unit: Int) -> Bool { not @routes_from(unit).is_empty() }
+
+pub fn Model.is_joined(self) -> Bool { @loads() is none }
+
+pub fn Model.without(self, breaker: Str) -> Model {
+  var opened = copy self
+  opened.set(breaker, false)
+  opened
+}
+
+fn Model.is_parted_by(self, breaker: Text) -> Bool {
+  opened = @without(breaker)
+  for unit in 0..@ratings.size {
+    if @is_live(unit) and not opened.is_live(unit) { return false }
+  }
+
+  @breakers().has((breaker, true)) and not opened.is_joined()
+}
+
+pub fn Model.transfer(self) -> List<Text>? {
+  if not @is_joined() { return none }
+  @transfers.first_where(transfer => transfer.all(breaker => @is_parted_by(breaker)))
 }
