@@ -10,6 +10,8 @@ pub type Hazard =
   | parallel(breaker: Name)
   // The cable carries power backward, into a unit that people would take to be dead.
   | backfeed(breaker: Name)
+  // In a transfer, a hazard that arises if this breaker carries nothing, but not whichever does.
+  | without(hazard: Hazard, breaker: Name)
 
 pub fn Hazard.text(self) -> Text {
   match self {
@@ -19,6 +21,7 @@ pub fn Hazard.text(self) -> Text {
       "cable {breaker} carries {load} W, and is rated {rating} W"
     :parallel(breaker) => "cable {breaker} joins two live supplies"
     :backfeed(breaker) => "cable {breaker} carries power backward"
+    :without(hazard, breaker) => "{hazard.text()}, without {breaker}"
   }
 }
 

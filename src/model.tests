@@ -141,47 +141,57 @@ fn Model.routes_from(self, unit: Int) -> List<Route> {
   @routes(Route { units: [unit], cables: [] })
 }
 
-pub data Loads { units: List<Int>, cables: List<Int>, is_safe: Bool }
+pub data Loads { units: List<Int>, cables: List<Int>, hazards: List<Text> }
 
 // Returns none if power can reach some unit in two ways.
 pub fn Model.loads(self) -> Loads? {
   var loads = Loads {
     units: List.filled(@ratings.size, 0),
     cables: List.filled(@cables.size, 0),
-    is_safe: true,
+    hazards: [],
   }
 
   for unit in 0..@ratings.size {
     routes = @routes_from(unit)
     if routes.size > 1 { return none }
-    cable = @cables[routes.first()?.cables.first() else continue]
-    if cable.from == unit and not cable.is_tie { loads.is_safe = false }
+    i = routes.first()?.cables.first() else continue
+    if @cables[i].from == unit and not @cables[i].is_tie {
+      loads.hazards.push("cable C{i} carries power backward")
+    }
   }
 
-  for rack in @racks {
-    live = rack.feeds.filter(feed => feed.is_closed and not @routes_from(feed.from).is_empty())
-    if live.is_empty() and rack.is_protected { loads.is_safe = false }
-    for i, feed in live {
+  for number, rack in @racks {
+    live = List
+      .filled_by(rack.feeds.size, j => j)
+      .filter(j => rack.feeds[j].is_closed and @is_live(rack.feeds[j].from))
+    if live.is_empty() and rack.is_protected {
+      loads.hazards.push("protected rack R{number} has no power")
+    }
+
+    for i, j in live {
+      feed = rack.feeds[j]
       watts = rack.draw / live.size + if i == 0 { rack.draw % live.size } else { 0 }
-      if watts > feed.rating { loads.is_safe = false }
+      loads.hazards += overload("cable F{number}-{j}", watts, feed.rating)
       route = @routes_from(feed.from)[0]
       for unit in route.units { loads.units[unit] += watts }
       for cable in route.cables { loads.cables[cable] += watts }
     }
   }
 
-  for i, watts in loads.units {
-    if watts > @ratings[i] { loads.is_safe = false }
-  }
-
+  for i, watts in loads.units { loads.hazards += overload("U{i}", watts, @ratings[i]) }
   for i, watts in loads.cables {
-    if watts > @cables[i].rating { loads.is_safe = false }
+    loads.hazards += overload("cable C{i}", watts, @cables[i].rating)
   }
 
   loads
 }
 
-pub fn Model.is_safe(self) -> Bool { @loads()?.is_safe == true }
+fn overload(what: Str, watts: Int, rating: Int) -> List<Text> {
+  if watts > rating { ["{what} carries {watts} W, and is rated {rating} W"] } else { [] }
+}
+
+// Safe, with no supplies joined.
+pub fn Model.is_safe(self) -> Bool { @loads()?.hazards.is_empty() == true }
 
 // For each of a rack's live feeds, the units on its path, from the rack's end to the source.
 pub fn Model.paths(self, rack: Int) -> List<List<Int>> {
@@ -214,4 +224,22 @@ fn Model.is_parted_by(self, breaker: Text) -> Bool {
 pub fn Model.transfer(self) -> List<Text>? {
   if not @is_joined() { return none }
   @transfers.first_where(transfer => transfer.all(breaker => @is_parted_by(breaker)))
+}
+
+// The site as its loads are shown.
+pub fn Model.as_shown(self) -> Model {
+  if @transfer() is some(transfer) { @without(transfer[0]) } else { copy self }
+}
+
+// The hazards that every way has, and then the others of each way. Each group is sorted.
+pub fn Model.transfer_hazards(self, transfer: [Text]) -> List<List<Text>> {
+  ways = transfer.map(breaker => @without(breaker).loads()?.hazards else panic("it's parted"))
+  common = ways[0].filter(hazard => ways.all(way => way.has(hazard)))
+  var groups: List<List<Text>> = [common.sorted()]
+  for i, way in ways {
+    others = way.filter(hazard => not common.has(hazard))
+    groups.push(others.map(hazard => "{hazard}, without {transfer[i]}").sorted())
+  }
+
+  groups
 }

@@ -2,8 +2,9 @@
 import ./hazards { Hazard }
 import ./redundancy
 import ./rehearsal { Outcome, Step }
-import ./sites { Feed, Name, Site, Watts }
+import ./sites { Feed, Name, Site, Transfer, Watts }
 import ./supply { Flow, Tap }
+import ./transfers { Verdict }
 
 // One step can affect thousands of racks, so a summary lists only this many things of a kind.
 const max_listed = 10
@@ -30,14 +31,23 @@ fn first_few<T>(items: [T], kind: Str, describe: fn(T) -> Text) -> List<Text> {
 
 fn hazard_line(hazard: Hazard) -> Text { "HAZARD {hazard.text()}" }
 
+fn transfer_lines(transfer: Transfer?) -> List<Text> {
+  breakers = transfer else return []
+  ["TRANSFER supplies are joined until {breakers.join(" or ")} opens"]
+}
+
+fn warnings(verdict: Verdict) -> List<Text> {
+  transfer_lines(verdict.transfer)
+    + first_few(verdict.hazards, "hazards", hazard => hazard_line(hazard))
+}
+
 fn totals(site: Site, flow: Flow) -> Text {
   "racks take {flow.supplied_load()} W, and sources give {flow.source_draw(site)} W"
 }
 
 pub fn summary(site: Site, closed: Set<Name>) -> List<Text> {
-  flow = supply.trace(site, closed)
-  first_few(hazards.find(site, closed, flow), "hazards", hazard => hazard_line(hazard))
-    + [totals(site, flow)]
+  verdict = transfers.judge(site, closed)
+  warnings(verdict) + [totals(site, verdict.flow)]
 }
 
 pub data Rehearsal { lines: List<Text>, failed_steps: Size }
@@ -83,7 +93,8 @@ fn effects(site: Site, step: Step, before: Flow, outcome: Outcome) -> List<Text>
 
 // Lists every source, unit, cable, rack and hazard.
 pub fn full_trace(site: Site, closed: Set<Name>) -> List<Text> {
-  flow = supply.trace(site, closed)
+  verdict = transfers.judge(site, closed)
+  flow = verdict.flow
   var lines = List<Text>()
   for index, unit in site.units {
     kind = if index < site.source_count { "source" } else { "unit" }
@@ -103,7 +114,8 @@ pub fn full_trace(site: Site, closed: Set<Name>) -> List<Text> {
     }
   }
 
-  lines + hazards.find(site, closed, flow).map(hazard => hazard_line(hazard)) + [totals(site, flow)]
+  lines += transfer_lines(verdict.transfer)
+  lines + verdict.hazards.map(hazard => hazard_line(hazard)) + [totals(site, flow)]
 }
 
 fn feed_line(closed: Set<Name>, feed: Feed, tap: Tap?) -> Text {

@@ -1,7 +1,44 @@
 // Supplies that are joined on purpose, so that a load can move from one to the other with no break.
-import ./hazards
+import ./hazards { Hazard }
 import ./sites { Cable, Name, Site, Transfer }
 import ./supply { Flow }
+
+// What some breaker positions lead to. In a transfer, `flow` has its first breaker open.
+pub data Verdict { transfer: Transfer?, flow: Flow, hazards: List<Hazard> }
+
+// Nobody knows how a transfer's load will divide, so it's judged with each breaker open in turn.
+pub fn judge(site: Site, closed: Set<Name>) -> Verdict {
+  transfer = find(site, closed) else return judge_as_is(site, closed)
+  ways = transfer.map(breaker => judge_as_is(site, without(closed, breaker)))
+  Verdict { transfer, flow: ways[0].flow, hazards: merge_hazards(transfer, ways) }
+}
+
+fn judge_as_is(site: Site, closed: Set<Name>) -> Verdict {
+  flow = supply.trace(site, closed)
+  Verdict { transfer: none, hazards: hazards.find(site, closed, flow), flow }
+}
+
+fn without(closed: Set<Name>, breaker: Name) -> Set<Name> {
+  var rest = copy closed
+  rest.swap_remove(breaker)
+  rest
+}
+
+// A hazard that every way has comes first, once. Each of the others names its way's open breaker.
+fn merge_hazards(transfer: Transfer, ways: [Verdict]) -> List<Hazard> {
+  var common = Set.of(ways[0].hazards)
+  for way in ways[1..] { common.retain_all(Set.of(way.hazards)) }
+
+  var found = ways[0].hazards.filter(hazard => common.has(hazard))
+  for index, way in ways {
+    others = way.hazards.filter(hazard => not common.has(hazard))
+    found += others.map(hazard => Hazard.without(hazard, transfer[index]))
+  }
+
+  found
+}
+
+// ## Which transfer
 
 // Returns the first listed transfer that the site is in. That takes joined supplies, which opening
 // any one of its breakers would part, with every live unit still live. Trying each would take a
