@@ -161,7 +161,7 @@ fn insert_step(
   state.edit_plan(id, plan => plan.insert_step(person, number, step))
 
   before = state.closed_after_step(id, number - 1)
-  reply(reports.rehearse(site, before, [step], number).lines, "OK step {number} added")
+  reply(reports.preview(site, before, step, number), "OK step {number} added")
 }
 
 fn approve(

@@ -235,17 +235,14 @@ pub fn Plan.read_back(edit self, person: Person, board: Board, words: Str) -> Bo
 
   // Whatever was approved, nobody is told to make the site unsafe.
   claim if succeeds and result {
-    rehearsal.is_sound_step(board.site, board.closed, @steps[@recorded..@recorded + 1], 0)
+    rehearsal.is_sound_step(board.site, board.closed, @steps[@recorded..], 0)
   }
 
   run = @run_at(board.revision)
   if person != run.operator { fail Refusal.operator }
 
   // The approval has covered this, unless an older build with other hazards gave it.
-  if rehearsal.first_failure(board.site, board.closed, @steps[@recorded..@recorded + 1])
-      is not none {
-    fail Refusal.unsafe
-  }
+  if not rehearsal.next_step_passes(board.site, board.closed, @remaining()) { fail Refusal.unsafe }
 
   is_read_back = words == @instruction()
   @mode = :executing(Run { ..run, is_read_back, had_go_ahead: run.had_go_ahead or is_read_back })

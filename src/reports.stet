@@ -52,43 +52,52 @@ pub fn summary(site: Site, closed: Set<Name>) -> List<Text> {
 
 pub data Rehearsal { lines: List<Text>, failed_steps: Size }
 
-// Says what each step would do, starting with these breakers closed.
+// Says what each of a plan's remaining steps would do, starting with these breakers closed.
 pub fn rehearse(site: Site, start: Set<Name>, steps: [Step], first_number: Int) -> Rehearsal {
   claim (result.failed_steps == 0)
     == every i in 0..steps.size { rehearsal.is_sound_step(site, start, steps, i) }
 
   var lines = List<Text>(), failed_steps = 0
-  var closed = copy start, flow = supply.trace(site, start)
+  var closed = copy start, flow = transfers.judge(site, start).flow
   for index, step in steps {
     invariant identical(closed, rehearsal.closed_after(start, steps[..index]))
     invariant (failed_steps == 0)
       == every i in 0..index { rehearsal.is_sound_step(site, start, steps, i) }
 
-    outcome = rehearsal.try_step(site, edit closed, step)
+    outcome = rehearsal.try_step(site, edit closed, step, is_last: index == steps.size - 1)
     if not outcome.passes() { failed_steps += 1 }
-    lines.push(step.numbered(first_number + index))
-    for line in effects(site, step, flow, outcome) { lines.push("  {line}") }
-    flow = outcome.flow
+    lines += step_report(site, step, first_number + index, flow, outcome)
+    flow = outcome.verdict.flow
   }
 
   Rehearsal { lines, failed_steps }
 }
 
-fn effects(site: Site, step: Step, before: Flow, outcome: Outcome) -> List<Text> {
+// Says what one step would do. Its plan is still being written, so it doesn't count as the last.
+pub fn preview(site: Site, take closed: Set<Name>, step: Step, number: Int) -> List<Text> {
+  before = transfers.judge(site, closed).flow
+  outcome = rehearsal.try_step(site, edit closed, step, is_last: false)
+  step_report(site, step, number, before, outcome)
+}
+
+fn step_report(site: Site, step: Step, number: Int, before: Flow, outcome: Outcome) -> List<Text> {
   mistakes: List<Text> = match outcome.mistake {
     none => []
     some(:no_such_breaker) => ["MISTAKE the site no longer has {step.breaker}"]
     some(:already_there) => ["MISTAKE {step.breaker} is already {step.position.name}"]
+    some(:outside_transfer) => ["MISTAKE {step.breaker} isn't part of the transfer"]
+    some(:ends_in_transfer) => ["MISTAKE the plan ends in a transfer"]
   }
 
-  var lines = mistakes + first_few(outcome.hazards, "hazards", hazard => hazard_line(hazard))
-  changes = redundancy.changes(site, before, outcome.flow)
+  var lines = mistakes + warnings(outcome.verdict)
+  changes = redundancy.changes(site, before, outcome.verdict.flow)
   for kind in redundancy.Kind.all {
     of_kind = changes.filter(change => change.kind() == kind)
     lines += first_few(of_kind, "racks {kind.plural}", change => change.text(site))
   }
 
-  lines + [totals(site, outcome.flow)]
+  lines.push(totals(site, outcome.verdict.flow))
+  [step.numbered(number)] + lines.map(line => "  {line}")
 }
 
 // Lists every source, unit, cable, rack and hazard.

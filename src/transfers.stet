@@ -8,9 +8,22 @@ pub data Verdict { transfer: Transfer?, flow: Flow, hazards: List<Hazard> }
 
 // Nobody knows how a transfer's load will divide, so it's judged with each breaker open in turn.
 pub fn judge(site: Site, closed: Set<Name>) -> Verdict {
+  claim result.transfer == find(site, closed)
+  claim result.hazards.is_empty() == is_safe(site, closed)
+
   transfer = find(site, closed) else return judge_as_is(site, closed)
   ways = transfer.map(breaker => judge_as_is(site, without(closed, breaker)))
   Verdict { transfer, flow: ways[0].flow, hazards: merge_hazards(transfer, ways) }
+}
+
+// The site has no hazards. In a transfer, it has none whichever of the breakers is opened.
+pub spec fn is_safe(site: Site, closed: Set<Name>) -> Bool {
+  transfer = find(site, closed) else return is_safe_as_is(site, closed)
+  every breaker in transfer { is_safe_as_is(site, without(closed, breaker)) }
+}
+
+spec fn is_safe_as_is(site: Site, closed: Set<Name>) -> Bool {
+  hazards.is_safe(site, closed, supply.trace(site, closed))
 }
 
 fn judge_as_is(site: Site, closed: Set<Name>) -> Verdict {

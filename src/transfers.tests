@@ -1,5 +1,5 @@
 import random
-import ./desk { Desk }
+import ./desk { Desk, desk_with_plan }
 import ./model { Model }
 import ./samples
 
@@ -78,6 +78,163 @@ test "the limit of ten hazards covers all of a transfer's ways" {
     "  and 1 more hazards",
   ]
   expect desk.send("bob", "TRACE").count("HAZARD") == 11
+}
+
+// ## Steps
+
+const bypass_plan: List<Str> = ["CLOSE BYPASS-A", "OPEN UPS-A-OUT", "OPEN UPS-A-IN"]
+const totals = "    racks take 66001 W, and sources give 66001 W"
+
+// Returns what follows the heading.
+fn Desk.check(edit self, id: Int) -> List<Text> {
+  @send("bob", "CHECK {id}").lines()[1..].map(line => copy line)
+}
+
+fn Desk.mistakes(edit self, id: Int) -> List<Text> {
+  @check(id).filter(line => line.contains("STEP") or line.contains("MISTAKE")).map(it => it.trim())
+}
+
+test "a UPS goes on bypass and comes back, with no break" {
+  var desk = desk_with_plan([])
+  added = bypass_plan.map(step => desk.send("ann", "ADD 1 {step}"))
+  expect added[0] == "  STEP 1 CLOSE BYPASS-A\n    {bypass_line}\n{totals}\nOK step 1 added"
+  expect not added.any(reply => reply.contains("MISTAKE") or reply.contains("HAZARD"))
+  expect desk.check(1) == [
+    "  STEP 1 CLOSE BYPASS-A",
+    "    {bypass_line}",
+    totals,
+    "  STEP 2 OPEN UPS-A-OUT",
+    totals,
+    "  STEP 3 OPEN UPS-A-IN",
+    totals,
+    "OK safe, version 3.1",
+  ]
+
+  ahead = desk.send("bob", "TRACE 1 1").lines()
+  expect ahead.has("  cable BYPASS-A closed, supplies nothing")
+  expect ahead.has("  cable UPS-A-OUT closed, 25501 W of 65000 W")
+  expect ahead.has("  {bypass_line}")
+
+  expect desk.approve(1) == "OK plan 1 approved"
+  _ = desk.send("ann", "START 1")
+  for index, step in bypass_plan {
+    expect desk.send("cy", "STATUS").starts_with("  {bypass_line}\n") == (index == 1)
+    expect desk.carry_out(index + 1, step).starts_with("  step {index + 1} recorded\nOK")
+  }
+
+  expect desk.send("cy", "STATUS") == "  {totals.trim()}\nOK no plan is underway"
+
+  desk.write_plan(2, ["CLOSE UPS-A-IN", "CLOSE UPS-A-OUT", "OPEN BYPASS-A"])
+  expect desk.check(2) == [
+    "  STEP 1 CLOSE UPS-A-IN",
+    totals,
+    "  STEP 2 CLOSE UPS-A-OUT",
+    "    {bypass_line}",
+    totals,
+    "  STEP 3 OPEN BYPASS-A",
+    totals,
+    "OK safe, version 3.4",
+  ]
+}
+
+test "a transfer has to be safe even without a breaker that the plan leaves closed" {
+  tie = `100000, "initially": "open", "tie"`
+  var desk = Desk(samples.site_file.replace(tie, tie.replace("100000", "40499")))
+  desk.write_plan(1, ["CLOSE TIE", "OPEN MAIN-A"])
+  expect desk.check(1) == [
+    "  STEP 1 CLOSE TIE",
+    "    TRANSFER supplies are joined until TIE or MAIN-A or MAIN-B opens",
+    "    HAZARD cable TIE carries 40500 W, and is rated 40499 W, without MAIN-B",
+    totals,
+    "  STEP 2 OPEN MAIN-A",
+    "    PHOTOS loses redundancy, and has two feeds that both depend on BOARD-B",
+    "    CHAT loses redundancy, and has two feeds that both depend on BOARD-B",
+    totals,
+    "OK UNSAFE at 1 step",
+  ]
+  expect desk.send("bob", "APPROVE 1 2.1") == "ERR unsafe"
+
+  desk = Desk(samples.site_file.replace(tie, tie.replace("100000", "40500")))
+  desk.write_plan(1, ["CLOSE TIE", "OPEN MAIN-A"])
+  expect desk.check(1).last() == "OK safe, version 2.1"
+}
+
+test "redundancy is shown as if the first breaker were open, wherever a rehearsal starts" {
+  var desk = Desk(samples.site_file_with_transfers(`[["MAIN-A", "TIE"]]`))
+  desk.write_plan(1, [])
+  expect desk.send("ann", "ADD 1 CLOSE TIE").count("loses redundancy") == 2
+  expect desk.send("ann", "ADD 1 OPEN TIE").count("now has two feeds from separate sources") == 2
+
+  _ = desk.send("cy", "REPORT TIE CLOSED")
+  desk.write_plan(2, ["OPEN MAIN-A"])
+  expect desk.check(2) == ["  STEP 1 OPEN MAIN-A", totals, "OK safe, version 1.2"]
+}
+
+test "a plan can't end in a transfer, though one that's being written may" {
+  var desk = desk_with_plan([])
+  expect not desk.send("ann", "{each("ADD 1", "INSERT 1 1")} CLOSE BYPASS-A").contains("MISTAKE")
+  expect desk.check(1) == [
+    "  STEP 1 CLOSE BYPASS-A",
+    "    MISTAKE the plan ends in a transfer",
+    "    {bypass_line}",
+    totals,
+    "OK UNSAFE at 1 step",
+  ]
+  expect desk.send("bob", "APPROVE 1 1.1") == "ERR unsafe"
+}
+
+test "no other step can come between a transfer's two" {
+  var desk = desk_with_plan(["CLOSE BYPASS-A"])
+  mistake = "MISTAKE BATCH-B isn't part of the transfer"
+  expect desk.send("ann", "ADD 1 OPEN BATCH-B").contains("    {mistake}\n    {bypass_line}\n")
+  _ = desk.send("ann", "ADD 1 OPEN UPS-A-OUT")
+  expect desk.mistakes(1)
+    == ["STEP 1 CLOSE BYPASS-A", "STEP 2 OPEN BATCH-B", mistake, "STEP 3 OPEN UPS-A-OUT"]
+  expect desk.check(1).last() == "OK UNSAFE at 1 step"
+  expect desk.send("bob", "APPROVE 1 3.1") == "ERR unsafe"
+}
+
+test "two transfers can't overlap" {
+  var desk = desk_with_plan(["CLOSE BYPASS-A", "CLOSE TIE"])
+  expect desk.check(1)[3..] == [
+    "  STEP 2 CLOSE TIE",
+    "    MISTAKE TIE isn't part of the transfer",
+    "    HAZARD cable TIE joins two live supplies",
+    "    HAZARD cable UPS-A-OUT joins two live supplies",
+    totals,
+    "OK UNSAFE at 1 step",
+  ]
+}
+
+test "a step gets just the first of its mistakes" {
+  (step, mistake) = each(
+    ("CLOSE BYPASS-A", "BYPASS-A is already closed"),
+    ("CLOSE BATCH-B", "BATCH-B is already closed"),
+    ("OPEN CHAT-A", "the site no longer has CHAT-A"),
+    ("OPEN BATCH-B", "BATCH-B isn't part of the transfer"),
+  )
+  var desk = desk_with_plan(["CLOSE BYPASS-A", step])
+  desk.restart(samples.site_file.replace("CHAT-A", "CHAT-1"))
+  expect desk.mistakes(1) == ["STEP 1 CLOSE BYPASS-A", "STEP 2 {step}", "MISTAKE {mistake}"]
+}
+
+test "any other joining of supplies is a hazard" {
+  var desk = desk_with_plan(["CLOSE GEN-A", "OPEN MAIN-A"])
+  expect desk.check(1)[..3]
+    == ["  STEP 1 CLOSE GEN-A", "    HAZARD cable GEN-A joins two live supplies", totals]
+
+  desk = Desk(samples.site_file_with_transfers(each("[]", `[["BYPASS-A", "MAIN-A"]]`)))
+  desk.write_plan(1, bypass_plan)
+  expect desk.check(1)[..3]
+    == ["  STEP 1 CLOSE BYPASS-A", "    HAZARD cable UPS-A-OUT joins two live supplies", totals]
+  expect desk.check(1).last() == "OK UNSAFE at 1 step"
+}
+
+test "the step that begins a transfer has to move one of its breakers" {
+  var desk = Desk(samples.site_file_with_transfers(`[["MAIN-A", "MAIN-B"]]`))
+  desk.write_plan(1, ["CLOSE TIE", "OPEN MAIN-A"])
+  expect desk.mistakes(1)
+    == ["STEP 1 CLOSE TIE", "MISTAKE TIE isn't part of the transfer", "STEP 2 OPEN MAIN-A"]
 }
 
 // ## Against the plain model
