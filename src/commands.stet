@@ -140,7 +140,7 @@ pub fn run(edit state: State, site: Site, by: Stamp, checked: Checked, command: 
     :start(id) => execution.start(edit state, by, id)
     :read_back(id, words) => execution.read_back(edit state, site, by, id, words)
     :done(id, number) => execution.done(edit state, by, id, number)
-    :abort(id) => execution.abort(edit state, by, id)
+    :abort(id) => execution.abort(edit state, site, by, id)
     :report(breaker, position) => execution.report(edit state, site, by, breaker, position)
   }
 }

@@ -100,17 +100,14 @@ fn record(edit state: State, by: Stamp, id: PlanId, operator: Person, number: In
   reply(["step {number} recorded"], "OK {prompt(id, plan)}")
 }
 
-pub fn abort(edit state: State, by: Stamp, id: PlanId) -> Text {
-  claim every site: Site {
-    if succeeds { state.keeps_safe(old state, site) }
-  }
-
+pub fn abort(edit state: State, site: Site, by: Stamp, id: PlanId) -> Text {
+  claim if succeeds { state.keeps_safe(old state, site) }
   claim if succeeds { not says_go_ahead(result) }
 
   was_underway = state.underway == id
   state.edit_plan(id, plan => plan.abort())
   state.add_to_log(by, id, :aborted(was_underway))
-  reply([], "OK {prompt(id, state.plan(id))}")
+  reply(reports.transfer_lines(state.transfer(site)), "OK {prompt(id, state.plan(id))}")
 }
 
 // ## Unexpected changes

@@ -928,3 +928,60 @@ test "a transfer that makes no sense stops the server with 2, which names the br
     expect result.exit_code == 2 and result.stderr.contains(complaint)
   })
 }
+
+const bypass_line = "  TRANSFER supplies are joined until BYPASS-A or UPS-A-OUT opens\n"
+
+// Ann has the go-ahead to close the bypass, in a plan that takes UPS A out.
+fn begin_bypass_plan() {
+  for person in ["ann", "bob"] { sign_in(person) }
+  for line in [
+    "PLAN Bypass",
+    "ADD 1 CLOSE BYPASS-A",
+    "ADD 1 OPEN UPS-A-OUT",
+    "ADD 1 OPEN UPS-A-IN",
+  ] {
+    _ = send("ann", line)
+  }
+
+  approve_at(1, "3.1")
+  _ = send("ann", "START 1")
+  expect is_go_ahead(send("ann", "READBACK 1 STEP 1 CLOSE BYPASS-A"))
+}
+
+test "a transfer that a trip and a restart have stopped is finished, even if it's no longer listed" {
+  with_server(() => {
+    begin_bypass_plan()
+    _ = send("ann", "DONE 1 1")
+    reply = send("bob", "REPORT CHAT-B OPEN")
+    expect reply.starts_with(bypass_line) and not reply.contains("HAZARD")
+    expect verdict("ann", "READBACK 1 STEP 2 OPEN UPS-A-OUT").starts_with("ERR suspended ")
+
+    (site_file, first_line): (Text, Str) = each(
+      (samples.site_file, bypass_line),
+      (
+        samples.site_file_with_transfers("[]"),
+        "  HAZARD cable UPS-A-OUT joins two live supplies\n",
+      ),
+    )
+    restart_on(site_file)
+    expect send("bob", "STATUS").starts_with(first_line)
+    approve_at(1, "3.4")
+    for _ in 0..2 { expect try_next_step(1) }
+    expect send("ann", "SHOW 1").contains("(completed)")
+  })
+}
+
+test "when an ABORT races with a transfer's first DONE, the bypass is warned of or unconfirmed" {
+  with_server(() => {
+    begin_bypass_plan()
+    (done, aborted) = simulate(
+      only: [],
+      () => tasks.all(() => send("ann", "DONE 1 1"), () => send("bob", "ABORT 1")),
+    )
+
+    was_recorded = done.contains("step 1 recorded")
+    expect aborted.starts_with(bypass_line) == was_recorded
+    expect ask_afresh("STATUS")
+      .starts_with(if was_recorded { bypass_line } else { "  UNCONFIRMED BYPASS-A\n  racks" })
+  })
+}

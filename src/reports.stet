@@ -31,7 +31,7 @@ fn first_few<T>(items: [T], kind: Str, describe: fn(T) -> Text) -> List<Text> {
 
 fn hazard_line(hazard: Hazard) -> Text { "HAZARD {hazard.text()}" }
 
-fn transfer_lines(transfer: Transfer?) -> List<Text> {
+pub fn transfer_lines(transfer: Transfer?) -> List<Text> {
   breakers = transfer else return []
   ["TRANSFER supplies are joined until {breakers.join(" or ")} opens"]
 }

@@ -6,7 +6,8 @@ import ./plans { Board, Person, Plan, PlanId }
 import ./refusal { Refusal }
 import ./rehearsal { Step }
 import ./safety
-import ./sites { Name, Position, Site }
+import ./sites { Name, Position, Site, Transfer }
+import ./transfers
 
 pub data LogIndexes {
   plan: store.Index<PlanId>,
@@ -216,6 +217,11 @@ pub fn State.closed_breakers(self) -> Set<Name> {
   }
 
   closed
+}
+
+// The transfer that the positions on record are in. A site that lists none doesn't read them.
+pub fn State.transfer(self, site: Site) -> Transfer? {
+  if site.transfers.is_empty() { none } else { transfers.find(site, @closed_breakers()) }
 }
 
 pub fn State.board(self, site: Site) -> Board {

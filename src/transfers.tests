@@ -237,6 +237,53 @@ test "the step that begins a transfer has to move one of its breakers" {
     == ["STEP 1 CLOSE TIE", "MISTAKE TIE isn't part of the transfer", "STEP 2 OPEN MAIN-A"]
 }
 
+// ## Stopping halfway
+
+// Ann has recorded step 1 of the bypass plan, and has the go-ahead for step 2.
+fn desk_in_transfer() -> Desk {
+  var desk = desk_with_plan(bypass_plan)
+  expect desk.approve(1) == "OK plan 1 approved"
+  _ = desk.send("ann", "START 1")
+  _ = desk.carry_out(1, "CLOSE BYPASS-A")
+  expect desk.send("ann", "READBACK 1 STEP 2 OPEN UPS-A-OUT").starts_with("OK go ahead")
+  desk
+}
+
+test "after an abort in a transfer, the next plan has to end it" {
+  var desk = desk_in_transfer()
+  expect desk.send("ann", "ABORT 1") == "  {bypass_line}\nOK plan 1 is aborted"
+  expect desk.send("ann", "STATUS").starts_with("  UNCONFIRMED UPS-A-OUT\n  {bypass_line}\n")
+
+  desk.write_plan(2, ["OPEN BATCH-B", "OPEN BYPASS-A"])
+  expect desk.mistakes(2)
+    == ["STEP 1 OPEN BATCH-B", "MISTAKE BATCH-B isn't part of the transfer", "STEP 2 OPEN BYPASS-A"]
+
+  desk.write_plan(3, ["OPEN BYPASS-A"])
+  expect desk.check(3).last() == "OK safe, version 1.2"
+  expect desk.send("bob", "APPROVE 3 1.2") == "OK plan 3 approved"
+  _ = desk.send("ann", "START 3")
+  expect desk.send("ann", "READBACK 3 STEP 1 OPEN BYPASS-A").starts_with("ERR unconfirmed ")
+  _ = desk.send("ann", "REPORT UPS-A-OUT CLOSED")
+  expect desk.send("ann", "READBACK 3 STEP 1 OPEN BYPASS-A").starts_with("OK go ahead")
+}
+
+test "any plan's ABORT warns of a transfer that's on record, and of no other" {
+  var desk = desk_in_transfer()
+  for id in [2, 3] { desk.write_plan(id, ["CLOSE BYPASS-A"]) }
+  expect desk.send("cy", "ABORT 2") == "  {bypass_line}\nOK plan 2 is aborted"
+  expect desk.send("cy", "ABORT 2") == "ERR ended"
+  _ = desk.send("ann", "DONE 1 2")
+  expect desk.send("cy", "ABORT 3") == "OK plan 3 is aborted"
+}
+
+test "a REPORT of the step that begins a transfer is answered as its DONE would be" {
+  var desk = desk_with_plan(bypass_plan)
+  _ = desk.approve(1)
+  for line in ["START 1", "READBACK 1 STEP 1 CLOSE BYPASS-A"] { _ = desk.send("ann", line) }
+  expect desk.send("cy", "REPORT BYPASS-A CLOSED")
+    == "  step 1 recorded\nOK read back: STEP 2 OPEN UPS-A-OUT"
+}
+
 // ## Against the plain model
 
 // Returns the hazards of each transfer that came up, in the plain model's groups.
