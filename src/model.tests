@@ -243,3 +243,21 @@ pub fn Model.transfer_hazards(self, transfer: [Text]) -> List<List<Text>> {
 
   groups
 }
+
+// Safe, whichever of a transfer's breakers carries nothing.
+pub fn Model.is_safe_every_way(self) -> Bool {
+  transfer = @transfer() else return @is_safe()
+  transfer.all(breaker => @without(breaker).is_safe())
+}
+
+// The open breakers that would put the site in a transfer, each with one that would end it.
+pub fn Model.possible_transfers(self) -> List<(Text, Text)> {
+  var found = List<(Text, Text)>()
+  for (closing, _) in @breakers().filter(it => not it.1) {
+    var joined = copy self
+    joined.set(closing, true)
+    for opening in joined.transfer() else [] { found.push((closing, opening)) }
+  }
+
+  found
+}

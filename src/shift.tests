@@ -66,13 +66,18 @@ fn Witness.model_after(self, instruction: Str) -> Model {
 fn Witness.see_step(edit self, id: Int, instruction: Str) {
   expect @plan(id).is_approved and @plan(id).has_go_ahead
   @plain = @model_after(instruction)
-  expect @plain.is_safe()
+  expect @plain.is_safe_every_way()
 
   @plan(id).told_to_throw = none
   @see_change()
   @plan(id).recorded += 1
   if @next_step(id) == "OK" { @see_end(id) } else { @plan(id).is_approved = true }
   @seen.push("step")
+
+  if @plain.is_joined() {
+    expect not @plan(id).has_ended and @model_after(@next_step(id)).is_safe()
+    @seen.push("transfer")
+  }
 }
 
 // A breaker has moved, or the server has restarted.
@@ -104,7 +109,7 @@ fn Witness.act(edit self, edit rng: random.Rng) {
   next = @next_step(id)
   number = @plan(id).recorded + 1
   plan = copy @plan(id)
-  match rng.below(26) {
+  match rng.below(28) {
     0..=3 => {
       action = if is_closed { "OPEN" } else { "CLOSE" }
       line: Text = if rng.below(3) == 0 {
@@ -116,23 +121,27 @@ fn Witness.act(edit self, edit rng: random.Rng) {
       if not @desk.send(person, line).starts_with("ERR") { @plan(id).is_approved = false }
     }
     4..=8 => @approve(people[rng.below(3)], id)
-    9..=12 => {
-      may_start = plan.is_approved and @underway() is none
-      expect @desk.send(person, "START {id}").starts_with("OK") == may_start
-      if may_start { @plan(id).operator = person }
-    }
+    9..=12 => @start(person, id)
     13..=17 => @read_back(person, id, if rng.below(5) == 0 { next.lower_ascii() } else { next })
-    18..=22 => {
-      sent = number + rng.below(5) / 4
-      was_recorded = @desk.send(person, "DONE {id} {sent}").contains("step {sent} recorded")
-      expect was_recorded == (sent == number and plan.has_go_ahead and plan.operator == person)
-      if was_recorded { @see_step(id, next) }
-    }
+    18..=22 => @done(person, id, number + rng.below(5) / 4)
     23 => if rng.below(2) == 0 { @report(person, breaker, not is_closed) }
     24 => {
       doubtful = breakers.filter(it => @in_doubt.has(it.0) or plan.told_to_throw == it.0)
       (name, on_record) = rng.choice(doubtful) else (breaker, is_closed)
       @report(person, name, on_record != (rng.below(3) == 0))
+    }
+    25 => if rng.choice(@plain.possible_transfers()) is some((closing, opening)) {
+      for step in ["OPEN {opening}", "CLOSE {closing}"] {
+        reply = @desk.send("ann", "INSERT {id} {number} {step}")
+        if not reply.starts_with("ERR") { @plan(id).is_approved = false }
+      }
+    }
+    // By chance alone, few plans would get as far as a transfer's second step.
+    26 => {
+      @approve("bob", id)
+      @start(person, id)
+      @read_back(person, id, @next_step(id))
+      if rng.below(4) > 0 { @done(person, id, number) }
     }
     else => match rng.below(4) {
       0 => @abort(person, id)
@@ -147,6 +156,28 @@ fn Witness.act(edit self, edit rng: random.Rng) {
   listed = @unconfirmed().map(name => "  UNCONFIRMED {name}\n").join("")
   status = @desk.send("cy", "STATUS")
   expect status.strip_prefix(listed) is some(rest) and not rest.contains("UNCONFIRMED")
+  expect status.starts_with(listed + @transfer_line())
+  expect status.contains("TRANSFER") == (@plain.transfer() is not none)
+}
+
+// Empty unless the positions on record are in transfer.
+fn Witness.transfer_line(self) -> Text {
+  transfer = @plain.transfer() else return ""
+  "  TRANSFER supplies are joined until {transfer.join(" or ")} opens\n"
+}
+
+fn Witness.start(edit self, person: Str, id: Int) {
+  may_start = @plan(id).is_approved and @underway() is none
+  expect @desk.send(person, "START {id}").starts_with("OK") == may_start
+  if may_start { @plan(id).operator = person }
+}
+
+fn Witness.done(edit self, person: Str, id: Int, sent: Int) {
+  (plan, next) = (copy @plan(id), @next_step(id))
+  was_recorded = @desk.send(person, "DONE {id} {sent}").contains("step {sent} recorded")
+  expect was_recorded
+    == (sent == plan.recorded + 1 and plan.has_go_ahead and plan.operator == person)
+  if was_recorded { @see_step(id, next) }
 }
 
 fn Witness.read_back(edit self, person: Str, id: Int, words: Str) {
@@ -163,7 +194,7 @@ fn Witness.read_back(edit self, person: Str, id: Int, words: Str) {
   if reply.starts_with("ERR mismatch") { @plan(id).has_go_ahead = false }
   expect reply.contains("go ahead") == (words == next and is_in_order)
   if reply.contains("go ahead") {
-    expect @model_after(next).is_safe()
+    expect @model_after(next).is_safe_every_way()
     @plan(id).has_go_ahead = true
     @plan(id).told_to_throw = next.words().last()
   }
@@ -173,11 +204,13 @@ fn Witness.read_back(edit self, person: Str, id: Int, words: Str) {
 fn Witness.note(edit self, event: Str) {
   id = @underway() else return
   @seen.push(if @plan(id).has_go_ahead { "{event} after a go-ahead" } else { "{event} underway" })
+  if @plain.transfer() is not none { @seen.push("stopped in transfer") }
 }
 
 fn Witness.abort(edit self, person: Str, id: Int) {
   reply = @desk.send(person, "ABORT {id}")
-  expect reply == if @plan(id).has_ended { "ERR ended" } else { "OK plan {id} is aborted" }
+  aborted = "{@transfer_line()}OK plan {id} is aborted"
+  expect reply == if @plan(id).has_ended { "ERR ended" } else { aborted }
   if @underway() == id { @note("abort") }
   if not @plan(id).has_ended { @see_end(id) }
 }
@@ -240,6 +273,7 @@ fn Witness.report(edit self, person: Str, breaker: Str, is_closed: Bool) {
 // Returns the things of note that happened.
 fn work_shift(seed: u32) -> List<Text> {
   var rng = random.new(seed), plain = Model.random(edit rng)
+  if rng.below(4) > 0 { plain.list_transfers(edit rng) }
   var witness = Witness {
     desk: Desk(plain.site_file()),
     plain,
@@ -260,7 +294,7 @@ test "random shifts get far enough to record steps, and to interrupt them in eac
   var seen = List<Text>()
   for seed in 0..100 { seen += work_shift(u32(seed)) }
   expect seen.count(it => it == "step") >= 50
-  for event in ["held up", "confirmed", "found thrown"] {
+  for event in ["held up", "confirmed", "found thrown", "transfer", "stopped in transfer"] {
     expect seen.count(it => it == event) >= 3
   }
 

@@ -331,3 +331,72 @@ test "random positions are often in transfer, with each kind of hazard or none" 
     Set.of(words).size < words.size
   })
 }
+
+// What the ticket says is wrong with a step that moves this breaker.
+fn plain_mistake(before: Model, after: Model, breaker: Text, is_last: Bool) -> Text? {
+  for plain in [before, after] {
+    if plain.transfer() is some(transfer) and not transfer.has(breaker) {
+      return "MISTAKE {breaker} isn't part of the transfer"
+    }
+  }
+
+  if is_last and after.transfer() is not none {
+    "MISTAKE the plan ends in a transfer"
+  } else {
+    none
+  }
+}
+
+// Usually a breaker that begins or ends a transfer, if there is one.
+fn choose_breaker(edit rng: random.Rng, plain: Model) -> Text {
+  wanted: List<Text> = plain.transfer() else plain.possible_transfers().map(it => it.0)
+  if rng.below(4) > 0 and rng.choice(wanted) is some(breaker) { return breaker }
+  plain.breakers()[rng.below(plain.breakers().size)].0
+}
+
+// Returns the mistakes in a random plan, or "approved" if it had a transfer and was.
+fn compare_plan(seed: u32) -> List<Text> {
+  var rng = random.new(seed), plain = Model.random(edit rng)
+  plain.list_transfers(edit rng)
+  if rng.below(3) == 0 { plain.set(choose_breaker(edit rng, plain), true) }
+
+  var desk = Desk(plain.site_file()), expected = List<Text>(), failed_steps = 0
+  desk.write_plan(1, [])
+  size = 1 + rng.below(4)
+  for number in 1..=size {
+    (before, breaker) = (copy plain, choose_breaker(edit rng, plain))
+    was_closed = before.breakers().has((breaker, true))
+    plain.set(breaker, not was_closed)
+    step = "{if was_closed { "OPEN" } else { "CLOSE" }} {breaker}"
+    reply = desk.send("ann", "ADD 1 {step}")
+    expect reply.lines().first_where(it => it.contains("MISTAKE"))?.trim()
+      == plain_mistake(before, plain, breaker, false)
+
+    mistake = plain_mistake(before, plain, breaker, number == size)
+    expected.push("STEP {number} {step}")
+    if mistake is some(line) { expected.push(line) }
+    if mistake is not none or not plain.is_safe_every_way() { failed_steps += 1 }
+  }
+
+  expect desk.mistakes(1) == expected
+  report = desk.send("bob", "CHECK 1")
+  reply = desk.send("bob", "APPROVE 1 {size}.1")
+  if failed_steps > 0 {
+    expect report.contains("\nOK UNSAFE at {failed_steps} step") and reply == "ERR unsafe"
+    return expected.filter(line => line.starts_with("MISTAKE"))
+  }
+
+  expect reply == "OK plan 1 approved"
+  if report.contains("TRANSFER") { ["approved"] } else { [] }
+}
+
+test "a random plan has the plain model's mistakes, and is approved just if it's safe" (seed: u32) {
+  _ = compare_plan(seed)
+}
+
+test "random plans make each mistake, and some have their transfers approved" {
+  outcomes = List.filled_by(300, seed => compare_plan(u32(seed))).flat_map(it => copy it)
+  for ending in ["of the transfer", "in a transfer", "approved"] {
+    expect outcomes.count(it => it.ends_with(ending)) >= 5
+  }
+}
