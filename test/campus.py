@@ -2,6 +2,7 @@
 """Runs the built server on a site of 10,000 racks, with a plan of the greatest length."""
 import json
 import os
+import shutil
 import socket
 import subprocess
 import time
@@ -10,7 +11,7 @@ HALLS, RACKS_PER_HALL, DRAW, STEPS = 50, 200, 9_001, 500
 PORT = int(os.environ["PORT"])
 
 
-def write_site():
+def make_site():
     site = {"sources": [], "units": [], "cables": [], "racks": []}
     hall_draw = RACKS_PER_HALL * DRAW
     for side in "AB":
@@ -27,6 +28,10 @@ def write_site():
         feeds = [{"breaker": f"R{rack}-{side}", "from": f"UPS-{rack % HALLS}-{side}",
                   "rating": DRAW} for side in "AB"]
         site["racks"].append({"name": f"R{rack}", "draw": DRAW, "protected": True, "feeds": feeds})
+    return site
+
+
+def write_site(site):
     with open("site.json", "w") as file:
         json.dump(site, file)
 
@@ -133,8 +138,51 @@ def report_and_hang_up(watcher):
         assert watcher.lines.readline() == f"ALERT bob reported {name} {to}\n"
 
 
+def site_with_transfers():
+    """Each UPS has a bypass. First come 2,500 transfers that are all closed, and never fit."""
+    site = make_site()
+    inputs = [cable for cable in site["cables"] if cable["breaker"].endswith("-IN")]
+    site["transfers"] = [[f"UPS-{a}-A-IN", f"UPS-{b}-B-IN"]
+                         for a in range(HALLS) for b in range(HALLS)]
+    for cable in inputs:
+        bypass = f"{cable['to']}-BYPASS"
+        site["cables"].append({**cable, "breaker": bypass, "initially": "open"})
+        site["transfers"].append([bypass, cable["breaker"]])
+    return site
+
+
+def transfer_at_size():
+    shutil.rmtree("data")
+    write_site(site_with_transfers())
+    server = start_server()
+    try:
+        ann, bob = Console("ann"), Console("bob")
+        there_and_back = ["CLOSE UPS-7-A-BYPASS", "OPEN UPS-7-A-IN",
+                          "CLOSE UPS-7-A-IN", "OPEN UPS-7-A-BYPASS"]
+        ann.ask("PLAN Exercise a bypass")
+        timed("ADD transfers",
+              lambda: [ann.ask(f"ADD 1 {step}") for step in there_and_back * (STEPS // 4)])
+        line = "  TRANSFER supplies are joined until UPS-7-A-BYPASS or UPS-7-A-IN opens"
+        report = timed("CHECK transfers", lambda: bob.ask("CHECK 1"))
+        assert report.count(f"  {line}") == STEPS // 2 and report[-1] == "OK safe, version 500.1"
+        assert line in timed("TRACE a transfer", lambda: bob.ask("TRACE 1 499"))
+        assert timed("APPROVE transfers", lambda: bob.ask("APPROVE 1 500.1"))[-1].startswith("OK")
+
+        ann.ask("START 1")
+        assert ann.ask("READBACK 1 STEP 1 CLOSE UPS-7-A-BYPASS")[-1].startswith("OK go ahead")
+        ann.ask("DONE 1 1")
+        assert timed("ABORT in a transfer", lambda: ann.ask("ABORT 1"))[0] == line
+
+        # One hall goes dark, which is the same hazard in each of the transfer's ways.
+        ann.ask("REPORT MAIN-B OPEN")
+        assert line in timed("REPORT in a transfer", lambda: ann.ask("REPORT UPS-8-A-IN OPEN"))
+        assert "  and 190 more hazards" in ann.ask("STATUS")
+    finally:
+        server.kill()
+
+
 def main():
-    write_site()
+    write_site(make_site())
     server = timed("start", start_server)
     try:
         ann, bob = Console("ann"), Console("bob")
@@ -182,3 +230,4 @@ def main():
 
 
 main()
+transfer_at_size()
