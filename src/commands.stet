@@ -154,6 +154,11 @@ fn insert_step(
   number: Int,
   step: Step,
 ) -> Text {
+  claim if succeeds and (old state).is_valid() { state.is_valid() }
+  claim every other: PlanId {
+    if succeeds and (old state).is_suspended(other) { state.is_suspended(other) }
+  }
+
   claim if succeeds { state.keeps_safe(old state, site) }
   claim if succeeds { not says_go_ahead(result) }
 
@@ -172,6 +177,11 @@ fn approve(
   id: PlanId,
   named: Version,
 ) -> Text {
+  claim if succeeds and (old state).is_valid() { state.is_valid() }
+  claim every other: PlanId {
+    if succeeds and other != id and (old state).is_suspended(other) { state.is_suspended(other) }
+  }
+
   claim if succeeds { state.keeps_safe(old state, site) }
   claim if succeeds { not says_go_ahead(result) }
 

@@ -21,6 +21,7 @@ pub fn prompt(id: PlanId, plan: Plan) -> Text {
 }
 
 pub fn start(edit state: State, by: Stamp, id: PlanId) -> Text {
+  claim if succeeds and (old state).is_valid() { state.is_valid() }
   claim every site: Site {
     if succeeds { state.keeps_safe(old state, site) }
   }
@@ -35,6 +36,7 @@ pub fn start(edit state: State, by: Stamp, id: PlanId) -> Text {
 
 // Wrong words aren't a Refusal, since they're logged, and that has to be saved.
 pub fn read_back(edit state: State, site: Site, by: Stamp, id: PlanId, words: Str) -> Text {
+  claim if succeeds and (old state).is_valid() { state.is_valid() }
   claim if succeeds { state.keeps_safe(old state, site) }
 
   board = state.board(site)
@@ -57,6 +59,7 @@ pub fn read_back(edit state: State, site: Site, by: Stamp, id: PlanId, words: St
 
 // An operator who missed the reply can safely send this again.
 pub fn done(edit state: State, by: Stamp, id: PlanId, number: Int) -> Text {
+  claim if succeeds and (old state).is_valid() { state.is_valid() }
   claim if succeeds { state.records_only_go_aheads(old state) }
   claim every site: Site {
     if succeeds { state.keeps_safe(old state, site) }
@@ -87,11 +90,13 @@ fn record(edit state: State, by: Stamp, id: PlanId, operator: Person, number: In
   prove (old state).steps_to_come(id) == [step] + rest
   prove every site: Site {
     if (old state).approvals_are_safe(site) {
-      safety.is_safe_with(site, state.closed()) and safety.stays_safe(site, state.closed(), rest)
+      safety.is_safe_before(site, state.closed(), rest)
+        and safety.stays_safe(site, state.closed(), rest)
     }
   } by {
     prove safety.stays_safe(site, (old state).closed(), (old state).steps_to_come(id))
-    prove safety.is_safe_with(site, rehearsed) and safety.stays_safe(site, rehearsed, rest)
+    prove safety.is_safe_before(site, rehearsed, rest) and safety.stays_safe(site, rehearsed, rest)
+    safety.same_breakers_are_safe(site, state.closed(), rehearsed, rest)
   }
 
   state.add_to_log(by, id, :recorded(number, step))
@@ -101,6 +106,7 @@ fn record(edit state: State, by: Stamp, id: PlanId, operator: Person, number: In
 }
 
 pub fn abort(edit state: State, site: Site, by: Stamp, id: PlanId) -> Text {
+  claim if succeeds and (old state).is_valid() { state.is_valid() }
   claim if succeeds { state.keeps_safe(old state, site) }
   claim if succeeds { not says_go_ahead(result) }
 
@@ -114,6 +120,7 @@ pub fn abort(edit state: State, site: Site, by: Stamp, id: PlanId) -> Text {
 
 // A report says what has already happened, so it's recorded however unsafe that is.
 pub fn report(edit state: State, site: Site, by: Stamp, breaker: Name, position: Position) -> Text {
+  claim if succeeds and (old state).is_valid() { state.is_valid() }
   claim if succeeds { state.records_only_go_aheads(old state) }
   claim if succeeds { state.keeps_safe(old state, site) }
   claim if succeeds { not says_go_ahead(result) }

@@ -99,8 +99,18 @@ pub fn joining_cables(site: Site, closed: Set<Name>, flow: Flow) -> List<Cable> 
     if closed.has(cable.breaker) { is_accounted_for(flow, i, cable) }
   }
 
+  claim result == joining_among(
+    site,
+    site.cables.map(cable => closed.has(cable.breaker)),
+    flow,
+    site.cables.size,
+  )
+
   var found = List<Cable>()
   for index, cable in site.cables {
+    invariant found
+      == joining_among(site, site.cables.map(it => closed.has(it.breaker)), flow, index)
+
     is_live = flow.unit_load(cable.from) is not none or flow.unit_load(cable.to) is not none
     if is_live and flow.unit_fed_by(site, index) is none and closed.has(cable.breaker) {
       found.push(cable)
@@ -108,6 +118,14 @@ pub fn joining_cables(site: Site, closed: Set<Name>, flow: Flow) -> List<Cable> 
   }
 
   found
+}
+
+spec fn joining_among(site: Site, is_closed: [Bool], flow: Flow, count: Int) -> [Cable] {
+  decreases count
+
+  cable = site.cables.get(count - 1) else return []
+  is_joining = is_closed.get(count - 1) == true and not is_accounted_for(flow, count - 1, cable)
+  joining_among(site, is_closed, flow, count - 1) + if is_joining { [cable] } else { [] }
 }
 
 fn branch_hazards(site: Site, flow: Flow) -> List<Hazard> {

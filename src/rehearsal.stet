@@ -113,14 +113,16 @@ pub fn first_failure(site: Site, start: Set<Name>, steps: [Step]) -> Size? {
   for index, step in steps {
     invariant identical(closed, closed_after(start, steps[..index]))
     invariant safety.lists(closed, so_far)
-    invariant if safety.stays_safe(site, so_far, steps[index..]) {
+    invariant if 0 < index == steps.size { transfers.find(site, closed) is none }
+    invariant if safety.stays_safe(site, so_far, steps[index..])
+        and safety.is_ended_by(transfers.find(site, closed), steps[index..]) {
       safety.stays_safe(site, SpecSet.of(start.keys()), steps)
     }
 
     outcome = try_step(site, edit closed, step, is_last: index == steps.size - 1)
     if not outcome.passes() { return index }
     spec so_far = safety.after_step(so_far, step)
-    proof safety.one_trace_is_enough(site, closed, so_far)
+    proof safety.one_verdict_is_enough(site, closed, so_far, steps[index + 1..])
   }
 
   none

@@ -294,13 +294,15 @@ pub spec fn State.approvals_are_safe(self, site: Site) -> Bool {
 }
 
 // If that held before a change, it still does, and a step that the change recorded has left the
-// site with no hazards.
+// site with no hazards. If that's in a transfer, the plan's next step ends it.
 pub spec fn State.keeps_safe(self, before: State, site: Site) -> Bool {
   opaque
 
   if before.is_valid() and before.approvals_are_safe(site) {
     @approvals_are_safe(site) and every id: PlanId {
-      if @recorded(id) != before.recorded(id) { safety.is_safe_with(site, @closed()) }
+      if @recorded(id) != before.recorded(id) {
+        safety.is_safe_before(site, @closed(), @steps_to_come(id))
+      }
     }
   } else {
     true

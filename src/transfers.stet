@@ -19,19 +19,25 @@ pub fn judge(site: Site, closed: Set<Name>) -> Verdict {
 // The site has no hazards. In a transfer, it has none whichever of the breakers is opened.
 pub spec fn is_safe(site: Site, closed: Set<Name>) -> Bool {
   transfer = find(site, closed) else return is_safe_as_is(site, closed)
-  every breaker in transfer { is_safe_as_is(site, without(closed, breaker)) }
+  every breaker in transfer {
+    without(closed, breaker) returns _ and is_safe_as_is(site, without(closed, breaker))
+  }
 }
 
 spec fn is_safe_as_is(site: Site, closed: Set<Name>) -> Bool {
-  hazards.is_safe(site, closed, supply.trace(site, closed))
+  supply.trace(site, closed) returns _ and hazards.is_safe(site, closed, supply.trace(site, closed))
 }
 
 fn judge_as_is(site: Site, closed: Set<Name>) -> Verdict {
+  claim result.transfer is none and result.hazards.is_empty() == is_safe_as_is(site, closed)
+
   flow = supply.trace(site, closed)
   Verdict { transfer: none, hazards: hazards.find(site, closed, flow), flow }
 }
 
-fn without(closed: Set<Name>, breaker: Name) -> Set<Name> {
+pub fn without(closed: Set<Name>, breaker: Name) -> Set<Name> {
+  claim every name: Name { result.has(name) == (closed.has(name) and name != breaker) }
+
   var rest = copy closed
   rest.swap_remove(breaker)
   rest
@@ -39,11 +45,26 @@ fn without(closed: Set<Name>, breaker: Name) -> Set<Name> {
 
 // A hazard that every way has comes first, once. Each of the others names its way's open breaker.
 fn merge_hazards(transfer: Transfer, ways: [Verdict]) -> List<Hazard> {
+  claim result.is_empty() == every way in ways { way.hazards.is_empty() }
+
   var common = Set.of(ways[0].hazards)
-  for way in ways[1..] { common.retain_all(Set.of(way.hazards)) }
+  for way in ways[1..] {
+    invariant every hazard: Hazard {
+      if common.has(hazard) { ways[0].hazards.has(hazard) }
+    }
+
+    common.retain_all(Set.of(way.hazards))
+  }
 
   var found = ways[0].hazards.filter(hazard => common.has(hazard))
   for index, way in ways {
+    invariant if found.is_empty() {
+      (every hazard: Hazard { not common.has(hazard) })
+        and every done in ways[..index] { done.hazards.is_empty() }
+    }
+
+    invariant if ways.all(it => it.hazards.is_empty()) { found.is_empty() }
+
     others = way.hazards.filter(hazard => not common.has(hazard))
     found += others.map(hazard => Hazard.without(hazard, transfer[index]))
   }
@@ -57,6 +78,14 @@ fn merge_hazards(transfer: Transfer, ways: [Verdict]) -> List<Hazard> {
 // any one of its breakers would part, with every live unit still live. Trying each would take a
 // trace, but they're just the breakers of the ring that the joining makes, if there's only one.
 pub fn find(site: Site, closed: Set<Name>) -> Transfer? {
+  claim if result is some(transfer) {
+    site.transfers.has(transfer) and every breaker in transfer { closed.has(breaker) }
+  }
+
+  claim if result is not none {
+    supply.trace(site, closed) returns _ and not is_safe_as_is(site, closed)
+  }
+
   candidates = site.transfers.filter(transfer => transfer.all(breaker => closed.has(breaker)))
   if candidates.is_empty() { return none }
 
@@ -64,6 +93,17 @@ pub fn find(site: Site, closed: Set<Name>) -> Transfer? {
   [joining] = hazards.joining_cables(site, closed, flow) else return none
   ring = ring_through(site, flow, joining)
   candidates.first_where(transfer => transfer.all(breaker => ring.has(breaker)))
+}
+
+// The transfer depends on which breakers are closed, and not on the order in which they were.
+pub proof fn order_is_ignored(site: Site, a: Set<Name>, b: Set<Name>) {
+  require every name: Name { a.has(name) == b.has(name) }
+  claim if find(site, a) returns first and find(site, b) returns second { first == second }
+
+  supply.order_is_ignored(site, a, b)
+  prove site.cables.map(it => a.has(it.breaker)) == site.cables.map(it => b.has(it.breaker))
+  prove site.transfers.filter(it => it.all(name => a.has(name)))
+    == site.transfers.filter(it => it.all(name => b.has(name)))
 }
 
 // The breakers of a joining cable, and of the paths back from its ends until they meet or each
