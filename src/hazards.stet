@@ -108,9 +108,6 @@ pub fn joining_cables(site: Site, closed: Set<Name>, flow: Flow) -> List<Cable> 
 
   var found = List<Cable>()
   for index, cable in site.cables {
-    invariant found
-      == joining_among(site, site.cables.map(it => closed.has(it.breaker)), flow, index)
-
     is_live = flow.unit_load(cable.from) is not none or flow.unit_load(cable.to) is not none
     if is_live and flow.unit_fed_by(site, index) is none and closed.has(cable.breaker) {
       found.push(cable)

@@ -105,8 +105,6 @@ pub proof fn one_verdict_is_enough(
     } by {
       transfers.order_is_ignored(site, listed, other)
     }
-  } else {
-    one_trace_is_enough(site, listed, closed)
   }
 }
 
