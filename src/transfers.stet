@@ -12,8 +12,9 @@ pub fn judge(site: Site, closed: Set<Name>) -> Verdict {
   claim result.hazards.is_empty() == is_safe(site, closed)
 
   transfer = find(site, closed) else return judge_as_is(site, closed)
-  ways = transfer.map(breaker => judge_as_is(site, without(closed, breaker)))
-  Verdict { transfer, flow: ways[0].flow, hazards: merge_hazards(transfer, ways) }
+  ways = transfer.map(breaker => judge_as_is(site, without(closed, breaker)).hazards)
+  flow = supply.trace(site, without(closed, transfer[0]))
+  Verdict { transfer, flow, hazards: merge_hazards(transfer, ways) }
 }
 
 // The site has no hazards. In a transfer, it has none whichever of the breakers is opened.
@@ -44,28 +45,28 @@ pub fn without(closed: Set<Name>, breaker: Name) -> Set<Name> {
 }
 
 // A hazard that every way has comes first, once. Each of the others names its way's open breaker.
-fn merge_hazards(transfer: Transfer, ways: [Verdict]) -> List<Hazard> {
-  claim result.is_empty() == every way in ways { way.hazards.is_empty() }
+fn merge_hazards(transfer: Transfer, ways: [List<Hazard>]) -> List<Hazard> {
+  claim result.is_empty() == every way in ways { way.is_empty() }
 
-  var common = Set.of(ways[0].hazards)
+  var common = Set.of(ways[0])
   for way in ways[1..] {
     invariant every hazard: Hazard {
-      if common.has(hazard) { ways[0].hazards.has(hazard) }
+      if common.has(hazard) { ways[0].has(hazard) }
     }
 
-    common.retain_all(Set.of(way.hazards))
+    common.retain_all(Set.of(way))
   }
 
-  var found = ways[0].hazards.filter(hazard => common.has(hazard))
+  var found = ways[0].filter(hazard => common.has(hazard))
   for index, way in ways {
     invariant if found.is_empty() {
       (every hazard: Hazard { not common.has(hazard) })
-        and every done in ways[..index] { done.hazards.is_empty() }
+        and every done in ways[..index] { done.is_empty() }
     }
 
-    invariant if ways.all(it => it.hazards.is_empty()) { found.is_empty() }
+    invariant if ways.all(it => it.is_empty()) { found.is_empty() }
 
-    others = way.hazards.filter(hazard => not common.has(hazard))
+    others = way.filter(hazard => not common.has(hazard))
     found += others.map(hazard => Hazard.without(hazard, transfer[index]))
   }
 
