@@ -107,7 +107,10 @@ fn record(edit state: State, by: Stamp, id: PlanId, operator: Person, number: In
 
 pub fn abort(edit state: State, site: Site, by: Stamp, id: PlanId) -> Text {
   claim if succeeds and (old state).is_valid() { state.is_valid() }
-  claim if succeeds { state.keeps_safe(old state, site) }
+  claim every any_site: Site {
+    if succeeds { state.keeps_safe(old state, any_site) }
+  }
+
   claim if succeeds { not says_go_ahead(result) }
 
   was_underway = state.underway == id
