@@ -34,8 +34,8 @@ The owner has settled the first three.
 - Two live feeds take half of a rack's draw each, and the first listed takes an odd watt. Units have
   no losses or batteries, so a UPS with no input is dead.
 - A load may equal its rating. Sources and units are held to their ratings, as cables are.
-- While two supplies are joined, the loads shown are those with the named cable carrying nothing. In
-  a transfer, the loads, totals and redundancy shown are those with its first breaker open.
+- While two supplies are joined, the loads shown are those with the named cable carrying nothing,
+  unless the site is in transfer.
 - A transfer's hazards begin with those that it has whichever breaker is open, in the same words. The
   others follow in the order of its breakers, and the limit of ten covers them all.
 - A step gets one MISTAKE at most. A breaker that's missing or already there comes first, then one

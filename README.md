@@ -72,6 +72,47 @@ To approve or resume a plan, the same connection must have been answered `OK saf
 plan at that version. Otherwise APPROVE gets `ERR unseen`, and changes and logs nothing. You may check
 other plans in between, but after reconnecting you have to CHECK again.
 
+## Transfers
+A transfer moves a load with no break, by closing the new supply and then opening the old one. This
+puts UPS A on bypass, and sheds nothing:
+
+    ann> PLAN Put UPS A on bypass
+    OK plan 1
+    ann> ADD 1 CLOSE BYPASS-A
+    …
+    ann> ADD 1 OPEN UPS-A-OUT
+    …
+    ann> ADD 1 OPEN UPS-A-IN
+    …
+    bob> CHECK 1
+      plan 1 by ann (planning): Put UPS A on bypass
+      STEP 1 CLOSE BYPASS-A
+        TRANSFER supplies are joined until BYPASS-A or UPS-A-OUT opens
+        racks take 66001 W, and sources give 66001 W
+      STEP 2 OPEN UPS-A-OUT
+        racks take 66001 W, and sources give 66001 W
+      STEP 3 OPEN UPS-A-IN
+        racks take 66001 W, and sources give 66001 W
+    OK safe, version 3.1
+
+`CLOSE UPS-A-IN`, `CLOSE UPS-A-OUT` and `OPEN BYPASS-A` bring it back.
+
+**The server takes the engineer's word that a transfer's supplies are in phase, and doesn't time the
+overlap.**
+
+The site is **in transfer** when supplies are joined, all the breakers of a transfer in the site file
+are closed, and opening any one of them would leave no supplies joined and every live unit still live.
+If several fit, the first listed counts, however the positions came about.
+- Nobody knows how the load will divide, so the site is judged with each of those breakers open in
+  turn. A hazard that only some of those ways have ends like `, without MAIN-B`. Loads and redundancy
+  are shown as if the first breaker were open.
+- If the site is in a transfer before or after a step, the step has to move one of its breakers. A plan
+  can't end in a transfer. Either is a MISTAKE, and keeps the plan from being approved.
+- A trip, an abort or a restart between the two steps stops the plan, and leaves the supplies joined.
+  Any plan's next step then has to end the transfer.
+- The TRANSFER line is in a step's report, STATUS, TRACE, and the reply to an ABORT or to a REPORT of
+  an unexpected change.
+
 ## Unconfirmed breakers
 If a plan is suspended or aborted after its next step has had a go-ahead, the operator may already
 have thrown that breaker, even if a wrong read-back came in between. STATUS then begins with
@@ -110,9 +151,12 @@ sample/site.json shows every field. Ratings and draws are whole watts, up to a b
 - `cables` join them. Each has one breaker, which is closed at first unless `initially` is `"open"`.
   Only a `tie` may carry power from `to` back to `from`.
 - `racks` have a draw, and one feed or two. A `protected` one must never lose power.
+- `transfers` may be left out. Each lists two or more different breakers from `cables`, which the
+  site's engineer allows to be closed together briefly.
 
 A step is **safe** if it leaves every protected rack powered, nothing above its rating, no two
-supplies joined and nothing fed backward. Lost redundancy is reported, and left to the approver.
+supplies joined and nothing fed backward. If it leaves the site in transfer, that has to hold with
+each of the transfer's breakers open instead. Lost redundancy is reported, and left to the approver.
 
 ## What's proved
 The model, for any site and any breaker positions:
@@ -125,11 +169,11 @@ The model, for any site and any breaker positions:
 Planning and approval:
 - A plan's author is the person who began it, and only they can edit it. An edit voids the approval,
   and leaves the recorded steps alone.
-- A CHECK counts just when the plan hasn't ended, has steps remaining, and each moves a real breaker
-  and is safe. It counts only for that plan at its current version, and no other query counts.
+- A CHECK counts just when the plan hasn't ended, has steps remaining, and each is safe and has no
+  MISTAKE. It counts only for that plan at its current version, and no other query counts.
 - APPROVE is accepted just when the plan is waiting for that, the approver isn't its author, they
-  name its current version and have checked that plan at that version, and each remaining step moves
-  a real breaker and is safe. The plan is then approved, or resumed. No other command approves one.
+  name its current version and have checked that plan at that version, and each remaining step is
+  safe and has no MISTAKE. The plan is then approved, or resumed. No other command approves one.
 
 Execution:
 - START is accepted just when no plan is underway, and this one has an approval for the site's current
@@ -141,6 +185,9 @@ Execution:
   accepted. Recording it moves its breaker and no other, and only a REPORT moves one otherwise.
 - While a plan's approval is current, each of its remaining steps is safe from the positions on
   record. So a recorded step leaves those positions with no hazard.
+- Such a step leaves supplies joined only if all the breakers of a listed transfer are closed, and the
+  plan's next step opens one of them. Whichever of them is opened, no supplies are joined, every
+  protected rack has power and nothing is above its rating.
 - A REPORT of any of the site's breakers is accepted, and moves that one alone. If that's a change,
   and not the step with the go-ahead, it suspends the plan that's being executed. The plan stays
   suspended until an APPROVE or an ABORT.
@@ -160,14 +207,18 @@ they assume that its data was written by these rules.
 **Checked as it runs, as well.** In case an older build wrote the data, each go-ahead rehearses its
 step again, and nothing is saved that breaks the last rule above.
 
-**Only tested.** Reading the site file, parsing commands, sign-in, alerts, what goes in the log, and
-the wording of other replies. That a READBACK that's in order is accepted, and that none is while a
-REPORT is unsaved. That a breaker is unconfirmed only after a go-ahead, that an older build's go-ahead
-counts, and that confirming a position voids no approval. That a CHECK lists every remaining step with
-the losses that it causes, and is remembered once sent and only by its connection. That what was
-answered OK survives a crash. That busy consoles don't hold up a REPORT or a STOP. That a server that's
-full of plans still starts (slow/full.py, which is run by hand).
+**Only tested.** Which transfer the site is in, if any: that it's the first that fits, and that
+opening its breakers kills no unit. The rules above go by the one that's found. The loads that are
+shown for a transfer, and its TRANSFER and HAZARD lines. Reading the site file, parsing commands,
+sign-in, alerts, what goes in the log, and the wording of other replies. That a READBACK that's in
+order is accepted, and that none is while a REPORT is unsaved. That a breaker is unconfirmed only
+after a go-ahead, that an older build's go-ahead counts, and that confirming a position voids no
+approval. That a CHECK lists every remaining step with the losses that it causes, and is remembered
+once sent and only by its connection. That what was answered OK survives a crash. That busy consoles
+don't hold up a REPORT or a STOP. That a server that's full of plans still starts (slow/full.py, which
+is run by hand).
 
-Loads, verdicts and CHECK's warnings are also compared with a separate, plain model on random sites.
-Random sessions include aborts, restarts and edited sites, and on the real server, kills and power
-losses. On a site of 10,000 racks, a CHECK of 500 steps takes about half a second.
+Loads, transfers, verdicts and CHECK's warnings are also compared with a separate, plain model on
+random sites. Random sessions include aborts, restarts and edited sites, and on the real server, kills
+and power losses. On a site of 10,000 racks, a CHECK of 500 steps takes about half a second, or up to
+a second if they're all transfers.
