@@ -1,8 +1,11 @@
 # Notes
 
 ## Open questions
-- Should a REPORT that records the step with the go-ahead get the TRANSFER line? For now it doesn't.
-  It's answered as DONE is, with no loads or hazards.
+- Should a takeover's clean slate also forget that the old operator had a go-ahead? For now it doesn't,
+  since they may have thrown the breaker, and forgetting would break rule 8. The new operator reads
+  that step back as usual, but if the plan is stopped first, its breaker is unconfirmed.
+- Should an old operator who wasn't signed in be told of the takeover when they sign in? For now they
+  aren't, even if they had a go-ahead. STATUS shows it, and their READBACK and DONE are refused.
 
 ## Rules that must always hold
 1. No approved step leaves a protected rack unpowered, or anything above its rating, whichever of a
@@ -24,13 +27,16 @@
    approved again.
 10. An approved step leaves supplies joined only in a listed transfer, and the plan's next step ends
     it.
+11. A plan has one operator at a time, and only that person gets a go-ahead.
+12. A takeover moves no breaker, and records no step.
 
 ## Other rules
-The owner has settled the first three.
+The owner has settled the first four.
 - Joining two supplies or closing a ring is a hazard, except in a transfer that the site file lists.
 - There's no emergency mode. No approved step leaves a protected rack dark, even one that was dark
   before. A restoration that takes more than one step is done outside a plan, and reported.
 - A suspended plan needs a new approval by someone other than its author.
+- A REPORT that records a step is answered as DONE is, with no TRANSFER line.
 - Two live feeds take half of a rack's draw each, and the first listed takes an odd watt. Units have
   no losses or batteries, so a UPS with no input is dead.
 - A load may equal its rating. Sources and units are held to their ratings, as cables are.
@@ -49,12 +55,11 @@ The owner has settled the first three.
 - Any breaker change voids every approval, apart from that of the plan whose step made it. It does so
   even if the breaker goes back.
 - One plan is underway at a time, and a suspended one keeps its place until it's resumed or aborted.
-- Anyone may START an approved plan, even its approver, and is then its only operator. There's no
-  handover: abort the plan, and write the rest as a new one.
+- Anyone may START an approved plan, even its approver, and is its operator until someone takes it over.
 - Anyone may REPORT or ABORT. An aborted plan's recorded steps stay done.
 - A READBACK with no words, or that isn't UTF-8, is refused as a typing mistake, and changes nothing.
-- A wrong read-back is logged, and withdraws an earlier go-ahead. So does a suspension, after which
-  DONE is refused.
+- A wrong read-back is logged, and withdraws an earlier go-ahead. So does a suspension or a change of
+  operator, after which DONE is refused.
 - A READBACK gets `ERR unconfirmed` only if it would have got a go-ahead or `ERR mismatch`. That names
   the first unconfirmed breaker by name, and changes and logs nothing.
 - The REPORT that suspends a plan confirms its own breaker, but no earlier one counts.
@@ -67,8 +72,9 @@ The owner has settled the first three.
   `ERR uncertain`, every console is told to STOP, and READBACK gets `ERR unreported` until someone
   sends the same REPORT again and it's saved. If several are unsaved, the alerts name one at a time.
   A restart forgets them.
-- Everyone who signs in is told of a suspended plan or an unsaved REPORT. An operator is also told
-  that their last plan was aborted or resumed, until they next do something that's logged.
+- Everyone who signs in is told of a suspended plan or an unsaved REPORT. They're also told that the
+  last plan that they started or took over was aborted or resumed, until they next do something that's
+  logged. That holds even if someone else has taken it over since.
 - A console gets an alert once the command that it's running has been answered, and before the next.
 - REPORT, DONE and ABORT go ahead of other consoles' waiting commands. If a client hangs up, those
   that the server has already read from it are still carried out. Its other lines may be dropped.
