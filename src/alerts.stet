@@ -58,6 +58,8 @@ fn alert_for(entry: Entry) -> Text? {
     :aborted(true) => stop_line(try entry.plan, "aborted")
     :resumed =>
       "ALERT {entry.by.person} has resumed plan {try entry.plan}. STATUS shows what to read back.\n"
+    :took_over(previous) =>
+      "ALERT {entry.by.person} has taken over plan {try entry.plan} from {previous}\n"
     :site_loaded(_)
       | :confirmed(_, _)
       | :created

@@ -4,6 +4,7 @@ import ./events { Stamp }
 import ./execution
 import ./plans { Approval, Checked, Person, Plan, PlanId, Version }
 import ./protocol { Command }
+import ./queries
 import ./refusal { Refusal }
 import ./rehearsal { Step }
 import ./reports { reply, says_go_ahead }
@@ -138,6 +139,7 @@ pub fn run(edit state: State, site: Site, by: Stamp, checked: Checked, command: 
     }
     :approve(id, named) => approve(edit state, site, by, checked, id, named)
     :start(id) => execution.start(edit state, by, id)
+    :take_over(id) => take_over(edit state, site, by, id)
     :read_back(id, words) => execution.read_back(edit state, site, by, id, words)
     :done(id, number) => execution.done(edit state, by, id, number)
     :abort(id) => execution.abort(edit state, site, by, id)
@@ -192,6 +194,16 @@ fn approve(
 
   state.add_to_log(by, id, :resumed)
   reply([], "OK plan {id} approved and resumed")
+}
+
+fn take_over(edit state: State, site: Site, by: Stamp, id: PlanId) -> Text {
+  claim if succeeds and (old state).is_valid() { state.is_valid() }
+  claim if succeeds { state.keeps_safe(old state, site) }
+  claim if succeeds { not says_go_ahead(result) }
+
+  previous = state.edit_plan(id, plan => plan.take_over(by.person))
+  if previous != by.person { state.add_to_log(by, id, :took_over(previous)) }
+  queries.status(state, site)
 }
 
 // ## More claims about `run`

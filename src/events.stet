@@ -20,6 +20,7 @@ pub type Event =
   | completed
   | aborted(was_underway: Bool)
   | confirmed(breaker: Name, position: Position)
+  | took_over(previous: Person)
 
 pub data Entry { by: Stamp, plan: PlanId?, event: Event }
 
@@ -31,6 +32,7 @@ pub fn Event.text(self) -> Text {
     :created => "began the plan"
     :approved(version) => "approved version {version.text()}"
     :started => "started executing"
+    :took_over(previous) => "took over from {previous}"
     :read_back(number, step) => "read back {step.numbered(number)}"
     :misread(number) => "misread step {number}"
     :recorded(number, step) => "recorded {step.numbered(number)}"

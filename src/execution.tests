@@ -265,3 +265,114 @@ test "a step that's suspended and then dropped still holds up its own plan" {
   _ = desk.send("ann", "REPORT PHOTOS-A CLOSED")
   expect desk.carry_out(1, "OPEN PHOTOS-B").ends_with("OK plan 1 is completed")
 }
+
+// ## Takeovers
+
+const read_back_2 = "READBACK 1 STEP 2 OPEN UPS-A-OUT"
+
+fn desk_with_bypass_plan() -> Desk {
+  var desk = Desk()
+  _ = desk.send("ann", "PLAN Put UPS A on bypass")
+  for step in ["CLOSE BYPASS-A", "OPEN UPS-A-OUT", "OPEN UPS-A-IN"] {
+    _ = desk.send("ann", "ADD 1 {step}")
+  }
+
+  expect desk.approve(1) == "OK plan 1 approved"
+  desk
+}
+
+// Ann has recorded step 1.
+fn desk_at_change_of_shift() -> Desk {
+  var desk = desk_with_bypass_plan()
+  _ = desk.send("ann", "START 1")
+  _ = desk.carry_out(1, "CLOSE BYPASS-A")
+  desk
+}
+
+test "whoever takes a plan over carries it on, and the old operator can't" {
+  var desk = desk_at_change_of_shift()
+  expect desk.send("cat", "TAKEOVER 1").lines() == [
+    "  TRANSFER supplies are joined until BYPASS-A or UPS-A-OUT opens",
+    "  racks take 66001 W, and sources give 66001 W",
+    "  plan 1 by ann (being executed by cat): Put UPS A on bypass",
+    "OK read back: STEP 2 OPEN UPS-A-OUT",
+  ]
+  expect desk.history().last() == "cat took over from ann"
+  for line in [read_back_2, "DONE 1 2"] { expect desk.send("ann", line) == "ERR operator" }
+  expect desk.send("cat", "DONE 1 2") == "ERR unread"
+
+  for line in [read_back_2, "DONE 1 2", "READBACK 1 STEP 3 OPEN UPS-A-IN"] {
+    _ = desk.send("cat", line)
+  }
+
+  expect desk.send("cat", "DONE 1 3") == "  step 3 recorded\nOK plan 1 is completed"
+  for person in ["ann", "cat"] { expect desk.send(person, "TAKEOVER 1") == "ERR ended" }
+}
+
+test "a suspended plan that's taken over keeps its author and its CHECK, and stays suspended" {
+  var desk = desk_at_change_of_shift()
+  _ = desk.send("bob", "REPORT BATCH-B OPEN")
+  expect desk.send("bob", "CHECK 1").ends_with("OK safe, version 3.3")
+  expect desk.send("cat", "TAKEOVER 1")
+    .ends_with("OK plan 1 is suspended, until its remaining steps are approved again")
+  expect desk.send("cat", read_back_2) == "ERR suspended"
+  expect desk.send("cat", "DROP 1 3") == "ERR author"
+
+  expect desk.send("bob", "APPROVE 1 3.3") == "OK plan 1 approved and resumed"
+  expect desk.send("ann", read_back_2) == "ERR operator"
+  expect desk.send("cat", read_back_2).starts_with("OK go ahead")
+}
+
+test "only a plan that's underway can be taken over, and that voids no other's approval" {
+  var desk = desk_with_bypass_plan()
+  desk.write_plan(2, ["OPEN BATCH-B"])
+  for id in [1, 2] { expect desk.send("cat", "TAKEOVER {id}") == "ERR unstarted" }
+  expect desk.send("cat", "TAKEOVER 9") == "ERR plan"
+
+  expect desk.approve(2) == "OK plan 2 approved"
+  _ = desk.send("ann", "START 1")
+  expect desk.send("cat", "TAKEOVER 2") == "ERR unstarted"
+  expect desk.send("cat", "takeover 1").ends_with("OK read back: STEP 1 CLOSE BYPASS-A")
+  _ = desk.send("cat", "ABORT 1")
+  expect desk.send("cat", "TAKEOVER 1") == "ERR ended"
+  expect desk.send("cat", "START 2") == "OK read back: STEP 1 OPEN BATCH-B"
+}
+
+test "the operator's own TAKEOVER changes nothing, not even a go-ahead" {
+  var desk = desk_at_change_of_shift()
+  _ = desk.send("ann", each("STATUS", read_back_2, "REPORT BATCH-B OPEN"))
+  (status, log) = (desk.send("ann", "STATUS"), desk.send("ann", "LOG"))
+  expect desk.send("ann", "TAKEOVER 1") == status
+  expect desk.send("ann", "STATUS") == status and desk.send("ann", "LOG") == log
+}
+
+test "a go-ahead doesn't pass to the new operator, or come back to the old one" {
+  var desk = desk_at_change_of_shift()
+  _ = desk.send("ann", read_back_2)
+  for person in ["cat", "ann"] {
+    expect desk.send(person, "TAKEOVER 1").ends_with("OK read back: STEP 2 OPEN UPS-A-OUT")
+    expect desk.send(person, "DONE 1 2") == "ERR unread"
+    if each(false, true) {
+      expect desk.send(person, read_back_2).starts_with("OK go ahead")
+    }
+  }
+}
+
+test "a breaker that the old operator has thrown is an unexpected change" {
+  var desk = desk_at_change_of_shift()
+  _ = desk.send("ann", read_back_2)
+  _ = desk.send("cat", "TAKEOVER 1")
+  expect desk.send("ann", "REPORT UPS-A-OUT OPEN").ends_with("OK UPS-A-OUT is now open")
+  expect desk.mode(1) == "suspended"
+}
+
+test "the old operator's go-ahead still holds up the rack's other feed if the plan is stopped" {
+  var desk = desk_with_rival_plans()
+  _ = desk.send("ann", read_back_a)
+  expect not desk.send("cat", "TAKEOVER 1").contains("UNCONFIRMED")
+  desk.switch_to_plan_2()
+  expect desk.send("bob", read_back_b) == unconfirmed
+
+  expect desk.send("cat", "TAKEOVER 2").starts_with("  UNCONFIRMED PHOTOS-A\n")
+  expect desk.send("cat", read_back_b) == unconfirmed
+}

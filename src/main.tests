@@ -11,7 +11,7 @@ with scenarios
 fn token_of(person: Str) -> Text { "{person}-0123456789abcdef" }
 
 fn with_server(scenario: fn()) {
-  tokens = ["ann", "bob", "cy", "Ann"].map(person => "{person}:{token_of(person)}").join(",")
+  tokens = ["ann", "bob", "cy", "cat", "Ann"].map(person => "{person}:{token_of(person)}").join(",")
   scenarios.run(
     main,
     settings: ["--listen", "127.0.0.1:8090", "--site", "site.json", "TOKENS={tokens}"],
@@ -983,5 +983,61 @@ test "when an ABORT races with a transfer's first DONE, the bypass is warned of 
     expect aborted.starts_with(bypass_line) == was_recorded
     expect ask_afresh("STATUS")
       .starts_with(if was_recorded { bypass_line } else { "  UNCONFIRMED BYPASS-A\n  racks" })
+  })
+}
+
+// ## Takeovers
+
+const read_back_2 = "READBACK 1 STEP 2 OPEN UPS-A-OUT"
+const takeover_alert = "ALERT cat has taken over plan 1 from ann"
+const not_operator = "ERR operator only the plan's operator can do that"
+
+// Ann has recorded step 1 of the bypass plan, and Cat has signed in.
+fn reach_change_of_shift() {
+  begin_bypass_plan()
+  _ = send("ann", "DONE 1 1")
+  sign_in("cat")
+}
+
+test "every console is told of a takeover, and the old operator is refused" {
+  with_server(() => {
+    reach_change_of_shift()
+    expect send("cat", "HELP").contains("\n  TAKEOVER plan  ")
+    for line in ["TAKEOVER", "TAKEOVER 1 cat"] {
+      expect send("cat", line) == "ERR usage TAKEOVER plan"
+    }
+
+    reply = send("cat", "TAKEOVER 1")
+    expect reply == "{send("cat", "STATUS")}\n{takeover_alert}"
+    for person in ["ann", "bob"] { expect receive(person) == takeover_alert }
+    for line in [read_back_2, "DONE 1 2"] { expect send("ann", line) == not_operator }
+  })
+}
+
+test "a plan can be taken back, and taking it from yourself isn't logged or alerted" {
+  with_server(() => {
+    reach_change_of_shift()
+    _ = send("bob", "TAKEOVER 1")
+    expect receive("ann") == "ALERT bob has taken over plan 1 from ann"
+    first = send("ann", "TAKEOVER 1")
+    alert = receive("bob")
+    expect alert == "ALERT ann has taken over plan 1 from bob"
+    expect "{send("ann", "TAKEOVER 1")}\n{alert}" == first and receive("bob") == ""
+
+    latest = details(send("ann", "LOG")).reversed()
+    expect latest[1].ends_with("plan 1: bob took over from ann")
+    expect latest[0].ends_with("plan 1: ann took over from bob")
+    expect is_go_ahead(send("ann", read_back_2))
+  })
+}
+
+test "a takeover outlasts a restart" {
+  with_server(() => {
+    reach_change_of_shift()
+    _ = send("cat", "TAKEOVER 1")
+    restart_on(samples.site_file)
+    expect send("bob", "LOG").contains("plan 1: cat took over from ann\n")
+    approve_at(1, "3.3")
+    expect send("bob", "STATUS").contains("(being executed by cat)")
   })
 }

@@ -202,6 +202,28 @@ pub fn Plan.start(edit self, operator: Person, revision: Int) {
   @mode = :executing(Run { approval, operator })
 }
 
+// Returns who the operator was. A new one has to read the next step back for themselves. It stays
+// in hand, since the old one may already have thrown its breaker.
+pub fn Plan.take_over(edit self, person: Person) -> Person {
+  claim @steps == old @steps and @recorded == old @recorded
+
+  match copy @mode {
+    :executing(run) => {
+      if person != run.operator {
+        @mode = :executing(Run { ..run, operator: person, is_read_back: false })
+      }
+
+      run.operator
+    }
+    :suspended(operator) => {
+      @mode = :suspended(person)
+      operator
+    }
+    :planning | :approved(_) => fail Refusal.unstarted
+    :completed | :aborted => fail Refusal.ended
+  }
+}
+
 // The words that have to be read back. They include the number, so a read-back of an earlier step
 // on the same breaker won't do.
 pub fn Plan.instruction(self) -> Text {

@@ -16,6 +16,7 @@ pub table Verb | arguments: Str                 | purpose: Str {
   check        | "plan"                         | "rehearse the steps still to come"
   approve      | "plan version"                 | "approve what CHECK showed, as a second person"
   start        | "plan"                         | "begin executing an approved plan"
+  takeover     | "plan"                         | "become the operator of a plan that's underway"
   readback     | "plan words"                   | "repeat the next step exactly"
   done         | "plan step"                    | "record that the step has been carried out"
   abort        | "plan"                         | "end a plan where it is"
@@ -48,6 +49,7 @@ pub type Command =
   | drop_step(id: PlanId, number: Int)
   | approve(id: PlanId, named: Version)
   | start(id: PlanId)
+  | take_over(id: PlanId)
   | read_back(id: PlanId, words: Text)
   | done(id: PlanId, number: Int)
   | abort(id: PlanId)
@@ -93,6 +95,7 @@ fn parse_arguments(verb: Verb, text: Str) -> Request? {
     (:drop, [id, at]) => :command(:drop_step(try plan_id(id), try number(at)))
     (:approve, [id, named]) => :command(:approve(try plan_id(id), try version(named)))
     (:start, [id]) => :command(:start(try plan_id(id)))
+    (:takeover, [id]) => :command(:take_over(try plan_id(id)))
     (:readback, [id, _, ..]) => :command(:read_back(try plan_id(id), first_word(text).1))
     (:done, [id, at]) => :command(:done(try plan_id(id), try number(at)))
     (:abort, [id]) => :command(:abort(try plan_id(id)))

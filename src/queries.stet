@@ -74,7 +74,7 @@ fn heading(state: State, id: PlanId, plan: Plan) -> Text {
   "plan {id} by {plan.author} ({mode}): {plan.title}"
 }
 
-fn status(state: State, site: Site) -> Text {
+pub fn status(state: State, site: Site) -> Text {
   unconfirmed = state.unconfirmed_in(site).map(breaker => "UNCONFIRMED {breaker}")
   summary = unconfirmed + reports.summary(site, state.closed_breakers())
   id = state.underway else return reply(summary, "OK no plan is underway")

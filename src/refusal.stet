@@ -22,7 +22,7 @@ pub table Refusal | advice: Str {
   suspended       | "STOP, since the plan is suspended. REPORT any breaker that has moved"
   unreported      | "STOP, since a REPORT wasn't saved, and has to be sent again"
   ended           | "the plan has ended"
-  operator        | "only the person who started the plan can do that"
+  operator        | "only the plan's operator can do that"
   order           | "that isn't the next step"
   unread          | "the step hasn't been read back"
 }
