@@ -19,21 +19,24 @@ pub fn Feed.new(state: State, person: Person) -> Feed {
   Feed { last_seen: state.log.size(), unsent }
 }
 
-// Says if the last plan that this person started has just been aborted, or resumed after a stop.
-// If they've done anything that's logged since then, they were on a console that told them.
+// Says if the last plan that this person started or took over has been aborted, or resumed after a
+// stop. If they've done anything that's logged since then, they were on a console that told them.
 fn missed_by_operator(state: State, person: Person) -> Text? {
   starts = state.log.all_with_key(it => it.started_by, person).reversed().limit(1).values()
   id = try starts.first()?.plan
-  latest = state.log.all_with_key(it => it.plan, id).reversed().limit(1).to_list()
-  (number, entry) = latest[0]
-  acts_since = state.log.all_with_key(it => it.person, person).from(number).limit(1).count()
-  if acts_since > 0 { return none }
-
-  match entry.event {
-    :aborted(_) => alert_for(entry)
-    :resumed => stop_line(id, "suspended") + try alert_for(entry)
-    else => none
+  acts = state.log.all_with_key(it => it.person, person).reversed().limit(1).to_list()
+  (last_act, _) = acts[0]
+  for row in state.log.all_with_key(it => it.plan, id).after(last_act).reversed() {
+    entry = row.value()
+    match entry.event {
+      :aborted(_) => return alert_for(entry)
+      :resumed => return stop_line(id, "suspended") + try alert_for(entry)
+      :suspended => break  // Everyone is told of that.
+      else => continue     // A new operator's work mustn't hide a stop from the old one.
+    }
   }
+
+  none
 }
 
 pub fn Feed.has_news(self, state: State) -> Bool { state.log.has(@last_seen + 1) }

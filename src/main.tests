@@ -1041,3 +1041,62 @@ test "a takeover outlasts a restart" {
     expect send("bob", "STATUS").contains("(being executed by cat)")
   })
 }
+
+// Signs in on a new connection, and returns the alerts that come with that.
+fn warnings_for(person: Str) -> List<Text> {
+  greeting = send("new", "LOGIN {token_of(person)}")
+  scenarios.close("new")
+  alerts_about_plan_1(greeting)
+}
+
+const resume_alert = "ALERT bob has resumed plan 1. STATUS shows what to read back."
+
+test "for the warnings at sign-in, taking a plan over counts as starting it" {
+  with_server(() => {
+    reach_change_of_shift()
+    _ = send("cat", "TAKEOVER 1")
+    expect warnings_for("cat").is_empty()
+    for person in ["ann", "cat"] { scenarios.close(person) }
+    _ = send("bob", "ABORT 1")
+    if each(false, true) {
+      kill()
+      start([])
+    }
+
+    for person in ["ann", "cat"] {
+      expect warnings_for(person)
+        == ["ALERT STOP: plan 1 is aborted. REPORT any breaker that has moved."]
+    }
+
+    expect warnings_for("cy").is_empty()
+  })
+}
+
+test "someone who took over a suspended plan is told at sign-in that it was resumed" {
+  with_server(() => {
+    reach_change_of_shift()
+    for line in ["REPORT BATCH-B OPEN", "TAKEOVER 1"] { _ = send("cat", line) }
+    expect warnings_for("cat") == [stop_alert]
+    scenarios.close("cat")
+    approve_at(1, "3.3")
+    expect warnings_for("cat") == [stop_alert, resume_alert]
+  })
+}
+
+test "a takeover doesn't hide a STOP from an old operator who was cut off with a go-ahead" {
+  with_server(() => {
+    reach_change_of_shift()
+    _ = send("ann", read_back_2)
+    scenarios.close("ann")
+    for line in ["REPORT BATCH-B OPEN", "REPORT UPS-A-OUT CLOSED"] { _ = send("bob", line) }
+    approve_at(1, "3.3")
+    for line in ["TAKEOVER 1", read_back_2, "DONE 1 2"] {
+      expect verdict("cat", line).starts_with("OK")
+      expect warnings_for("ann") == [stop_alert, resume_alert]
+      expect warnings_for("cat").is_empty()
+    }
+
+    _ = send("bob", "REPORT BATCH-B CLOSED")
+    expect warnings_for("ann") == [stop_alert]
+  })
+}

@@ -12,14 +12,14 @@ import ./transfers
 pub data LogIndexes {
   plan: store.Index<PlanId>,
   person: store.Index<Person>,
-  started_by: store.Index<Person>,
+  started_by: store.Index<Person>,  // Taking a plan over counts as starting it.
 }
 
 pub LogIndexes is store.Indexes<Int, Entry> {
   fn add_keys(edit self, _number: Int, entry: Entry) {
     if entry.plan is some(id) { @plan.add(id) }
     @person.add(entry.by.person)
-    if entry.event is :started { @started_by.add(entry.by.person) }
+    if entry.event is :started | :took_over(_) { @started_by.add(entry.by.person) }
   }
 }
 
