@@ -1100,3 +1100,60 @@ test "a takeover doesn't hide a STOP from an old operator who was cut off with a
     expect warnings_for("ann") == [stop_alert]
   })
 }
+
+test "when two people take a plan over at once, only the later one gets a go-ahead" {
+  with_server(() => {
+    reach_change_of_shift()
+    _ = simulate(only: [], () => tasks.map(["bob", "cat"], name => send(name, "TAKEOVER 1")))
+
+    history = send("ann", "HISTORY 1")
+    (first, second) = if history.contains("bob took over from ann") {
+      ("bob", "cat")
+    } else {
+      ("cat", "bob")
+    }
+
+    expect history.ends_with("{second} took over from {first}\nOK")
+    for person in ["ann", first] { expect verdict(person, read_back_2) == not_operator }
+    expect is_go_ahead(send(second, read_back_2))
+  })
+}
+
+test "a step that races with a takeover is refused, or answered before the alert" {
+  with_server(() => {
+    reach_change_of_shift()
+    (reply, _) = simulate(
+      only: [],
+      () => tasks.all(
+        () => send("ann", "{read_back_2}\nDONE 1 2"),
+        () => send("cat", "TAKEOVER 1"),
+      ),
+    )
+
+    seen = reply + receive("ann")
+    expect seen.cut_text(takeover_alert).1 is some(rest) and not rest.contains("OK")
+    was_recorded = seen.contains("step 2 recorded")
+    expect was_recorded != seen.contains(not_operator)
+    expect verdict("cat", "DONE 1 {if was_recorded { 3 } else { 2 }}").starts_with("ERR unread ")
+
+    _ = send("cat", "ABORT 1")
+    expect send("cat", "STATUS").contains("UNCONFIRMED UPS-A-OUT")
+      == (is_go_ahead(seen) and not was_recorded)
+  })
+}
+
+test "whatever fails, the operator changes just if that's logged, and the step in hand isn't lost" {
+  with_server(() => {
+    reach_change_of_shift()
+    _ = send("ann", read_back_2)
+    reply = simulate(() => send("cat", "TAKEOVER 1"))
+
+    was_saved = ask_afresh("HISTORY 1").contains("cat took over from ann")
+    expect not reply.contains(if was_saved { "ERR unsaved" } else { "OK read back" })
+    restart_on(samples.site_file)
+    approve_at(1, safe_version(send("bob", "CHECK 1")) else panic("the rest is safe"))
+    status = send("bob", "STATUS")
+    expect status.starts_with("  UNCONFIRMED UPS-A-OUT\n")
+    expect status.contains("(being executed by {if was_saved { "cat" } else { "ann" }})")
+  })
+}

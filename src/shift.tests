@@ -109,7 +109,7 @@ fn Witness.act(edit self, edit rng: random.Rng) {
   next = @next_step(id)
   number = @plan(id).recorded + 1
   plan = copy @plan(id)
-  match rng.below(28) {
+  match rng.below(29) {
     0..=3 => {
       action = if is_closed { "OPEN" } else { "CLOSE" }
       line: Text = if rng.below(3) == 0 {
@@ -143,6 +143,7 @@ fn Witness.act(edit self, edit rng: random.Rng) {
       @read_back(person, id, @next_step(id))
       if rng.below(4) > 0 { @done(person, id, number) }
     }
+    27 => @take_over(person, id)
     else => match rng.below(4) {
       0 => @abort(person, id)
       1 => @edit_site(edit rng)
@@ -170,6 +171,25 @@ fn Witness.start(edit self, person: Str, id: Int) {
   may_start = @plan(id).is_approved and @underway() is none
   expect @desk.send(person, "START {id}").starts_with("OK") == may_start
   if may_start { @plan(id).operator = person }
+}
+
+// Whoever was told to throw a breaker may have done so, whoever has the plan now.
+fn Witness.take_over(edit self, person: Str, id: Int) {
+  log_size = @desk.state.log.size()
+  reply = @desk.send(person, "TAKEOVER {id}")
+  if @underway() != id {
+    expect reply == if @plan(id).has_ended { "ERR ended" } else { "ERR unstarted" }
+    return
+  }
+
+  is_change = @plan(id).operator != person
+  expect reply == @desk.send(person, "STATUS")
+  expect @desk.state.log.size() == log_size + if is_change { 1 } else { 0 }
+  if is_change {
+    @note("takeover")
+    @plan(id).operator = person
+    @plan(id).has_go_ahead = false
+  }
 }
 
 fn Witness.done(edit self, person: Str, id: Int, sent: Int) {
@@ -204,7 +224,7 @@ fn Witness.read_back(edit self, person: Str, id: Int, words: Str) {
 fn Witness.note(edit self, event: Str) {
   id = @underway() else return
   @seen.push(if @plan(id).has_go_ahead { "{event} after a go-ahead" } else { "{event} underway" })
-  if @plain.transfer() is not none { @seen.push("stopped in transfer") }
+  if event != "takeover" and @plain.transfer() is not none { @seen.push("stopped in transfer") }
 }
 
 fn Witness.abort(edit self, person: Str, id: Int) {
@@ -298,7 +318,7 @@ test "random shifts get far enough to record steps, and to interrupt them in eac
     expect seen.count(it => it == event) >= 3
   }
 
-  for event in ["abort", "restart", "edit"] {
+  for event in ["abort", "restart", "edit", "takeover"] {
     expect seen.has("{event} underway") and seen.has("{event} after a go-ahead")
   }
 }

@@ -124,7 +124,8 @@ def report_under_load(bob):
     limit = 1 + 8 * seconds_for(bob, "CHECK 1")  # A slower machine gets longer.
     version = bob.ask("CHECK 1")[-1].removeprefix("OK safe, version ")
     assert bob.ask("PLAN Another")[-1] == "OK plan 2"
-    for line in [f"APPROVE 1 {version}", "ADD 2 OPEN MAIN-B", "CHECK 1", "TRACE 1 500", "STATUS"]:
+    for line in [f"APPROVE 1 {version}", "ADD 2 OPEN MAIN-B", "CHECK 1", "TRACE 1 500", "STATUS",
+                 "TAKEOVER 1"]:
         assert report_amid(line, bob) < limit, f"{line} held up a REPORT"
 
 
@@ -136,6 +137,12 @@ def report_and_hang_up(watcher):
         monitor.sendall("".join(f"{line}\n" for line in lines).encode())
     for name, to in reports:
         assert watcher.lines.readline() == f"ALERT bob reported {name} {to}\n"
+
+
+def pass_back_and_forth(ann, bob):
+    for _ in range(100):
+        for name, console in [("bob", bob), ("ann", ann)]:
+            assert f"(being executed by {name})" in console.ask("TAKEOVER 1")[-2]
 
 
 def site_with_transfers():
@@ -219,6 +226,7 @@ def main():
         bob.ask("REPORT R7-A CLOSED")
         report_under_load(bob)
         approve(bob)
+        timed("200 TAKEOVERs", lambda: pass_back_and_forth(ann, bob))
         timed("execute the rest", lambda: execute(ann, range(251, STEPS + 1)))
         assert ann.ask("HISTORY 1")[-2].endswith("ann completed the plan")
         report_and_hang_up(Console("ann"))
