@@ -272,6 +272,71 @@ pub fn anyone_can_abort(edit state: State, site: Site, by: Stamp, checked: Check
   _ = run(edit state, site, by, checked, :abort(id))
 }
 
+// TAKEOVER is accepted just when the plan is underway, and its sender is then the operator.
+pub fn anyone_can_take_over(
+  edit state: State,
+  site: Site,
+  by: Stamp,
+  checked: Checked,
+  id: PlanId,
+) {
+  claim if (old state).is_valid() {
+    succeeds == ((old state).is_executing(id) or (old state).is_suspended(id))
+  }
+
+  claim if succeeds { state.operator(id) == by.person }
+
+  // It moves no breaker, and leaves none newly in doubt.
+  claim if succeeds {
+    state.has_moved_nothing(old state) and state.revision == (old state).revision
+  }
+
+  claim every name: Name {
+    if succeeds {
+      state.unconfirmed.has(name) == (old state).unconfirmed.has(name)
+    }
+  }
+
+  // Every plan keeps its recorded steps, its version and its approval.
+  claim every other: PlanId {
+    if succeeds and (old state).plans.row(other) is some(was) {
+      state.plans.row(other) is some(plan)
+        and plan.recorded == was.recorded
+        and plan.edits == was.edits
+        and plan.approval() == was.approval()
+    }
+  }
+
+  // From the operator, it leaves the plan just as it was.
+  claim if succeeds and (old state).operator(id) == by.person {
+    state.plans.row(id) == (old state).plans.row(id)
+  }
+
+  _ = run(edit state, site, by, checked, :take_over(id))
+}
+
+// **One operator.** Someone becomes a plan's operator only by their own START or TAKEOVER of it,
+// and never inherits a go-ahead.
+pub fn operators_begin_afresh(
+  edit state: State,
+  site: Site,
+  by: Stamp,
+  checked: Checked,
+  command: Command,
+) {
+  claim every id: PlanId {
+    if succeeds and state.operator(id) is some(person) and (old state).operator(id) != person {
+      person == by.person
+        and (command == :start(id) or command == :take_over(id))
+        and state.go_ahead(id) is none
+    }
+  } by {
+    cases command
+  }
+
+  _ = run(edit state, site, by, checked, command)
+}
+
 // **No go-ahead while in doubt.** Once a step has had one, no other step gets one until that step
 // is recorded or its breaker is reported, so long as the site has that breaker.
 pub fn doubt_holds_up_go_aheads(

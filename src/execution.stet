@@ -177,6 +177,9 @@ pub fn load_site(edit state: State, site: Site, now: Moment) {
     }
   }
 
+  // It keeps its operator.
+  claim every id: PlanId { state.operator(id) == (old state).operator(id) }
+
   // Its step in hand leaves a breaker unconfirmed, and no breaker is confirmed by a restart.
   claim every id: PlanId {
     if (old state).is_valid() and (old state).step_in_hand(id) is some(step) {

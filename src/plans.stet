@@ -187,6 +187,14 @@ pub fn Plan.approve(edit self, person: Person, board: Board, named: Version, see
 
 // ## Execution
 
+pub spec fn Plan.operator(self) -> Person? {
+  match @mode {
+    :executing(run) => run.operator
+    :suspended(operator) => operator
+    :planning | :approved(_) | :completed | :aborted => none
+  }
+}
+
 pub fn Plan.start(edit self, operator: Person, revision: Int) {
   claim @steps == old @steps and @recorded == old @recorded
   claim if succeeds {

@@ -75,6 +75,8 @@ fn heading(state: State, id: PlanId, plan: Plan) -> Text {
 }
 
 pub fn status(state: State, site: Site) -> Text {
+  claim if succeeds { not reports.says_go_ahead(result) }
+
   unconfirmed = state.unconfirmed_in(site).map(breaker => "UNCONFIRMED {breaker}")
   summary = unconfirmed + reports.summary(site, state.closed_breakers())
   id = state.underway else return reply(summary, "OK no plan is underway")

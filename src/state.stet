@@ -253,6 +253,8 @@ pub spec fn State.is_suspended(self, id: PlanId) -> Bool {
   @plans.row(id)?.mode is some(:suspended(_))
 }
 
+pub spec fn State.operator(self, id: PlanId) -> Person? { (try @plans.row(id)).operator() }
+
 // The step of this plan that its operator may now carry out.
 pub spec fn State.go_ahead(self, id: PlanId) -> Step? {
   plan = try @plans.row(id)
