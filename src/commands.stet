@@ -157,6 +157,7 @@ fn insert_step(
   step: Step,
 ) -> Text {
   claim if succeeds and (old state).is_valid() { state.is_valid() }
+  claim if succeeds { state.has_no_new_operator(old state) }
   claim every other: PlanId {
     if succeeds and (old state).is_suspended(other) { state.is_suspended(other) }
   }
@@ -180,6 +181,7 @@ fn approve(
   named: Version,
 ) -> Text {
   claim if succeeds and (old state).is_valid() { state.is_valid() }
+  claim if succeeds { state.has_no_new_operator(old state) }
   claim every other: PlanId {
     if succeeds and other != id and (old state).is_suspended(other) { state.is_suspended(other) }
   }
@@ -330,8 +332,6 @@ pub fn operators_begin_afresh(
         and (command == :start(id) or command == :take_over(id))
         and state.go_ahead(id) is none
     }
-  } by {
-    cases command
   }
 
   _ = run(edit state, site, by, checked, command)

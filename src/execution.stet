@@ -37,6 +37,7 @@ pub fn start(edit state: State, by: Stamp, id: PlanId) -> Text {
 // Wrong words aren't a Refusal, since they're logged, and that has to be saved.
 pub fn read_back(edit state: State, site: Site, by: Stamp, id: PlanId, words: Str) -> Text {
   claim if succeeds and (old state).is_valid() { state.is_valid() }
+  claim if succeeds { state.has_no_new_operator(old state) }
   claim if succeeds { state.keeps_safe(old state, site) }
 
   board = state.board(site)
@@ -60,6 +61,7 @@ pub fn read_back(edit state: State, site: Site, by: Stamp, id: PlanId, words: St
 // An operator who missed the reply can safely send this again.
 pub fn done(edit state: State, by: Stamp, id: PlanId, number: Int) -> Text {
   claim if succeeds and (old state).is_valid() { state.is_valid() }
+  claim if succeeds { state.has_no_new_operator(old state) }
   claim if succeeds { state.records_only_go_aheads(old state) }
   claim every site: Site {
     if succeeds { state.keeps_safe(old state, site) }
@@ -107,6 +109,7 @@ fn record(edit state: State, by: Stamp, id: PlanId, operator: Person, number: In
 
 pub fn abort(edit state: State, site: Site, by: Stamp, id: PlanId) -> Text {
   claim if succeeds and (old state).is_valid() { state.is_valid() }
+  claim if succeeds { state.has_no_new_operator(old state) }
   claim every any_site: Site {
     if succeeds { state.keeps_safe(old state, any_site) }
   }
@@ -124,6 +127,7 @@ pub fn abort(edit state: State, site: Site, by: Stamp, id: PlanId) -> Text {
 // A report says what has already happened, so it's recorded however unsafe that is.
 pub fn report(edit state: State, site: Site, by: Stamp, breaker: Name, position: Position) -> Text {
   claim if succeeds and (old state).is_valid() { state.is_valid() }
+  claim if succeeds { state.has_no_new_operator(old state) }
   claim if succeeds { state.records_only_go_aheads(old state) }
   claim if succeeds { state.keeps_safe(old state, site) }
   claim if succeeds { not says_go_ahead(result) }

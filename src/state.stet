@@ -255,6 +255,12 @@ pub spec fn State.is_suspended(self, id: PlanId) -> Bool {
 
 pub spec fn State.operator(self, id: PlanId) -> Person? { (try @plans.row(id)).operator() }
 
+pub spec fn State.has_no_new_operator(self, before: State) -> Bool {
+  every id: PlanId {
+    @operator(id) is none or @operator(id) == before.operator(id)
+  }
+}
+
 // The step of this plan that its operator may now carry out.
 pub spec fn State.go_ahead(self, id: PlanId) -> Step? {
   plan = try @plans.row(id)
