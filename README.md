@@ -60,7 +60,7 @@ Ann can now mend the remaining steps, and Bob resumes the plan with another CHEC
 |-|-|
 | Plan | `PLAN title`, `ADD plan OPEN\|CLOSE breaker`, `INSERT plan step OPEN\|CLOSE breaker`, `DROP plan step` |
 | Rehearse and approve | `CHECK plan`, `APPROVE plan version` |
-| Execute | `START plan`, `READBACK plan words`, `DONE plan step`, `ABORT plan` |
+| Execute | `START plan`, `TAKEOVER plan`, `READBACK plan words`, `DONE plan step`, `ABORT plan` |
 | Record a trip, or any change that no step made | `REPORT breaker OPEN\|CLOSED` |
 | Look | `STATUS`, `TRACE [plan step]`, `SHOW plan`, `PLANS [before]`, `LOG [before]`, `HISTORY plan [before]` |
 | The rest | `HELP`, `QUIT` |
@@ -113,10 +113,27 @@ If several fit, the first listed counts, however the positions came about.
 - The TRANSFER line is in a step's report, STATUS, TRACE, and the reply to an ABORT or to a REPORT of
   an unexpected change.
 
+## A change of shift
+Anyone can take over a plan that's being executed or is suspended, and so become its operator. The old
+operator needn't agree, or be signed in. The reply is what STATUS would then give, and every console
+gets the alert:
+
+    cat> TAKEOVER 1
+    …
+      plan 1 by ann (being executed by cat): Put UPS A on bypass
+    OK read back: STEP 2 OPEN UPS-A-OUT
+    ALERT cat has taken over plan 1 from ann
+
+The plan keeps its author and its version, and no approval or CHECK is voided. A suspended one stays
+suspended, and resumes with the new operator. The operator's own TAKEOVER changes nothing.
+
+The new operator has to read the next step back, even if the old one had a go-ahead for it. **In that
+case the breaker may already have been thrown, so look at it first.** HISTORY shows their read-back.
+
 ## Unconfirmed breakers
 If a plan is suspended or aborted after its next step has had a go-ahead, the operator may already
-have thrown that breaker, even if a wrong read-back came in between. STATUS then begins with
-`UNCONFIRMED` and its name, and no plan gets a go-ahead:
+have thrown that breaker, even if a wrong read-back or a takeover came in between. STATUS then begins
+with `UNCONFIRMED` and its name, and no plan gets a go-ahead:
 
     bob> READBACK 2 STEP 1 OPEN PHOTOS-B
     ERR unconfirmed REPORT whether PHOTOS-A is OPEN or CLOSED
@@ -178,6 +195,10 @@ Planning and approval:
 Execution:
 - START is accepted just when no plan is underway, and this one has an approval for the site's current
   revision, which counts its changes. Anyone's ABORT ends a plan that hasn't ended.
+- Anyone's TAKEOVER is accepted just when the plan is being executed or is suspended, and they're then
+  its operator. It moves no breaker, records no step, and changes no version or approval. From the
+  operator, it leaves the plan as it was.
+- Someone becomes a plan's operator only by their own START or TAKEOVER, and inherits no go-ahead.
 - A command is answered `OK go ahead` only if it's the operator's read-back of exactly the next
   step's number, action and breaker. The reply names that step. A read-back that's logged with any
   other words gets `ERR mismatch`, and withdraws the go-ahead.
@@ -219,6 +240,6 @@ don't hold up a REPORT or a STOP. That a server that's full of plans still start
 is run by hand).
 
 Loads, transfers, verdicts and CHECK's warnings are also compared with a separate, plain model on
-random sites. Random sessions include aborts, restarts and edited sites, and on the real server, kills
-and power losses. On a site of 10,000 racks, a CHECK of 500 steps takes about half a second, or up to
-a second if they're all transfers.
+random sites. Random sessions include takeovers, aborts, restarts and edited sites, and on the real
+server, kills and power losses. On a site of 10,000 racks, a CHECK of 500 steps takes about half a
+second, or up to a second if they're all transfers.
