@@ -176,32 +176,36 @@ supplies joined and nothing fed backward. If it leaves the site in transfer, tha
 each of the transfer's breakers open instead. Lost redundancy is reported, and left to the approver.
 
 ## What's proved
+These rules are about the breaker positions on record, which are only as right as what people report.
+
 The model, for any site and any breaker positions:
 - The sources give exactly what the powered racks draw. What goes into each unit is what its racks
   take and what it passes on. A rack's live feeds share its whole draw evenly, to within a watt.
 - A unit counts as live only if closed cables lead to it from a source.
-- Between two traces, just the racks that lose power or redundancy are found to, as NOTES.md defines
-  that. Two live feeds are called separate just when their paths have no source or unit in common.
+- It finds every rack that a step makes lose power or redundancy, as NOTES.md defines that, and no
+  other. Two live feeds are called separate just when their paths have no source or unit in common.
 
 Planning and approval:
 - A plan's author is the person who began it, and only they can edit it. An edit voids the approval,
   and leaves the recorded steps alone.
-- A CHECK counts just when the plan hasn't ended, has steps remaining, and each is safe and has no
-  MISTAKE. It counts only for that plan at its current version, and no other query counts.
+- A CHECK counts toward approval just when the plan hasn't ended, has steps remaining, and each is safe
+  and has no MISTAKE. It counts only for that plan at its current version. SHOW, TRACE and the other
+  ways to look don't count.
 - APPROVE is accepted just when the plan is waiting for that, the approver isn't its author, they
   name its current version and have checked that plan at that version, and each remaining step is
   safe and has no MISTAKE. The plan is then approved, or resumed. No other command approves one.
+- An approval is no longer **current** once a breaker moves, unless the plan's own step moved it.
 
 Execution:
-- START is accepted just when no plan is underway, and this one has an approval for the site's current
-  revision, which counts its changes. Anyone's ABORT ends a plan that hasn't ended.
+- START is accepted just when no plan is underway, and this one's approval is current. Anyone's ABORT
+  ends a plan that hasn't ended.
 - Anyone's TAKEOVER is accepted just when the plan is being executed or is suspended, and they're then
   its operator. It moves no breaker, records no step, and changes no version or approval. From the
   operator, it leaves the plan as it was.
 - Someone becomes a plan's operator only by their own START or TAKEOVER, and inherits no go-ahead.
-- A command is answered `OK go ahead` only if it's the operator's read-back of exactly the next
-  step's number, action and breaker. The reply names that step. A read-back that's logged with any
-  other words gets `ERR mismatch`, and withdraws the go-ahead.
+- A go-ahead takes a current approval, and the operator's read-back of exactly the next step's number,
+  action and breaker. The reply names that step. Any other words get `ERR mismatch` and withdraw the
+  go-ahead, unless the READBACK is refused for another reason.
 - A step is recorded only if it has the go-ahead, in order, and once. The operator's DONE for it is
   accepted. Recording it moves its breaker and no other, and only a REPORT moves one otherwise.
 - While a plan's approval is current, each of its remaining steps is safe from the positions on
@@ -213,10 +217,10 @@ Execution:
   and not the step with the go-ahead, it suspends the plan that's being executed. The plan stays
   suspended until an APPROVE or an ABORT.
 - Once a step has had a go-ahead, no other step gets one until that step is recorded or its breaker is
-  reported, so long as the site has that breaker. Any REPORT of it confirms it, and nothing else does.
-- Loading the site suspends the plan that's being executed, leaves no approval current, and moves no
-  known breaker. A go-ahead needs a current approval. Nobody is served until a start has saved its
-  change, though it's only tested that this change loads the site.
+  reported, so long as the site has that breaker. An unconfirmed breaker is confirmed by any REPORT of
+  it, and by nothing else.
+- Loading the site file suspends the plan that's being executed, leaves no approval current, and moves
+  no known breaker. It's only tested that every restart does this before anyone is served.
 - No change leaves a plan executing with an old approval, puts two plans underway, or rewrites the
   log, a recorded step or an ended plan.
 
@@ -226,20 +230,25 @@ disk that makes an accepted command `ERR unsaved`. They follow a new server thro
 they assume that its data was written by these rules.
 
 **Checked as it runs, as well.** In case an older build wrote the data, each go-ahead rehearses its
-step again, and nothing is saved that breaks the last rule above.
+step again, and nothing is saved that breaks the last rule under Execution.
 
-**Only tested.** Which transfer the site is in, if any: that it's the first that fits, and that
-opening its breakers kills no unit. The rules above go by the one that's found. The loads that are
-shown for a transfer, and its TRANSFER and HAZARD lines. Reading the site file, parsing commands,
-sign-in, alerts, what goes in the log, and the wording of other replies. That a READBACK that's in
-order is accepted, and that none is while a REPORT is unsaved. That a breaker is unconfirmed only
-after a go-ahead, that an older build's go-ahead counts, and that confirming a position voids no
-approval. That a CHECK lists every remaining step with the losses that it causes, and is remembered
-once sent and only by its connection. That what was answered OK survives a crash. That busy consoles
-don't hold up a REPORT or a STOP. That a server that's full of plans still starts (slow/full.py, which
-is run by hand).
+**Only tested:**
+- Reading the site file, parsing commands, sign-in, alerts, and what goes in the log.
+- What replies say, apart from a READBACK's. Whether a step has a hazard is proved, but not that the
+  HAZARD lines name them all, or that the loads and losses are printed as the model found them.
+- Which transfer the site is in, if any: that it's the first that fits, and that opening its breakers
+  kills no unit. The rules above go by the one that's found.
+- That a CHECK lists every remaining step, and is remembered only after its reply is sent, and only by
+  that connection.
+- That a correct READBACK is accepted, and that none is while a REPORT is unsaved.
+- That a breaker is unconfirmed only after a go-ahead, that an older build's go-ahead counts, and that
+  confirming a position voids no approval.
+- That what was answered OK survives a crash, and that a restart edits no plan's steps and records none.
+- That a REPORT doesn't queue behind busy consoles. It does wait for a command that's already being
+  saved, such as an APPROVE that's rehearsing a long plan.
+- That a server that's full of plans still starts (slow/full.py, which is run by hand).
 
 Loads, transfers, verdicts and CHECK's warnings are also compared with a separate, plain model on
 random sites. Random sessions include takeovers, aborts, restarts and edited sites, and on the real
 server, kills and power losses. On a site of 10,000 racks, a CHECK of 500 steps takes about half a
-second, or up to a second if they're all transfers.
+second, or up to a second if they're all transfers of two breakers. Larger transfers take longer.
