@@ -63,3 +63,56 @@ These follow the rules as they're written, but could hurt someone. The worst com
 8. **A long APPROVE holds up a REPORT.** With 500 steps of transfers, a REPORT waited 3.5 seconds on
    10,000 racks with a transfer of 21 breakers, and 21 seconds on 100,000 racks with one of three. Will
    any site be that large?
+
+## 2027-01-08, a second review, at f9147e3
+No new bug, and six more points for the owner. The code is as it was, so the bug above is still open.
+Each point was seen in the built server, on the sample site unless it says otherwise.
+
+### What was tried
+- The printed losses of power and redundancy, and each unit's load, against a model written for this
+  review: 150 random sites without transfers, and 15,413 steps. They all agreed.
+- 100,000 random commands, across 200 starts that each had a different site file. No console was
+  dropped, no position was lost, and LOG, HISTORY and PLANS paged through everything once.
+- Data from three older builds (3ed80f1, 9a8dd48 and 579ba9d), each stopped at six points in a plan.
+  It all opened as NOTES.md says. A live handover to a new process kept its REPORT and its doubt.
+- Syncs that fail or stall, short-lived and half-closed connections, and odd TOKENS.
+- On 10,000 racks, 40 long CHECKs at once held up a REPORT and a STATUS for under 30 ms. On the sample
+  site, memory stayed level over 400,000 commands.
+
+### For the owner to decide
+These follow the rules as they're written, but could hurt someone. The worst come first.
+
+1. **Two REPORTs are enough to lose one.** This is point 4 above, but it takes no large batch. A shell
+   script signs in, echoes `REPORT BATCH-B OPEN` and then `REPORT PHOTOS-B OPEN`, and exits. PHOTOS-B
+   stayed closed on record in 49 runs of 50, and the script saw no error. None was lost when it sent
+   both in one write, or sent QUIT and read to the end. A last REPORT with no newline is dropped too,
+   with no reply. Should README.md say that a REPORT counts only once it's answered OK?
+2. **A STOP waits for the disk.** Ann has the go-ahead for OPEN PHOTOS-A, and the disk's syncs stall.
+   (I delayed them with strace.) Bob sends `REPORT PHOTOS-B OPEN`. For the 59 seconds that I kept that
+   up, he got no reply and she got no alert, and her STATUS said `OK waiting for DONE 1 1`. A sync that
+   fails does stop her at once, but only for a REPORT. When Bob's ABORT got `ERR uncertain`, she heard
+   nothing, and got the next step's go-ahead. Should a slow REPORT or a failed ABORT send STOP too?
+3. **A correction to the site file can have no effect, with no warning.** Mark BATCH protected while
+   the server runs, and OPEN BATCH-B still gets a go-ahead. README.md doesn't say that an edit needs a
+   restart. Or start once with PHOTOS-B's `"initially": "open"` forgotten, add it, and restart.
+   PHOTOS-B stays closed on record, and OPEN PHOTOS-A gets a go-ahead. Only NOTES.md says so. Should
+   the server warn of each, or README.md explain them?
+4. **Starting in the wrong folder forgets every position.** README.md's `--data data` is a relative
+   path. Report PHOTOS-B open, and restart from another folder. The server begins with new data, and
+   OPEN PHOTOS-A gets a go-ahead. It warns on standard error, but no console is told. With
+   `DATA_THERE=1` it refuses to start. Should README.md say to set that?
+5. **Redundancy that no step lost isn't reported.** After `REPORT PHOTOS-B OPEN`, protected PHOTOS has
+   one feed. That reply, STATUS and the CHECK that resumes the plan don't say so, and only TRACE does.
+   Nor does the reply to `REPORT BATCH-B OPEN` say that BATCH is dark. If a transfer is listed as
+   `["MAIN-A", "TIE", "MAIN-B"]` and aborted after CLOSE TIE, a new plan to OPEN MAIN-A shows no loss
+   either, though it leaves both protected racks on one utility. Should CHECK begin with the racks
+   that already lack redundancy?
+6. **A finished job can only be recorded as aborted.** Ann throws her last step on a go-ahead, and an
+   unrelated trip suspends the plan before her DONE. She reports her breaker, as the alert says. The
+   step is now a MISTAKE, and once she drops it, CHECK gets `ERR empty`, so only ABORT is left. SHOW
+   then lacks the step, and HISTORY doesn't say that it was dropped, since no edit is logged. Should
+   edits be logged, and should such a plan be able to complete?
+
+Three small things: a token with a space in it is accepted at the start, but can never sign in. A
+person may be named `(server)`. And an ABORT that follows QUIT is carried out, if the client hangs up
+without reading the replies before it.
