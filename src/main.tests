@@ -1157,3 +1157,70 @@ test "whatever fails, the operator changes just if that's logged, and the step i
     expect status.contains("(being executed by {if was_saved { "cat" } else { "ann" }})")
   })
 }
+
+// ## A trip before the DONE
+
+const read_back_close = "READBACK 1 STEP 1 CLOSE PHOTOS-B"
+const photos_b_open = "REPORT PHOTOS-B OPEN"
+
+const trip_reply = """
+    racks take 66001 W, and sources give 66001 W
+    plan 1 is suspended, until its remaining steps are approved again
+  OK PHOTOS-B was already open
+  """
+
+// Bob has reported PHOTOS-B open, and Ann has then started plan 1. Cat has signed in too.
+fn start_with_feed_open(steps: [Str]) {
+  sign_in("bob")
+  expect verdict("bob", photos_b_open) == "OK PHOTOS-B is now open"
+  for person in ["ann", "cat"] { sign_in(person) }
+  _ = send("ann", "PLAN Test")
+  for step in steps { _ = send("ann", "ADD 1 {step}") }
+  approve_at(1, "{steps.size}.2")
+  expect send("ann", "START 1").starts_with("OK read back")
+}
+
+test "a breaker that trips before its DONE stops the plan, and has to be reported again" {
+  with_server(() => {
+    start_with_feed_open(["CLOSE PHOTOS-B", "OPEN PHOTOS-A"])
+    expect is_go_ahead(send("ann", read_back_close))
+    expect send("bob", photos_b_open).starts_with("{trip_reply}\n")
+    expect receive("ann").lines() == ["ALERT bob reported PHOTOS-B open", stop_alert]
+    expect send("ann", "DONE 1 1").starts_with("ERR suspended ")
+    expect send("ann", "STATUS").starts_with("  UNCONFIRMED PHOTOS-B\n")
+
+    approve_at(1, "2.3")
+    expect verdict("ann", read_back_close).starts_with("ERR unconfirmed ")
+    expect send("bob", photos_b_open) == "OK PHOTOS-B was already open"
+    expect is_go_ahead(send("ann", read_back_close))
+  })
+}
+
+test "a REPORT of no change counts only for a step that has had a go-ahead, even if it's unsaved" {
+  with_server(() => {
+    start_with_feed_open(["CLOSE PHOTOS-B", "OPEN PHOTOS-A"])
+    for (line, reply) in [
+      (photos_b_open, "OK PHOTOS-B was already open"),
+      ("REPORT PHOTOS-A CLOSED", "OK PHOTOS-A was already closed"),
+    ] {
+      before = on_record()
+      expect send("bob", line) == reply and on_record() == before
+      expect is_go_ahead(send("ann", read_back_close))
+    }
+
+    _ = send("cat", "TAKEOVER 1")
+    for person in ["ann", "bob"] { _ = receive(person) }
+    if each(false, true) {
+      set_disk_fault(:full)
+      expect send("bob", photos_b_open).starts_with("ERR unsaved ")
+      for person in ["ann", "cat"] { expect receive(person).ends_with("Send {photos_b_open}") }
+      set_disk_fault(:ok)
+      wait(10s)
+      expect send("cat", read_back_close).starts_with("ERR unreported ")
+    }
+
+    expect send("bob", photos_b_open).starts_with("{trip_reply}\n")
+    expect receive("cat").lines() == ["ALERT bob reported PHOTOS-B open", stop_alert]
+    expect send("cat", "STATUS").starts_with("  UNCONFIRMED PHOTOS-B\n")
+  })
+}
