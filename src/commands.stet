@@ -397,6 +397,33 @@ pub fn doubt_lasts_until_reported(
   _ = run(edit state, site, by, checked, command)
 }
 
+// **No unnoticed trip.** Once a step has had a go-ahead, a REPORT of its breaker either finds it
+// thrown and records the step, or stops the plan and voids every approval.
+pub fn step_in_hand_heeds_reports(
+  edit state: State,
+  site: Site,
+  by: Stamp,
+  checked: Checked,
+  id: PlanId,
+  reported: Step,
+) {
+  spec is_in_hand = (old state).is_valid() and (old state).step_in_hand(id)?.breaker == reported.breaker
+  claim if succeeds and is_in_hand {
+    if state.recorded(id) == (old state).recorded(id) {
+      state.is_suspended(id) and every other: PlanId { not state.has_current_approval(other) }
+    } else {
+      (old state).go_ahead(id) == reported
+    }
+  }
+
+  // The position on record may have been seen before the throw, so it settles nothing.
+  claim if succeeds and is_in_hand and (old state).position(reported.breaker) == reported.position {
+    state.unconfirmed.has(reported.breaker)
+  }
+
+  _ = run(edit state, site, by, checked, :report(reported.breaker, reported.position))
+}
+
 // ## Terms for the claims
 
 spec fn is_report_of(command: Command, breaker: Name) -> Bool {

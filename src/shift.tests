@@ -270,7 +270,15 @@ fn Witness.report(edit self, person: Str, breaker: Str, is_closed: Bool) {
   position = if is_closed { "closed" } else { "open" }
   log_size = @desk.state.log.size()
   reply = @desk.send(person, "REPORT {breaker} {position.upper_ascii()}")
-  if @positions[breaker] == is_closed {
+  is_on_record = @positions[breaker] == is_closed
+  if is_on_record and underway is some(id) and @plan(id).told_to_throw == breaker {
+    expect reply.ends_with("\nOK {breaker} was already {position}")
+    expect @desk.mode(id) == "suspended" and @desk.state.log.size() == log_size + 2
+    @note("trip")
+    return @see_change()
+  }
+
+  if is_on_record {
     expect reply == "OK {breaker} was already {position}"
     is_confirmation = @in_doubt.swap_remove(breaker)
     expect @desk.state.log.size() == log_size + if is_confirmation { 1 } else { 0 }
@@ -321,4 +329,6 @@ test "random shifts get far enough to record steps, and to interrupt them in eac
   for event in ["abort", "restart", "edit", "takeover"] {
     expect seen.has("{event} underway") and seen.has("{event} after a go-ahead")
   }
+
+  expect seen.has("trip after a go-ahead")
 }
