@@ -29,6 +29,7 @@
     it.
 11. A plan has one operator at a time, and only that person gets a go-ahead.
 12. A takeover moves no breaker, and records no step.
+13. A REPORT of the breaker that's being switched either records its step or stops the plan.
 
 ## Other rules
 The owner has settled the first four.
@@ -62,7 +63,8 @@ The owner has settled the first four.
   operator, after which DONE is refused.
 - A READBACK gets `ERR unconfirmed` only if it would have got a go-ahead or `ERR mismatch`. That names
   the first unconfirmed breaker by name, and changes and logs nothing.
-- The REPORT that suspends a plan confirms its own breaker, but no earlier one counts.
+- The REPORT that suspends a plan confirms its own breaker, unless that was being switched and is
+  reported in the position on record. No earlier REPORT counts.
 - While the site file lacks an unconfirmed breaker, it isn't shown and holds nothing up.
 - In older data, a plan that's still being executed is stopped like any other. One that was already
   suspended or aborted leaves nothing unconfirmed.

@@ -131,6 +131,12 @@ The new operator has to read the next step back, even if the old one had a go-ah
 case the breaker may already have been thrown, so look at it first.** HISTORY shows their read-back.
 
 ## Unconfirmed breakers
+A breaker is **being switched** from its step's first go-ahead, even one that's then withdrawn, until
+the step is recorded or the plan is stopped. **In that time, a REPORT of it in the position on record
+stops the plan, even if nothing tripped.** The server can't tell a breaker that was thrown and tripped
+from one that hasn't been thrown yet. So that's an unexpected change, which leaves the breaker
+unconfirmed until it's reported again.
+
 If a plan is suspended or aborted after its next step has had a go-ahead, the operator may already
 have thrown that breaker, even if a wrong read-back or a takeover came in between. STATUS then begins
 with `UNCONFIRMED` and its name, and no plan gets a go-ahead:
@@ -216,9 +222,11 @@ Execution:
 - A REPORT of any of the site's breakers is accepted, and moves that one alone. If that's a change,
   and not the step with the go-ahead, it suspends the plan that's being executed. The plan stays
   suspended until an APPROVE or an ABORT.
+- A REPORT of the breaker that's being switched either records its step, or suspends the plan and
+  leaves no approval current. If it gives the position on record, the breaker is then unconfirmed.
 - Once a step has had a go-ahead, no other step gets one until that step is recorded or its breaker is
   reported, so long as the site has that breaker. An unconfirmed breaker is confirmed by any REPORT of
-  it, and by nothing else.
+  it while it isn't being switched, and by nothing but a REPORT.
 - Loading the site file suspends the plan that's being executed, leaves no approval current, and moves
   no known breaker. It's only tested that every restart does this before anyone is served.
 - No change leaves a plan executing with an old approval, puts two plans underway, or rewrites the

@@ -383,9 +383,14 @@ pub fn doubt_lasts_until_reported(
     }
   }
 
-  // A breaker is confirmed by any REPORT of it, and by nothing else.
+  // A breaker is confirmed by a REPORT of it, and by nothing else. Any will do, but for one that
+  // finds the step in hand not taken.
   claim every name: Name {
-    if succeeds and is_report_of(command, name) { not state.unconfirmed.has(name) }
+    if succeeds and is_report_of(command, name) and state.unconfirmed.has(name) {
+      (old state).underway is some(id)
+        and (old state).step_in_hand(id)?.breaker == name
+        and state.position(name) == (old state).position(name)
+    }
   }
 
   claim every name: Name {
@@ -407,7 +412,8 @@ pub fn step_in_hand_heeds_reports(
   id: PlanId,
   reported: Step,
 ) {
-  spec is_in_hand = (old state).is_valid() and (old state).step_in_hand(id)?.breaker == reported.breaker
+  spec is_in_hand =
+    (old state).is_valid() and (old state).step_in_hand(id)?.breaker == reported.breaker
   claim if succeeds and is_in_hand {
     if state.recorded(id) == (old state).recorded(id) {
       state.is_suspended(id) and every other: PlanId { not state.has_current_approval(other) }

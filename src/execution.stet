@@ -134,13 +134,15 @@ pub fn report(edit state: State, site: Site, by: Stamp, breaker: Name, position:
 
   if not site.breakers.has(breaker) { fail Refusal.breaker }
   was_unconfirmed = state.confirm(breaker)
-  if state.is_at(breaker, position) {
+  is_on_record = state.is_at(breaker, position)
+  may_have_tripped = is_on_record and state.is_being_switched(breaker)
+  if is_on_record and not may_have_tripped {
     if was_unconfirmed { state.add_to_log(by, none, :confirmed(breaker, position)) }
     return reply([], "OK {breaker} was already {position.name}")
   }
 
   // A monitor may see the operator's own step before the operator records it.
-  if state.underway is some(id) {
+  if not is_on_record and state.underway is some(id) {
     plan = state.plan(id)
     is_next_step = plan.remaining().first() == Step { breaker, position }
     if is_next_step and plan.mode is :executing(run) and run.is_read_back {
@@ -151,11 +153,17 @@ pub fn report(edit state: State, site: Site, by: Stamp, breaker: Name, position:
   state.move_breaker(breaker, position)
   state.add_to_log(by, none, :reported(breaker, position))
   suspend(edit state, by)
-  _ = state.confirm(breaker)  // The suspension may have put this very breaker in doubt.
+
+  // The suspension may have put this very breaker in doubt. It stays so if this REPORT could just
+  // as well have been sent before the throw.
+  if not may_have_tripped { _ = state.confirm(breaker) }
 
   var details = reports.summary(site, state.closed_breakers())
   if state.underway is some(id) { details.push(prompt(id, state.plan(id))) }
-  reply(details, "OK {breaker} is now {position.name}")
+  reply(
+    details,
+    "OK {breaker} {if is_on_record { "was already" } else { "is now" }} {position.name}",
+  )
 }
 
 // Takes up the site file, as the server starts. That's an unexpected change even if the file is the

@@ -233,6 +233,7 @@ test "neither a wrong read-back nor a report before the stop takes the doubt awa
   _ = desk.send("ann", read_back_a)
   expect desk.send("ann", "READBACK 1 WRONG").starts_with("ERR mismatch")
   _ = desk.send("bob", "REPORT PHOTOS-A CLOSED")
+  expect desk.approve(2) == "OK plan 2 approved"  // That REPORT has voided its approval.
   desk.switch_to_plan_2()
   expect desk.send("bob", read_back_b) == unconfirmed
 }

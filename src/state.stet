@@ -174,6 +174,12 @@ pub fn State.is_at(self, breaker: Name, position: Position) -> Bool {
   @breakers.get(breaker) == position
 }
 
+// The operator may have thrown this breaker, so the record may be behind the floor.
+pub fn State.is_being_switched(self, breaker: Name) -> Bool {
+  id = @underway else return false
+  @plans.get(id) is some(plan) and plan.step_in_hand()?.breaker == breaker
+}
+
 pub fn State.move_breaker(edit self, breaker: Name, position: Position) {
   @breakers.put(breaker, position)
   @revision += 1

@@ -142,8 +142,9 @@ fn carry_out(site: Site, person: Person, checked: Checked, request: protocol.Req
 fn save_report(site: Site, person: Person, report: Report) -> Answer {
   Report { breaker, position } = report
   answer = save(site, person, Checked(), :report(breaker, position)) catch error.Error(failure) {
-    is_change = site.breakers.has(breaker) and not database.state().is_at(breaker, position)
-    if is_change { Unsaved.add(report) }
+    state = database.state()
+    is_change = not state.is_at(breaker, position) or state.is_being_switched(breaker)
+    if site.breakers.has(breaker) and is_change { Unsaved.add(report) }
     fail failure
   }
 
