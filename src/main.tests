@@ -1224,3 +1224,43 @@ test "a REPORT of no change counts only for a step that has had a go-ahead, even
     expect send("cat", "STATUS").starts_with("  UNCONFIRMED PHOTOS-B\n")
   })
 }
+
+// ## An unsaved REPORT that a later one overtakes
+
+const photos_b_closed = "REPORT PHOTOS-B CLOSED"
+
+fn unsaved_alert(report: Str) -> Text {
+  "ALERT STOP: a breaker has moved, and that wasn't saved. Send {report}"
+}
+
+fn alerts_in(text: Str) -> List<Text> {
+  text.lines().filter(it => it.starts_with("ALERT")).map(it => copy it)
+}
+
+fn alerts_at_sign_in(person: Str) -> List<Text> {
+  greeting = send("new", "LOGIN {token_of(person)}")
+  scenarios.close("new")
+  alerts_in(greeting)
+}
+
+test "a later REPORT replaces an unsaved one, and stops the plan if it puts the breaker back" {
+  with_server(() => {
+    start_with_feed_open(["OPEN BATCH-B"])
+    set_disk_fault(:full)
+    for report in [photos_b_closed, photos_b_open].first_items(each(1, 2)) {
+      expect verdict("bob", report).starts_with("ERR unsaved ")
+      expect alerts_at_sign_in("cat") == [unsaved_alert(report)]
+      expect receive("ann") == unsaved_alert(report)
+    }
+
+    set_disk_fault(:ok)
+    wait(10s)
+    expect send("bob", photos_b_open).starts_with("{trip_reply}\n")
+    expect receive("ann").lines() == ["ALERT bob reported PHOTOS-B open", stop_alert]
+    expect alerts_at_sign_in("cat") == [stop_alert]
+    expect not send("ann", "STATUS").contains("UNCONFIRMED")
+
+    approve_at(1, "1.3")
+    expect is_go_ahead(send("ann", "READBACK 1 STEP 1 OPEN BATCH-B"))
+  })
+}
