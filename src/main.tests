@@ -1264,3 +1264,96 @@ test "a later REPORT replaces an unsaved one, and stops the plan if it puts the 
     expect is_go_ahead(send("ann", "READBACK 1 STEP 1 OPEN BATCH-B"))
   })
 }
+
+// Returns the REPORT that someone who signs in is told to send.
+fn report_asked_for() -> Text? {
+  copy try (try alerts_at_sign_in("cy").last()).cut_text("Send ").1
+}
+
+fn report_of(breaker: Str, is_closed: Bool) -> Text {
+  "REPORT {breaker} {if is_closed { "CLOSED" } else { "OPEN" }}"
+}
+
+// Each move is a REPORT of one of two breakers, and whether the disk is full when it's sent.
+data Move { is_photos: Bool, is_closed: Bool, is_disk_full: Bool }
+
+test "whichever REPORTs are unsaved, only the latest are asked for, and no change goes unnoticed" (
+  moves: List<Move>,
+  has_go_ahead: Bool,
+) {
+  with_server(() => {
+    start_with_feed_open(["CLOSE PHOTOS-B", "OPEN BATCH-B"])
+    if has_go_ahead { expect is_go_ahead(send("ann", read_back_close)) }
+
+    var floor = Map<Text, Bool>.of_pairs([("PHOTOS-B", false), ("CHAT-A", true)])
+    var unsaved = Set<Text>(), was_surprise = false
+    for move in moves.first_items(12) {
+      breaker: Text = if move.is_photos { "PHOTOS-B" } else { "CHAT-A" }
+      floor[breaker] = move.is_closed
+      if move.is_closed != (has_go_ahead or not move.is_photos) { was_surprise = true }
+
+      set_disk_fault(if move.is_disk_full { :full } else { :ok }, optional: true)
+      wait(10s)
+      is_saved = verdict("bob", report_of(breaker, move.is_closed)).starts_with("OK")
+      _ = if is_saved { unsaved.swap_remove(breaker) } else { unsaved.add(breaker) }
+      if report_asked_for() is some(report) {
+        expect unsaved.any(name => report == report_of(name, floor[name]))
+      }
+    }
+
+    // Doing as the alerts say brings the record up to date.
+    set_disk_fault(:ok)
+    wait(10s)
+    for _ in 0..unsaved.size {
+      expect verdict("bob", report_asked_for() else break).starts_with("OK")
+    }
+
+    expect report_asked_for() is none
+    trace = send("bob", "TRACE")
+    expect floor.all((name, is_closed) => trace.contains("cable {name} closed") == is_closed)
+    expect send("bob", "SHOW 1").contains("(suspended)") == was_surprise
+  })
+}
+
+test "a REPORT overtakes another as it arrives, even if the disk has yet to answer either" {
+  with_server(() => {
+    start_with_feed_open(["OPEN BATCH-B"])
+    set_disk_fault(:slow(5s))
+    for (person, line) in [("ann", "PLAN Test"), ("bob", photos_b_closed), ("cat", photos_b_open)] {
+      expect write_bytes(person, "{line}\n", 1s).bytes().is_empty()
+    }
+
+    set_disk_fault(:error)
+    wait(10s)
+    expect alerts_in(receive("ann")) == [unsaved_alert(photos_b_open)]
+
+    // Whoever signs in while the next is being saved is told of that one.
+    set_disk_fault(:slow(5s))
+    wait(10s)
+    _ = write_bytes("bob", "{photos_b_closed}\n", 1s)
+    expect alerts_at_sign_in("cy") == [unsaved_alert(photos_b_closed)]
+    set_disk_fault(:ok)
+    wait(10s)
+    expect receive("ann").lines() == ["ALERT bob reported PHOTOS-B closed", stop_alert]
+  })
+}
+
+// A server that's killed before it saves a report can't tell that from one that was never sent.
+test "whatever fails while the server runs, opposite REPORTs that race stop the plan" {
+  with_server(() => {
+    start_with_feed_open(["OPEN BATCH-B"])
+    (closed, opened) = simulate(
+      except: [:crash, :power_loss],
+      () => tasks.all(() => send("bob", photos_b_closed), () => send("cat", photos_b_open)),
+    )
+    if closed.is_empty() or opened.is_empty() { return }
+
+    wait(10s)
+    if report_asked_for() is some(report) {
+      expect (if report == photos_b_closed { closed } else { opened }).contains("ERR un")
+      expect verdict("ann", report).starts_with("OK")
+    }
+
+    expect alerts_at_sign_in("cy") == [stop_alert]
+  })
+}
