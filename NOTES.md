@@ -1,6 +1,9 @@
 # Notes
 
 ## Open questions
+- Should a REPORT of the step with the go-ahead record it, if it replaces an unsaved REPORT of the
+  other position? For now it suspends the plan, as it would have if both had been saved. The unsaved
+  one may have been a trip, and recording the step would break rule 5.
 - Should a takeover's clean slate also forget that the old operator had a go-ahead? For now it doesn't,
   since they may have thrown the breaker, and forgetting would break rule 8. The new operator reads
   that step back as usual, but if the plan is stopped first, its breaker is unconfirmed.
@@ -30,6 +33,7 @@
 11. A plan has one operator at a time, and only that person gets a go-ahead.
 12. A takeover moves no breaker, and records no step.
 13. A REPORT of the breaker that's being switched either records its step or stops the plan.
+14. Nobody is told to send a REPORT that a later one has overtaken.
 
 ## Other rules
 The owner has settled the first four.
@@ -68,12 +72,16 @@ The owner has settled the first four.
 - While the site file lacks an unconfirmed breaker, it isn't shown and holds nothing up.
 - In older data, a plan that's still being executed is stopped like any other. One that was already
   suspended or aborted leaves nothing unconfirmed.
-- A REPORT of just the step that has the go-ahead is expected, and records that step.
+- A REPORT of just the step that has the go-ahead is expected, and records that step, unless it
+  replaces an unsaved REPORT of the other position.
 - Sending DONE again for a recorded step changes nothing.
 - `ERR unsaved` means that a command isn't on record. If the REPORT of a change gets that or
-  `ERR uncertain`, every console is told to STOP, and READBACK gets `ERR unreported` until someone
-  sends the same REPORT again and it's saved. If several are unsaved, the alerts name one at a time.
-  A restart forgets them.
+  `ERR uncertain`, every console is told to STOP, and READBACK gets `ERR unreported` until a
+  later REPORT of that breaker is saved. The alerts name each breaker's latest REPORT, one breaker at
+  a time. A restart forgets them.
+- That later REPORT is an unexpected change if it and the unsaved ones don't all agree, or if one of
+  those was of the breaker being switched, in the position on record. Otherwise it's like any REPORT.
+- One breaker's REPORTs are saved one at a time, in the order that they arrive.
 - Everyone who signs in is told of a suspended plan or an unsaved REPORT. They're also told that the
   last plan that they started or took over was aborted or resumed, until they next do something that's
   logged. That holds even if someone else has taken it over since.

@@ -147,6 +147,11 @@ with `UNCONFIRMED` and its name, and no plan gets a go-ahead:
 Anyone can go and look, and REPORT it. The position on record is logged as confirmed, with no alert,
 and approvals still hold. The other position is an unexpected change.
 
+## A REPORT that isn't saved
+If the REPORT of a change can't be saved, every console is told to STOP and to send it again, and
+nobody gets a go-ahead. Report the breaker as it is now: a later REPORT replaces the unsaved one, and
+lifts the hold once it's saved. If it puts the breaker back, that's still an unexpected change.
+
 ## Restarts
 The server can't know what it missed. Nobody can report a trip while it's down, and it forgets a
 REPORT that it couldn't save. So every start on existing data counts as an unexpected change, which
@@ -220,8 +225,8 @@ Execution:
   plan's next step opens one of them. Whichever of them is opened, no supplies are joined, every
   protected rack has power and nothing is above its rating.
 - A REPORT of any of the site's breakers is accepted, and moves that one alone. If that's a change,
-  and not the step with the go-ahead, it suspends the plan that's being executed. The plan stays
-  suspended until an APPROVE or an ABORT.
+  and not the step with the go-ahead, it suspends the plan that's being executed. So does one that's
+  found to follow an unsaved change. The plan stays suspended until an APPROVE or an ABORT.
 - A REPORT of the breaker that's being switched either records its step, or suspends the plan and
   leaves no approval current. If it gives the position on record, the breaker is then unconfirmed.
 - Once a step has had a go-ahead, no other step gets one until that step is recorded or its breaker is
@@ -249,11 +254,12 @@ step again, and nothing is saved that breaks the last rule under Execution.
 - That a CHECK lists every remaining step, and is remembered only after its reply is sent, and only by
   that connection.
 - That a correct READBACK is accepted, and that none is while a REPORT is unsaved.
+- That a later REPORT replaces an unsaved one, and finding that it follows an unsaved change.
 - That a breaker is unconfirmed only after a go-ahead, that an older build's go-ahead counts, and that
   confirming a position voids no approval.
 - That what was answered OK survives a crash, and that a restart edits no plan's steps and records none.
 - That a REPORT doesn't queue behind busy consoles. It does wait for a command that's already being
-  saved, such as an APPROVE that's rehearsing a long plan.
+  saved, such as an APPROVE that's rehearsing a long plan, and for earlier REPORTs of its breaker.
 - That a server that's full of plans still starts (slow/full.py, which is run by hand).
 
 Loads, transfers, verdicts and CHECK's warnings are also compared with a separate, plain model on

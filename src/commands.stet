@@ -78,7 +78,7 @@ pub fn run(edit state: State, site: Site, by: Stamp, checked: Checked, command: 
   claim if succeeds { state.records_only_go_aheads(old state) }
 
   // Otherwise only a REPORT moves a breaker.
-  claim if succeeds and command is not :report(_, _) {
+  claim if succeeds and command is not :report(_, _, _) {
     state.has_moved_nothing(old state)
       or (command is :done(id, number)
         and state.recorded(id) == number
@@ -96,17 +96,20 @@ pub fn run(edit state: State, site: Site, by: Stamp, checked: Checked, command: 
   }
 
   // **Every trip is recorded.** A REPORT of a real breaker is accepted, whatever is underway.
-  claim if (old state).is_valid() and command is :report(breaker, position) {
+  claim if (old state).is_valid() and command is :report(breaker, position, _) {
     succeeds == site.breakers.has(breaker)
       and (if succeeds { state.has_moved_only(old state, breaker, position) })
   }
 
   // **Stop on a surprise.** If a breaker moves, and that wasn't a step with the go-ahead, the
   // plan that was being executed is suspended.
-  claim if succeeds and (old state).is_valid() and command is :report(breaker, position) {
+  claim if succeeds
+      and (old state).is_valid()
+      and command is :report(breaker, position, is_unexpected) {
     every id: PlanId {
-      if (old state).is_executing(id) and (old state).position(breaker) != position {
-        if (old state).go_ahead(id) == Step { breaker, position } {
+      if (old state).is_executing(id)
+          and ((old state).position(breaker) != position or is_unexpected) {
+        if (old state).go_ahead(id) == Step { breaker, position } and not is_unexpected {
           state.recorded(id) == (old state).recorded(id) + 1
         } else {
           state.is_suspended(id)
@@ -143,7 +146,8 @@ pub fn run(edit state: State, site: Site, by: Stamp, checked: Checked, command: 
     :read_back(id, words) => execution.read_back(edit state, site, by, id, words)
     :done(id, number) => execution.done(edit state, by, id, number)
     :abort(id) => execution.abort(edit state, site, by, id)
-    :report(breaker, position) => execution.report(edit state, site, by, breaker, position)
+    :report(breaker, position, is_unexpected) =>
+      execution.report(edit state, site, by, breaker, position, is_unexpected)
   }
 }
 
@@ -411,6 +415,7 @@ pub fn step_in_hand_heeds_reports(
   checked: Checked,
   id: PlanId,
   reported: Step,
+  is_unexpected: Bool,
 ) {
   spec is_in_hand =
     (old state).is_valid() and (old state).step_in_hand(id)?.breaker == reported.breaker
@@ -427,13 +432,19 @@ pub fn step_in_hand_heeds_reports(
     state.unconfirmed.has(reported.breaker)
   }
 
-  _ = run(edit state, site, by, checked, :report(reported.breaker, reported.position))
+  _ = run(
+    edit state,
+    site,
+    by,
+    checked,
+    :report(reported.breaker, reported.position, is_unexpected),
+  )
 }
 
 // ## Terms for the claims
 
 spec fn is_report_of(command: Command, breaker: Name) -> Bool {
-  command is :report(named, _) and named == breaker
+  command is :report(named, _, _) and named == breaker
 }
 
 spec fn is_exact_read_back(state: State, person: Person, command: Command, id: PlanId) -> Bool {

@@ -125,7 +125,14 @@ pub fn abort(edit state: State, site: Site, by: Stamp, id: PlanId) -> Text {
 // ## Unexpected changes
 
 // A report says what has already happened, so it's recorded however unsafe that is.
-pub fn report(edit state: State, site: Site, by: Stamp, breaker: Name, position: Position) -> Text {
+pub fn report(
+  edit state: State,
+  site: Site,
+  by: Stamp,
+  breaker: Name,
+  position: Position,
+  is_unexpected: Bool,
+) -> Text {
   claim if succeeds and (old state).is_valid() { state.is_valid() }
   claim if succeeds { state.has_no_new_operator(old state) }
   claim if succeeds { state.records_only_go_aheads(old state) }
@@ -136,13 +143,13 @@ pub fn report(edit state: State, site: Site, by: Stamp, breaker: Name, position:
   was_unconfirmed = state.confirm(breaker)
   is_on_record = state.is_at(breaker, position)
   may_have_tripped = is_on_record and state.is_being_switched(breaker)
-  if is_on_record and not may_have_tripped {
+  if is_on_record and not may_have_tripped and not is_unexpected {
     if was_unconfirmed { state.add_to_log(by, none, :confirmed(breaker, position)) }
     return reply([], "OK {breaker} was already {position.name}")
   }
 
   // A monitor may see the operator's own step before the operator records it.
-  if not is_on_record and state.underway is some(id) {
+  if not is_on_record and not is_unexpected and state.underway is some(id) {
     plan = state.plan(id)
     is_next_step = plan.remaining().first() == Step { breaker, position }
     if is_next_step and plan.mode is :executing(run) and run.is_read_back {

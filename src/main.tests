@@ -686,7 +686,7 @@ test "however saving a report fails, everyone is stopped until the plan is appro
     wait(10s)
     expect send("Ann", "LOGIN {token_of("ann")}").contains("ALERT STOP")
 
-    // Nothing but sending both reports again will do, not even a new approval.
+    // Nothing but reporting both breakers again will do, not even a new approval.
     _ = send("cy", each("STATUS", "REPORT CHAT-A CLOSED", trips[0], trips[1]))
     expect not try_go_ahead(1) and not is_go_ahead(send("ann", read_back))
 
@@ -1344,13 +1344,12 @@ test "whatever fails while the server runs, opposite REPORTs that race stop the 
     start_with_feed_open(["OPEN BATCH-B"])
     (closed, opened) = simulate(
       except: [:crash, :power_loss],
-      () => tasks.all(() => send("bob", photos_b_closed), () => send("cat", photos_b_open)),
+      () => tasks.all(() => hear_all("bob", photos_b_closed), () => hear_all("cat", photos_b_open)),
     )
-    if closed.is_empty() or opened.is_empty() { return }
+    if closed.is_closed() or opened.is_closed() { return }
 
-    wait(10s)
     if report_asked_for() is some(report) {
-      expect (if report == photos_b_closed { closed } else { opened }).contains("ERR un")
+      expect (if report == photos_b_closed { closed } else { opened }).bytes().contains("ERR un")
       expect verdict("ann", report).starts_with("OK")
     }
 

@@ -53,10 +53,11 @@ pub type Command =
   | read_back(id: PlanId, words: Text)
   | done(id: PlanId, number: Int)
   | abort(id: PlanId)
-  | report(breaker: Name, position: Position)
+  // Only the server sets `is_unexpected`, when it knows of a change that it couldn't save.
+  | report(breaker: Name, position: Position, is_unexpected: Bool)
 
 // These record what has already happened, or stop the work, so they mustn't wait for more room.
-pub fn Command.is_urgent(self) -> Bool { self is :report(_, _) | :done(_, _) | :abort(_) }
+pub fn Command.is_urgent(self) -> Bool { self is :report(_, _, _) | :done(_, _) | :abort(_) }
 
 // The verb is known, but what follows doesn't suit it.
 pub data WrongArguments { verb: Verb }
@@ -100,7 +101,7 @@ fn parse_arguments(verb: Verb, text: Str) -> Request? {
     (:done, [id, at]) => :command(:done(try plan_id(id), try number(at)))
     (:abort, [id]) => :command(:abort(try plan_id(id)))
     (:report, [breaker, word]) =>
-      :command(:report(breaker_name(breaker), try Position.from_name(word.lower_ascii())))
+      :command(:report(breaker_name(breaker), try Position.from_name(word.lower_ascii()), false))
     (:log, []) => :query(:log(none))
     (:log, [before]) => :query(:log(try number(before)))
     (:history, [id]) => :query(:history(try plan_id(id), none))

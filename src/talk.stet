@@ -48,7 +48,7 @@ pub fn handle_connection(edit connection: listener.Connection, site: Site, token
 fn converse(edit connection: listener.Connection, site: Site, person: Person) {
   var feed = alerts.Feed(database.state(), person), checked = Checked()
   loop {
-    send_now(edit connection, feed.take_news(database.state(), Unsaved.first()))
+    send_now(edit connection, feed.take_news(database.state(), Unsaved.warning(feed.warned_of)))
     line = read_line_or_news(edit connection, feed) else continue
     if line.trim().is_empty() { continue }
     answer = respond(site, person, checked, line) else return connection.send("BYE\n")
@@ -66,11 +66,11 @@ fn read_line_or_news(edit connection: listener.Connection, feed: alerts.Feed) ->
     () => connection.read_line_or(
       max_line_size,
       news.key,
-      () => news.is_due() or Unsaved.first() != feed.warned_of,
+      () => news.is_due() or Unsaved.warning(feed.warned_of) != feed.warned_of,
     ),
     // A read waits on just one key, so this passes on the wakes of the other.
     () => loop {
-      if Unsaved.first() != feed.warned_of { news.key.wake_all() }
+      if Unsaved.warning(feed.warned_of) != feed.warned_of { news.key.wake_all() }
       if unsaved.changed.wait() is not :woke { return }
     },
   )
@@ -128,7 +128,12 @@ fn carry_out(site: Site, person: Person, checked: Checked, request: protocol.Req
       snapshot = database.state()
       cores.compute(() => queries.run(snapshot, site, query)) else fail listener.EndReason.aborted
     }
-    :command(:report(breaker, position)) => save_report(site, person, Report { breaker, position })
+    :command(:report(breaker, position, _)) if site.breakers.has(breaker) => {
+      report = Report { breaker, position }
+      unsaved.in_turn(report, () => save_report(site, person, report))
+    } catch tasks.CancelReason(_) {
+      fail listener.EndReason.aborted
+    }
     :command(command) if command.is_urgent() => save(site, person, checked, command)
     :command(command) => {
       semaphore.with_permit(Turns, () => save(site, person, checked, command))
@@ -138,22 +143,26 @@ fn carry_out(site: Site, person: Person, checked: Checked, request: protocol.Req
   }
 }
 
-// A report that isn't saved suspends nothing, so it holds up every go-ahead until it's sent again.
+// A report that isn't saved suspends nothing, so it holds up every go-ahead until its breaker is
+// reported again.
 fn save_report(site: Site, person: Person, report: Report) -> Answer {
   Report { breaker, position } = report
-  answer = save(site, person, Checked(), :report(breaker, position)) catch error.Error(failure) {
+  is_unexpected = Unsaved.is_unexpected(report)
+  command = Command.report(breaker, position, is_unexpected)
+  answer = save(site, person, Checked(), command) catch error.Error(failure) {
     state = database.state()
-    is_change = not state.is_at(breaker, position) or state.is_being_switched(breaker)
-    if site.breakers.has(breaker) and is_change { Unsaved.add(report) }
+    is_on_record = state.is_at(breaker, position)
+    is_hidden_change = is_unexpected or (is_on_record and state.is_being_switched(breaker))
+    if is_hidden_change or not is_on_record { Unsaved.hold(report, is_hidden_change) }
     fail failure
   }
 
-  Unsaved.remove(report)
+  Unsaved.lift(breaker)
   answer
 }
 
 fn save(site: Site, person: Person, checked: Checked, command: Command) -> Answer {
-  if command is :read_back(_, _) and Unsaved.first() is not none { fail Refusal.unreported }
+  if command is :read_back(_, _) and not Unsaved.is_empty() { fail Refusal.unreported }
 
   database.change(rules.no_caller(), (state, tx) => {
     if command.is_urgent() { tx.allow_when_full() }

@@ -1,5 +1,6 @@
 // The breaker changes that were reported, but couldn't be saved. While there are any, the positions
 // on record are known to be wrong. They're kept in memory, since it's the store that has failed.
+import semaphore { Semaphore }
 import tasks
 import ./sites { Name, Position }
 
@@ -9,21 +10,68 @@ pub fn Report.command(self) -> Text { "REPORT {@breaker} {@position.name.upper_a
 
 pub const changed = tasks.Notify.new()
 
-pub shared port Unsaved = Reports { add, remove, first }
+pub shared port Unsaved = Reports {
+  note_arrival,
+  handle_turn,
+  hold,
+  lift,
+  is_empty,
+  is_unexpected,
+  warning,
+}
 
-pub type Reports { waiting: Set<Report> = Set() }
+// A breaker's last unsaved report. `is_unexpected` says that there's been a change which that
+// position doesn't show, as when the breaker has moved and gone back.
+data Hold { position: Position, is_unexpected: Bool }
+
+pub port type Reports {
+  holds: Map<Name, Hold> = Map(),
+  latest: Map<Name, Position> = Map(),  // This includes the reports that are still being saved.
+  turns: Map<Name, Semaphore> = Map(),
+}
 
 pub fn Reports.new() -> Reports { Reports {} }
 
-fn Reports.add(edit self, report: Report) {
-  if @waiting.add(report) { changed.wake_all() }
+// What a report means depends on whether the one before it was saved, so a breaker's reports take
+// turns. Those of other breakers don't wait.
+pub fn in_turn<T: Owned, E>(report: Report, save: fn() -> T fails E | tasks.CancelReason) -> T
+    fails E | tasks.CancelReason {
+  Unsaved.note_arrival(report)
+  semaphore.with_permit_from(request => Unsaved.handle_turn(report.breaker, request), save)
 }
 
-fn Reports.remove(edit self, report: Report) {
-  if @waiting.swap_remove(report) { changed.wake_all() }
+fn Reports.note_arrival(edit self, report: Report) { @latest[report.breaker] = report.position }
+
+fn Reports.handle_turn(edit self, breaker: Name, request: semaphore.Request) -> semaphore.Response {
+  response = @turns.get_or_insert_by(breaker, () => Semaphore.new(1)).handle(request)
+  if @turns[breaker].is_idle() { _ = @turns.swap_remove(breaker) }
+  response
 }
 
-fn Reports.first(self) -> Report? {
-  for report in @waiting { return report }
+fn Reports.hold(edit self, report: Report, is_unexpected: Bool) {
+  @holds[report.breaker] = Hold { position: report.position, is_unexpected }
+  changed.wake_all()
+}
+
+fn Reports.lift(edit self, breaker: Name) {
+  if @holds.swap_remove(breaker) is not none { changed.wake_all() }
+}
+
+fn Reports.is_empty(self) -> Bool { @holds.is_empty() }
+
+// Whether the unsaved reports make this one an unexpected change, whatever the record says.
+fn Reports.is_unexpected(self, report: Report) -> Bool {
+  @holds.get(report.breaker) is some(hold)
+    and (hold.is_unexpected or hold.position != report.position)
+}
+
+// The report that a console should have been told to send, given the one that it was told last. If
+// that was the one that's held, there's no news until the report that overtakes it is answered.
+fn Reports.warning(self, warned_of: Report?) -> Report? {
+  for breaker, hold in @holds {
+    if warned_of == Report { breaker, position: hold.position } { return warned_of }
+    return Report { breaker, position: @latest[breaker] }
+  }
+
   none
 }
