@@ -81,7 +81,8 @@ The owner has settled the first four.
   a time. A restart forgets them.
 - That later REPORT is an unexpected change if it and the unsaved ones don't all agree, or if one of
   those was of the breaker being switched, in the position on record. Otherwise it's like any REPORT.
-- One breaker's REPORTs are saved one at a time, in the order that they arrive.
+- One breaker's REPORTs are saved one at a time, in the order that they arrive. If the other
+  position has been reported by the time that one gets `ERR unsaved`, that doesn't say to send it again.
 - Everyone who signs in is told of a suspended plan or an unsaved REPORT. They're also told that the
   last plan that they started or took over was aborted or resumed, until they next do something that's
   logged. That holds even if someone else has taken it over since.

@@ -1338,6 +1338,29 @@ test "a REPORT overtakes another as it arrives, even if the disk has yet to answ
   })
 }
 
+test "whoever sent an unsaved REPORT isn't told to send it again if it has been overtaken" {
+  with_server(() => {
+    start_with_feed_open(["OPEN BATCH-B"])
+    set_disk_fault(:slow(5s))
+    for (person, line) in [
+      ("ann", photos_b_closed),
+      ("bob", photos_b_open),
+      ("cat", photos_b_closed),
+    ] {
+      expect write_bytes(person, "{line}\n", 1s).bytes().is_empty()
+    }
+
+    set_disk_fault(:full)  // Only Ann's has been written.
+    wait(10s)
+    heard = receive("bob")
+    expect heard.starts_with(
+      "ERR unsaved that was NOT recorded, and a later REPORT has replaced it\n"
+    )
+    expect heard.ends_with(unsaved_alert(photos_b_closed)) and not heard.contains(photos_b_open)
+    expect receive("cat").starts_with("ERR unsaved that was NOT recorded, so send it again\n")
+  })
+}
+
 // A server that's killed before it saves a report can't tell that from one that was never sent.
 test "whatever fails while the server runs, opposite REPORTs that race stop the plan" {
   with_server(() => {

@@ -154,7 +154,7 @@ fn save_report(site: Site, person: Person, report: Report) -> Answer {
     is_on_record = state.is_at(breaker, position)
     is_hidden_change = is_unexpected or (is_on_record and state.is_being_switched(breaker))
     if is_hidden_change or not is_on_record { Unsaved.hold(report, is_hidden_change) }
-    fail failure
+    return Answer { text: failure_line(failure, Unsaved.is_overtaken(report)) }
   }
 
   Unsaved.lift(breaker)
@@ -171,12 +171,14 @@ fn save(site: Site, person: Person, checked: Checked, command: Command) -> Answe
   })
 }
 
-fn failure_line(failure: error.Error) -> Text {
+fn failure_line(failure: error.Error, is_overtaken: Bool = false) -> Text {
   Log.line("can't save a change: {failure}")
-  if failure.had_no_effect() {
-    "ERR unsaved that was NOT recorded, so send it again\n"
-  } else {
+  if not failure.had_no_effect() {
     "ERR uncertain that may or may not have been recorded, so look before you go on\n"
+  } else if is_overtaken {
+    "ERR unsaved that was NOT recorded, and a later REPORT has replaced it\n"
+  } else {
+    "ERR unsaved that was NOT recorded, so send it again\n"
   }
 }
 

@@ -16,6 +16,7 @@ pub shared port Unsaved = Reports {
   hold,
   lift,
   is_empty,
+  is_overtaken,
   is_unexpected,
   warning,
 }
@@ -58,6 +59,8 @@ fn Reports.lift(edit self, breaker: Name) {
 }
 
 fn Reports.is_empty(self) -> Bool { @holds.is_empty() }
+
+fn Reports.is_overtaken(self, report: Report) -> Bool { @latest[report.breaker] != report.position }
 
 // Whether the unsaved reports make this one an unexpected change, whatever the record says.
 fn Reports.is_unexpected(self, report: Report) -> Bool {
