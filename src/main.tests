@@ -1379,3 +1379,62 @@ test "whatever fails while the server runs, opposite REPORTs that race stop the 
     expect alerts_at_sign_in("cy") == [stop_alert]
   })
 }
+
+// ## What a takeover leaves in doubt
+
+const taken_alert = "ALERT STOP: plan 1 was taken over by cat. REPORT any breaker that has moved."
+
+// Ann has started plan 1. Bob and Cat have signed in too.
+fn start_plan(title: Str, steps: [Str]) {
+  for person in ["ann", "bob", "cat"] { sign_in(person) }
+  _ = send("ann", "PLAN {title}")
+  for step in steps { _ = send("ann", "ADD 1 {step}") }
+  approve_at(1, "{steps.size}.1")
+  expect send("ann", "START 1").starts_with("OK read back")
+}
+
+test "after a takeover, both operators are warned, and the old one isn't prompted" {
+  with_server(() => {
+    start_plan("Swap feeds", ["OPEN PHOTOS-A", "CLOSE PHOTOS-A", "OPEN PHOTOS-B"])
+    expect is_go_ahead(send("ann", read_back_a))
+    scenarios.close("ann")
+    expect send("cat", "TAKEOVER 1").lines() == [
+      "  CAUTION PHOTOS-A may already have been thrown",
+      "  racks take 66001 W, and sources give 66001 W",
+      "  plan 1 by ann (being executed by cat): Swap feeds",
+      "OK read back: STEP 1 OPEN PHOTOS-A",
+      takeover_alert,
+    ]
+
+    expect is_go_ahead(send("cat", read_back_a))
+    expect not send("cat", "STATUS").contains("CAUTION")
+    expect send("cat", "DONE 1 1").starts_with("  step 1 recorded\n")
+    expect alerts_in(send("ann", "LOGIN {token_of("ann")}")) == [taken_alert]
+    expect send("ann", "DONE 1 1") == not_operator
+    expect send("cat", "DONE 1 1").starts_with("  step 1 was already recorded\n")
+  })
+}
+
+test "the old operator is told of a takeover at each sign-in, until they go on to other work" {
+  with_server(() => {
+    start_plan("Test", ["OPEN PHOTOS-A"])
+    scenarios.close("ann")
+    _ = send("bob", "REPORT BATCH-B OPEN")
+    _ = send("cat", "TAKEOVER 1")
+    expect alerts_at_sign_in("ann") == [taken_alert, stop_alert]
+
+    if each(true, false) {
+      approve_at(1, "1.2")
+      for line in [read_back_a, "DONE 1 1"] { expect verdict("cat", line).starts_with("OK") }
+      expect alerts_at_sign_in("ann") == [taken_alert]
+    } else {
+      _ = send("bob", "ABORT 1")
+      expect alerts_at_sign_in("ann")
+        == [taken_alert, "ALERT STOP: plan 1 is aborted. REPORT any breaker that has moved."]
+    }
+
+    sign_in("ann")
+    expect verdict("ann", "PLAN Another") == "OK plan 2"
+    expect alerts_at_sign_in("ann").is_empty()
+  })
+}
