@@ -341,6 +341,20 @@ pub fn operators_begin_afresh(
   _ = run(edit state, site, by, checked, command)
 }
 
+// While a plan is underway, nobody else's DONE is accepted, and so prompts them with a step.
+pub fn only_the_operator_sends_done(
+  edit state: State,
+  site: Site,
+  by: Stamp,
+  checked: Checked,
+  id: PlanId,
+  number: Int,
+) {
+  claim if (old state).operator(id) is some(operator) and operator != by.person { fails }
+
+  _ = run(edit state, site, by, checked, :done(id, number))
+}
+
 // **No go-ahead while in doubt.** Once a step has had one, no other step gets one until that step
 // is recorded or its breaker is reported, so long as the site has that breaker.
 pub fn doubt_holds_up_go_aheads(

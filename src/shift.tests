@@ -2,6 +2,7 @@
 // an edited site. A witness who sees only the replies keeps the plain model up to date, and fails
 // the test if one of the rules in NOTES.md is broken, or if a command that's in order is refused.
 import random
+import ./alerts
 import ./desk { Desk }
 import ./model { Model }
 import ./plans { PlanId }
@@ -25,7 +26,8 @@ type Witness {
   positions: Map<Text, Bool>,  // Whether each breaker that the site has ever had is closed.
   plans: Map<Int, WitnessedPlan> = Map(),
   in_doubt: Set<Text> = Set(),  // The breakers of steps that were stopped, and may have been taken.
-  seen: List<Text> = [],        // The things of note that have happened.
+  displaced: Map<Text, Text> = Map(),  // What each old operator has to be told at sign-in.
+  seen: List<Text> = [],  // The things of note that have happened.
 }
 
 fn Witness.plan(edit self, id: Int) -> edit WitnessedPlan {
@@ -108,7 +110,7 @@ fn Witness.act(edit self, edit rng: random.Rng) {
   (breaker, is_closed) = breakers[rng.below(breakers.size)]
   next = @next_step(id)
   number = @plan(id).recorded + 1
-  plan = copy @plan(id)
+  (plan, log_size) = (copy @plan(id), @desk.state.log.size())
   match rng.below(29) {
     0..=3 => {
       action = if is_closed { "OPEN" } else { "CLOSE" }
@@ -123,7 +125,7 @@ fn Witness.act(edit self, edit rng: random.Rng) {
     4..=8 => @approve(people[rng.below(3)], id)
     9..=12 => @start(person, id)
     13..=17 => @read_back(person, id, if rng.below(5) == 0 { next.lower_ascii() } else { next })
-    18..=22 => @done(person, id, number + rng.below(5) / 4)
+    18..=22 => @done(person, id, number + [-1, 0, 0, 0, 0, 1][rng.below(6)])
     23 => if rng.below(2) == 0 { @report(person, breaker, not is_closed) }
     24 => {
       doubtful = breakers.filter(it => @in_doubt.has(it.0) or plan.told_to_throw == it.0)
@@ -154,11 +156,37 @@ fn Witness.act(edit self, edit rng: random.Rng) {
   closed = @desk.state.closed_breakers()
   expect @positions.all((name, was_closed) => closed.has(name) == was_closed)
 
-  listed = @unconfirmed().map(name => "  UNCONFIRMED {name}\n").join("")
+  @check_sign_ins(log_size)
+  listed = @caution_line() + @unconfirmed().map(name => "  UNCONFIRMED {name}\n").join("")
   status = @desk.send("cy", "STATUS")
   expect status.strip_prefix(listed) is some(rest) and not rest.contains("UNCONFIRMED")
+  expect status.contains("CAUTION") == listed.contains("CAUTION")
   expect status.starts_with(listed + @transfer_line())
   expect status.contains("TRANSFER") == (@plain.transfer() is not none)
+}
+
+// Whoever lost a plan is told so first, until they do something that's logged.
+fn Witness.check_sign_ins(edit self, last_checked: Int) {
+  for row in @desk.state.log.all().after(last_checked) {
+    _ = @displaced.swap_remove(row.value().by.person)
+  }
+
+  for person in people {
+    var feed = alerts.Feed(@desk.state, person)
+    told = feed.take_news(@desk.state, none)
+    if @displaced.get(person) is some(alert) {
+      expect told.starts_with(alert) and not told.contains("resumed")
+    } else {
+      expect not told.contains("taken over")
+    }
+  }
+}
+
+// Empty unless someone was told to throw a breaker, and nobody has the go-ahead for it now.
+fn Witness.caution_line(self) -> Text {
+  plan = @plans[@underway() else return ""]
+  breaker = plan.told_to_throw else return ""
+  if plan.has_go_ahead { "" } else { "  CAUTION {breaker} may already have been thrown\n" }
 }
 
 // Empty unless the positions on record are in transfer.
@@ -187,6 +215,8 @@ fn Witness.take_over(edit self, person: Str, id: Int) {
   expect @desk.state.log.size() == log_size + if is_change { 1 } else { 0 }
   if is_change {
     @note("takeover")
+    @displaced[@plan(id).operator else panic("it's underway")] =
+      "ALERT STOP: plan {id} was taken over by {person}. REPORT any breaker that has moved.\n"
     @plan(id).operator = person
     @plan(id).has_go_ahead = false
   }
@@ -194,7 +224,15 @@ fn Witness.take_over(edit self, person: Str, id: Int) {
 
 fn Witness.done(edit self, person: Str, id: Int, sent: Int) {
   (plan, next) = (copy @plan(id), @next_step(id))
-  was_recorded = @desk.send(person, "DONE {id} {sent}").contains("step {sent} recorded")
+  reply = @desk.send(person, "DONE {id} {sent}")
+  if 1 <= sent <= plan.recorded and plan.operator is some(operator) and operator != person {
+    expect reply == "ERR operator"
+    @seen.push("late DONE")
+  } else if 1 <= sent <= plan.recorded {
+    expect reply.starts_with("  step {sent} was already recorded\n")
+  }
+
+  was_recorded = reply.contains("step {sent} recorded")
   expect was_recorded
     == (sent == plan.recorded + 1 and plan.has_go_ahead and plan.operator == person)
   if was_recorded { @see_step(id, next) }
@@ -322,7 +360,14 @@ test "random shifts get far enough to record steps, and to interrupt them in eac
   var seen = List<Text>()
   for seed in 0..100 { seen += work_shift(u32(seed)) }
   expect seen.count(it => it == "step") >= 50
-  for event in ["held up", "confirmed", "found thrown", "transfer", "stopped in transfer"] {
+  for event in [
+    "held up",
+    "confirmed",
+    "found thrown",
+    "late DONE",
+    "transfer",
+    "stopped in transfer",
+  ] {
     expect seen.count(it => it == event) >= 3
   }
 
