@@ -4,11 +4,6 @@
 - Should a REPORT of the step with the go-ahead record it, if it replaces an unsaved REPORT of the
   other position? For now it suspends the plan, as it would have if both had been saved. The unsaved
   one may have been a trip, and recording the step would break rule 5.
-- Should a takeover's clean slate also forget that the old operator had a go-ahead? For now it doesn't,
-  since they may have thrown the breaker, and forgetting would break rule 8. The new operator reads
-  that step back as usual, but if the plan is stopped first, its breaker is unconfirmed.
-- Should an old operator who wasn't signed in be told of the takeover when they sign in? For now they
-  aren't, even if they had a go-ahead. STATUS shows it, and their READBACK and DONE are refused.
 
 ## Rules that must always hold
 1. No approved step leaves a protected rack unpowered, or anything above its rating, whichever of a
@@ -36,12 +31,14 @@
 14. Nobody is told to send a REPORT that a later one has overtaken.
 
 ## Other rules
-The owner has settled the first four.
+The owner has settled the first five.
 - Joining two supplies or closing a ring is a hazard, except in a transfer that the site file lists.
 - There's no emergency mode. No approved step leaves a protected rack dark, even one that was dark
   before. A restoration that takes more than one step is done outside a plan, and reported.
 - A suspended plan needs a new approval by someone other than its author.
 - A REPORT that records a step is answered as DONE is, with no TRANSFER line.
+- A takeover doesn't forget the old operator's go-ahead. If the plan is stopped before that step is
+  recorded, its breaker is unconfirmed.
 - Two live feeds take half of a rack's draw each, and the first listed takes an odd watt. Units have
   no losses or batteries, so a UPS with no input is dead.
 - A load may equal its rating. Sources and units are held to their ratings, as cables are.
@@ -74,7 +71,7 @@ The owner has settled the first four.
   suspended or aborted leaves nothing unconfirmed.
 - A REPORT of just the step that has the go-ahead is expected, and records that step, unless it
   replaces an unsaved REPORT of the other position.
-- Sending DONE again for a recorded step changes nothing.
+- Sending DONE again for a recorded step changes nothing. Once the plan has ended, anyone may.
 - `ERR unsaved` means that a command isn't on record. If the REPORT of a change gets that or
   `ERR uncertain`, every console is told to STOP, and READBACK gets `ERR unreported` until a
   later REPORT of that breaker is saved. The alerts name each breaker's latest REPORT, one breaker at
@@ -85,7 +82,7 @@ The owner has settled the first four.
   position has been reported by the time that one gets `ERR unsaved`, that doesn't say to send it again.
 - Everyone who signs in is told of a suspended plan or an unsaved REPORT. They're also told that the
   last plan that they started or took over was aborted or resumed, until they next do something that's
-  logged. That holds even if someone else has taken it over since.
+  logged. If it was taken from them in that time, they're told that first, and not of a resumption.
 - A console gets an alert once the command that it's running has been answered, and before the next.
 - REPORT, DONE and ABORT go ahead of other consoles' waiting commands. If a client hangs up, those
   that the server has already read from it are still carried out. Its other lines may be dropped.

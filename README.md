@@ -128,7 +128,15 @@ The plan keeps its author and its version, and no approval or CHECK is voided. A
 suspended, and resumes with the new operator. The operator's own TAKEOVER changes nothing.
 
 The new operator has to read the next step back, even if the old one had a go-ahead for it. **In that
-case the breaker may already have been thrown, so look at it first.** HISTORY shows their read-back.
+case the breaker may already have been thrown, so look at it first.** While a takeover or a wrong
+read-back has left that go-ahead withdrawn, STATUS and TAKEOVER's reply begin with a warning:
+
+      CAUTION UPS-A-OUT may already have been thrown
+
+While the plan is underway, the old operator's DONE gets `ERR operator`, even for a recorded step.
+Until they next do something that's logged, each sign-in tells them who took the plan from them:
+
+    ALERT STOP: plan 1 was taken over by cat. REPORT any breaker that has moved.
 
 ## Unconfirmed breakers
 A breaker is **being switched** from its step's first go-ahead, even one that's then withdrawn, until
@@ -214,6 +222,7 @@ Execution:
   its operator. It moves no breaker, records no step, and changes no version or approval. From the
   operator, it leaves the plan as it was.
 - Someone becomes a plan's operator only by their own START or TAKEOVER, and inherits no go-ahead.
+  While the plan is underway, anyone else's DONE is refused.
 - A go-ahead takes a current approval, and the operator's read-back of exactly the next step's number,
   action and breaker. The reply names that step. Any other words get `ERR mismatch` and withdraw the
   go-ahead, unless the READBACK is refused for another reason.

@@ -13,30 +13,39 @@ pub type Feed { last_seen: Int, unsent: Text, pub readonly warned_of: Report? = 
 pub fn Feed.new(state: State, person: Person) -> Feed {
   var unsent = missed_by_operator(state, person) else ""
   if state.underway is some(id) and state.plans.get(id)?.mode is some(:suspended(_)) {
-    unsent.add(stop_line(id, "suspended"))
+    unsent.add(stop_line(id, "is suspended"))
   }
 
   Feed { last_seen: state.log.size(), unsent }
 }
 
-// Says if the last plan that this person started or took over has been aborted, or resumed after a
-// stop. If they've done anything that's logged since then, they were on a console that told them.
+// Says if the last plan that this person started or took over has been taken from them, aborted, or
+// resumed after a stop. If they've done anything that's logged since then, they were on a console
+// that told them.
 fn missed_by_operator(state: State, person: Person) -> Text? {
   starts = state.log.all_with_key(it => it.started_by, person).reversed().limit(1).values()
   id = try starts.first()?.plan
   acts = state.log.all_with_key(it => it.person, person).reversed().limit(1).to_list()
   (last_act, _) = acts[0]
-  for row in state.log.all_with_key(it => it.plan, id).after(last_act).reversed() {
+
+  var takeover: Text? = none, stop: Entry? = none
+  for row in state.log.all_with_key(it => it.plan, id).after(last_act) {
     entry = row.value()
     match entry.event {
-      :aborted(_) => return alert_for(entry)
-      :resumed => return stop_line(id, "suspended") + try alert_for(entry)
-      :suspended => break  // Everyone is told of that.
-      else => continue     // A new operator's work mustn't hide a stop from the old one.
+      :took_over(previous) if previous == person =>
+        takeover = stop_line(id, "was taken over by {entry.by.person}")
+      :aborted(_) | :resumed => stop = entry
+      :suspended => stop = none  // Everyone is told of that.
+      else => {}
     }
   }
 
-  none
+  entry = stop else return takeover
+  if entry.event is :resumed {
+    takeover else (stop_line(id, "is suspended") + try alert_for(entry))
+  } else {
+    (takeover else "") + try alert_for(entry)
+  }
 }
 
 pub fn Feed.has_news(self, state: State) -> Bool { state.log.has(@last_seen + 1) }
@@ -57,8 +66,8 @@ pub fn Feed.take_news(edit self, state: State, first_unsaved: Report?) -> Text {
 fn alert_for(entry: Entry) -> Text? {
   match entry.event {
     :reported(_, _) => "ALERT {entry.by.person} {entry.event.text()}\n"
-    :suspended => stop_line(try entry.plan, "suspended")
-    :aborted(true) => stop_line(try entry.plan, "aborted")
+    :suspended => stop_line(try entry.plan, "is suspended")
+    :aborted(true) => stop_line(try entry.plan, "is aborted")
     :resumed =>
       "ALERT {entry.by.person} has resumed plan {try entry.plan}. STATUS shows what to read back.\n"
     :took_over(previous) =>
@@ -76,6 +85,6 @@ fn alert_for(entry: Entry) -> Text? {
   }
 }
 
-fn stop_line(id: PlanId, mode: Str) -> Text {
-  "ALERT STOP: plan {id} is {mode}. REPORT any breaker that has moved.\n"
+fn stop_line(id: PlanId, news: Str) -> Text {
+  "ALERT STOP: plan {id} {news}. REPORT any breaker that has moved.\n"
 }

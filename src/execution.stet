@@ -69,8 +69,11 @@ pub fn done(edit state: State, by: Stamp, id: PlanId, number: Int) -> Text {
 
   claim if succeeds { not says_go_ahead(result) }
 
-  if 1 <= number <= state.plan(id).recorded {
-    return reply(["step {number} was already recorded"], "OK {prompt(id, state.plan(id))}")
+  plan = state.plan(id)
+  if 1 <= number <= plan.recorded {
+    // The reply prompts with the next step, which is nobody's but the operator's.
+    if plan.operator() is some(operator) and operator != by.person { fail Refusal.operator }
+    return reply(["step {number} was already recorded"], "OK {prompt(id, plan)}")
   }
 
   record(edit state, by, id, by.person, number)

@@ -1049,6 +1049,7 @@ fn warnings_for(person: Str) -> List<Text> {
   alerts_about_plan_1(greeting)
 }
 
+const abort_alert = "ALERT STOP: plan 1 is aborted. REPORT any breaker that has moved."
 const resume_alert = "ALERT bob has resumed plan 1. STATUS shows what to read back."
 
 test "for the warnings at sign-in, taking a plan over counts as starting it" {
@@ -1063,11 +1064,8 @@ test "for the warnings at sign-in, taking a plan over counts as starting it" {
       start([])
     }
 
-    for person in ["ann", "cat"] {
-      expect warnings_for(person)
-        == ["ALERT STOP: plan 1 is aborted. REPORT any breaker that has moved."]
-    }
-
+    expect warnings_for("ann") == [taken_alert, abort_alert]
+    expect warnings_for("cat") == [abort_alert]
     expect warnings_for("cy").is_empty()
   })
 }
@@ -1092,12 +1090,12 @@ test "a takeover doesn't hide a STOP from an old operator who was cut off with a
     approve_at(1, "3.3")
     for line in ["TAKEOVER 1", read_back_2, "DONE 1 2"] {
       expect verdict("cat", line).starts_with("OK")
-      expect warnings_for("ann") == [stop_alert, resume_alert]
+      expect warnings_for("ann") == [taken_alert]
       expect warnings_for("cat").is_empty()
     }
 
     _ = send("bob", "REPORT BATCH-B CLOSED")
-    expect warnings_for("ann") == [stop_alert]
+    expect warnings_for("ann") == [taken_alert, stop_alert]
   })
 }
 
@@ -1429,8 +1427,7 @@ test "the old operator is told of a takeover at each sign-in, until they go on t
       expect alerts_at_sign_in("ann") == [taken_alert]
     } else {
       _ = send("bob", "ABORT 1")
-      expect alerts_at_sign_in("ann")
-        == [taken_alert, "ALERT STOP: plan 1 is aborted. REPORT any breaker that has moved."]
+      expect alerts_at_sign_in("ann") == [taken_alert, abort_alert]
     }
 
     sign_in("ann")

@@ -79,6 +79,11 @@ pub fn Plan.step_in_hand(self) -> Step? {
   if @mode is :executing(run) and run.had_go_ahead { @steps[@recorded] } else { none }
 }
 
+// The step in hand, if a takeover or a wrong read-back has left nobody with its go-ahead.
+pub fn Plan.withdrawn_step(self) -> Step? {
+  if @mode is :executing(run) and run.is_read_back { none } else { @step_in_hand() }
+}
+
 // ## Planning
 
 pub fn Plan.insert_step(edit self, person: Person, number: Int, step: Step) {
@@ -187,7 +192,7 @@ pub fn Plan.approve(edit self, person: Person, board: Board, named: Version, see
 
 // ## Execution
 
-pub spec fn Plan.operator(self) -> Person? {
+pub fn Plan.operator(self) -> Person? {
   match @mode {
     :executing(run) => run.operator
     :suspended(operator) => operator

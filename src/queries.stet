@@ -81,7 +81,12 @@ pub fn status(state: State, site: Site) -> Text {
   summary = unconfirmed + reports.summary(site, state.closed_breakers())
   id = state.underway else return reply(summary, "OK no plan is underway")
   plan = state.plan(id)
-  reply(summary + [heading(state, id, plan)], "OK {execution.prompt(id, plan)}")
+  var lines = summary + [heading(state, id, plan)]
+  if plan.withdrawn_step() is some(step) {
+    lines.insert(0, "CAUTION {step.breaker} may already have been thrown")
+  }
+
+  reply(lines, "OK {execution.prompt(id, plan)}")
 }
 
 fn show(state: State, id: PlanId) -> Text {
