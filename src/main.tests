@@ -1435,3 +1435,27 @@ test "the old operator is told of a takeover at each sign-in, until they go on t
     expect alerts_at_sign_in("ann").is_empty()
   })
 }
+
+// ## Added breakers
+
+test "a renamed breaker holds up every go-ahead until it's reported" {
+  with_server(() => {
+    for person in ["ann", "bob"] { sign_in(person) }
+    _ = send("bob", photos_b_open)
+    for _ in 0..2 {
+      restart_on(samples.site_file.replace("PHOTOS-B", "PHOTOS-2"))
+      expect send("ann", "STATUS").starts_with("  UNCONFIRMED PHOTOS-2\n  racks ")
+    }
+
+    for line in ["PLAN Test", "ADD 1 OPEN PHOTOS-A"] { _ = send("ann", line) }
+    approve_at(1, "1.4")
+    _ = send("ann", "START 1")
+    expect send("ann", read_back_a) == "ERR unconfirmed REPORT whether PHOTOS-2 is OPEN or CLOSED"
+    expect send("bob", "REPORT PHOTOS-2 OPEN").contains("plan 1 is suspended")
+    expect verdict("bob", "CHECK 1") == "OK UNSAFE at 1 step"
+
+    restart_on(samples.site_file)
+    expect send("ann", "TRACE").contains("cable PHOTOS-B open")
+    expect not send("ann", "STATUS").contains("UNCONFIRMED")
+  })
+}
