@@ -213,6 +213,13 @@ pub fn load_site(edit state: State, site: Site, now: Moment) {
     if (old state).unconfirmed.has(name) { state.unconfirmed.has(name) }
   }
 
+  // **No guessed position.** Only new data takes the file's word for where a breaker is.
+  claim every name: Name {
+    if (old state).revision > 0 and (old state).position(name) != state.position(name) {
+      state.unconfirmed.has(name)
+    }
+  }
+
   by = Stamp { person: "(server)", at: now }
   state.load_site(site)
   state.add_to_log(by, none, :site_loaded(site.digest))

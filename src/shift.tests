@@ -25,7 +25,7 @@ type Witness {
   written: Model,              // The site as its file has it, with each breaker's `initially`.
   positions: Map<Text, Bool>,  // Whether each breaker that the site has ever had is closed.
   plans: Map<Int, WitnessedPlan> = Map(),
-  in_doubt: Set<Text> = Set(),  // The breakers of steps that were stopped, and may have been taken.
+  in_doubt: Set<Text> = Set(),  // The breakers that were added, or whose steps were cut short.
   displaced: Map<Text, Text> = Map(),  // What each old operator has to be told at sign-in.
   seen: List<Text> = [],  // The things of note that have happened.
 }
@@ -287,6 +287,10 @@ fn Witness.edit_site(edit self, edit rng: random.Rng) {
   while @written.site_file() == before.site_file() { @written.edit_at_random(edit rng) }
   @plain = copy @written
   for breaker, is_closed in @positions { @plain.set(breaker, is_closed) }
+  for (breaker, _) in @plain.breakers() {
+    if not @positions.has(breaker) and @in_doubt.add(breaker) { @seen.push("added") }
+  }
+
   @restart("edit")
 }
 
@@ -362,6 +366,7 @@ test "random shifts get far enough to record steps, and to interrupt them in eac
   expect seen.count(it => it == "step") >= 50
   for event in [
     "held up",
+    "added",
     "confirmed",
     "found thrown",
     "late DONE",
