@@ -29,6 +29,7 @@
 12. A takeover moves no breaker, and records no step.
 13. A REPORT of the breaker that's being switched either records its step or stops the plan.
 14. Nobody is told to send a REPORT that a later one has overtaken.
+15. Nobody is told to go ahead while the site has an added breaker that has never been reported.
 
 ## Other rules
 The owner has settled the first five.
@@ -68,7 +69,7 @@ The owner has settled the first five.
   reported in the position on record. No earlier REPORT counts.
 - While the site file lacks an unconfirmed breaker, it isn't shown and holds nothing up.
 - In older data, a plan that's still being executed is stopped like any other. One that was already
-  suspended or aborted leaves nothing unconfirmed.
+  suspended or aborted leaves nothing unconfirmed, and nor does a breaker that an older build added.
 - A REPORT of just the step that has the go-ahead is expected, and records that step, unless it
   replaces an unsaved REPORT of the other position.
 - Sending DONE again for a recorded step changes nothing. Once the plan has ended, anyone may.

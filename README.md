@@ -152,6 +152,9 @@ with `UNCONFIRMED` and its name, and no plan gets a go-ahead:
     bob> READBACK 2 STEP 1 OPEN PHOTOS-B
     ERR unconfirmed REPORT whether PHOTOS-A is OPEN or CLOSED
 
+On a start with existing data, every breaker that the data has never had is unconfirmed too, in its
+`initially` position. That includes a renamed one. New data starts with none unconfirmed.
+
 Anyone can go and look, and REPORT it. The position on record is logged as confirmed, with no alert,
 and approvals still hold. The other position is an unexpected change.
 
@@ -242,7 +245,9 @@ Execution:
   reported, so long as the site has that breaker. An unconfirmed breaker is confirmed by any REPORT of
   it while it isn't being switched, and by nothing but a REPORT.
 - Loading the site file suspends the plan that's being executed, leaves no approval current, and moves
-  no known breaker. It's only tested that every restart does this before anyone is served.
+  no known breaker. On existing data, it leaves each new breaker unconfirmed, and no READBACK is
+  accepted while the site has an unconfirmed one. It's only tested that every restart loads the file
+  before anyone is served.
 - No change leaves a plan executing with an old approval, puts two plans underway, or rewrites the
   log, a recorded step or an ended plan.
 
@@ -264,8 +269,8 @@ step again, and nothing is saved that breaks the last rule under Execution.
   that connection.
 - That a correct READBACK is accepted, and that none is while a REPORT is unsaved.
 - That a later REPORT replaces an unsaved one, and finding that it follows an unsaved change.
-- That a breaker is unconfirmed only after a go-ahead, that an older build's go-ahead counts, and that
-  confirming a position voids no approval.
+- That a breaker is unconfirmed only if it was added or had a go-ahead, that an older build's go-ahead
+  counts, and that confirming a position voids no approval.
 - That what was answered OK survives a crash, and that a restart edits no plan's steps and records none.
 - That a REPORT doesn't queue behind busy consoles. It does wait for a command that's already being
   saved, such as an APPROVE that's rehearsing a long plan, and for earlier REPORTs of its breaker.

@@ -29,7 +29,8 @@ pub type State {
   // A breaker that's dropped from the site keeps its row, so that starting the server with the
   // wrong file doesn't lose any positions.
   breakers: store.Table<Name, Position> = store.Table(),
-  // The breakers of steps that were stopped after a go-ahead, until each is reported.
+  // Breakers that were added to the site, or whose steps were stopped after a go-ahead, until each
+  // is reported.
   pub readonly unconfirmed: Set<Name> = Set(),
   site_digest: Text = "",
   pub readonly underway: PlanId? = none,
@@ -151,10 +152,16 @@ pub spec fn State.has_moved_nothing(self, before: State) -> Bool {
 
 pub fn State.has_site(self, site: Site) -> Bool { @site_digest == site.digest }
 
-// Takes up the site. The breakers that are already known stay where they are.
+// Takes up the site. The breakers that are already known stay where they are. One that's added to
+// existing data may be an old one under a new name, so it's unconfirmed.
 pub fn State.load_site(edit self, site: Site) {
   claim every name: Name {
     @position(name) == ((old self).position(name) else site.breakers.get(name))
+  }
+
+  claim every name: Name {
+    is_added = old @revision > 0 and @position(name) != (old self).position(name)
+    @unconfirmed.has(name) == ((old @unconfirmed).has(name) or is_added)
   }
 
   for name, position in site.breakers {
@@ -163,7 +170,14 @@ pub fn State.load_site(edit self, site: Site) {
       @position(other) == ((old self).position(other) else loaded)
     }
 
-    if not @breakers.has(name) { @breakers.insert(name, position) }
+    invariant every other: Name {
+      is_added = @revision > 0 and @position(other) != (old self).position(other)
+      @unconfirmed.has(other) == ((old @unconfirmed).has(other) or is_added)
+    }
+
+    if @breakers.has(name) { continue }
+    @breakers.insert(name, position)
+    if @revision > 0 { @unconfirmed.add(name) }
   }
 
   @site_digest = site.digest
