@@ -299,7 +299,7 @@ pub fn anyone_can_take_over(
 
   claim every name: Name {
     if succeeds {
-      state.unconfirmed.has(name) == (old state).unconfirmed.has(name)
+      state.is_unconfirmed(name) == (old state).is_unconfirmed(name)
     }
   }
 
@@ -378,7 +378,7 @@ pub fn doubt_holds_up_go_aheads(
   }
 
   claim every name: Name {
-    if (old state).unconfirmed.has(name) and site.breakers.has(name) { fails }
+    if (old state).is_unconfirmed(name) and site.breakers.has(name) { fails }
   }
 
   _ = run(edit state, site, by, checked, :read_back(id, words))
@@ -396,7 +396,7 @@ pub fn doubt_lasts_until_reported(
     if succeeds and (old state).step_in_hand(id) is some(step) {
       state.step_in_hand(id) == step
         or state.recorded(id) == (old state).recorded(id) + 1
-        or state.unconfirmed.has(step.breaker)
+        or state.is_unconfirmed(step.breaker)
         or is_report_of(command, step.breaker)
     }
   }
@@ -404,7 +404,7 @@ pub fn doubt_lasts_until_reported(
   // A breaker is confirmed by a REPORT of it, and by nothing else. Any will do, but for one that
   // finds the step in hand not taken.
   claim every name: Name {
-    if succeeds and is_report_of(command, name) and state.unconfirmed.has(name) {
+    if succeeds and is_report_of(command, name) and state.is_unconfirmed(name) {
       (old state).underway is some(id)
         and (old state).step_in_hand(id)?.breaker == name
         and state.position(name) == (old state).position(name)
@@ -412,8 +412,8 @@ pub fn doubt_lasts_until_reported(
   }
 
   claim every name: Name {
-    if succeeds and (old state).unconfirmed.has(name) and not is_report_of(command, name) {
-      state.unconfirmed.has(name)
+    if succeeds and (old state).is_unconfirmed(name) and not is_report_of(command, name) {
+      state.is_unconfirmed(name)
     }
   }
 
@@ -443,7 +443,7 @@ pub fn step_in_hand_heeds_reports(
 
   // The position on record may have been seen before the throw, so it settles nothing.
   claim if succeeds and is_in_hand and (old state).position(reported.breaker) == reported.position {
-    state.unconfirmed.has(reported.breaker)
+    state.is_unconfirmed(reported.breaker)
   }
 
   _ = run(

@@ -205,18 +205,18 @@ pub fn load_site(edit state: State, site: Site, now: Moment) {
   // Its step in hand leaves a breaker unconfirmed, and no breaker is confirmed by a restart.
   claim every id: PlanId {
     if (old state).is_valid() and (old state).step_in_hand(id) is some(step) {
-      state.unconfirmed.has(step.breaker)
+      state.is_unconfirmed(step.breaker)
     }
   }
 
   claim every name: Name {
-    if (old state).unconfirmed.has(name) { state.unconfirmed.has(name) }
+    if (old state).is_unconfirmed(name) { state.is_unconfirmed(name) }
   }
 
   // **No guessed position.** Only new data takes the file's word for where a breaker is.
   claim every name: Name {
     if (old state).revision > 0 and (old state).position(name) != state.position(name) {
-      state.unconfirmed.has(name)
+      state.is_unconfirmed(name)
     }
   }
 

@@ -29,9 +29,11 @@ pub type State {
   // A breaker that's dropped from the site keeps its row, so that starting the server with the
   // wrong file doesn't lose any positions.
   breakers: store.Table<Name, Position> = store.Table(),
-  // Breakers that were added to the site, or whose steps were stopped after a go-ahead, until each
-  // is reported.
-  pub readonly unconfirmed: Set<Name> = Set(),
+  // The breakers of steps that were stopped after a go-ahead, until each is reported.
+  unconfirmed: Set<Name> = Set(),
+  // The breakers that were added to the site, which are unconfirmed too, and where the file put
+  // them. There may be thousands, and every change would copy a Set.
+  assumed: store.Table<Name, Position> = store.Table(),
   site_digest: Text = "",
   pub readonly underway: PlanId? = none,
   // This goes up whenever a breaker moves or the server starts.
@@ -161,7 +163,7 @@ pub fn State.load_site(edit self, site: Site) {
 
   claim every name: Name {
     is_added = old @revision > 0 and @position(name) != (old self).position(name)
-    @unconfirmed.has(name) == ((old @unconfirmed).has(name) or is_added)
+    @is_unconfirmed(name) == ((old self).is_unconfirmed(name) or is_added)
   }
 
   for name, position in site.breakers {
@@ -172,12 +174,12 @@ pub fn State.load_site(edit self, site: Site) {
 
     invariant every other: Name {
       is_added = @revision > 0 and @position(other) != (old self).position(other)
-      @unconfirmed.has(other) == ((old @unconfirmed).has(other) or is_added)
+      @is_unconfirmed(other) == ((old self).is_unconfirmed(other) or is_added)
     }
 
     if @breakers.has(name) { continue }
     @breakers.insert(name, position)
-    if @revision > 0 { @unconfirmed.add(name) }
+    if @revision > 0 { @assumed.put(name, position) }
   }
 
   @site_digest = site.digest
@@ -199,17 +201,27 @@ pub fn State.move_breaker(edit self, breaker: Name, position: Position) {
   @revision += 1
 }
 
+pub spec fn State.is_unconfirmed(self, breaker: Name) -> Bool {
+  @unconfirmed.has(breaker) or @assumed.row(breaker) is not none
+}
+
 // The unconfirmed breakers that the site has, in order of name.
 pub fn State.unconfirmed_in(self, site: Site) -> List<Name> {
   claim every name: Name {
-    result.has(name) == (@unconfirmed.has(name) and site.breakers.has(name))
+    result.has(name) == (@is_unconfirmed(name) and site.breakers.has(name))
   }
 
-  @unconfirmed.keys().filter(name => site.breakers.has(name)).sorted()
+  var names = copy @unconfirmed
+  for row in @assumed.all() { names.add(row.key()) }
+  names.keys().filter(name => site.breakers.has(name)).sorted()
 }
 
 // Returns whether the breaker was unconfirmed.
-pub fn State.confirm(edit self, breaker: Name) -> Bool { @unconfirmed.swap_remove(breaker) }
+pub fn State.confirm(edit self, breaker: Name) -> Bool {
+  was_assumed = @assumed.has(breaker)
+  if was_assumed { @assumed.remove(breaker) }
+  @unconfirmed.swap_remove(breaker) or was_assumed
+}
 
 // Older builds didn't save `Run.had_go_ahead`, so a start looks for that step in the log too.
 pub fn State.doubt_logged_go_ahead(edit self) {

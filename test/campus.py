@@ -188,6 +188,39 @@ def transfer_at_size():
         server.kill()
 
 
+def rename_at_size():
+    """Every feed gets a new name, and each has to be reported before the work goes on."""
+    site = make_site()
+    feeds = [feed for rack in site["racks"] for feed in rack["feeds"]]
+    for feed in feeds:
+        feed["breaker"] += "2"
+    write_site(site)
+    server = timed("start with every feed renamed", start_server)
+    try:
+        ann, bob = Console("ann"), Console("bob")
+        ann.ask("PLAN Open a feed")
+        ann.ask("ADD 3 OPEN R0-A2")
+        version = bob.ask("CHECK 3")[-1].removeprefix("OK safe, version ")
+        bob.ask(f"APPROVE 3 {version}")
+        ann.ask("START 3")
+        status = timed("STATUS", lambda: ann.ask("STATUS"))
+        assert status[:-3] == sorted(f"  UNCONFIRMED {feed['breaker']}" for feed in feeds)
+
+        monitors = [Console("bob") for _ in range(100)]
+
+        def confirm():
+            for first in range(0, len(feeds), len(monitors)):
+                assert ann.ask("READBACK 3 STEP 1 OPEN R0-A2")[-1].startswith("ERR unconfirmed")
+                for monitor, feed in zip(monitors, feeds[first:]):
+                    monitor.send(f"REPORT {feed['breaker']} CLOSED")
+                assert all(monitor.reply()[-1].startswith("OK") for monitor in monitors)
+
+        timed("confirm every feed", confirm)
+        assert ann.ask("READBACK 3 STEP 1 OPEN R0-A2")[-1].startswith("OK go ahead")
+    finally:
+        server.kill()
+
+
 def main():
     write_site(make_site())
     server = timed("start", start_server)
@@ -238,4 +271,5 @@ def main():
 
 
 main()
+rename_at_size()
 transfer_at_size()
