@@ -90,6 +90,41 @@ test "CHECK lists ten racks of a kind, and counts the rest" {
     .contains("R9 loses power\n    and 2 more racks lose power\n    PHOTOS loses redundancy")
 }
 
+// Returns what CHECK says between the plan's line and its first step, and then its verdict.
+fn Desk.cautions(edit self) -> List<Text> {
+  reply = @send("bob", "CHECK 1")
+  lines = reply.cut_text("\n  STEP ").0.lines()[1..].map(line => copy line)
+  lines + [reply.lines().last() else panic("there's no reply")]
+}
+
+test "CHECK begins with the protected racks that have already lost redundancy, worst first" {
+  var desk = desk_with_plan(["OPEN BATCH-B"])
+  expect not desk.send("bob", "CHECK 1").contains("CAUTION")
+  _ = desk.approve(1)
+  _ = desk.send("ann", "START 1")
+  _ = desk.send("bob", "REPORT CHAT-B OPEN")
+  expect desk.cautions()
+    == ["  CAUTION protected rack CHAT has all 27001 W on CHAT-A", "OK safe, version 1.2"]
+
+  for breaker in ["PHOTOS-B", "CHAT-A"] { _ = desk.send("bob", "REPORT {breaker} OPEN") }
+  expect desk.cautions() == [
+    "  CAUTION protected rack CHAT has no power",
+    "  CAUTION protected rack PHOTOS has all 24000 W on PHOTOS-A",
+    "OK UNSAFE at 1 step",
+  ]
+}
+
+test "in a transfer, CHECK's cautions go by what TRACE shows" {
+  var desk = Desk(samples.site_file_with_transfers(`[["MAIN-A", "TIE", "MAIN-B"]]`))
+  _ = desk.send("bob", "REPORT TIE CLOSED")
+  desk.write_plan(1, ["OPEN MAIN-A"])
+  expect desk.cautions() == [
+    "  CAUTION protected rack PHOTOS has two feeds that both depend on BOARD-B",
+    "  CAUTION protected rack CHAT has two feeds that both depend on BOARD-B",
+    "OK safe, version 1.2",
+  ]
+}
+
 test "TRACE can look ahead to any step of a plan" {
   var desk = desk_with_plan(["OPEN BATCH-B", "OPEN UPS-A-IN"])
   expect desk.send("bob", "TRACE 1 0") == desk.send("bob", "TRACE")
