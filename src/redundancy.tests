@@ -68,6 +68,7 @@ fn Model.shared_units(self, rack: Int) -> List<Int> {
 
 fn Model.supply_text(self, rack: Int) -> Text {
   paths = @paths(rack)
+  if paths.is_empty() { return "no power" }
   if paths.size == 2 {
     unit = @shared_units(rack).first() else return "two feeds from separate sources"
     return "two feeds that both depend on U{unit}"
@@ -123,6 +124,64 @@ test "CHECK warns of just the losses that the plain model finds, at every step" 
   for index, report in reports {
     shown = report.lines().filter(line => line.contains(" loses ")).map(line => copy line.trim())
     expect shown.sorted() == warnings(models[index], models[index + 1])
+  }
+}
+
+// Every protected rack that's wired with two feeds and isn't redundant, by its count of live ones.
+fn Model.cautions(self) -> List<Text> {
+  var lines = List<Text>()
+  for live_count in 0..=2 {
+    for number, rack in @racks {
+      if not rack.is_protected or rack.feeds.size < 2 or @paths(number).size != live_count {
+        continue
+      }
+
+      if live_count < 2 or not @shared_units(number).is_empty() {
+        lines.push("protected rack R{number} has {@supply_text(number)}")
+      }
+    }
+  }
+
+  lines
+}
+
+// Returns the lines that came before the first step, at each of a run of random positions.
+fn compare_cautions(seed: u32) -> List<Text> {
+  var rng = random.new(seed), plain = Model.random(edit rng), compared = List<Text>()
+  plain.list_transfers(edit rng)
+  for _ in 0..rng.below(200) { plain.edit_at_random(edit rng) }
+  var desk = Desk(plain.site_file())
+  desk.write_plan(1, ["OPEN C0"])
+  for _ in 0..20 {
+    (breaker, _) = plain.breakers()[rng.below(plain.cables.size + plain.racks.size / 4)]
+    is_closed = rng.below(3) > 0
+    plain.set(breaker, is_closed)
+    _ = desk.send("bob", "REPORT {breaker} {if is_closed { "CLOSED" } else { "OPEN" }}")
+    if not plain.as_shown().is_radial() { continue }
+
+    (racks, trace) = (plain.as_shown().cautions(), desk.send("bob", "TRACE"))
+    expect racks.all(line => trace.contains("\n  {line}\n"))
+    var expected = racks.first_items(10).map(line => "  CAUTION {line}")
+    if racks.size > 10 {
+      expected.push("  and {racks.size - 10} more protected racks")
+    }
+
+    reply = desk.send("bob", "CHECK 1")
+    expect reply.cut_text("\n  STEP ").0.lines()[1..].map(line => copy line) == expected
+    compared += expected
+  }
+
+  compared
+}
+
+test "however the site lost redundancy, CHECK begins with what the plain model finds" (seed: u32) {
+  _ = compare_cautions(seed)
+}
+
+test "random positions call for each kind of caution, and for more than ten" {
+  lines = List.filled_by(30, seed => compare_cautions(u32(seed))).flat_map(it => copy it)
+  for words in ["no power", " W on ", "both depend on", " more protected racks"] {
+    expect lines.count(line => line.contains(words)) >= 5
   }
 }
 
