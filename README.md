@@ -48,6 +48,8 @@ This is the sample site. PHOTOS and CHAT are protected, and have a feed from eac
     …
     ALERT STOP: plan 1 is suspended. REPORT any breaker that has moved.
     bob> CHECK 1
+      plan 1 by ann (suspended): Take UPS A out
+      CAUTION protected rack CHAT has all 27001 W on CHAT-A
     …
         HAZARD protected rack CHAT has no power
     …
@@ -67,6 +69,10 @@ Ann can now mend the remaining steps, and Bob resumes the plan with another CHEC
 
 A reply is any number of indented lines, and then one that begins with `OK`, or with `ERR` and a code.
 `ALERT` lines come between replies, and `BYE` closes the connection.
+
+Before its first step, CHECK has a CAUTION for each protected rack with two feeds that isn't now on
+separate sources. Those with no power come first, then those on one feed, and then the rest, each in
+the site file's order. It lists ten, and counts any others. They don't change the verdict.
 
 To approve or resume a plan, the same connection must have been answered `OK safe` by a CHECK of that
 plan at that version. Otherwise APPROVE gets `ERR unseen`, and changes and logs nothing. You may check
@@ -262,7 +268,8 @@ step again, and nothing is saved that breaks the last rule under Execution.
 **Only tested:**
 - Reading the site file, parsing commands, sign-in, alerts, and what goes in the log.
 - What replies say, apart from a READBACK's. Whether a step has a hazard is proved, but not that the
-  HAZARD lines name them all, or that the loads and losses are printed as the model found them.
+  HAZARD lines name them all, or that the loads and losses are printed as the model found them. Nor
+  are the CAUTION lines of CHECK and STATUS.
 - Which transfer the site is in, if any: that it's the first that fits, and that opening its breakers
   kills no unit. The rules above go by the one that's found.
 - That a CHECK lists every remaining step, and is remembered only after its reply is sent, and only by

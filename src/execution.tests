@@ -109,7 +109,8 @@ test "an unexpected change suspends the plan, until a second person approves the
   }
 
   reply = desk.send("bob", "CHECK 1")
-  expect reply.lines()[1] == "  STEP 2 OPEN UPS-A-OUT" and reply.ends_with("OK safe, version 3.3")
+  expect reply.lines()[1] == "  CAUTION protected rack CHAT has all 27001 W on CHAT-B"
+  expect reply.lines()[2] == "  STEP 2 OPEN UPS-A-OUT" and reply.ends_with("OK safe, version 3.3")
   expect desk.send("ann", "APPROVE 1 3.3") == "ERR second"
   expect desk.send("bob", "APPROVE 1 3.3") == "OK plan 1 approved and resumed"
 

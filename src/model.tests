@@ -49,8 +49,12 @@ pub fn Model.edit_at_random(edit self, edit rng: random.Rng) {
     1 => @racks[rack].draw = rng.below(12)
     2 => @racks[rack] = random_rack(edit rng, rack, @ratings.size)
     3 if @racks.size > 1 => _ = @racks.pop()
-    else => @racks.push(random_rack(edit rng, @racks.size, @ratings.size))
+    else => @add_rack(edit rng)
   }
+}
+
+pub fn Model.add_rack(edit self, edit rng: random.Rng) {
+  @racks.push(random_rack(edit rng, @racks.size, @ratings.size))
 }
 
 fn random_rack(edit rng: random.Rng, rack: Int, unit_count: Int) -> ModelRack {

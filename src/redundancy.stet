@@ -63,6 +63,22 @@ fn compare_paths(site: Site, tree: Tree, first: Size, second: Size) -> Standing 
   :shared_path(site.units[tree.branches[earlier].unit].name, count)
 }
 
+// Returns the protected racks that are wired to be redundant and aren't, worst first.
+pub fn racks_at_risk(site: Site, flow: Flow) -> List<Size> {
+  var dark = List<Size>(), on_one_feed = List<Size>(), on_shared_path = List<Size>()
+  for index, rack in site.racks {
+    if not rack.is_protected or rack.second is none { continue }
+    match standing(site, flow, index) {
+      :dark => dark.push(index)
+      :one_feed(_) => on_one_feed.push(index)
+      :shared_path(_, _) => on_shared_path.push(index)
+      :redundant => {}
+    }
+  }
+
+  dark + on_one_feed + on_shared_path
+}
+
 // Returns the racks whose standing differs between two traces.
 pub fn changes(site: Site, before: Flow, after: Flow) -> List<Change> {
   // **Every loss is reported,** once, and nothing else is called one.

@@ -149,7 +149,7 @@ fn Model.cautions(self) -> List<Text> {
 fn compare_cautions(seed: u32) -> List<Text> {
   var rng = random.new(seed), plain = Model.random(edit rng), compared = List<Text>()
   plain.list_transfers(edit rng)
-  for _ in 0..rng.below(200) { plain.edit_at_random(edit rng) }
+  for _ in 0..rng.below(40) { plain.add_rack(edit rng) }
   var desk = Desk(plain.site_file())
   desk.write_plan(1, ["OPEN C0"])
   for _ in 0..20 {

@@ -57,8 +57,8 @@ pub fn rehearse(site: Site, start: Set<Name>, steps: [Step], first_number: Int) 
   claim (result.failed_steps == 0)
     == every i in 0..steps.size { rehearsal.is_sound_step(site, start, steps, i) }
 
-  var lines = List<Text>(), failed_steps = 0
   var closed = copy start, flow = transfers.judge(site, start).flow
+  var lines = cautions(site, flow), failed_steps = 0
   for index, step in steps {
     invariant identical(closed, rehearsal.closed_after(start, steps[..index]))
     invariant (failed_steps == 0)
@@ -71,6 +71,12 @@ pub fn rehearse(site: Site, start: Set<Name>, steps: [Step], first_number: Int) 
   }
 
   Rehearsal { lines, failed_steps }
+}
+
+// A step's report has only what that step changes, so these say what's lost before the first.
+fn cautions(site: Site, flow: Flow) -> List<Text> {
+  racks = redundancy.racks_at_risk(site, flow)
+  first_few(racks, "protected racks", index => "CAUTION {rack_line(site, flow, index)}")
 }
 
 // Says what one step would do. Its plan is still being written, so it doesn't count as the last.
@@ -115,8 +121,7 @@ pub fn full_trace(site: Site, closed: Set<Name>) -> List<Text> {
   }
 
   for index, rack in site.racks {
-    kind = if rack.is_protected { "protected rack" } else { "rack" }
-    lines.push("{kind} {rack.name} has {redundancy.standing(site, flow, index).text(rack)}")
+    lines.push(rack_line(site, flow, index))
     lines.push(feed_line(closed, rack.first, flow.racks[index].first))
     if rack.second is some(feed) {
       lines.push(feed_line(closed, feed, flow.racks[index].second))
@@ -125,6 +130,12 @@ pub fn full_trace(site: Site, closed: Set<Name>) -> List<Text> {
 
   lines += transfer_lines(verdict.transfer)
   lines + verdict.hazards.map(hazard => hazard_line(hazard)) + [totals(site, flow)]
+}
+
+fn rack_line(site: Site, flow: Flow, index: Size) -> Text {
+  rack = site.racks[index]
+  kind = if rack.is_protected { "protected rack" } else { "rack" }
+  "{kind} {rack.name} has {redundancy.standing(site, flow, index).text(rack)}"
 }
 
 fn feed_line(closed: Set<Name>, feed: Feed, tap: Tap?) -> Text {

@@ -167,7 +167,13 @@ test "redundancy is shown as if the first breaker were open, wherever a rehearsa
 
   _ = desk.send("cy", "REPORT TIE CLOSED")
   desk.write_plan(2, ["OPEN MAIN-A"])
-  expect desk.check(2) == ["  STEP 1 OPEN MAIN-A", totals, "OK safe, version 1.2"]
+  expect desk.check(2) == [
+    "  CAUTION protected rack PHOTOS has two feeds that both depend on BOARD-B",
+    "  CAUTION protected rack CHAT has two feeds that both depend on BOARD-B",
+    "  STEP 1 OPEN MAIN-A",
+    totals,
+    "OK safe, version 1.2",
+  ]
 }
 
 test "a plan can't end in a transfer, though one that's being written may" {

@@ -184,6 +184,13 @@ def transfer_at_size():
         ann.ask("REPORT MAIN-B OPEN")
         assert line in timed("REPORT in a transfer", lambda: ann.ask("REPORT UPS-8-A-IN OPEN"))
         assert "  and 190 more hazards" in ann.ask("STATUS")
+
+        # Every rack is now short of a feed, and that hall's come first.
+        ann.ask("PLAN End the transfer")
+        ann.ask("ADD 2 OPEN UPS-7-A-IN")
+        report = timed("CHECK with no redundancy", lambda: ann.ask("CHECK 2"))
+        assert report[1] == "  CAUTION protected rack R8 has no power"
+        assert report[11:13] == ["  and 9990 more protected racks", "  STEP 1 OPEN UPS-7-A-IN"]
     finally:
         server.kill()
 
