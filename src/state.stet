@@ -211,8 +211,7 @@ pub fn State.unconfirmed_in(self, site: Site) -> List<Name> {
     result.has(name) == (@is_unconfirmed(name) and site.breakers.has(name))
   }
 
-  var names = copy @unconfirmed
-  for row in @assumed.all() { names.add(row.key()) }
+  names = @unconfirmed.union(Set.of(@assumed.all().keys()))
   names.keys().filter(name => site.breakers.has(name)).sorted()
 }
 
