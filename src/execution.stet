@@ -72,7 +72,7 @@ pub fn done(edit state: State, by: Stamp, id: PlanId, number: Int) -> Text {
   plan = state.plan(id)
   if 1 <= number <= plan.recorded {
     // The reply prompts with the next step, which is nobody's but the operator's.
-    if plan.operator() is some(operator) and operator != by.person { fail Refusal.operator }
+    if plan.has_other_operator(by.person) { fail Refusal.operator }
     return reply(["step {number} was already recorded"], "OK {prompt(id, plan)}")
   }
 

@@ -192,11 +192,19 @@ pub fn Plan.approve(edit self, person: Person, board: Board, named: Version, see
 
 // ## Execution
 
-pub fn Plan.operator(self) -> Person? {
+pub spec fn Plan.operator(self) -> Person? {
   match @mode {
     :executing(run) => run.operator
     :suspended(operator) => operator
     :planning | :approved(_) | :completed | :aborted => none
+  }
+}
+
+pub fn Plan.has_other_operator(self, person: Person) -> Bool {
+  match @mode {
+    :executing(run) => run.operator != person
+    :suspended(operator) => operator != person
+    :planning | :approved(_) | :completed | :aborted => false
   }
 }
 
