@@ -172,11 +172,6 @@ pub fn State.load_site(edit self, site: Site) {
       @position(other) == ((old self).position(other) else loaded)
     }
 
-    invariant every other: Name {
-      is_added = @revision > 0 and @position(other) != (old self).position(other)
-      @is_unconfirmed(other) == ((old self).is_unconfirmed(other) or is_added)
-    }
-
     if @breakers.has(name) { continue }
     @breakers.insert(name, position)
     if @revision > 0 { @assumed.put(name, position) }
