@@ -170,10 +170,11 @@ pub fn report(
 
   var details = reports.summary(site, state.closed_breakers())
   if state.underway is some(id) { details.push(prompt(id, state.plan(id))) }
-  reply(
-    details,
-    "OK {breaker} {if is_on_record { "was already" } else { "is now" }} {position.name}",
-  )
+  if is_on_record {
+    return reply(details, "OK {breaker} was already {position.name}")
+  }
+
+  reply(details, "OK {breaker} is now {position.name}")
 }
 
 // Takes up the site file, as the server starts. That's an unexpected change even if the file is the

@@ -1046,7 +1046,7 @@ test "a takeover outlasts a restart" {
 fn warnings_for(person: Str) -> List<Text> {
   greeting = send("new", "LOGIN {token_of(person)}")
   scenarios.close("new")
-  alerts_about_plan_1(greeting)
+  alerts_in(greeting)
 }
 
 const abort_alert = "ALERT STOP: plan 1 is aborted. REPORT any breaker that has moved."
@@ -1235,19 +1235,13 @@ fn alerts_in(text: Str) -> List<Text> {
   text.lines().filter(it => it.starts_with("ALERT")).map(it => copy it)
 }
 
-fn alerts_at_sign_in(person: Str) -> List<Text> {
-  greeting = send("new", "LOGIN {token_of(person)}")
-  scenarios.close("new")
-  alerts_in(greeting)
-}
-
 test "a later REPORT replaces an unsaved one, and stops the plan if it puts the breaker back" {
   with_server(() => {
     start_with_feed_open(["OPEN BATCH-B"])
     set_disk_fault(:full)
     for report in [photos_b_closed, photos_b_open].first_items(each(1, 2)) {
       expect verdict("bob", report).starts_with("ERR unsaved ")
-      expect alerts_at_sign_in("cat") == [unsaved_alert(report)]
+      expect warnings_for("cat") == [unsaved_alert(report)]
       expect receive("ann") == unsaved_alert(report)
     }
 
@@ -1255,7 +1249,7 @@ test "a later REPORT replaces an unsaved one, and stops the plan if it puts the 
     wait(10s)
     expect send("bob", photos_b_open).starts_with("{trip_reply}\n")
     expect receive("ann").lines() == ["ALERT bob reported PHOTOS-B open", stop_alert]
-    expect alerts_at_sign_in("cat") == [stop_alert]
+    expect warnings_for("cat") == [stop_alert]
     expect not send("ann", "STATUS").contains("UNCONFIRMED")
 
     approve_at(1, "1.3")
@@ -1264,9 +1258,7 @@ test "a later REPORT replaces an unsaved one, and stops the plan if it puts the 
 }
 
 // Returns the REPORT that someone who signs in is told to send.
-fn report_asked_for() -> Text? {
-  copy try (try alerts_at_sign_in("cy").last()).cut_text("Send ").1
-}
+fn report_asked_for() -> Text? { copy try (try warnings_for("cy").last()).cut_text("Send ").1 }
 
 fn report_of(breaker: Str, is_closed: Bool) -> Text {
   "REPORT {breaker} {if is_closed { "CLOSED" } else { "OPEN" }}"
@@ -1329,7 +1321,7 @@ test "a REPORT overtakes another as it arrives, even if the disk has yet to answ
     set_disk_fault(:slow(5s))
     wait(10s)
     _ = write_bytes("bob", "{photos_b_closed}\n", 1s)
-    expect alerts_at_sign_in("cy") == [unsaved_alert(photos_b_closed)]
+    expect warnings_for("cy") == [unsaved_alert(photos_b_closed)]
     set_disk_fault(:ok)
     wait(10s)
     expect receive("ann").lines() == ["ALERT bob reported PHOTOS-B closed", stop_alert]
@@ -1374,7 +1366,7 @@ test "whatever fails while the server runs, opposite REPORTs that race stop the 
       expect verdict("ann", report).starts_with("OK")
     }
 
-    expect alerts_at_sign_in("cy") == [stop_alert]
+    expect warnings_for("cy") == [stop_alert]
   })
 }
 
@@ -1419,20 +1411,20 @@ test "the old operator is told of a takeover at each sign-in, until they go on t
     scenarios.close("ann")
     _ = send("bob", "REPORT BATCH-B OPEN")
     _ = send("cat", "TAKEOVER 1")
-    expect alerts_at_sign_in("ann") == [taken_alert, stop_alert]
+    expect warnings_for("ann") == [taken_alert, stop_alert]
 
     if each(true, false) {
       approve_at(1, "1.2")
       for line in [read_back_a, "DONE 1 1"] { expect verdict("cat", line).starts_with("OK") }
-      expect alerts_at_sign_in("ann") == [taken_alert]
+      expect warnings_for("ann") == [taken_alert]
     } else {
       _ = send("bob", "ABORT 1")
-      expect alerts_at_sign_in("ann") == [taken_alert, abort_alert]
+      expect warnings_for("ann") == [taken_alert, abort_alert]
     }
 
     sign_in("ann")
     expect verdict("ann", "PLAN Another") == "OK plan 2"
-    expect alerts_at_sign_in("ann").is_empty()
+    expect warnings_for("ann").is_empty()
   })
 }
 
