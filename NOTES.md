@@ -1,10 +1,5 @@
 # Notes
 
-## Open questions
-- Should a REPORT of the step with the go-ahead record it, if it replaces an unsaved REPORT of the
-  other position? For now it suspends the plan, as it would have if both had been saved. The unsaved
-  one may have been a trip, and recording the step would break rule 5.
-
 ## Rules that must always hold
 1. No approved step leaves a protected rack unpowered, or anything above its rating, whichever of a
    transfer's breakers carries nothing.
@@ -71,7 +66,8 @@ The owner has settled the first five.
 - In older data, a plan that's still being executed is stopped like any other. One that was already
   suspended or aborted leaves nothing unconfirmed, and nor does a breaker that an older build added.
 - A REPORT of just the step that has the go-ahead is expected, and records that step, unless it
-  replaces an unsaved REPORT of the other position.
+  replaces an unsaved REPORT of the other position. That may have been a trip, so the plan is
+  suspended, and no step is recorded.
 - Sending DONE again for a recorded step changes nothing. Once the plan has ended, anyone may.
 - `ERR unsaved` means that a command isn't on record. If the REPORT of a change gets that or
   `ERR uncertain`, every console is told to STOP, and READBACK gets `ERR unreported` until a
