@@ -8,10 +8,12 @@ import ./samples
 
 with scenarios
 
+const people: List<Str> = ["ann", "bob", "cat", "cy"]
+
 fn token_of(person: Str) -> Text { "{person}-0123456789abcdef" }
 
 fn with_server(scenario: fn()) {
-  tokens = ["ann", "bob", "cy", "cat", "Ann"].map(person => "{person}:{token_of(person)}").join(",")
+  tokens = (people + ["Ann"]).map(person => "{person}:{token_of(person)}").join(",")
   scenarios.run(
     main,
     settings: ["--listen", "127.0.0.1:8090", "--site", "site.json", "TOKENS={tokens}"],
@@ -33,31 +35,46 @@ fn sign_in_on(connection: Str, person: Str) {
   expect send(connection, "LOGIN {token_of(person)}").starts_with("OK signed in as ")
 }
 
-fn sign_in_again(person: Str) {
-  scenarios.close(person)
-  sign_in(person)
+fn reconnect(connection: Str, person: Str) {
+  scenarios.close(connection)
+  sign_in_on(connection, person)
 }
 
 fn receive(connection: Str) -> Text {
   write_bytes(connection, "", 1s).bytes().utf8_lossy().trim_end()
 }
 
-// Ann, Bob and Cy are signed in, and Bob has approved Ann's plan 1.
-fn approve_plan() {
-  for person in ["ann", "bob", "cy"] { sign_in(person) }
-  for line in ["PLAN Service UPS A", "ADD 1 OPEN BATCH-B", "ADD 1 OPEN UPS-A-OUT"] {
-    _ = send("ann", line)
-  }
-
-  _ = send("bob", "CHECK 1")
-  expect send("bob", "APPROVE 1 2.1") == "OK plan 1 approved"
+fn sign_in_everyone() {
+  for person in people { sign_in(person) }
 }
 
-// Ann has been told to go ahead with step 1.
-fn read_back_first_step() {
-  approve_plan()
-  _ = send("ann", "START 1")
-  expect send("ann", "READBACK 1 STEP 1 OPEN BATCH-B").starts_with("OK go ahead")
+// Ann writes the plan, which is numbered `id`.
+fn write_plan(id: Int, steps: [Str]) {
+  expect verdict("ann", "PLAN Test") == "OK plan {id}"
+  for step in steps { expect verdict("ann", "ADD {id} {step}").ends_with(" added") }
+}
+
+const service_plan: List<Str> = ["OPEN BATCH-B", "OPEN UPS-A-OUT"]
+const bypass_plan: List<Str> = ["CLOSE BYPASS-A", "OPEN UPS-A-OUT", "OPEN UPS-A-IN"]
+
+// Everyone is signed in, and Bob has approved Ann's plan 1. `revision` is the second number of its
+// version.
+fn approve_plan(steps: [Str], revision: Int = 1) {
+  sign_in_everyone()
+  write_plan(1, steps)
+  approve_at(1, "{steps.size}.{revision}")
+}
+
+// Ann has then started it.
+fn start_plan(steps: [Str], revision: Int = 1) {
+  approve_plan(steps, revision)
+  expect send("ann", "START 1") == "OK read back: STEP 1 {steps[0]}"
+}
+
+// She has then been told to go ahead with step 1.
+fn read_back_first_step(steps: [Str]) {
+  start_plan(steps)
+  expect send("ann", "READBACK 1 STEP 1 {steps[0]}").starts_with("OK go ahead")
 }
 
 test "nothing runs without a known token" {
@@ -99,7 +116,7 @@ test "plans are numbered in turn, even after a power failure" {
     expect send("ann", "PLAN Service UPS A") == "OK plan 1"
     power_loss()
     start([])
-    sign_in_again("ann")
+    reconnect("ann", "ann")
     expect send("ann", "plan Service UPS B") == "OK plan 2"
   })
 }
@@ -140,12 +157,11 @@ fn verdict(connection: Str, line: Str) -> Text {
   lines.first_where(it => it.starts_with("OK") or it.starts_with("ERR")) else panic("no reply")
 }
 
-// Ann, Bob and Cy are signed in, and Ann's plans 1 and 2 are both at version 1.1.
+// Everyone is signed in, and Ann's plans 1 and 2 are both at version 1.1.
 fn write_matching_plans() {
-  for person in ["ann", "bob", "cy"] { sign_in(person) }
-  for line in ["PLAN Feed A", "ADD 1 OPEN PHOTOS-A", "PLAN Feed B", "ADD 2 OPEN PHOTOS-B"] {
-    expect verdict("ann", line).starts_with("OK")
-  }
+  sign_in_everyone()
+  write_plan(1, ["OPEN PHOTOS-A"])
+  write_plan(2, ["OPEN PHOTOS-B"])
 }
 
 test "a plan is approved or resumed only on a connection that has checked it" {
@@ -255,21 +271,19 @@ fn try_go_ahead(id: Int) -> Bool {
 // Each connection that approves, and who is signed in on it.
 const approvers: List<(Text, Text)> = [("bob", "bob"), ("bob's second", "bob"), ("cy", "cy")]
 
-// Stops the server in one of three ways, and starts it with this site.
-fn restart(edit rng: random.Rng, site_file: Str) {
-  match rng.below(3) {
-    0 => kill()
-    1 => power_loss()
-    else => send_sigterm()
+type Stop = kill | power_loss | sigterm
+
+// Stops the server, and starts it with this site. Everyone then signs in again.
+fn restart(site_file: Str = samples.site_file, stop: Stop = :kill) {
+  match stop {
+    :kill => kill()
+    :power_loss => power_loss()
+    :sigterm => send_sigterm()
   }
 
   write_file("site.json", site_file)
   start([])
-  sign_in_again("ann")
-  for (connection, person) in approvers {
-    scenarios.close(connection)
-    sign_in_on(connection, person)
-  }
+  for person in people { reconnect(person, person) }
 }
 
 fn open_cables() -> List<Text> {
@@ -281,7 +295,8 @@ fn restart_and_compare(edit rng: random.Rng, site_file: Str) {
   (plans, log) = (details(send("ann", "PLANS")), details(send("ann", "LOG")))
   (cables, loads) = (open_cables(), details(send("ann", "TRACE")))
   is_edited = scenarios.read_file("site.json") != site_file
-  restart(edit rng, site_file)
+  restart(site_file, Stop.all[rng.below(3)])
+  reconnect("bob's second", "bob")
   expect open_cables() == cables and (is_edited or details(send("ann", "TRACE")) == loads)
   expect details(send("ann", "PLANS")) == plans.map(heading => without_approval(heading))
 
@@ -332,8 +347,7 @@ fn approve_at_random(seed: u32) -> Set<Text> {
         _ = send(connection, line)
       }
       11 => {
-        scenarios.close(connection)
-        sign_in_on(connection, person)
+        reconnect(connection, person)
         sightings.retain((key, _) => key.0 != connection)
       }
       12 => for action in ["OPEN", "CLOSE"] {
@@ -413,21 +427,21 @@ const stop_alert = "ALERT STOP: plan 1 is suspended. REPORT any breaker that has
 
 test "the operator is told to stop, and to resume, without asking" {
   with_server(() => {
-    read_back_first_step()
+    read_back_first_step(service_plan)
     _ = send("cy", "REPORT CHAT-A OPEN")
     expect receive("ann").lines() == ["ALERT cy reported CHAT-A open", stop_alert]
 
     for line in ["CHECK 1", "APPROVE 1 2.2"] { _ = send("bob", line) }
-    expect receive("ann") == "ALERT bob has resumed plan 1. STATUS shows what to read back."
+    expect receive("ann") == resume_alert
 
     _ = send("cy", "ABORT 1")
-    expect receive("ann") == "ALERT STOP: plan 1 is aborted. REPORT any breaker that has moved."
+    expect receive("ann") == abort_alert
   })
 }
 
 test "an alert doesn't lose a line that's half typed" {
   with_server(() => {
-    read_back_first_step()
+    read_back_first_step(service_plan)
     _ = write_bytes("ann", "DONE 1", 1s)
     _ = send("cy", "REPORT CHAT-A OPEN")
     expect receive("ann").ends_with(stop_alert)
@@ -437,7 +451,7 @@ test "an alert doesn't lose a line that's half typed" {
 
 test "STOP doesn't wait behind the lines that an operator has pasted" {
   with_server(() => {
-    read_back_first_step()
+    read_back_first_step(service_plan)
     set_disk_fault(:slow(200ms))
     _ = write_bytes("ann", "PLAN The next job\n".repeat(50), 100ms)
     _ = send("cy", "REPORT CHAT-A OPEN")
@@ -447,8 +461,8 @@ test "STOP doesn't wait behind the lines that an operator has pasted" {
 
 test "whatever is pasted after a read-back, neither its go-ahead nor a STOP is held back" {
   with_server(() => {
-    approve_plan()
-    for line in ["START 1", "PLAN The next job"] { _ = send("ann", line) }
+    start_plan(service_plan)
+    _ = send("ann", "PLAN The next job")
     set_disk_fault(:slow(200ms))
     pasted = each("ADD 2 OPEN TIE\n", "STATUS\nPLAN Test\n", "\nREADBACK 1 STEP\n").repeat(50)
     expect hears_soon("ann", "READBACK 1 STEP 1 OPEN BATCH-B\n{pasted}", "OK go ahead")
@@ -465,7 +479,7 @@ fn hears_soon(connection: Str, lines: Str, words: Str) -> Bool {
 
 test "someone who was cut off is told to stop when they sign in again" {
   with_server(() => {
-    read_back_first_step()
+    read_back_first_step(service_plan)
     scenarios.close("ann")
     _ = send("cy", "REPORT CHAT-A OPEN")
     expect send("ann", "LOGIN {token_of("ann")}").ends_with(stop_alert)
@@ -474,20 +488,16 @@ test "someone who was cut off is told to stop when they sign in again" {
 
 test "an operator who was cut off with a go-ahead is told that the plan was aborted" {
   with_server(() => {
-    read_back_first_step()
+    read_back_first_step(service_plan)
     scenarios.close("ann")
     for line in ["REPORT CHAT-A OPEN", "ABORT 1"] { _ = send("cy", line) }
     expect send("ann", "LOGIN {token_of("ann")}").contains("ALERT STOP: plan 1 is aborted. ")
   })
 }
 
-fn alerts_about_plan_1(text: Str) -> List<Text> {
-  text.lines().filter(it => it.starts_with("ALERT") and it.contains("plan 1")).map(it => copy it)
-}
-
 test "whatever an operator missed, signing in stops them just if the others were stopped" {
   with_server(() => {
-    read_back_first_step()
+    read_back_first_step(service_plan)
     _ = send("ann", "PLAN The next job")
     scenarios.close("ann")
     for _ in 0..3 {
@@ -495,14 +505,14 @@ test "whatever an operator missed, signing in stops them just if the others were
       if safe_version(send("cy", line)) is some(version) { _ = send("cy", "APPROVE 1 {version}") }
     }
 
-    var heard = alerts_about_plan_1(receive("bob"))
+    var heard = alerts_in(receive("bob"), about: "plan 1")
     if each(false, true) {
       if send("bob", "SHOW 1").contains("being executed") { heard.push(stop_alert) }
       kill()
       start([])
     }
 
-    told = alerts_about_plan_1(send("ann", "LOGIN {token_of("ann")}"))
+    told = alerts_in(send("ann", "LOGIN {token_of("ann")}"), about: "plan 1")
     expect told.last() == heard.last()
     expect told.any(it => it.contains("STOP")) == heard.any(it => it.contains("STOP"))
 
@@ -515,7 +525,7 @@ test "whatever an operator missed, signing in stops them just if the others were
 
 test "aborting a plan that isn't underway alerts nobody" {
   with_server(() => {
-    approve_plan()
+    approve_plan(service_plan)
     expect send("cy", "ABORT 1") == "OK plan 1 is aborted"
     expect receive("ann") == ""
   })
@@ -527,7 +537,7 @@ fn is_go_ahead(reply: Str) -> Bool { reply.contains("OK go ahead") }
 
 test "one person with two tokens isn't two people" {
   with_server(() => {
-    approve_plan()
+    approve_plan(service_plan)
     sign_in("Ann")
     expect send("Ann", "APPROVE 1 2.1").starts_with("ERR second ")
   })
@@ -535,7 +545,7 @@ test "one person with two tokens isn't two people" {
 
 test "when two plans are started at once, only one is" {
   with_server(() => {
-    approve_plan()
+    approve_plan(service_plan)
     for line in ["PLAN Move a feed", "ADD 2 OPEN CHAT-A"] { _ = send("cy", line) }
     _ = send("bob", "CHECK 2")
     expect send("bob", "APPROVE 2 1.1") == "OK plan 2 approved"
@@ -548,7 +558,7 @@ test "when two plans are started at once, only one is" {
 
 test "a step that's added during an approval is never approved unseen" {
   with_server(() => {
-    approve_plan()
+    approve_plan(service_plan)
     _ = simulate(
       only: [],
       () => tasks.all(() => send("ann", "ADD 1 OPEN CHAT-B"), () => send("bob", "APPROVE 1 2.1")),
@@ -559,8 +569,7 @@ test "a step that's added during an approval is never approved unseen" {
 
 test "a go-ahead that races with a report is refused, or followed by STOP" {
   with_server(() => {
-    approve_plan()
-    _ = send("ann", "START 1")
+    start_plan(service_plan)
     (reply, _) = simulate(
       only: [],
       () => tasks.all(
@@ -595,7 +604,7 @@ fn has_restarted() -> Bool { ask_afresh("LOG").count("loaded the site file") > 1
 // a full disk or a failed sync, at each write and sync in turn.
 test "whatever fails, a step and its breaker are recorded together, and stay so once confirmed" {
   with_server(() => {
-    read_back_first_step()
+    read_back_first_step(service_plan)
     reply = simulate(() => send("ann", "DONE 1 1"))
 
     status = ask_afresh("STATUS")
@@ -616,7 +625,7 @@ test "whatever fails, a step and its breaker are recorded together, and stay so 
 
 test "whatever fails, a reported change is never on record without the suspension" {
   with_server(() => {
-    read_back_first_step()
+    read_back_first_step(service_plan)
     reply = simulate(() => send("cy", "REPORT CHAT-A OPEN"))
 
     was_saved = ask_afresh("TRACE").contains("cable CHAT-A open")
@@ -651,8 +660,7 @@ test "an APPROVE that's sent along with its CHECK isn't saved until the CHECK ha
 
 test "a read-back that can't be saved gets no go-ahead" {
   with_server(() => {
-    approve_plan()
-    _ = send("ann", "START 1")
+    start_plan(service_plan)
     set_disk_fault(:full)
     expect send("ann", "READBACK 1 STEP 1 OPEN BATCH-B").starts_with("ERR unsaved ")
     set_disk_fault(:ok)
@@ -662,7 +670,7 @@ test "a read-back that can't be saved gets no go-ahead" {
 
 test "a trip whose report can't be saved still stops the plan" {
   with_server(() => {
-    read_back_first_step()
+    read_back_first_step(service_plan)
     _ = send("ann", "DONE 1 1")
     set_disk_fault(:full)
     expect send("cy", "REPORT CHAT-B OPEN").starts_with("ERR unsaved ")
@@ -676,7 +684,7 @@ test "a trip whose report can't be saved still stops the plan" {
 
 test "however saving a report fails, everyone is stopped until the plan is approved again" {
   with_server(() => {
-    read_back_first_step()
+    read_back_first_step(service_plan)
     read_back = "READBACK 1 STEP 1 OPEN BATCH-B"
     trips = ["REPORT CHAT-A OPEN", "REPORT PHOTOS-A OPEN"]
     set_disk_fault(each(:full, :error))
@@ -704,8 +712,7 @@ fn hear_all(connection: Str, line: Str) -> scenarios.Reply {
 // A server that's killed before it saves a report can't tell that from one that was never sent.
 test "whatever fails while the server runs, a go-ahead that races with a report ends in STOP" {
   with_server(() => {
-    approve_plan()
-    _ = send("ann", "START 1")
+    start_plan(service_plan)
     read_back = "READBACK 1 STEP 1 OPEN BATCH-B"
     simulate(except: [:crash, :power_loss], () => {
       (reply, answer) =
@@ -725,7 +732,7 @@ test "whatever fails while the server runs, a go-ahead that races with a report 
 
 test "a report of no change, or of no real breaker, stops nobody even if the disk has failed" {
   with_server(() => {
-    read_back_first_step()
+    read_back_first_step(service_plan)
     set_disk_fault(each(:full, :error))
     for line in ["PLAN Test", "REPORT TIE OPEN", "REPORT NONE OPEN"] { _ = send("cy", line) }
     set_disk_fault(:ok)
@@ -736,7 +743,7 @@ test "a report of no change, or of no real breaker, stops nobody even if the dis
 
 test "a restart with an edited site withdraws the go-ahead, and the new loads count" {
   with_server(() => {
-    read_back_first_step()
+    read_back_first_step(service_plan)
     kill()
     write_file("site.json", samples.site_file.replace("24000", "30001"))
     start([])
@@ -763,13 +770,6 @@ fn start_rival_plans() {
   write_matching_plans()
   for id in [1, 2] { approve_at(id, "1.1") }
   expect verdict("ann", "START 1") == "OK read back: STEP 1 OPEN PHOTOS-A"
-}
-
-fn restart_on(site_file: Str) {
-  kill()
-  write_file("site.json", site_file)
-  start([])
-  for person in ["ann", "bob"] { sign_in_again(person) }
 }
 
 test "confirming a breaker alerts nobody, and lets the work go on" {
@@ -828,16 +828,16 @@ test "an unconfirmed breaker holds nothing up while the site lacks it, but isn't
     start_rival_plans()
     _ = send("ann", read_back_a)
     _ = send("bob", "ABORT 1")
-    restart_on(samples.site_file_without_photos())
+    restart(samples.site_file_without_photos())
     expect not send("ann", "STATUS").contains("UNCONFIRMED")
     expect verdict("ann", "REPORT PHOTOS-A CLOSED").starts_with("ERR breaker ")
 
-    for line in ["PLAN Shed the batch jobs", "ADD 3 OPEN BATCH-B"] { _ = send("ann", line) }
+    write_plan(3, ["OPEN BATCH-B"])
     approve_at(3, "1.2")
     _ = send("ann", "START 3")
     expect is_go_ahead(send("ann", "READBACK 3 STEP 1 OPEN BATCH-B"))
 
-    restart_on(samples.site_file)
+    restart()
     expect send("ann", "STATUS").starts_with("  UNCONFIRMED BATCH-B\n  UNCONFIRMED PHOTOS-A\n")
 
     // Each has to be reported, and they're asked for in order of name.
@@ -877,7 +877,7 @@ test "a step that a restart interrupts needs a new approval, and its breaker rep
   with_server(() => {
     start_rival_plans()
     _ = send("ann", read_back_a)
-    for _ in 0..2 { restart_on(samples.site_file) }
+    for _ in 0..2 { restart() }
     expect verdict("ann", "DONE 1 1").starts_with("ERR suspended ")
     approve_at(1, "1.3")
     expect verdict("ann", read_back_a) == unconfirmed
@@ -885,7 +885,7 @@ test "a step that a restart interrupts needs a new approval, and its breaker rep
     _ = send("ann", "REPORT PHOTOS-A CLOSED")
     expect is_go_ahead(send("ann", read_back_a))
     expect verdict("ann", "DONE 1 1") == "OK plan 1 is completed"
-    restart_on(samples.site_file)
+    restart()
     expect not send("ann", "STATUS").contains("UNCONFIRMED")
   })
 }
@@ -931,26 +931,9 @@ test "a transfer that makes no sense stops the server with 2, which names the br
 
 const bypass_line = "  TRANSFER supplies are joined until BYPASS-A or UPS-A-OUT opens\n"
 
-// Ann has the go-ahead to close the bypass, in a plan that takes UPS A out.
-fn begin_bypass_plan() {
-  for person in ["ann", "bob"] { sign_in(person) }
-  for line in [
-    "PLAN Bypass",
-    "ADD 1 CLOSE BYPASS-A",
-    "ADD 1 OPEN UPS-A-OUT",
-    "ADD 1 OPEN UPS-A-IN",
-  ] {
-    _ = send("ann", line)
-  }
-
-  approve_at(1, "3.1")
-  _ = send("ann", "START 1")
-  expect is_go_ahead(send("ann", "READBACK 1 STEP 1 CLOSE BYPASS-A"))
-}
-
 test "a transfer that a trip and a restart have stopped is finished, even if it's no longer listed" {
   with_server(() => {
-    begin_bypass_plan()
+    read_back_first_step(bypass_plan)
     _ = send("ann", "DONE 1 1")
     reply = send("bob", "REPORT CHAT-B OPEN")
     expect reply.starts_with(bypass_line) and not reply.contains("HAZARD")
@@ -963,7 +946,7 @@ test "a transfer that a trip and a restart have stopped is finished, even if it'
         "  HAZARD cable UPS-A-OUT joins two live supplies\n",
       ),
     )
-    restart_on(site_file)
+    restart(site_file)
     expect send("bob", "STATUS").starts_with(first_line)
     approve_at(1, "3.4")
     for _ in 0..2 { expect try_next_step(1) }
@@ -973,7 +956,7 @@ test "a transfer that a trip and a restart have stopped is finished, even if it'
 
 test "when an ABORT races with a transfer's first DONE, the bypass is warned of or unconfirmed" {
   with_server(() => {
-    begin_bypass_plan()
+    read_back_first_step(bypass_plan)
     (done, aborted) = simulate(
       only: [],
       () => tasks.all(() => send("ann", "DONE 1 1"), () => send("bob", "ABORT 1")),
@@ -992,11 +975,10 @@ const read_back_2 = "READBACK 1 STEP 2 OPEN UPS-A-OUT"
 const takeover_alert = "ALERT cat has taken over plan 1 from ann"
 const not_operator = "ERR operator only the plan's operator can do that"
 
-// Ann has recorded step 1 of the bypass plan, and Cat has signed in.
+// Ann has recorded step 1 of the bypass plan.
 fn reach_change_of_shift() {
-  begin_bypass_plan()
+  read_back_first_step(bypass_plan)
   _ = send("ann", "DONE 1 1")
-  sign_in("cat")
 }
 
 test "every console is told of a takeover, and the old operator is refused" {
@@ -1035,7 +1017,7 @@ test "a takeover outlasts a restart" {
   with_server(() => {
     reach_change_of_shift()
     _ = send("cat", "TAKEOVER 1")
-    restart_on(samples.site_file)
+    restart()
     expect send("bob", "LOG").contains("plan 1: cat took over from ann\n")
     approve_at(1, "3.3")
     expect send("bob", "STATUS").contains("(being executed by cat)")
@@ -1148,7 +1130,7 @@ test "whatever fails, the operator changes just if that's logged, and the step i
 
     was_saved = ask_afresh("HISTORY 1").contains("cat took over from ann")
     expect not reply.contains(if was_saved { "ERR unsaved" } else { "OK read back" })
-    restart_on(samples.site_file)
+    restart()
     approve_at(1, safe_version(send("bob", "CHECK 1")) else panic("the rest is safe"))
     status = send("bob", "STATUS")
     expect status.starts_with("  UNCONFIRMED UPS-A-OUT\n")
@@ -1167,15 +1149,12 @@ const trip_reply = """
   OK PHOTOS-B was already open
   """
 
-// Bob has reported PHOTOS-B open, and Ann has then started plan 1. Cat has signed in too.
+// Bob has reported PHOTOS-B open, before anyone else signed in. Ann has then started plan 1.
 fn start_with_feed_open(steps: [Str]) {
   sign_in("bob")
   expect verdict("bob", photos_b_open) == "OK PHOTOS-B is now open"
-  for person in ["ann", "cat"] { sign_in(person) }
-  _ = send("ann", "PLAN Test")
-  for step in steps { _ = send("ann", "ADD 1 {step}") }
-  approve_at(1, "{steps.size}.2")
-  expect send("ann", "START 1").starts_with("OK read back")
+  scenarios.close("bob")
+  start_plan(steps, revision: 2)
 }
 
 test "a breaker that trips before its DONE stops the plan, and has to be reported again" {
@@ -1231,8 +1210,8 @@ fn unsaved_alert(report: Str) -> Text {
   "ALERT STOP: a breaker has moved, and that wasn't saved. Send {report}"
 }
 
-fn alerts_in(text: Str) -> List<Text> {
-  text.lines().filter(it => it.starts_with("ALERT")).map(it => copy it)
+fn alerts_in(text: Str, about: Str = "") -> List<Text> {
+  text.lines().filter(it => it.starts_with("ALERT") and it.contains(about)).map(it => copy it)
 }
 
 test "a later REPORT replaces an unsaved one, and stops the plan if it puts the breaker back" {
@@ -1374,24 +1353,14 @@ test "whatever fails while the server runs, opposite REPORTs that race stop the 
 
 const taken_alert = "ALERT STOP: plan 1 was taken over by cat. REPORT any breaker that has moved."
 
-// Ann has started plan 1. Bob and Cat have signed in too.
-fn start_plan(title: Str, steps: [Str]) {
-  for person in ["ann", "bob", "cat"] { sign_in(person) }
-  _ = send("ann", "PLAN {title}")
-  for step in steps { _ = send("ann", "ADD 1 {step}") }
-  approve_at(1, "{steps.size}.1")
-  expect send("ann", "START 1").starts_with("OK read back")
-}
-
 test "after a takeover, both operators are warned, and the old one isn't prompted" {
   with_server(() => {
-    start_plan("Swap feeds", ["OPEN PHOTOS-A", "CLOSE PHOTOS-A", "OPEN PHOTOS-B"])
-    expect is_go_ahead(send("ann", read_back_a))
+    read_back_first_step(["OPEN PHOTOS-A", "CLOSE PHOTOS-A", "OPEN PHOTOS-B"])
     scenarios.close("ann")
     expect send("cat", "TAKEOVER 1").lines() == [
       "  CAUTION PHOTOS-A may already have been thrown",
       "  racks take 66001 W, and sources give 66001 W",
-      "  plan 1 by ann (being executed by cat): Swap feeds",
+      "  plan 1 by ann (being executed by cat): Test",
       "OK read back: STEP 1 OPEN PHOTOS-A",
       takeover_alert,
     ]
@@ -1407,7 +1376,7 @@ test "after a takeover, both operators are warned, and the old one isn't prompte
 
 test "the old operator is told of a takeover at each sign-in, until they go on to other work" {
   with_server(() => {
-    start_plan("Test", ["OPEN PHOTOS-A"])
+    start_plan(["OPEN PHOTOS-A"])
     scenarios.close("ann")
     _ = send("bob", "REPORT BATCH-B OPEN")
     _ = send("cat", "TAKEOVER 1")
@@ -1432,21 +1401,21 @@ test "the old operator is told of a takeover at each sign-in, until they go on t
 
 test "a renamed breaker holds up every go-ahead until it's reported" {
   with_server(() => {
-    for person in ["ann", "bob"] { sign_in(person) }
+    sign_in_everyone()
     _ = send("bob", photos_b_open)
     for _ in 0..2 {
-      restart_on(samples.site_file.replace("PHOTOS-B", "PHOTOS-2"))
+      restart(samples.site_file.replace("PHOTOS-B", "PHOTOS-2"))
       expect send("ann", "STATUS").starts_with("  UNCONFIRMED PHOTOS-2\n  racks ")
     }
 
-    for line in ["PLAN Test", "ADD 1 OPEN PHOTOS-A"] { _ = send("ann", line) }
+    write_plan(1, ["OPEN PHOTOS-A"])
     approve_at(1, "1.4")
     _ = send("ann", "START 1")
     expect send("ann", read_back_a) == "ERR unconfirmed REPORT whether PHOTOS-2 is OPEN or CLOSED"
     expect send("bob", "REPORT PHOTOS-2 OPEN").contains("plan 1 is suspended")
     expect verdict("bob", "CHECK 1") == "OK UNSAFE at 1 step"
 
-    restart_on(samples.site_file)
+    restart()
     expect send("ann", "TRACE").contains("cable PHOTOS-B open")
     expect not send("ann", "STATUS").contains("UNCONFIRMED")
   })
