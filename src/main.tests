@@ -5,14 +5,18 @@ import server/scenarios {
   checkpoint, kill, power_loss, send_sigterm, set_disk_fault, start, wait, write_bytes, write_file,
 }
 import ./samples
+import ./scenes/helpers {
+  Stop, abort_alert, alerts_in, approve_at, approve_plan, ask_afresh, bypass_plan, details,
+  has_restarted, hear_all, is_go_ahead, on_record, open_cables, people, photos_b_open, read_back_a,
+  read_back_first_step, receive, reconnect, restart, resume_alert, safe_version, send, service_plan,
+  sign_in, sign_in_everyone, sign_in_on, start_plan, start_rival_plans, start_with_feed_open,
+  stop_alert, token_of, trip_reply, try_go_ahead, try_next_step, unconfirmed, unseen, verdict,
+  warnings_for, write_matching_plans, write_plan,
+}
 
 with scenarios
 
-const people: List<Str> = ["ann", "bob", "cat", "cy"]
-
-fn token_of(person: Str) -> Text { "{person}-0123456789abcdef" }
-
-fn with_server(scenario: fn()) {
+pub fn with_server(scenario: fn()) {
   tokens = (people + ["Ann"]).map(person => "{person}:{token_of(person)}").join(",")
   scenarios.run(
     main,
@@ -20,61 +24,6 @@ fn with_server(scenario: fn()) {
     files: [("site.json", samples.site_file)],
     scenario,
   )
-}
-
-// Sends a line on the named connection, which stays open, and returns what comes back.
-fn send(connection: Str, line: Str) -> Text {
-  write_bytes(connection, "{line}\n", 10s).bytes().utf8_lossy().trim_end()
-}
-
-// Opens a new connection, which is named after the person.
-fn sign_in(person: Str) { sign_in_on(person, person) }
-
-fn sign_in_on(connection: Str, person: Str) {
-  expect write_bytes(connection, "", 10s).bytes().starts_with("HELLO")
-  expect send(connection, "LOGIN {token_of(person)}").starts_with("OK signed in as ")
-}
-
-fn reconnect(connection: Str, person: Str) {
-  scenarios.close(connection)
-  sign_in_on(connection, person)
-}
-
-fn receive(connection: Str) -> Text {
-  write_bytes(connection, "", 1s).bytes().utf8_lossy().trim_end()
-}
-
-fn sign_in_everyone() {
-  for person in people { sign_in(person) }
-}
-
-// Ann writes the plan, which is numbered `id`.
-fn write_plan(id: Int, steps: [Str]) {
-  expect verdict("ann", "PLAN Test") == "OK plan {id}"
-  for step in steps { expect verdict("ann", "ADD {id} {step}").ends_with(" added") }
-}
-
-const service_plan: List<Str> = ["OPEN BATCH-B", "OPEN UPS-A-OUT"]
-const bypass_plan: List<Str> = ["CLOSE BYPASS-A", "OPEN UPS-A-OUT", "OPEN UPS-A-IN"]
-
-// Everyone is signed in, and Bob has approved Ann's plan 1. `revision` is the second number of its
-// version.
-fn approve_plan(steps: [Str], revision: Int = 1) {
-  sign_in_everyone()
-  write_plan(1, steps)
-  approve_at(1, "{steps.size}.{revision}")
-}
-
-// Ann has then started it.
-fn start_plan(steps: [Str], revision: Int = 1) {
-  approve_plan(steps, revision)
-  expect send("ann", "START 1") == "OK read back: STEP 1 {steps[0]}"
-}
-
-// She has then been told to go ahead with step 1.
-fn read_back_first_step(steps: [Str]) {
-  start_plan(steps)
-  expect send("ann", "READBACK 1 STEP 1 {steps[0]}").starts_with("OK go ahead")
 }
 
 test "nothing runs without a known token" {
@@ -149,21 +98,6 @@ test "a shutdown doesn't wait for an idle console" {
 
 // ## Approval
 
-const unseen = "ERR unseen CHECK this plan on this console before you approve it"
-
-// Returns the line that ends the reply, whatever alerts come before or after it.
-fn verdict(connection: Str, line: Str) -> Text {
-  lines = send(connection, line).lines()
-  lines.first_where(it => it.starts_with("OK") or it.starts_with("ERR")) else panic("no reply")
-}
-
-// Everyone is signed in, and Ann's plans 1 and 2 are both at version 1.1.
-fn write_matching_plans() {
-  sign_in_everyone()
-  write_plan(1, ["OPEN PHOTOS-A"])
-  write_plan(2, ["OPEN PHOTOS-B"])
-}
-
 test "a plan is approved or resumed only on a connection that has checked it" {
   with_server(() => {
     write_matching_plans()
@@ -212,15 +146,6 @@ test "a plan is approved or resumed only on a connection that has checked it" {
 // alone, and knows nothing of versions.
 type Sightings = Map<(Text, Int), List<Text>>
 
-// Returns a reply's indented lines, which leaves out any alerts.
-fn details(reply: Str) -> List<Text> {
-  reply.lines().filter(line => line.starts_with("  ")).map(line => copy line)
-}
-
-fn safe_version(reply: Str) -> Text? { (try reply.cut_text("\nOK safe, version ").1).cut('\n').0 }
-
-fn on_record() -> List<Text> { details(send("ann", "PLANS")) + details(send("ann", "LOG")) }
-
 // If a plan is safe and waiting, Ann reads its version out to an approver. Returns their verdict.
 fn ask_for_approval(sightings: Sightings, connection: Text, id: Int) -> Text? {
   rehearsal = send("ann", "CHECK {id}")
@@ -238,57 +163,8 @@ fn ask_for_approval(sightings: Sightings, connection: Text, id: Int) -> Text? {
   answer
 }
 
-// Ann reports that each unconfirmed breaker is where the record has it.
-fn confirm_breakers() {
-  for line in details(send("ann", "STATUS")) {
-    breaker = line.strip_prefix("  UNCONFIRMED ") else continue
-    position = if open_cables().any(it => it.contains(" {breaker} ")) { "open" } else { "closed" }
-    expect verdict("ann", "REPORT {breaker} {position}") == "OK {breaker} was already {position}"
-  }
-}
-
-// Ann tries to start a plan and read back its next step. Returns the DONE that she's told to send.
-fn try_read_back(id: Int) -> Text? {
-  _ = send("ann", "START {id}")
-  confirm_breakers()
-  words = copy try verdict("ann", "STATUS").strip_prefix("OK read back: ")
-  copy try verdict("ann", "READBACK {id} {words}").cut_text("send ").1
-}
-
-// Ann tries to take a plan's next step. Returns whether a breaker moved.
-fn try_next_step(id: Int) -> Bool {
-  done = try_read_back(id) else return false
-  verdict("ann", done).starts_with("OK")
-}
-
-// Cy approves a plan if it's safe. Returns whether Ann then gets a go-ahead.
-fn try_go_ahead(id: Int) -> Bool {
-  version = safe_version(send("cy", "CHECK {id}")) else return false
-  _ = send("cy", "APPROVE {id} {version}")
-  try_read_back(id) is not none
-}
-
 // Each connection that approves, and who is signed in on it.
 const approvers: List<(Text, Text)> = [("bob", "bob"), ("bob's second", "bob"), ("cy", "cy")]
-
-type Stop = kill | power_loss | sigterm
-
-// Stops the server, and starts it with this site. Everyone then signs in again.
-fn restart(site_file: Str = samples.site_file, stop: Stop = :kill) {
-  match stop {
-    :kill => kill()
-    :power_loss => power_loss()
-    :sigterm => send_sigterm()
-  }
-
-  write_file("site.json", site_file)
-  start([])
-  for person in people { reconnect(person, person) }
-}
-
-fn open_cables() -> List<Text> {
-  details(send("ann", "TRACE")).filter(it => it.ends_with(" open"))
-}
 
 // That counts as one unexpected change, and leaves the rest of the record as it was.
 fn restart_and_compare(edit rng: random.Rng, site_file: Str) {
@@ -423,8 +299,6 @@ test "random approvals get far enough to refuse, approve, resume and be interrup
 
 // ## Alerts
 
-const stop_alert = "ALERT STOP: plan 1 is suspended. REPORT any breaker that has moved."
-
 test "the operator is told to stop, and to resume, without asking" {
   with_server(() => {
     read_back_first_step(service_plan)
@@ -533,8 +407,6 @@ test "aborting a plan that isn't underway alerts nobody" {
 
 // ## Races
 
-fn is_go_ahead(reply: Str) -> Bool { reply.contains("OK go ahead") }
-
 test "one person with two tokens isn't two people" {
   with_server(() => {
     approve_plan(service_plan)
@@ -587,18 +459,6 @@ test "a go-ahead that races with a report is refused, or followed by STOP" {
 }
 
 // ## Failures
-
-// A fault may have closed the other connections, so this opens one with Ann's second token.
-fn ask_afresh(line: Str) -> Text {
-  sign_in("Ann")
-  _ = receive("Ann")
-  reply = send("Ann", line)
-  scenarios.close("Ann")
-  reply
-}
-
-// A fault may have restarted the server, which suspends the plan and voids every approval.
-fn has_restarted() -> Bool { ask_afresh("LOG").count("loaded the site file") > 1 }
 
 // These four run many times, each with a different fault inside `simulate`: a crash, a power loss,
 // a full disk or a failed sync, at each write and sync in turn.
@@ -704,11 +564,6 @@ test "however saving a report fails, everyone is stopped until the plan is appro
   })
 }
 
-// Sends a line, and listens for a minute, or until the connection is closed.
-fn hear_all(connection: Str, line: Str) -> scenarios.Reply {
-  scenarios.write_bytes_until(connection, "{line}\n", 1m, _ => false)
-}
-
 // A server that's killed before it saves a report can't tell that from one that was never sent.
 test "whatever fails while the server runs, a go-ahead that races with a report ends in STOP" {
   with_server(() => {
@@ -756,21 +611,7 @@ test "a restart with an edited site withdraws the go-ahead, and the new loads co
 
 // ## Unconfirmed breakers
 
-const read_back_a = "READBACK 1 STEP 1 OPEN PHOTOS-A"
 const read_back_b = "READBACK 2 STEP 1 OPEN PHOTOS-B"
-const unconfirmed = "ERR unconfirmed REPORT whether PHOTOS-A is OPEN or CLOSED"
-
-fn approve_at(id: Int, version: Str) {
-  expect verdict("bob", "CHECK {id}") == "OK safe, version {version}"
-  expect verdict("bob", "APPROVE {id} {version}").starts_with("OK plan {id} approved")
-}
-
-// Plans 1 and 2 are approved, and each opens one of PHOTOS's feeds. Ann has started plan 1.
-fn start_rival_plans() {
-  write_matching_plans()
-  for id in [1, 2] { approve_at(id, "1.1") }
-  expect verdict("ann", "START 1") == "OK read back: STEP 1 OPEN PHOTOS-A"
-}
 
 test "confirming a breaker alerts nobody, and lets the work go on" {
   with_server(() => {
@@ -1024,16 +865,6 @@ test "a takeover outlasts a restart" {
   })
 }
 
-// Signs in on a new connection, and returns the alerts that come with that.
-fn warnings_for(person: Str) -> List<Text> {
-  greeting = send("new", "LOGIN {token_of(person)}")
-  scenarios.close("new")
-  alerts_in(greeting)
-}
-
-const abort_alert = "ALERT STOP: plan 1 is aborted. REPORT any breaker that has moved."
-const resume_alert = "ALERT bob has resumed plan 1. STATUS shows what to read back."
-
 test "for the warnings at sign-in, taking a plan over counts as starting it" {
   with_server(() => {
     reach_change_of_shift()
@@ -1141,21 +972,6 @@ test "whatever fails, the operator changes just if that's logged, and the step i
 // ## A trip before the DONE
 
 const read_back_close = "READBACK 1 STEP 1 CLOSE PHOTOS-B"
-const photos_b_open = "REPORT PHOTOS-B OPEN"
-
-const trip_reply = """
-    racks take 66001 W, and sources give 66001 W
-    plan 1 is suspended, until its remaining steps are approved again
-  OK PHOTOS-B was already open
-  """
-
-// Bob has reported PHOTOS-B open, before anyone else signed in. Ann has then started plan 1.
-fn start_with_feed_open(steps: [Str]) {
-  sign_in("bob")
-  expect verdict("bob", photos_b_open) == "OK PHOTOS-B is now open"
-  scenarios.close("bob")
-  start_plan(steps, revision: 2)
-}
 
 test "a breaker that trips before its DONE stops the plan, and has to be reported again" {
   with_server(() => {
@@ -1208,10 +1024,6 @@ const photos_b_closed = "REPORT PHOTOS-B CLOSED"
 
 fn unsaved_alert(report: Str) -> Text {
   "ALERT STOP: a breaker has moved, and that wasn't saved. Send {report}"
-}
-
-fn alerts_in(text: Str, about: Str = "") -> List<Text> {
-  text.lines().filter(it => it.starts_with("ALERT") and it.contains(about)).map(it => copy it)
 }
 
 test "a later REPORT replaces an unsaved one, and stops the plan if it puts the breaker back" {
