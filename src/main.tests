@@ -1,17 +1,19 @@
-// These tests run the real main on a simulated network, disk and clock.
-import random
+// A scene runs the real main on a simulated network, disk and clock. Those here are about
+// connections and starting the server, and scenes/ has a file for each other subject.
+//
+// What's inside `simulate` runs many times, each with a different fault: a crash, a power loss, a
+// full disk or a failed sync, at each write and sync in turn.
 import tasks
 import server/scenarios {
   checkpoint, kill, power_loss, send_sigterm, set_disk_fault, start, wait, write_bytes, write_file,
 }
 import ./samples
 import ./scenes/helpers {
-  Stop, abort_alert, alerts_in, approve_at, approve_plan, ask_afresh, bypass_plan, details,
-  has_restarted, hear_all, is_go_ahead, on_record, open_cables, people, photos_b_open, read_back_a,
+  abort_alert, alerts_in, approve_at, approve_plan, ask_afresh, bypass_plan, details, has_restarted,
+  hear_all, is_go_ahead, on_record, people, photos_b_open, read_back_a, read_back_close,
   read_back_first_step, receive, reconnect, restart, resume_alert, safe_version, send, service_plan,
-  sign_in, sign_in_everyone, sign_in_on, start_plan, start_rival_plans, start_with_feed_open,
-  stop_alert, token_of, trip_reply, try_go_ahead, try_next_step, unconfirmed, unseen, verdict,
-  warnings_for, write_matching_plans, write_plan,
+  sign_in, sign_in_everyone, start_plan, start_rival_plans, start_with_feed_open, stop_alert,
+  token_of, trip_reply, try_go_ahead, try_next_step, unconfirmed, verdict, warnings_for, write_plan,
 }
 
 with scenarios
@@ -94,207 +96,6 @@ test "a shutdown doesn't wait for an idle console" {
     elapsed_ms = checkpoint().at - since.at
     expect elapsed_ms < 1000
   })
-}
-
-// ## Approval
-
-test "a plan is approved or resumed only on a connection that has checked it" {
-  with_server(() => {
-    write_matching_plans()
-
-    // A CHECK of another plan doesn't count.
-    expect verdict("bob", "CHECK 1") == "OK safe, version 1.1"
-    expect verdict("bob", "APPROVE 2 1.1") == unseen
-    expect verdict("ann", "START 2").starts_with("ERR unapproved ")
-    history = send("ann", "HISTORY 2")
-    expect history.lines().size == 2 and history.ends_with("ann began the plan\nOK")
-
-    // Nor does another command, and the other refusals come first.
-    for line in ["SHOW 1", "TRACE 1 1"] { expect verdict("cy", line) == "OK" }
-    expect verdict("cy", "APPROVE 1 1.1") == unseen
-    expect verdict("cy", "APPROVE 1 9.1").starts_with("ERR changed ")
-    expect verdict("ann", "APPROVE 1 1.1").starts_with("ERR second ")
-
-    // Checking one plan doesn't undo the CHECK of another.
-    expect verdict("bob", "CHECK 2") == "OK safe, version 1.1"
-    expect verdict("bob", "APPROVE 1 1.1") == "OK plan 1 approved"
-    expect verdict("bob", "APPROVE 2 1.1") == "OK plan 2 approved"
-
-    // A CHECK from before a suspension doesn't count.
-    expect verdict("ann", "START 1").starts_with("OK read back")
-    expect send("cy", "REPORT BATCH-B OPEN").contains("plan 1 is suspended")
-    expect verdict("bob", "APPROVE 1 1.1").starts_with("ERR changed ")
-    expect verdict("bob", "APPROVE 1 1.2") == unseen
-    expect verdict("ann", "READBACK 1 STEP 1 OPEN PHOTOS-A").starts_with("ERR suspended ")
-
-    // Nor does the same person's on another connection.
-    expect verdict("bob", "CHECK 1") == "OK safe, version 1.2"
-    sign_in_on("bob's second", "bob")
-    expect verdict("bob's second", "APPROVE 1 1.2") == unseen
-    expect verdict("bob", "APPROVE 1 1.2") == "OK plan 1 approved and resumed"
-    expect is_go_ahead(verdict("ann", "READBACK 1 STEP 1 OPEN PHOTOS-A"))
-
-    // An unsafe plan is refused as unsafe, checked or not.
-    expect verdict("ann", "ADD 2 OPEN PHOTOS-A") == "OK step 2 added"
-    expect verdict("bob", "APPROVE 2 2.2").starts_with("ERR unsafe ")
-    expect verdict("bob", "CHECK 2") == "OK UNSAFE at 1 step"
-    expect verdict("bob", "APPROVE 2 2.2").starts_with("ERR unsafe ")
-  })
-}
-
-// What each connection has been shown of each plan, and is still true. It's kept from the replies
-// alone, and knows nothing of versions.
-type Sightings = Map<(Text, Int), List<Text>>
-
-// If a plan is safe and waiting, Ann reads its version out to an approver. Returns their verdict.
-fn ask_for_approval(sightings: Sightings, connection: Text, id: Int) -> Text? {
-  rehearsal = send("ann", "CHECK {id}")
-  version = try safe_version(rehearsal)
-  if rehearsal.contains("being executed") { return none }
-
-  before = on_record()
-  answer = verdict(connection, "APPROVE {id} {version}")
-  if sightings.get((connection, id)) is some(steps) {
-    expect answer.starts_with("OK plan {id} approved") and steps == details(rehearsal)[1..]
-  } else {
-    expect answer == unseen and on_record() == before
-  }
-
-  answer
-}
-
-// Each connection that approves, and who is signed in on it.
-const approvers: List<(Text, Text)> = [("bob", "bob"), ("bob's second", "bob"), ("cy", "cy")]
-
-// That counts as one unexpected change, and leaves the rest of the record as it was.
-fn restart_and_compare(edit rng: random.Rng, site_file: Str) {
-  (plans, log) = (details(send("ann", "PLANS")), details(send("ann", "LOG")))
-  (cables, loads) = (open_cables(), details(send("ann", "TRACE")))
-  is_edited = scenarios.read_file("site.json") != site_file
-  restart(site_file, Stop.all[rng.below(3)])
-  reconnect("bob's second", "bob")
-  expect open_cables() == cables and (is_edited or details(send("ann", "TRACE")) == loads)
-  expect details(send("ann", "PLANS")) == plans.map(heading => without_approval(heading))
-
-  log_after = details(send("ann", "LOG"))
-  added = log_after.filter(entry => not log.has(entry))
-  expect added.size == 1 + plans.count(it => it.contains("being executed"))
-  expect added[0].contains(" (server) loaded the site file ")
-  expect log_after == (log + added).last_items(100)
-}
-
-fn without_approval(heading: Str) -> Text {
-  heading
-    .replace("being executed by ann", "suspended")
-    .replace("approved by bob", "approval out of date")
-    .replace("approved by cy", "approval out of date")
-}
-
-// Cy aborts a plan, unless it has been completed, and Ann writes another. Returns its number.
-fn replace_plan(id: Int, breaker: Str) -> Int {
-  was_completed = send("ann", "SHOW {id}").contains("(completed)")
-  cables = open_cables()
-  expect verdict("cy", "ABORT {id}").starts_with(if was_completed { "ERR ended " } else { "OK" })
-  expect verdict("ann", "START {id}").starts_with("ERR ended ") and open_cables() == cables
-
-  next = verdict("ann", "PLAN Another").trim_prefix("OK plan ").to_int() else panic("no number")
-  action = if cables.any(it => it.contains(" {breaker} ")) { "CLOSE" } else { "OPEN" }
-  expect verdict("ann", "ADD {next} {action} {breaker}") == "OK step 1 added"
-  next
-}
-
-// Returns the verdicts on the approvals that were asked for, and on the work that was interrupted.
-fn approve_at_random(seed: u32) -> Set<Text> {
-  var rng = random.new(seed), sightings = Sightings(), verdicts = Set<Text>()
-  write_matching_plans()
-  sign_in_on("bob's second", "bob")
-  var ids = [1, 2], site_file: Text = samples.site_file
-  for turn in 0..150 {
-    (connection, person) = approvers[rng.below(3)]
-    slot = rng.below(2)
-    id = ids[slot]
-    match rng.below(17) {
-      0..=4 => {
-        reply = send(connection, "CHECK {id}")
-        if safe_version(reply) is not none { sightings[(connection, id)] = details(reply)[1..] }
-      }
-      5..=9 => if ask_for_approval(sightings, connection, id) is some(it) { verdicts.add(it) }
-      10 => for line in ["SHOW {id}", "TRACE {id} 1", "HISTORY {id}", "PLANS", "STATUS"] {
-        _ = send(connection, line)
-      }
-      11 => {
-        reconnect(connection, person)
-        sightings.retain((key, _) => key.0 != connection)
-      }
-      12 => for action in ["OPEN", "CLOSE"] {
-        if verdict("ann", "ADD {id} {action} BATCH-B").starts_with("OK") {
-          sightings.retain((key, _) => key.1 != id)
-        }
-      }
-      13 => {
-        position = if rng.below(3) == 0 { "OPEN" } else { "CLOSED" }
-        if verdict("ann", "REPORT CHAT-A {position}").contains(" is now ") { sightings.clear() }
-      }
-      14 => {
-        for line in [
-          "START {ids[0]}",
-          "START {ids[1]}",
-          "REPORT CHAT-B OPEN",
-          "REPORT CHAT-B CLOSED",
-        ] {
-          _ = send("ann", line)
-        }
-
-        sightings.clear()  // A trip counts as a change even if the breaker goes back.
-      }
-      // These share one case, since each undoes CHECKs that an approval would need.
-      15 => {
-        is_underway = rng.below(3) > 0 and try_go_ahead(id)
-        match rng.below(3) {
-          0 => {
-            ids[slot] = replace_plan(id, ["PHOTOS-A", "PHOTOS-B"][slot])
-            if is_underway { verdicts.add("abort underway") }
-          }
-          1 => {
-            restart_and_compare(edit rng, site_file)
-            sightings.clear()
-            if is_underway { verdicts.add("restart underway") }
-          }
-          else => {
-            site_file = samples.site_file.replace("15000", "{14_000 + turn}")
-            restart_and_compare(edit rng, site_file)
-            sightings.clear()
-            if is_underway { verdicts.add("edit underway") }
-          }
-        }
-      }
-      else => if try_next_step(id) { sightings.clear() }
-    }
-  }
-
-  verdicts
-}
-
-test "whatever people send, a safe plan is approved just by those who have seen it" (seed: u32) {
-  with_server(() => _ = approve_at_random(seed))
-}
-
-test "random approvals get far enough to refuse, approve, resume and be interrupted" {
-  var verdicts = List<Text>()
-  for seed in 1..=10 {
-    with_server(() => verdicts += approve_at_random(u32(seed)).keys())
-  }
-
-  for ending in [
-    unseen,
-    "approved",
-    "resumed",
-    "abort underway",
-    "restart underway",
-    "edit underway",
-  ] {
-    expect verdicts.count(it => it.ends_with(ending)) >= 3
-  }
 }
 
 // ## Alerts
@@ -407,14 +208,6 @@ test "aborting a plan that isn't underway alerts nobody" {
 
 // ## Races
 
-test "one person with two tokens isn't two people" {
-  with_server(() => {
-    approve_plan(service_plan)
-    sign_in("Ann")
-    expect send("Ann", "APPROVE 1 2.1").starts_with("ERR second ")
-  })
-}
-
 test "when two plans are started at once, only one is" {
   with_server(() => {
     approve_plan(service_plan)
@@ -425,17 +218,6 @@ test "when two plans are started at once, only one is" {
     (first, second) =
       simulate(only: [], () => tasks.all(() => send("ann", "START 1"), () => send("cy", "START 2")))
     expect [first, second].map(reply => reply.first_bytes(8)).sorted() == ["ERR busy", "OK read "]
-  })
-}
-
-test "a step that's added during an approval is never approved unseen" {
-  with_server(() => {
-    approve_plan(service_plan)
-    _ = simulate(
-      only: [],
-      () => tasks.all(() => send("ann", "ADD 1 OPEN CHAT-B"), () => send("bob", "APPROVE 1 2.1")),
-    )
-    expect send("ann", "START 1").starts_with("ERR unapproved ")
   })
 }
 
@@ -460,8 +242,6 @@ test "a go-ahead that races with a report is refused, or followed by STOP" {
 
 // ## Failures
 
-// These four run many times, each with a different fault inside `simulate`: a crash, a power loss,
-// a full disk or a failed sync, at each write and sync in turn.
 test "whatever fails, a step and its breaker are recorded together, and stay so once confirmed" {
   with_server(() => {
     read_back_first_step(service_plan)
@@ -492,29 +272,6 @@ test "whatever fails, a reported change is never on record without the suspensio
     expect ask_afresh("HISTORY 1").contains("cy suspended the plan") == was_saved
     expect ask_afresh("SHOW 1").contains("(suspended)") == (was_saved or has_restarted())
     expect was_saved or not reply.contains("OK CHAT-A is now open")
-  })
-}
-
-test "whatever fails, an approval that was confirmed is on record" {
-  with_server(() => {
-    write_matching_plans()
-    reply = simulate(() => send("bob", "CHECK 1\nAPPROVE 1 1.1"))
-
-    mode = if has_restarted() { "(approval out of date)" } else { "(approved by bob)" }
-    was_saved = ask_afresh("SHOW 1").contains(mode)
-    expect was_saved or not reply.contains("OK plan 1 approved")
-  })
-}
-
-// A power loss can destroy a reply that the server has already sent, and the server can't tell that
-// from one that arrived. See rule 3 in NOTES.md.
-test "an APPROVE that's sent along with its CHECK isn't saved until the CHECK has been answered" {
-  with_server(() => {
-    write_matching_plans()
-    reply = simulate(except: [:power_loss], () => send("bob", "CHECK 1\nAPPROVE 1 1.1"))
-
-    was_saved = ask_afresh("HISTORY 1").contains("bob approved")
-    expect reply.contains("OK safe, version 1.1") or not was_saved
   })
 }
 
@@ -970,8 +727,6 @@ test "whatever fails, the operator changes just if that's logged, and the step i
 }
 
 // ## A trip before the DONE
-
-const read_back_close = "READBACK 1 STEP 1 CLOSE PHOTOS-B"
 
 test "a breaker that trips before its DONE stops the plan, and has to be reported again" {
   with_server(() => {

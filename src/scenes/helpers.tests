@@ -81,6 +81,7 @@ pub fn safe_version(reply: Str) -> Text? {
 // ## Lines that are sent or expected
 
 pub const read_back_a = "READBACK 1 STEP 1 OPEN PHOTOS-A"
+pub const read_back_close = "READBACK 1 STEP 1 CLOSE PHOTOS-B"
 pub const photos_b_open = "REPORT PHOTOS-B OPEN"
 pub const unseen = "ERR unseen CHECK this plan on this console before you approve it"
 pub const unconfirmed = "ERR unconfirmed REPORT whether PHOTOS-A is OPEN or CLOSED"
