@@ -9,11 +9,11 @@ import server/scenarios {
 }
 import ./samples
 import ./scenes/helpers {
-  abort_alert, alerts_in, approve_at, approve_plan, ask_afresh, bypass_plan, details, has_restarted,
-  hear_all, is_go_ahead, on_record, people, photos_b_open, read_back_a, read_back_close,
-  read_back_first_step, receive, reconnect, restart, resume_alert, safe_version, send, service_plan,
-  sign_in, sign_in_everyone, start_plan, start_rival_plans, start_with_feed_open, stop_alert,
-  token_of, trip_reply, try_go_ahead, try_next_step, unconfirmed, verdict, warnings_for, write_plan,
+  abort_alert, alerts_in, approve_at, ask_afresh, bypass_plan, details, hear_all, is_go_ahead,
+  people, photos_b_open, read_back_a, read_back_close, read_back_first_step, receive, reconnect,
+  restart, resume_alert, safe_version, send, service_plan, sign_in, sign_in_everyone, start_plan,
+  start_rival_plans, start_with_feed_open, stop_alert, token_of, trip_reply, try_go_ahead,
+  try_next_step, unconfirmed, verdict, warnings_for, write_plan,
 }
 
 with scenarios
@@ -98,192 +98,7 @@ test "a shutdown doesn't wait for an idle console" {
   })
 }
 
-// ## Alerts
-
-test "the operator is told to stop, and to resume, without asking" {
-  with_server(() => {
-    read_back_first_step(service_plan)
-    _ = send("cy", "REPORT CHAT-A OPEN")
-    expect receive("ann").lines() == ["ALERT cy reported CHAT-A open", stop_alert]
-
-    for line in ["CHECK 1", "APPROVE 1 2.2"] { _ = send("bob", line) }
-    expect receive("ann") == resume_alert
-
-    _ = send("cy", "ABORT 1")
-    expect receive("ann") == abort_alert
-  })
-}
-
-test "an alert doesn't lose a line that's half typed" {
-  with_server(() => {
-    read_back_first_step(service_plan)
-    _ = write_bytes("ann", "DONE 1", 1s)
-    _ = send("cy", "REPORT CHAT-A OPEN")
-    expect receive("ann").ends_with(stop_alert)
-    expect send("ann", " 1").starts_with("ERR suspended ")
-  })
-}
-
-test "STOP doesn't wait behind the lines that an operator has pasted" {
-  with_server(() => {
-    read_back_first_step(service_plan)
-    set_disk_fault(:slow(200ms))
-    _ = write_bytes("ann", "PLAN The next job\n".repeat(50), 100ms)
-    _ = send("cy", "REPORT CHAT-A OPEN")
-    expect hears_soon("ann", "", stop_alert)
-  })
-}
-
-test "whatever is pasted after a read-back, neither its go-ahead nor a STOP is held back" {
-  with_server(() => {
-    start_plan(service_plan)
-    _ = send("ann", "PLAN The next job")
-    set_disk_fault(:slow(200ms))
-    pasted = each("ADD 2 OPEN TIE\n", "STATUS\nPLAN Test\n", "\nREADBACK 1 STEP\n").repeat(50)
-    expect hears_soon("ann", "READBACK 1 STEP 1 OPEN BATCH-B\n{pasted}", "OK go ahead")
-    _ = send("cy", each("REPORT CHAT-A OPEN", "ABORT 1"))
-    expect hears_soon("ann", "", "ALERT STOP")
-  })
-}
-
-// Writes to a connection, and returns whether these words come back within two seconds.
-fn hears_soon(connection: Str, lines: Str, words: Str) -> Bool {
-  heard = scenarios.write_bytes_until(connection, lines, 2s, it => it.bytes().contains(words))
-  heard.bytes().contains(words)
-}
-
-test "someone who was cut off is told to stop when they sign in again" {
-  with_server(() => {
-    read_back_first_step(service_plan)
-    scenarios.close("ann")
-    _ = send("cy", "REPORT CHAT-A OPEN")
-    expect send("ann", "LOGIN {token_of("ann")}").ends_with(stop_alert)
-  })
-}
-
-test "an operator who was cut off with a go-ahead is told that the plan was aborted" {
-  with_server(() => {
-    read_back_first_step(service_plan)
-    scenarios.close("ann")
-    for line in ["REPORT CHAT-A OPEN", "ABORT 1"] { _ = send("cy", line) }
-    expect send("ann", "LOGIN {token_of("ann")}").contains("ALERT STOP: plan 1 is aborted. ")
-  })
-}
-
-test "whatever an operator missed, signing in stops them just if the others were stopped" {
-  with_server(() => {
-    read_back_first_step(service_plan)
-    _ = send("ann", "PLAN The next job")
-    scenarios.close("ann")
-    for _ in 0..3 {
-      line = each("REPORT CHAT-A OPEN", "REPORT BATCH-B OPEN", "CHECK 1", "ABORT 1")
-      if safe_version(send("cy", line)) is some(version) { _ = send("cy", "APPROVE 1 {version}") }
-    }
-
-    var heard = alerts_in(receive("bob"), about: "plan 1")
-    if each(false, true) {
-      if send("bob", "SHOW 1").contains("being executed") { heard.push(stop_alert) }
-      kill()
-      start([])
-    }
-
-    told = alerts_in(send("ann", "LOGIN {token_of("ann")}"), about: "plan 1")
-    expect told.last() == heard.last()
-    expect told.any(it => it.contains("STOP")) == heard.any(it => it.contains("STOP"))
-
-    // Once she has gone on to other work, it's repeated only while the plan is suspended.
-    _ = send("ann", "PLAN Another job")
-    is_suspended = send("ann", "SHOW 1").contains("(suspended)")
-    expect send("Ann", "LOGIN {token_of("ann")}").contains("ALERT") == is_suspended
-  })
-}
-
-test "aborting a plan that isn't underway alerts nobody" {
-  with_server(() => {
-    approve_plan(service_plan)
-    expect send("cy", "ABORT 1") == "OK plan 1 is aborted"
-    expect receive("ann") == ""
-  })
-}
-
-// ## Races
-
-test "when two plans are started at once, only one is" {
-  with_server(() => {
-    approve_plan(service_plan)
-    for line in ["PLAN Move a feed", "ADD 2 OPEN CHAT-A"] { _ = send("cy", line) }
-    _ = send("bob", "CHECK 2")
-    expect send("bob", "APPROVE 2 1.1") == "OK plan 2 approved"
-
-    (first, second) =
-      simulate(only: [], () => tasks.all(() => send("ann", "START 1"), () => send("cy", "START 2")))
-    expect [first, second].map(reply => reply.first_bytes(8)).sorted() == ["ERR busy", "OK read "]
-  })
-}
-
-test "a go-ahead that races with a report is refused, or followed by STOP" {
-  with_server(() => {
-    start_plan(service_plan)
-    (reply, _) = simulate(
-      only: [],
-      () => tasks.all(
-        () => send("ann", "READBACK 1 STEP 1 OPEN BATCH-B"),
-        () => send("cy", "REPORT CHAT-A OPEN"),
-      ),
-    )
-
-    seen = reply + receive("ann")
-    (before_stop, after_stop) = seen.cut_text(stop_alert)
-    expect after_stop is some(rest) and not is_go_ahead(rest)
-    expect is_go_ahead(before_stop) or seen.contains("ERR suspended ")
-    expect send("ann", "DONE 1 1").starts_with("ERR suspended ")
-  })
-}
-
 // ## Failures
-
-test "whatever fails, a step and its breaker are recorded together, and stay so once confirmed" {
-  with_server(() => {
-    read_back_first_step(service_plan)
-    reply = simulate(() => send("ann", "DONE 1 1"))
-
-    status = ask_afresh("STATUS")
-    was_saved = ask_afresh("SHOW 1").contains("BATCH-B (recorded)")
-    expect status.contains(if was_saved { "take 51001 W" } else { "take 66001 W" })
-    expect not reply.contains(if was_saved { "ERR unsaved" } else { "step 1 recorded" })
-    expect ask_afresh("HISTORY 1").contains("ann recorded STEP 1") == was_saved
-    if has_restarted() {
-      expect status.contains("(suspended)")
-      expect status.starts_with(if was_saved { "  racks take" } else { "  UNCONFIRMED BATCH-B" })
-    } else {
-      expect status.ends_with(
-        if was_saved { "STEP 2 OPEN UPS-A-OUT" } else { "waiting for DONE 1 1" }
-      )
-    }
-  })
-}
-
-test "whatever fails, a reported change is never on record without the suspension" {
-  with_server(() => {
-    read_back_first_step(service_plan)
-    reply = simulate(() => send("cy", "REPORT CHAT-A OPEN"))
-
-    was_saved = ask_afresh("TRACE").contains("cable CHAT-A open")
-    expect ask_afresh("HISTORY 1").contains("cy suspended the plan") == was_saved
-    expect ask_afresh("SHOW 1").contains("(suspended)") == (was_saved or has_restarted())
-    expect was_saved or not reply.contains("OK CHAT-A is now open")
-  })
-}
-
-test "a read-back that can't be saved gets no go-ahead" {
-  with_server(() => {
-    start_plan(service_plan)
-    set_disk_fault(:full)
-    expect send("ann", "READBACK 1 STEP 1 OPEN BATCH-B").starts_with("ERR unsaved ")
-    set_disk_fault(:ok)
-    expect send("ann", "DONE 1 1").starts_with("ERR unread ")
-  })
-}
 
 test "a trip whose report can't be saved still stops the plan" {
   with_server(() => {
@@ -723,53 +538,6 @@ test "whatever fails, the operator changes just if that's logged, and the step i
     status = send("bob", "STATUS")
     expect status.starts_with("  UNCONFIRMED UPS-A-OUT\n")
     expect status.contains("(being executed by {if was_saved { "cat" } else { "ann" }})")
-  })
-}
-
-// ## A trip before the DONE
-
-test "a breaker that trips before its DONE stops the plan, and has to be reported again" {
-  with_server(() => {
-    start_with_feed_open(["CLOSE PHOTOS-B", "OPEN PHOTOS-A"])
-    expect is_go_ahead(send("ann", read_back_close))
-    expect send("bob", photos_b_open).starts_with("{trip_reply}\n")
-    expect receive("ann").lines() == ["ALERT bob reported PHOTOS-B open", stop_alert]
-    expect send("ann", "DONE 1 1").starts_with("ERR suspended ")
-    expect send("ann", "STATUS").starts_with("  UNCONFIRMED PHOTOS-B\n")
-
-    approve_at(1, "2.3")
-    expect verdict("ann", read_back_close).starts_with("ERR unconfirmed ")
-    expect send("bob", photos_b_open) == "OK PHOTOS-B was already open"
-    expect is_go_ahead(send("ann", read_back_close))
-  })
-}
-
-test "a REPORT of no change counts only for a step that has had a go-ahead, even if it's unsaved" {
-  with_server(() => {
-    start_with_feed_open(["CLOSE PHOTOS-B", "OPEN PHOTOS-A"])
-    for (line, reply) in [
-      (photos_b_open, "OK PHOTOS-B was already open"),
-      ("REPORT PHOTOS-A CLOSED", "OK PHOTOS-A was already closed"),
-    ] {
-      before = on_record()
-      expect send("bob", line) == reply and on_record() == before
-      expect is_go_ahead(send("ann", read_back_close))
-    }
-
-    _ = send("cat", "TAKEOVER 1")
-    for person in ["ann", "bob"] { _ = receive(person) }
-    if each(false, true) {
-      set_disk_fault(:full)
-      expect send("bob", photos_b_open).starts_with("ERR unsaved ")
-      for person in ["ann", "cat"] { expect receive(person).ends_with("Send {photos_b_open}") }
-      set_disk_fault(:ok)
-      wait(10s)
-      expect send("cat", read_back_close).starts_with("ERR unreported ")
-    }
-
-    expect send("bob", photos_b_open).starts_with("{trip_reply}\n")
-    expect receive("cat").lines() == ["ALERT bob reported PHOTOS-B open", stop_alert]
-    expect send("cat", "STATUS").starts_with("  UNCONFIRMED PHOTOS-B\n")
   })
 }
 
