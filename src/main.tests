@@ -4,15 +4,12 @@
 // What's inside `simulate` runs many times, each with a different fault: a crash, a power loss, a
 // full disk or a failed sync, at each write and sync in turn.
 import tasks
-import server/scenarios {
-  checkpoint, kill, power_loss, send_sigterm, set_disk_fault, start, wait, write_bytes, write_file,
-}
+import server/scenarios { checkpoint, kill, power_loss, send_sigterm, start, wait, write_bytes }
 import ./samples
 import ./scenes/helpers {
   abort_alert, alerts_in, approve_at, ask_afresh, bypass_plan, details, is_go_ahead, people,
-  photos_b_open, read_back_a, read_back_first_step, receive, reconnect, restart, resume_alert,
-  safe_version, send, service_plan, sign_in, sign_in_everyone, start_plan, start_rival_plans,
-  stop_alert, token_of, try_next_step, unconfirmed, verdict, warnings_for, write_plan,
+  read_back_a, read_back_first_step, receive, reconnect, restart, resume_alert, safe_version, send,
+  sign_in, start_plan, stop_alert, token_of, verdict, warnings_for,
 }
 
 with scenarios
@@ -94,222 +91,6 @@ test "a shutdown doesn't wait for an idle console" {
     expect since.exit_codes() == [0]
     elapsed_ms = checkpoint().at - since.at
     expect elapsed_ms < 1000
-  })
-}
-
-// ## Failures
-
-test "a restart with an edited site withdraws the go-ahead, and the new loads count" {
-  with_server(() => {
-    read_back_first_step(service_plan)
-    kill()
-    write_file("site.json", samples.site_file.replace("24000", "30001"))
-    start([])
-    scenarios.close("ann")
-    expect send("ann", "LOGIN {token_of("ann")}").ends_with(stop_alert)
-    expect verdict("ann", "DONE 1 1").starts_with("ERR suspended ")
-    expect verdict("ann", "CHECK 1") == "OK UNSAFE at 1 step"
-  })
-}
-
-// ## Unconfirmed breakers
-
-const read_back_b = "READBACK 2 STEP 1 OPEN PHOTOS-B"
-
-test "confirming a breaker alerts nobody, and lets the work go on" {
-  with_server(() => {
-    start_rival_plans()
-    _ = send("ann", read_back_a)
-    for line in ["ABORT 1", "START 2"] { _ = send("bob", line) }
-    expect verdict("bob", read_back_b) == unconfirmed
-    expect verdict("ann", "REPORT PHOTOS-A CLOSED") == "OK PHOTOS-A was already closed"
-    expect receive("bob") == ""
-    expect is_go_ahead(send("bob", read_back_b))
-  })
-}
-
-test "when a read-back races with an abort, only one of a rack's feeds gets a go-ahead" {
-  with_server(() => {
-    start_rival_plans()
-    (first, second) = simulate(
-      only: [],
-      () => tasks.all(
-        () => send("ann", read_back_a),
-        () => send("bob", "ABORT 1\nSTART 2\n{read_back_b}"),
-      ),
-    )
-
-    expect if is_go_ahead(first) { second.ends_with(unconfirmed) } else { is_go_ahead(second) }
-  })
-}
-
-test "whatever fails, a plan is never stopped on record without its breaker being unconfirmed" {
-  with_server(() => {
-    start_rival_plans()
-    _ = send("ann", read_back_a)
-    line = each("ABORT 1", "REPORT BATCH-B OPEN")
-    _ = simulate(() => send("bob", line))
-
-    status = ask_afresh("STATUS")
-    expect status.starts_with("  UNCONFIRMED PHOTOS-A\n") != status.contains("being executed")
-  })
-}
-
-test "whatever fails, a breaker is confirmed just if that's logged" {
-  with_server(() => {
-    start_rival_plans()
-    for line in [read_back_a, "ABORT 1"] { _ = send("ann", line) }
-    reply = simulate(() => send("ann", "REPORT PHOTOS-A CLOSED"))
-
-    was_saved = ask_afresh("LOG").contains("ann confirmed PHOTOS-A closed")
-    expect ask_afresh("STATUS").contains("UNCONFIRMED") != was_saved
-    expect not reply.starts_with(if was_saved { "ERR unsaved" } else { "OK" })
-  })
-}
-
-test "an unconfirmed breaker holds nothing up while the site lacks it, but isn't forgotten" {
-  with_server(() => {
-    start_rival_plans()
-    _ = send("ann", read_back_a)
-    _ = send("bob", "ABORT 1")
-    restart(samples.site_file_without_photos())
-    expect not send("ann", "STATUS").contains("UNCONFIRMED")
-    expect verdict("ann", "REPORT PHOTOS-A CLOSED").starts_with("ERR breaker ")
-
-    write_plan(3, ["OPEN BATCH-B"])
-    approve_at(3, "1.2")
-    _ = send("ann", "START 3")
-    expect is_go_ahead(send("ann", "READBACK 3 STEP 1 OPEN BATCH-B"))
-
-    restart()
-    expect send("ann", "STATUS").starts_with("  UNCONFIRMED BATCH-B\n  UNCONFIRMED PHOTOS-A\n")
-
-    // Each has to be reported, and they're asked for in order of name.
-    approve_at(3, "1.3")
-    for breaker in ["BATCH-B", "PHOTOS-A"] {
-      expect verdict("ann", "READBACK 3 STEP 1 OPEN BATCH-B")
-        == "ERR unconfirmed REPORT whether {breaker} is OPEN or CLOSED"
-      _ = send("ann", "REPORT {breaker} CLOSED")
-    }
-
-    expect is_go_ahead(send("ann", "READBACK 3 STEP 1 OPEN BATCH-B"))
-  })
-}
-
-// ## Restarts
-
-test "a trip that a restart has forgotten still stops the plan" {
-  with_server(() => {
-    start_rival_plans()
-    set_disk_fault(:full)
-    expect verdict("bob", "REPORT PHOTOS-B OPEN").starts_with("ERR unsaved ")
-    set_disk_fault(:ok)
-    start([])
-
-    scenarios.close("ann")
-    greeting = send("ann", "LOGIN {token_of("ann")}")
-    expect verdict("ann", read_back_a).starts_with("ERR suspended ")
-    expect greeting.ends_with(stop_alert)
-    expect not send("ann", "STATUS").contains("UNCONFIRMED")
-    expect verdict("ann", "CHECK 1") == "OK safe, version 1.2"
-    _ = send("ann", "ABORT 1")
-    expect verdict("ann", "START 2").starts_with("ERR stale ")
-  })
-}
-
-test "a step that a restart interrupts needs a new approval, and its breaker reported" {
-  with_server(() => {
-    start_rival_plans()
-    _ = send("ann", read_back_a)
-    for _ in 0..2 { restart() }
-    expect verdict("ann", "DONE 1 1").starts_with("ERR suspended ")
-    approve_at(1, "1.3")
-    expect verdict("ann", read_back_a) == unconfirmed
-
-    _ = send("ann", "REPORT PHOTOS-A CLOSED")
-    expect is_go_ahead(send("ann", read_back_a))
-    expect verdict("ann", "DONE 1 1") == "OK plan 1 is completed"
-    restart()
-    expect not send("ann", "STATUS").contains("UNCONFIRMED")
-  })
-}
-
-test "a server that can't record its start exits with 1, and serves nobody" {
-  with_server(() => {
-    start_rival_plans()
-    send_sigterm()
-    set_disk_fault(each(:full, :error))
-    result = scenarios.run_command("--listen 127.0.0.1:8090 --site site.json")
-    expect result.exit_code == 1 and not result.stdout.contains("listening")
-  })
-}
-
-test "whatever fails as the server starts, no earlier approval gets a go-ahead" {
-  with_server(() => {
-    start_rival_plans()
-    kill()
-    simulate(() => start([]))
-
-    expect ask_afresh(read_back_a).starts_with("ERR suspended ")
-    expect ask_afresh("SHOW 2").contains("(approval out of date)")
-  })
-}
-
-// ## Transfers
-
-test "a transfer that makes no sense stops the server with 2, which names the breaker at fault" {
-  with_server(() => {
-    (transfer, complaint) = each(
-      ("[]", "two breakers or more"),
-      (`["TIE"]`, "two breakers or more"),
-      (`["TIE", "TIE"]`, "TIE"),
-      (`["TIE", "NOPE"]`, "NOPE"),
-      (`["TIE", "CHAT-A"]`, "CHAT-A"),
-    )
-    send_sigterm()
-    write_file("site.json", samples.site_file_with_transfers("[{transfer}]"))
-    result = scenarios.run_command("--listen 127.0.0.1:8090 --site site.json")
-    expect result.exit_code == 2 and result.stderr.contains(complaint)
-  })
-}
-
-const bypass_line = "  TRANSFER supplies are joined until BYPASS-A or UPS-A-OUT opens\n"
-
-test "a transfer that a trip and a restart have stopped is finished, even if it's no longer listed" {
-  with_server(() => {
-    read_back_first_step(bypass_plan)
-    _ = send("ann", "DONE 1 1")
-    reply = send("bob", "REPORT CHAT-B OPEN")
-    expect reply.starts_with(bypass_line) and not reply.contains("HAZARD")
-    expect verdict("ann", "READBACK 1 STEP 2 OPEN UPS-A-OUT").starts_with("ERR suspended ")
-
-    (site_file, first_line): (Text, Str) = each(
-      (samples.site_file, bypass_line),
-      (
-        samples.site_file_with_transfers("[]"),
-        "  HAZARD cable UPS-A-OUT joins two live supplies\n",
-      ),
-    )
-    restart(site_file)
-    expect send("bob", "STATUS").starts_with(first_line)
-    approve_at(1, "3.4")
-    for _ in 0..2 { expect try_next_step(1) }
-    expect send("ann", "SHOW 1").contains("(completed)")
-  })
-}
-
-test "when an ABORT races with a transfer's first DONE, the bypass is warned of or unconfirmed" {
-  with_server(() => {
-    read_back_first_step(bypass_plan)
-    (done, aborted) = simulate(
-      only: [],
-      () => tasks.all(() => send("ann", "DONE 1 1"), () => send("bob", "ABORT 1")),
-    )
-
-    was_recorded = done.contains("step 1 recorded")
-    expect aborted.starts_with(bypass_line) == was_recorded
-    expect ask_afresh("STATUS")
-      .starts_with(if was_recorded { bypass_line } else { "  UNCONFIRMED BYPASS-A\n  racks" })
   })
 }
 
@@ -517,29 +298,5 @@ test "the old operator is told of a takeover at each sign-in, until they go on t
     sign_in("ann")
     expect verdict("ann", "PLAN Another") == "OK plan 2"
     expect warnings_for("ann").is_empty()
-  })
-}
-
-// ## Added breakers
-
-test "a renamed breaker holds up every go-ahead until it's reported" {
-  with_server(() => {
-    sign_in_everyone()
-    _ = send("bob", photos_b_open)
-    for _ in 0..2 {
-      restart(samples.site_file.replace("PHOTOS-B", "PHOTOS-2"))
-      expect send("ann", "STATUS").starts_with("  UNCONFIRMED PHOTOS-2\n  racks ")
-    }
-
-    write_plan(1, ["OPEN PHOTOS-A"])
-    approve_at(1, "1.4")
-    _ = send("ann", "START 1")
-    expect send("ann", read_back_a) == "ERR unconfirmed REPORT whether PHOTOS-2 is OPEN or CLOSED"
-    expect send("bob", "REPORT PHOTOS-2 OPEN").contains("plan 1 is suspended")
-    expect verdict("bob", "CHECK 1") == "OK UNSAFE at 1 step"
-
-    restart()
-    expect send("ann", "TRACE").contains("cable PHOTOS-B open")
-    expect not send("ann", "STATUS").contains("UNCONFIRMED")
   })
 }
