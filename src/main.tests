@@ -72,6 +72,20 @@ test "plans that are made at once get different numbers" {
   })
 }
 
+test "a title is limited in bytes, and the longest line doesn't close the connection" {
+  with_server(() => {
+    sign_in("ann")
+    refusal = "ERR title a title is 1 to 200 bytes of printable text"
+    for index, title in ["x".repeat(200), "é".repeat(100)] {
+      expect send("ann", "PLAN {title}") == "OK plan {index + 1}"
+      expect send("ann", "PLAN {title}x") == refusal
+    }
+
+    expect send("ann", "PLAN {"x".repeat(1_019)}") == refusal
+    expect send("ann", "PLAN Test") == "OK plan 3"
+  })
+}
+
 test "a line that's too long closes the connection" {
   with_server(() => {
     sign_in("ann")
@@ -87,5 +101,15 @@ test "a shutdown doesn't wait for an idle console" {
     expect since.exit_codes() == [0]
     elapsed_ms = checkpoint().at - since.at
     expect elapsed_ms < 1000
+  })
+}
+
+test "a server that can't have its data says why, and doesn't listen" {
+  with_server(() => {
+    (arguments, exit_code, complaint) =
+      each(("--data data", 3, "another process"), ("DATA_THERE=1 --data empty", 2, "DATA_THERE"))
+    result = scenarios.run_command("{arguments} --listen 127.0.0.1:8091 --site site.json")
+    expect result.exit_code == exit_code and result.stderr.contains(complaint)
+    expect not result.stdout.contains("listening")
   })
 }

@@ -1,5 +1,7 @@
 // The helpers that scenes share. One that only a single file needs is at the top of that file.
-import server/scenarios { kill, power_loss, send_sigterm, start, write_bytes, write_file }
+import server/scenarios {
+  kill, power_loss, send_sigterm, set_disk_fault, start, wait, write_bytes, write_file,
+}
 import /src/samples
 
 // ## Consoles
@@ -34,6 +36,15 @@ pub fn send(connection: Str, line: Str) -> Text {
 pub fn verdict(connection: Str, line: Str) -> Text {
   lines = send(connection, line).lines()
   lines.first_where(it => it.starts_with("OK") or it.starts_with("ERR")) else panic("no reply")
+}
+
+// The same, with the disk full. It has room again by the time that this returns.
+pub fn verdict_on_full_disk(connection: Str, line: Str) -> Text {
+  set_disk_fault(:full)
+  reply = verdict(connection, line)
+  set_disk_fault(:ok)
+  wait(10s)
+  reply
 }
 
 pub fn receive(connection: Str) -> Text {

@@ -1,9 +1,10 @@
 // Starting a plan, and reading back and recording its steps.
 import tasks
-import server/scenarios { set_disk_fault }
+import server/scenarios { set_disk_fault, write_bytes }
 import /src/main { with_server }
 import ./helpers {
-  approve_plan, ask_afresh, has_restarted, read_back_first_step, send, service_plan, start_plan,
+  approve_plan, ask_afresh, has_restarted, is_go_ahead, read_back_first_step, receive, send,
+  service_plan, start_plan, verdict, verdict_on_full_disk,
 }
 
 with scenarios
@@ -49,5 +50,32 @@ test "whatever fails, a step and its breaker are recorded together, and stay so 
         if was_saved { "STEP 2 OPEN UPS-A-OUT" } else { "waiting for DONE 1 1" }
       )
     }
+  })
+}
+
+test "a garbled read-back leaves the go-ahead, and a wrong one leaves a caution until a stop" {
+  with_server(() => {
+    read_back_first_step(["OPEN PHOTOS-A"])
+    expect send("ann", "READBACK 1") == "ERR usage READBACK plan words"
+    not_text = concat(["READBACK 1 ", [0xFF], "\n"])
+    expect write_bytes("ann", not_text, 10s).bytes().starts_with("ERR unknown ")
+    expect verdict("ann", "STATUS") == "OK waiting for DONE 1 1"
+
+    _ = send("ann", "READBACK 1 WRONG")
+    expect send("ann", "STATUS").starts_with("  CAUTION PHOTOS-A may already have been thrown\n")
+    _ = send("bob", "REPORT BATCH-B OPEN")
+    status = send("bob", "STATUS")
+    expect status.starts_with("  UNCONFIRMED PHOTOS-A\n") and not status.contains("CAUTION")
+  })
+}
+
+test "an ABORT that can't be saved stops nobody" {
+  with_server(() => {
+    read_back_first_step(["OPEN BATCH-B", "OPEN PHOTOS-A"])
+    expect verdict_on_full_disk("bob", "ABORT 1")
+      == "ERR unsaved that was NOT recorded, so send it again"
+    expect receive("ann") == ""
+    expect send("ann", "DONE 1 1").starts_with("  step 1 recorded\n")
+    expect is_go_ahead(send("ann", "READBACK 1 STEP 2 OPEN PHOTOS-A"))
   })
 }

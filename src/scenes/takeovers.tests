@@ -157,6 +157,26 @@ test "a takeover doesn't hide a STOP from an old operator who was cut off with a
   })
 }
 
+test "each old operator is told who took the plan from them, and then that it was aborted" {
+  with_server(() => {
+    read_back_first_step(["OPEN BATCH-B", "OPEN PHOTOS-A"])
+    _ = send("ann", "DONE 1 1")
+    for person in ["cat", "bob"] { _ = send(person, "TAKEOVER 1") }
+    taken_by_bob = taken_alert.replace("cat", "bob")
+    expect warnings_for("ann") == [taken_alert]
+    expect warnings_for("cat") == [taken_by_bob]
+    expect warnings_for("bob").is_empty()
+
+    _ = send("bob", "REPORT CHAT-A OPEN")
+    expect verdict("cat", "DONE 1 1") == not_operator
+    _ = send("bob", "ABORT 1")
+    expect receive("cat") == abort_alert
+    expect send("cat", "DONE 1 1") == "  step 1 was already recorded\nOK plan 1 is aborted"
+    expect warnings_for("ann") == [taken_alert, abort_alert]
+    expect warnings_for("cat") == [taken_by_bob, abort_alert]
+  })
+}
+
 // ## Races and failures
 
 test "when two people take a plan over at once, only the later one gets a go-ahead" {

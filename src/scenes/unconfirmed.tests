@@ -5,8 +5,8 @@ import server/scenarios
 import /src/main { with_server }
 import /src/samples
 import ./helpers {
-  approve_at, ask_afresh, is_go_ahead, photos_b_open, read_back_a, receive, restart, send,
-  sign_in_everyone, start_rival_plans, unconfirmed, verdict, write_plan,
+  approve_at, ask_afresh, is_go_ahead, photos_b_open, read_back_a, read_back_first_step, receive,
+  restart, send, sign_in_everyone, start_rival_plans, unconfirmed, verdict, write_plan,
 }
 
 with scenarios
@@ -112,5 +112,24 @@ test "a renamed breaker holds up every go-ahead until it's reported" {
     restart()
     expect send("ann", "TRACE").contains("cable PHOTOS-B open")
     expect not send("ann", "STATUS").contains("UNCONFIRMED")
+  })
+}
+
+test "stopped and added breakers are asked for together, in order of name" {
+  with_server(() => {
+    read_back_first_step(["OPEN PHOTOS-A"])
+    renamed = samples.site_file.replace("BATCH-B", "BATCH-2").replace("CHAT-B", "TALK-B")
+    restart(renamed)
+    still_unconfirmed = "  UNCONFIRMED PHOTOS-A\n  UNCONFIRMED TALK-B\n  racks "
+    expect send("ann", "STATUS").starts_with("  UNCONFIRMED BATCH-2\n{still_unconfirmed}")
+
+    approve_at(1, "1.2")
+    expect verdict("ann", read_back_a) == "ERR unconfirmed REPORT whether BATCH-2 is OPEN or CLOSED"
+    _ = send("bob", "REPORT BATCH-2 CLOSED")
+    expect send("bob", "LOG").ends_with(" bob confirmed BATCH-2 closed\nOK")
+    expect verdict("ann", read_back_a) == unconfirmed
+
+    restart(renamed)
+    expect send("ann", "STATUS").starts_with(still_unconfirmed)
   })
 }

@@ -3,9 +3,9 @@ import tasks
 import server/scenarios { set_disk_fault, wait, write_bytes }
 import /src/main { with_server }
 import ./helpers {
-  alerts_in, approve_at, hear_all, is_go_ahead, photos_b_open, read_back_close,
+  alerts_in, approve_at, details, hear_all, is_go_ahead, on_record, photos_b_open, read_back_close,
   read_back_first_step, receive, send, service_plan, start_plan, start_with_feed_open, stop_alert,
-  token_of, trip_reply, try_go_ahead, verdict, warnings_for,
+  token_of, trip_reply, try_go_ahead, verdict, verdict_on_full_disk, warnings_for,
 }
 
 with scenarios
@@ -32,10 +32,7 @@ test "a trip whose report can't be saved still stops the plan" {
   with_server(() => {
     read_back_first_step(service_plan)
     _ = send("ann", "DONE 1 1")
-    set_disk_fault(:full)
-    expect send("cy", "REPORT CHAT-B OPEN").starts_with("ERR unsaved ")
-    set_disk_fault(:ok)
-    wait(10s)
+    expect verdict_on_full_disk("cy", "REPORT CHAT-B OPEN").starts_with("ERR unsaved ")
 
     // This step would take away CHAT's other feed.
     expect not is_go_ahead(send("ann", "READBACK 1 STEP 2 OPEN UPS-A-OUT"))
@@ -220,5 +217,39 @@ test "whatever fails while the server runs, opposite REPORTs that race stop the 
     }
 
     expect warnings_for("cy") == [stop_alert]
+  })
+}
+
+test "a REPORT of the step with the go-ahead stops the plan, if it replaces one of a possible trip" {
+  with_server(() => {
+    start_with_feed_open(["CLOSE PHOTOS-B", "OPEN PHOTOS-A"])
+    expect is_go_ahead(send("ann", read_back_close))
+    expect verdict_on_full_disk("bob", photos_b_open).starts_with("ERR unsaved ")
+    expect send("bob", photos_b_closed).lines()[..3] == [
+      "  racks take 66001 W, and sources give 66001 W",
+      "  plan 1 is suspended, until its remaining steps are approved again",
+      "OK PHOTOS-B is now closed",
+    ]
+
+    expect not send("bob", "SHOW 1").contains("(recorded)")
+    expect not send("bob", "STATUS").contains("UNCONFIRMED")
+    rehearsal = send("bob", "CHECK 1")
+    expect rehearsal.contains("MISTAKE PHOTOS-B is already closed\n")
+    expect rehearsal.ends_with("\nOK UNSAFE at 1 step")
+  })
+}
+
+test "an unsaved REPORT of the step with the go-ahead has to be sent again, even after its DONE" {
+  with_server(() => {
+    read_back_first_step(["OPEN BATCH-B", "OPEN PHOTOS-A"])
+    read_back = "READBACK 1 STEP 2 OPEN PHOTOS-A"
+    expect verdict_on_full_disk("bob", "REPORT BATCH-B OPEN").starts_with("ERR unsaved ")
+    expect details(send("ann", "DONE 1 1")) == ["  step 1 recorded"]
+    expect verdict("ann", read_back).starts_with("ERR unreported ")
+
+    before = on_record()
+    expect send("bob", "REPORT BATCH-B OPEN") == "OK BATCH-B was already open"
+    expect on_record() == before
+    expect is_go_ahead(send("ann", read_back))
   })
 }
