@@ -7,7 +7,7 @@ import ./protocol { Command }
 import ./queries
 import ./refusal { Refusal }
 import ./rehearsal { Step }
-import ./reports { reply, says_go_ahead }
+import ./replies { reply, says_go_ahead }
 import ./safety
 import ./sites { Name, Site }
 import ./state { State }
@@ -173,7 +173,7 @@ fn insert_step(
   state.edit_plan(id, plan => plan.insert_step(person, number, step))
 
   before = state.closed_after_step(id, number - 1)
-  reply(reports.preview(site, before, step, number), "OK step {number} added")
+  reply(replies.preview(site, before, step, number), "OK step {number} added")
 }
 
 fn approve(

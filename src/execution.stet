@@ -3,7 +3,7 @@ import ./events { Stamp }
 import ./plans { Person, Plan, PlanId }
 import ./refusal { Refusal, Unconfirmed }
 import ./rehearsal { Step }
-import ./reports { reply, says_go_ahead }
+import ./replies { reply, says_go_ahead }
 import ./safety
 import ./sites { Name, Position, Site }
 import ./state { State }
@@ -122,7 +122,7 @@ pub fn abort(edit state: State, site: Site, by: Stamp, id: PlanId) -> Text {
   was_underway = state.underway == id
   state.edit_plan(id, plan => plan.abort())
   state.add_to_log(by, id, :aborted(was_underway))
-  reply(reports.transfer_lines(state.transfer(site)), "OK {prompt(id, state.plan(id))}")
+  reply(replies.transfer_lines(state.transfer(site)), "OK {prompt(id, state.plan(id))}")
 }
 
 // ## Unexpected changes
@@ -168,7 +168,7 @@ pub fn report(
   // as well have been sent before the throw.
   if not may_have_tripped { _ = state.confirm(breaker) }
 
-  var details = reports.summary(site, state.closed_breakers())
+  var details = replies.summary(site, state.closed_breakers())
   if state.underway is some(id) { details.push(prompt(id, state.plan(id))) }
   if is_on_record {
     return reply(details, "OK {breaker} was already {position.name}")

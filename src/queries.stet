@@ -5,7 +5,7 @@ import ./plans { Plan, PlanId, Version }
 import ./protocol { Query, Verb }
 import ./refusal { Refusal }
 import ./rehearsal
-import ./reports { reply }
+import ./replies { reply }
 import ./sites { Site }
 import ./state { State }
 
@@ -36,9 +36,9 @@ pub fn run(state: State, site: Site, query: Query) -> Answer {
   text = match query {
     :help => reply(Verb.all.map(verb => "{verb.usage().pad_end(38)} {verb.purpose}"), "OK")
     :status => status(state, site)
-    :trace => reply(reports.full_trace(site, state.closed_breakers()), "OK")
+    :trace => reply(replies.full_trace(site, state.closed_breakers()), "OK")
     :trace_after(id, number) =>
-      reply(reports.full_trace(site, state.closed_after_step(id, number)), "OK")
+      reply(replies.full_trace(site, state.closed_after_step(id, number)), "OK")
     :plans(before) => {
       page = state.plans.all().before(before).reversed().limit(page_size).to_list()
       reply(page.reversed().map(((id, plan)) => heading(state, id, plan)), "OK")
@@ -75,10 +75,10 @@ fn heading(state: State, id: PlanId, plan: Plan) -> Text {
 }
 
 pub fn status(state: State, site: Site) -> Text {
-  claim if succeeds { not reports.says_go_ahead(result) }
+  claim if succeeds { not replies.says_go_ahead(result) }
 
   unconfirmed = state.unconfirmed_in(site).map(breaker => "UNCONFIRMED {breaker}")
-  summary = unconfirmed + reports.summary(site, state.closed_breakers())
+  summary = unconfirmed + replies.summary(site, state.closed_breakers())
   id = state.underway else return reply(summary, "OK no plan is underway")
   plan = state.plan(id)
   var lines = summary + [heading(state, id, plan)]
@@ -103,10 +103,10 @@ fn check_plan(state: State, site: Site, id: PlanId) -> Answer {
   plan = state.plan(id)
   if plan.has_ended() { fail Refusal.ended }
   if plan.remaining().is_empty() { fail Refusal.empty }
-  report = reports.rehearse(site, state.closed_breakers(), plan.remaining(), plan.recorded + 1)
-  lines = [heading(state, id, plan)] + report.lines
-  if report.failed_steps > 0 {
-    verdict = "OK UNSAFE at {report.failed_steps.with_noun("step", "steps")}"
+  shown = replies.rehearse(site, state.closed_breakers(), plan.remaining(), plan.recorded + 1)
+  lines = [heading(state, id, plan)] + shown.lines
+  if shown.failed_steps > 0 {
+    verdict = "OK UNSAFE at {shown.failed_steps.with_noun("step", "steps")}"
     return Answer { text: reply(lines, verdict) }
   }
 

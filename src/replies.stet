@@ -1,4 +1,4 @@
-// Puts traces into words.
+// Words the replies, and puts traces into words for them.
 import ./hazards { Hazard }
 import ./redundancy
 import ./rehearsal { Outcome, Step }
@@ -66,14 +66,14 @@ pub fn rehearse(site: Site, start: Set<Name>, steps: [Step], first_number: Int) 
 
     outcome = rehearsal.try_step(site, edit closed, step, is_last: index == steps.size - 1)
     if not outcome.passes() { failed_steps += 1 }
-    lines += step_report(site, step, first_number + index, flow, outcome)
+    lines += step_lines(site, step, first_number + index, flow, outcome)
     flow = outcome.verdict.flow
   }
 
   Rehearsal { lines, failed_steps }
 }
 
-// A step's report has only what that step changes, so these say what's lost before the first.
+// A step's lines have only what that step changes, so these say what's lost before the first.
 fn cautions(site: Site, flow: Flow) -> List<Text> {
   racks = redundancy.racks_at_risk(site, flow)
   first_few(racks, "protected racks", index => "CAUTION {rack_line(site, flow, index)}")
@@ -83,10 +83,10 @@ fn cautions(site: Site, flow: Flow) -> List<Text> {
 pub fn preview(site: Site, take closed: Set<Name>, step: Step, number: Int) -> List<Text> {
   before = transfers.judge(site, closed).flow
   outcome = rehearsal.try_step(site, edit closed, step, is_last: false)
-  step_report(site, step, number, before, outcome)
+  step_lines(site, step, number, before, outcome)
 }
 
-fn step_report(site: Site, step: Step, number: Int, before: Flow, outcome: Outcome) -> List<Text> {
+fn step_lines(site: Site, step: Step, number: Int, before: Flow, outcome: Outcome) -> List<Text> {
   mistakes: List<Text> = match outcome.mistake {
     none => []
     some(:no_such_breaker) => ["MISTAKE the site no longer has {step.breaker}"]
