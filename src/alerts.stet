@@ -2,8 +2,8 @@
 // reports, so a slow console needs no queue.
 import ./events { Entry }
 import ./plans { Person, PlanId }
+import ./reports { Report }
 import ./state { State }
-import ./unsaved { Report }
 
 // One console's place in the log. `unsent` is what it's owed from before it signed in.
 // `warned_of` is the unsaved report that it has been told of.

@@ -8,12 +8,19 @@ import ./queries
 import ./refusal { Refusal }
 import ./rehearsal { Step }
 import ./replies { reply, says_go_ahead }
+import ./reports { Hold, Report }
 import ./safety
-import ./sites { Name, Site }
+import ./sites { Name, Position, Site }
 import ./state { State }
 
+// What a command goes by that the server keeps only in memory.
+pub data Context {
+  checked: read Checked,  // For an APPROVE, what CHECK has shown this connection.
+  hold: Hold? = none,     // For a REPORT, what its breaker's unsaved ones have left behind.
+}
+
 // Returns the reply.
-pub fn run(edit state: State, site: Site, by: Stamp, checked: Checked, command: Command) -> Text {
+pub fn run(edit state: State, site: Site, by: Stamp, context: Context, command: Command) -> Text {
   // The proofs in `State.rules` rest on this.
   claim if succeeds and (old state).is_valid() { state.is_valid() }
 
@@ -25,7 +32,7 @@ pub fn run(edit state: State, site: Site, by: Stamp, checked: Checked, command: 
   // plan, since its last edit and the site's last change.
   claim if succeeds and command is :approve(id, _) {
     (old state).plans.get(id) is some(plan)
-      and checked.get(id) == Version { edits: plan.edits, revision: (old state).revision }
+      and context.checked.get(id) == Version { edits: plan.edits, revision: (old state).revision }
   }
 
   // **Approvable.** APPROVE is accepted just when a second person names the version that they've
@@ -34,7 +41,7 @@ pub fn run(edit state: State, site: Site, by: Stamp, checked: Checked, command: 
   claim if (old state).is_valid() and command is :approve(id, named) {
     succeeds
       == ((old state).plans.row(id) is some(plan)
-        and plan.is_approvable(by.person, (old state).board(site), named, checked.get(id)))
+        and plan.is_approvable(by.person, (old state).board(site), named, context.checked.get(id)))
   }
 
   // The plan is then approved, or resumed if it was suspended.
@@ -78,7 +85,7 @@ pub fn run(edit state: State, site: Site, by: Stamp, checked: Checked, command: 
   claim if succeeds { state.records_only_go_aheads(old state) }
 
   // Otherwise only a REPORT moves a breaker.
-  claim if succeeds and command is not :report(_, _, _) {
+  claim if succeeds and command is not :report(_) {
     state.has_moved_nothing(old state)
       or (command is :done(id, number)
         and state.recorded(id) == number
@@ -96,20 +103,23 @@ pub fn run(edit state: State, site: Site, by: Stamp, checked: Checked, command: 
   }
 
   // **Every trip is recorded.** A REPORT of a real breaker is accepted, whatever is underway.
-  claim if (old state).is_valid() and command is :report(breaker, position, _) {
-    succeeds == site.breakers.has(breaker)
-      and (if succeeds { state.has_moved_only(old state, breaker, position) })
+  claim if (old state).is_valid() and command is :report(report) {
+    succeeds == site.breakers.has(report.breaker)
+      and (if succeeds {
+        state.has_moved_only(old state, report.breaker, report.position)
+      })
   }
 
   // **Stop on a surprise.** If a breaker moves, and that wasn't a step with the go-ahead, the
   // plan that was being executed is suspended.
   claim if succeeds
       and (old state).is_valid()
-      and command is :report(breaker, position, is_unexpected) {
+      and command is :report(Report { breaker, position }) {
+    was_hidden = follows_hidden_change(position, context.hold)
     every id: PlanId {
       if (old state).is_executing(id)
-          and ((old state).position(breaker) != position or is_unexpected) {
-        if (old state).go_ahead(id) == Step { breaker, position } and not is_unexpected {
+          and ((old state).position(breaker) != position or was_hidden) {
+        if (old state).go_ahead(id) == Step { breaker, position } and not was_hidden {
           state.recorded(id) == (old state).recorded(id) + 1
         } else {
           state.is_suspended(id)
@@ -140,14 +150,13 @@ pub fn run(edit state: State, site: Site, by: Stamp, checked: Checked, command: 
       state.edit_plan(id, plan => plan.drop_step(person, number))
       reply([], "OK step {number} dropped")
     }
-    :approve(id, named) => approve(edit state, site, by, checked, id, named)
+    :approve(id, named) => approve(edit state, site, by, context, id, named)
     :start(id) => execution.start(edit state, by, id)
     :take_over(id) => take_over(edit state, site, by, id)
     :read_back(id, words) => execution.read_back(edit state, site, by, id, words)
     :done(id, number) => execution.done(edit state, by, id, number)
     :abort(id) => execution.abort(edit state, site, by, id)
-    :report(breaker, position, is_unexpected) =>
-      execution.report(edit state, site, by, breaker, position, is_unexpected)
+    :report(report) => execution.report(edit state, site, by, report, context.hold)
   }
 }
 
@@ -180,7 +189,7 @@ fn approve(
   edit state: State,
   site: Site,
   by: Stamp,
-  checked: Checked,
+  context: Context,
   id: PlanId,
   named: Version,
 ) -> Text {
@@ -194,7 +203,7 @@ fn approve(
   claim if succeeds { not says_go_ahead(result) }
 
   board = state.board(site)
-  state.edit_plan(id, plan => plan.approve(by.person, board, named, checked.get(id)))
+  state.edit_plan(id, plan => plan.approve(by.person, board, named, context.checked.get(id)))
   state.add_to_log(by, id, :approved(named))
   if state.underway != id { return reply([], "OK plan {id} approved") }
 
@@ -221,7 +230,7 @@ pub fn only_authors_edit(
   edit state: State,
   site: Site,
   by: Stamp,
-  checked: Checked,
+  context: Context,
   command: Command,
 ) {
   claim every id: PlanId {
@@ -235,7 +244,7 @@ pub fn only_authors_edit(
     }
   }
 
-  _ = run(edit state, site, by, checked, command)
+  _ = run(edit state, site, by, context, command)
 }
 
 // No other command gives a plan an approval, and only its own steps bring one up to date.
@@ -243,7 +252,7 @@ pub fn only_approve_approves(
   edit state: State,
   site: Site,
   by: Stamp,
-  checked: Checked,
+  context: Context,
   command: Command,
 ) {
   claim every id: PlanId {
@@ -254,11 +263,11 @@ pub fn only_approve_approves(
     }
   }
 
-  _ = run(edit state, site, by, checked, command)
+  _ = run(edit state, site, by, context, command)
 }
 
 // START is accepted just when the plan's approval is current, and no plan is underway.
-pub fn anyone_can_start(edit state: State, site: Site, by: Stamp, checked: Checked, id: PlanId) {
+pub fn anyone_can_start(edit state: State, site: Site, by: Stamp, context: Context, id: PlanId) {
   claim if (old state).is_valid() {
     succeeds == ((old state).has_current_approval(id) and (old state).underway is none)
   }
@@ -267,15 +276,15 @@ pub fn anyone_can_start(edit state: State, site: Site, by: Stamp, checked: Check
     state.plans.row(id)?.mode is some(:executing(started)) and started.operator == by.person
   }
 
-  _ = run(edit state, site, by, checked, :start(id))
+  _ = run(edit state, site, by, context, :start(id))
 }
 
-pub fn anyone_can_abort(edit state: State, site: Site, by: Stamp, checked: Checked, id: PlanId) {
+pub fn anyone_can_abort(edit state: State, site: Site, by: Stamp, context: Context, id: PlanId) {
   claim if (old state).plans.row(id) is some(plan) and plan.mode is not :completed | :aborted {
     succeeds and state.plans.row(id)?.mode is some(:aborted)
   }
 
-  _ = run(edit state, site, by, checked, :abort(id))
+  _ = run(edit state, site, by, context, :abort(id))
 }
 
 // TAKEOVER is accepted just when the plan is underway, and its sender is then the operator.
@@ -283,7 +292,7 @@ pub fn anyone_can_take_over(
   edit state: State,
   site: Site,
   by: Stamp,
-  checked: Checked,
+  context: Context,
   id: PlanId,
 ) {
   claim if (old state).is_valid() {
@@ -318,7 +327,7 @@ pub fn anyone_can_take_over(
     state.plans.row(id) == (old state).plans.row(id)
   }
 
-  _ = run(edit state, site, by, checked, :take_over(id))
+  _ = run(edit state, site, by, context, :take_over(id))
 }
 
 // **One operator.** Someone becomes a plan's operator only by their own START or TAKEOVER of it,
@@ -327,7 +336,7 @@ pub fn operators_begin_afresh(
   edit state: State,
   site: Site,
   by: Stamp,
-  checked: Checked,
+  context: Context,
   command: Command,
 ) {
   claim every id: PlanId {
@@ -338,7 +347,7 @@ pub fn operators_begin_afresh(
     }
   }
 
-  _ = run(edit state, site, by, checked, command)
+  _ = run(edit state, site, by, context, command)
 }
 
 // While a plan is underway, nobody else's DONE is accepted, and so prompts them with a step.
@@ -346,13 +355,13 @@ pub fn only_the_operator_sends_done(
   edit state: State,
   site: Site,
   by: Stamp,
-  checked: Checked,
+  context: Context,
   id: PlanId,
   number: Int,
 ) {
   claim if (old state).operator(id) is some(operator) and operator != by.person { fails }
 
-  _ = run(edit state, site, by, checked, :done(id, number))
+  _ = run(edit state, site, by, context, :done(id, number))
 }
 
 // **No go-ahead while in doubt.** Once a step has had one, no other step gets one until that step
@@ -361,7 +370,7 @@ pub fn doubt_holds_up_go_aheads(
   edit state: State,
   site: Site,
   by: Stamp,
-  checked: Checked,
+  context: Context,
   id: PlanId,
   words: Text,
 ) {
@@ -381,14 +390,14 @@ pub fn doubt_holds_up_go_aheads(
     if (old state).is_unconfirmed(name) and site.breakers.has(name) { fails }
   }
 
-  _ = run(edit state, site, by, checked, :read_back(id, words))
+  _ = run(edit state, site, by, context, :read_back(id, words))
 }
 
 pub fn doubt_lasts_until_reported(
   edit state: State,
   site: Site,
   by: Stamp,
-  checked: Checked,
+  context: Context,
   command: Command,
 ) {
   // A step stays in hand until it's recorded, or its breaker is unconfirmed or reported.
@@ -417,7 +426,7 @@ pub fn doubt_lasts_until_reported(
     }
   }
 
-  _ = run(edit state, site, by, checked, command)
+  _ = run(edit state, site, by, context, command)
 }
 
 // **No unnoticed trip.** Once a step has had a go-ahead, a REPORT of its breaker either finds it
@@ -426,10 +435,9 @@ pub fn step_in_hand_heeds_reports(
   edit state: State,
   site: Site,
   by: Stamp,
-  checked: Checked,
+  context: Context,
   id: PlanId,
   reported: Step,
-  is_unexpected: Bool,
 ) {
   spec is_in_hand =
     (old state).is_valid() and (old state).step_in_hand(id)?.breaker == reported.breaker
@@ -446,19 +454,21 @@ pub fn step_in_hand_heeds_reports(
     state.is_unconfirmed(reported.breaker)
   }
 
-  _ = run(
-    edit state,
-    site,
-    by,
-    checked,
-    :report(reported.breaker, reported.position, is_unexpected),
-  )
+  _ = run(edit state, site, by, context, :report(Report {
+    breaker: reported.breaker,
+    position: reported.position,
+  }))
 }
 
 // ## Terms for the claims
 
 spec fn is_report_of(command: Command, breaker: Name) -> Bool {
-  command is :report(named, _, _) and named == breaker
+  command is :report(report) and report.breaker == breaker
+}
+
+// The breaker's unsaved REPORTs gave another position than this, or had already hidden a change.
+spec fn follows_hidden_change(position: Position, hold: Hold?) -> Bool {
+  hold is not none and hold != Hold { position, hides_change: false }
 }
 
 spec fn is_exact_read_back(state: State, person: Person, command: Command, id: PlanId) -> Bool {

@@ -1,7 +1,7 @@
 // A console for tests. It handles lines as talk.stet does, but with no network or disk. Each
 // person has one connection.
 import server/saved_state
-import ./commands
+import ./commands { Context }
 import ./events { Stamp }
 import ./execution
 import ./plans { Checked, Person }
@@ -61,7 +61,7 @@ fn Desk.respond(edit self, person: Str, line: Str) -> Text {
     :command(command) => {
       var draft = copy @state
       by = Stamp { person, at: Moment.epoch() }
-      reply = commands.run(edit draft, @site, by, checked, command)
+      reply = commands.run(edit draft, @site, by, Context { checked }, command)
       @save(draft)
       reply
     }

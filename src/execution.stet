@@ -4,8 +4,9 @@ import ./plans { Person, Plan, PlanId }
 import ./refusal { Refusal, Unconfirmed }
 import ./rehearsal { Step }
 import ./replies { reply, says_go_ahead }
+import ./reports { Hold, Report }
 import ./safety
-import ./sites { Name, Position, Site }
+import ./sites { Name, Site }
 import ./state { State }
 
 // Says what a plan is waiting for. It never says to go ahead, which only a read-back earns.
@@ -128,53 +129,49 @@ pub fn abort(edit state: State, site: Site, by: Stamp, id: PlanId) -> Text {
 // ## Unexpected changes
 
 // A report says what has already happened, so it's recorded however unsafe that is.
-pub fn report(
-  edit state: State,
-  site: Site,
-  by: Stamp,
-  breaker: Name,
-  position: Position,
-  is_unexpected: Bool,
-) -> Text {
+pub fn report(edit state: State, site: Site, by: Stamp, report: Report, hold: Hold?) -> Text {
   claim if succeeds and (old state).is_valid() { state.is_valid() }
   claim if succeeds { state.has_no_new_operator(old state) }
   claim if succeeds { state.records_only_go_aheads(old state) }
   claim if succeeds { state.keeps_safe(old state, site) }
   claim if succeeds { not says_go_ahead(result) }
 
+  Report { breaker, position } = report
   if not site.breakers.has(breaker) { fail Refusal.breaker }
-  was_unconfirmed = state.confirm(breaker)
-  is_on_record = state.is_at(breaker, position)
-  may_have_tripped = is_on_record and state.is_being_switched(breaker)
-  if is_on_record and not may_have_tripped and not is_unexpected {
-    if was_unconfirmed { state.add_to_log(by, none, :confirmed(breaker, position)) }
-    return reply([], "OK {breaker} was already {position.name}")
-  }
-
-  // A monitor may see the operator's own step before the operator records it.
-  if not is_on_record and not is_unexpected and state.underway is some(id) {
-    plan = state.plan(id)
-    is_next_step = plan.remaining().first() == Step { breaker, position }
-    if is_next_step and plan.mode is :executing(run) and run.is_read_back {
-      return record(edit state, by, id, run.operator, plan.recorded + 1)
+  match report.meaning(state, hold) {
+    :no_change => {
+      if state.confirm(breaker) { state.add_to_log(by, none, :confirmed(breaker, position)) }
+      reply([], "OK {breaker} was already {position.name}")
     }
+    :expected_step(id, operator, number) => {
+      _ = state.confirm(breaker)
+      record(edit state, by, id, operator, number)
+    }
+    :unexpected_change | :hidden_change => {
+      text = record_change(edit state, site, by, report)
+      _ = state.confirm(breaker)  // This comes last, since the suspension may have put it in doubt.
+      text
+    }
+    // The suspension leaves the breaker unconfirmed, since it may yet be thrown.
+    :possible_trip => record_change(edit state, site, by, report)
   }
+}
 
+// Records an unexpected change, which suspends the plan that's being executed.
+fn record_change(edit state: State, site: Site, by: Stamp, report: Report) -> Text {
+  Report { breaker, position } = report
+  was_on_record = state.is_at(breaker, position)
   state.move_breaker(breaker, position)
   state.add_to_log(by, none, :reported(breaker, position))
   suspend(edit state, by)
 
-  // The suspension may have put this very breaker in doubt. It stays so if this REPORT could just
-  // as well have been sent before the throw.
-  if not may_have_tripped { _ = state.confirm(breaker) }
-
   var details = replies.summary(site, state.closed_breakers())
   if state.underway is some(id) { details.push(prompt(id, state.plan(id))) }
-  if is_on_record {
-    return reply(details, "OK {breaker} was already {position.name}")
+  if was_on_record {
+    reply(details, "OK {breaker} was already {position.name}")
+  } else {
+    reply(details, "OK {breaker} is now {position.name}")
   }
-
-  reply(details, "OK {breaker} is now {position.name}")
 }
 
 // Takes up the site file, as the server starts. That's an unexpected change even if the file is the

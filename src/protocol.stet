@@ -2,6 +2,7 @@
 import ./plans { PlanId, Title, Version }
 import ./refusal { Refusal }
 import ./rehearsal { Step }
+import ./reports { Report }
 import ./sites { Name, Position }
 
 pub table Verb | arguments: Str                 | purpose: Str {
@@ -53,11 +54,10 @@ pub type Command =
   | read_back(id: PlanId, words: Text)
   | done(id: PlanId, number: Int)
   | abort(id: PlanId)
-  // Only the server sets `is_unexpected`, when it knows of a change that it couldn't save.
-  | report(breaker: Name, position: Position, is_unexpected: Bool)
+  | report(Report)
 
 // These record what has already happened, or stop the work, so they mustn't wait for more room.
-pub fn Command.is_urgent(self) -> Bool { self is :report(_, _, _) | :done(_, _) | :abort(_) }
+pub fn Command.is_urgent(self) -> Bool { self is :report(_) | :done(_, _) | :abort(_) }
 
 // The verb is known, but what follows doesn't suit it.
 pub data WrongArguments { verb: Verb }
@@ -100,8 +100,7 @@ fn parse_arguments(verb: Verb, text: Str) -> Request? {
     (:readback, [id, _, ..]) => :command(:read_back(try plan_id(id), first_word(text).1))
     (:done, [id, at]) => :command(:done(try plan_id(id), try number(at)))
     (:abort, [id]) => :command(:abort(try plan_id(id)))
-    (:report, [breaker, word]) =>
-      :command(:report(breaker_name(breaker), try Position.from_name(word.lower_ascii()), false))
+    (:report, [breaker, word]) => :command(:report(try report(breaker, word)))
     (:log, []) => :query(:log(none))
     (:log, [before]) => :query(:log(try number(before)))
     (:history, [id]) => :query(:history(try plan_id(id), none))
@@ -122,6 +121,10 @@ fn version(word: Str) -> Version? {
 }
 
 fn breaker_name(word: Str) -> Name { Name.of(word) else fail Refusal.breaker }
+
+fn report(breaker: Str, word: Str) -> Report? {
+  Report { breaker: breaker_name(breaker), position: try Position.from_name(word.lower_ascii()) }
+}
 
 fn step(action: Str, breaker: Str) -> Step? {
   position: Position = match action.upper_ascii() {

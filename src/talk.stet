@@ -10,15 +10,16 @@ import server/config
 import server/listener
 import server/rules
 import ./alerts
-import ./commands
+import ./commands { Context }
 import ./events { Stamp }
 import ./plans { Checked, Person }
 import ./protocol { Command, WrongArguments }
 import ./queries { Answer }
 import ./refusal { Refusal, Unconfirmed }
+import ./reports { Report }
 import ./sites { Site }
 import ./state { database }
-import ./unsaved { Report, Unsaved }
+import ./unsaved { Unsaved }
 
 const max_line_size = 1_024
 
@@ -128,15 +129,14 @@ fn carry_out(site: Site, person: Person, checked: Checked, request: protocol.Req
       snapshot = database.state()
       cores.compute(() => queries.run(snapshot, site, query)) else fail listener.EndReason.aborted
     }
-    :command(:report(breaker, position, _)) if site.breakers.has(breaker) => {
-      report = Report { breaker, position }
+    :command(:report(report)) if site.breakers.has(report.breaker) => {
       unsaved.in_turn(report, () => save_report(site, person, report))
     } catch tasks.CancelReason(_) {
       fail listener.EndReason.aborted
     }
-    :command(command) if command.is_urgent() => save(site, person, checked, command)
+    :command(command) if command.is_urgent() => save(site, person, Context { checked }, command)
     :command(command) => {
-      semaphore.with_permit(Turns, () => save(site, person, checked, command))
+      semaphore.with_permit(Turns, () => save(site, person, Context { checked }, command))
     } catch tasks.CancelReason(_) {
       fail listener.EndReason.aborted
     }
@@ -146,28 +146,26 @@ fn carry_out(site: Site, person: Person, checked: Checked, request: protocol.Req
 // A report that isn't saved suspends nothing, so it holds up every go-ahead until its breaker is
 // reported again.
 fn save_report(site: Site, person: Person, report: Report) -> Answer {
-  Report { breaker, position } = report
-  is_unexpected = Unsaved.is_unexpected(report)
-  command = Command.report(breaker, position, is_unexpected)
-  answer = save(site, person, Checked(), command) catch error.Error(failure) {
-    state = database.state()
-    is_on_record = state.is_at(breaker, position)
-    is_hidden_change = is_unexpected or (is_on_record and state.is_being_switched(breaker))
-    if is_hidden_change or not is_on_record { Unsaved.hold(report, is_hidden_change) }
+  context = Context { checked: Checked(), hold: Unsaved.hold_on(report.breaker) }
+  answer = save(site, person, context, :report(report)) catch error.Error(failure) {
+    if report.hold_if_unsaved(database.state(), context.hold) is some(hold) {
+      Unsaved.place_hold(report.breaker, hold)
+    }
+
     return Answer { text: failure_line(failure, Unsaved.is_overtaken(report)) }
   }
 
-  Unsaved.lift(breaker)
+  Unsaved.lift(report.breaker)
   answer
 }
 
-fn save(site: Site, person: Person, checked: Checked, command: Command) -> Answer {
+fn save(site: Site, person: Person, context: Context, command: Command) -> Answer {
   if command is :read_back(_, _) and not Unsaved.is_empty() { fail Refusal.unreported }
 
   database.change(rules.no_caller(), (state, tx) => {
     if command.is_urgent() { tx.allow_when_full() }
     by = Stamp { person, at: tx.now }
-    Answer { text: commands.run(edit state, site, by, checked, command) }
+    Answer { text: commands.run(edit state, site, by, context, command) }
   })
 }
 

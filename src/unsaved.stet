@@ -2,28 +2,21 @@
 // on record are known to be wrong. They're kept in memory, since it's the store that has failed.
 import semaphore { Semaphore }
 import tasks
+import ./reports { Hold, Report }
 import ./sites { Name, Position }
-
-pub data Report { breaker: Name, position: Position }
-
-pub fn Report.command(self) -> Text { "REPORT {@breaker} {@position.name.upper_ascii()}" }
 
 pub const changed = tasks.Notify.new()
 
 pub shared port Unsaved = Reports {
   note_arrival,
   handle_turn,
-  hold,
+  hold_on,
+  place_hold,
   lift,
   is_empty,
   is_overtaken,
-  is_unexpected,
   warning,
 }
-
-// A breaker's last unsaved report. `is_unexpected` says that there's been a change which that
-// position doesn't show, as when the breaker has moved and gone back.
-data Hold { position: Position, is_unexpected: Bool }
 
 pub port type Reports {
   holds: Map<Name, Hold> = Map(),
@@ -49,8 +42,10 @@ fn Reports.handle_turn(edit self, breaker: Name, request: semaphore.Request) -> 
   response
 }
 
-fn Reports.hold(edit self, report: Report, is_unexpected: Bool) {
-  @holds[report.breaker] = Hold { position: report.position, is_unexpected }
+fn Reports.hold_on(self, breaker: Name) -> Hold? { @holds.get(breaker) }
+
+fn Reports.place_hold(edit self, breaker: Name, hold: Hold) {
+  @holds[breaker] = hold
   changed.wake_all()
 }
 
@@ -61,12 +56,6 @@ fn Reports.lift(edit self, breaker: Name) {
 fn Reports.is_empty(self) -> Bool { @holds.is_empty() }
 
 fn Reports.is_overtaken(self, report: Report) -> Bool { @latest[report.breaker] != report.position }
-
-// Whether the unsaved reports make this one an unexpected change, whatever the record says.
-fn Reports.is_unexpected(self, report: Report) -> Bool {
-  @holds.get(report.breaker) is some(hold)
-    and (hold.is_unexpected or hold.position != report.position)
-}
 
 // The report that a console should have been told to send, given the one that it was told last. If
 // that was the one that's held, there's no news until the report that overtakes it is answered.
