@@ -1,17 +1,21 @@
 // A breaker is unconfirmed if its step was stopped after a go-ahead, or if it was added to the
 // site.
 import tasks
-import server/scenarios
+import server/scenarios { kill, remove_file, start, write_file }
 import /src/main { with_server }
 import /src/samples
 import ./helpers {
   approve_at, ask_afresh, is_go_ahead, photos_b_open, read_back_a, read_back_first_step, receive,
-  restart, send, sign_in_everyone, start_rival_plans, unconfirmed, verdict, write_plan,
+  reconnect, restart, send, sign_in_everyone, start_rival_plans, unconfirmed, verdict, write_plan,
 }
 
 with scenarios
 
 const read_back_b = "READBACK 2 STEP 1 OPEN PHOTOS-B"
+
+// The journal that an older build wrote in the last scene here, up to its first restart. That build
+// kept the stopped breaker in a Set, and the added ones in a table with their positions.
+const older_data: [u8] = embed "older_data.bin"
 
 test "confirming a breaker alerts nobody, and lets the work go on" {
   with_server(() => {
@@ -115,15 +119,24 @@ test "a renamed breaker holds up every go-ahead until it's reported" {
   })
 }
 
-test "stopped and added breakers are asked for together, in order of name" {
+test "stopped and added breakers are asked for in order of name, even in an older build's data" {
   with_server(() => {
     read_back_first_step(["OPEN PHOTOS-A"])
     renamed = samples.site_file.replace("BATCH-B", "BATCH-2").replace("CHAT-B", "TALK-B")
     restart(renamed)
+    is_older = each(false, true)
+    if is_older {
+      kill()
+      for file in ["state.1", "state.end", "state.repeats"] { remove_file("data/{file}") }
+      write_file("data/state.0", older_data)
+      start([])
+      for person in ["ann", "bob"] { reconnect(person, person) }
+    }
+
     still_unconfirmed = "  UNCONFIRMED PHOTOS-A\n  UNCONFIRMED TALK-B\n  racks "
     expect send("ann", "STATUS").starts_with("  UNCONFIRMED BATCH-2\n{still_unconfirmed}")
 
-    approve_at(1, "1.2")
+    approve_at(1, if is_older { "1.3" } else { "1.2" })
     expect verdict("ann", read_back_a) == "ERR unconfirmed REPORT whether BATCH-2 is OPEN or CLOSED"
     _ = send("bob", "REPORT BATCH-2 CLOSED")
     expect send("bob", "LOG").ends_with(" bob confirmed BATCH-2 closed\nOK")
