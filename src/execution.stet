@@ -121,6 +121,7 @@ pub fn abort(edit state: State, site: Site, by: Stamp, id: PlanId) -> Text {
   claim if succeeds { not says_go_ahead(result) }
 
   was_underway = state.underway == id
+  state.doubt_step_in_hand(id)
   state.edit_plan(id, plan => plan.abort())
   state.add_to_log(by, id, :aborted(was_underway))
   reply(replies.transfer_lines(state.transfer(site)), "OK {prompt(id, state.plan(id))}")
@@ -211,6 +212,12 @@ pub fn load_site(edit state: State, site: Site, now: Moment) {
     if (old state).is_unconfirmed(name) { state.is_unconfirmed(name) }
   }
 
+  // Nor is one that an older build left unconfirmed. It's then kept like any other.
+  claim every name: Name {
+    (if (old state).is_unconfirmed_in_older_data(name) { state.is_unconfirmed(name) })
+      and not state.is_unconfirmed_in_older_data(name)
+  }
+
   // **No guessed position.** Only new data takes the file's word for where a breaker is.
   claim every name: Name {
     if (old state).revision > 0 and (old state).position(name) != state.position(name) {
@@ -221,12 +228,13 @@ pub fn load_site(edit state: State, site: Site, now: Moment) {
   by = Stamp { person: "(server)", at: now }
   state.load_site(site)
   state.add_to_log(by, none, :site_loaded(site.digest))
-  state.doubt_logged_go_ahead()
+  state.take_up_older_doubts()
   suspend(edit state, by)
 }
 
 fn suspend(edit state: State, by: Stamp) {
   id = state.underway else return
+  state.doubt_step_in_hand(id)
   was_executing = state.edit_plan(id, plan => plan.suspend()) catch _ {
     panic("the plan that's underway exists, and no other is")
   }

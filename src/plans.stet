@@ -17,7 +17,7 @@ fn is_title(text: Str) -> Bool {
   1 <= text.size <= 200 and not text.chars.any(c => c.is_unsafe_to_print())
 }
 
-// The site as it stands. `revision` goes up whenever a breaker moves or the server starts.
+// The site as it stands. `revision` goes up with each start, recorded step and unexpected change.
 pub data Board { site: read Site, closed: Set<Name>, revision: Int }
 
 // Names one plan's remaining steps, starting from these breaker positions. Other plans may have the
@@ -36,8 +36,10 @@ pub data Approval { by: Person, revision: Int }
 pub data Run {
   approval: Approval,
   operator: Person,
-  is_read_back: Bool = false,  // The next step has the go-ahead now.
-  had_go_ahead: Bool = false,  // It has had one, even if a wrong read-back has withdrawn that.
+  // The next step has the go-ahead now.
+  is_read_back: Bool = false,
+  // It has had one, even if a wrong read-back or a takeover has withdrawn that.
+  had_go_ahead: Bool = false,
 }
 
 pub type Mode =

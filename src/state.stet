@@ -23,24 +23,39 @@ pub LogIndexes is store.Indexes<Int, Entry> {
   }
 }
 
+// An unconfirmed breaker's row. Only its key matters.
+data Doubt {}
+
+Doubt is store.Row {
+  version = 2
+
+  // Older builds kept the position that the site file gave an added breaker.
+  fn upgrade(take _old: Position) -> Doubt { Doubt {} }
+}
+
 pub type State {
   pub readonly log: store.Table<Int, Entry, store.InMemory, LogIndexes> = store.Table(),
   pub readonly plans: store.Table<PlanId, Plan> = store.Table(),
   // A breaker that's dropped from the site keeps its row, so that starting the server with the
   // wrong file doesn't lose any positions.
   breakers: store.Table<Name, Position> = store.Table(),
-  // The breakers of steps that were stopped after a go-ahead, until each is reported.
-  unconfirmed: Set<Name> = Set(),
-  // The breakers that were added to the site, which are unconfirmed too, and where the file put
-  // them. There may be thousands, and every change would copy a Set.
-  assumed: store.Table<Name, Position> = store.Table(),
+  // The unconfirmed breakers, which were added to the site or had a step stopped after its
+  // go-ahead. There may be thousands, and every change would copy a Set.
+  doubts: store.Table<Name, Doubt> = store.Table(),
+  // Older builds kept the stopped ones here. A start moves them to `doubts`.
+  older_doubts: Set<Name> = Set(),
   site_digest: Text = "",
   pub readonly underway: PlanId? = none,
-  // This goes up whenever a breaker moves or the server starts.
+  // This goes up with each start, recorded step and unexpected change, even one that leaves its
+  // breaker where it was.
   pub readonly revision: Int = 0,
 }
 
-pub State is store.Tables
+// These are the names that older builds saved them under.
+pub State is store.Tables {
+  doubts as "assumed"
+  older_doubts as "unconfirmed"
+}
 
 pub const database = saved_state.Database<State>.new()
 
@@ -174,7 +189,7 @@ pub fn State.load_site(edit self, site: Site) {
 
     if @breakers.has(name) { continue }
     @breakers.insert(name, position)
-    if @revision > 0 { @assumed.put(name, position) }
+    if @revision > 0 { @doubt(name) }
   }
 
   @site_digest = site.digest
@@ -191,47 +206,10 @@ pub fn State.is_being_switched(self, breaker: Name) -> Bool {
   @plans.get(id) is some(plan) and plan.step_in_hand()?.breaker == breaker
 }
 
+// This raises the revision, and so voids approvals, even if the breaker is already there.
 pub fn State.move_breaker(edit self, breaker: Name, position: Position) {
   @breakers.put(breaker, position)
   @revision += 1
-}
-
-pub spec fn State.is_unconfirmed(self, breaker: Name) -> Bool {
-  @unconfirmed.has(breaker) or @assumed.row(breaker) is not none
-}
-
-// The unconfirmed breakers that the site has, in order of name.
-pub fn State.unconfirmed_in(self, site: Site) -> List<Name> {
-  claim every name: Name {
-    result.has(name) == (@is_unconfirmed(name) and site.breakers.has(name))
-  }
-
-  names = @unconfirmed.union(Set.of(@assumed.all().keys()))
-  names.keys().filter(name => site.breakers.has(name)).sorted()
-}
-
-// Returns whether the breaker was unconfirmed.
-pub fn State.confirm(edit self, breaker: Name) -> Bool {
-  was_assumed = @assumed.has(breaker)
-  if was_assumed { @assumed.remove(breaker) }
-  @unconfirmed.swap_remove(breaker) or was_assumed
-}
-
-// Older builds didn't save `Run.had_go_ahead`, so a start looks for that step in the log too.
-pub fn State.doubt_logged_go_ahead(edit self) {
-  if @logged_go_ahead() is some(step) { @unconfirmed.add(step.breaker) }
-}
-
-fn State.logged_go_ahead(self) -> Step? {
-  for row in @log.all_with_key(it => it.plan, try @underway).reversed() {
-    match row.value().event {
-      :misread(_) => continue
-      :read_back(_, step) => return step
-      else => break
-    }
-  }
-
-  none
 }
 
 pub fn State.closed_breakers(self) -> Set<Name> {
@@ -256,6 +234,57 @@ pub fn State.board(self, site: Site) -> Board {
   claim identical(result.closed, @closed_breakers())
 
   Board { site, closed: @closed_breakers(), revision: @revision }
+}
+
+// ## Unconfirmed breakers
+
+pub spec fn State.is_unconfirmed(self, breaker: Name) -> Bool { @doubts.row(breaker) is not none }
+
+// The unconfirmed breakers that the site has, in order of name.
+pub fn State.unconfirmed_in(self, site: Site) -> List<Name> {
+  claim every name: Name {
+    result.has(name) == (@is_unconfirmed(name) and site.breakers.has(name))
+  }
+
+  @doubts.all().keys().filter(name => site.breakers.has(name))
+}
+
+fn State.doubt(edit self, breaker: Name) { @doubts.put(breaker, Doubt {}) }
+
+// Call this just before a plan is stopped. Its operator may throw the breaker before they hear
+// STOP.
+pub fn State.doubt_step_in_hand(edit self, id: PlanId) {
+  if @plans.get(id) is some(plan) and plan.step_in_hand() is some(step) { @doubt(step.breaker) }
+}
+
+// Returns whether the breaker was unconfirmed.
+pub fn State.confirm(edit self, breaker: Name) -> Bool {
+  was_unconfirmed = @doubts.has(breaker)
+  if was_unconfirmed { @doubts.remove(breaker) }
+  was_unconfirmed
+}
+
+pub spec fn State.is_unconfirmed_in_older_data(self, breaker: Name) -> Bool {
+  @older_doubts.has(breaker)
+}
+
+// Takes up the doubts that an older build left. The oldest didn't save `Run.had_go_ahead`, so this
+// looks for that step in the log.
+pub fn State.take_up_older_doubts(edit self) {
+  for breaker in replace(edit @older_doubts, Set()) { @doubt(breaker) }
+  if @logged_go_ahead() is some(step) { @doubt(step.breaker) }
+}
+
+fn State.logged_go_ahead(self) -> Step? {
+  for row in @log.all_with_key(it => it.plan, try @underway).reversed() {
+    match row.value().event {
+      :misread(_) => continue
+      :read_back(_, step) => return step
+      else => break
+    }
+  }
+
+  none
 }
 
 // ## Plans
@@ -352,25 +381,20 @@ pub fn State.add_plan(edit self, take plan: Plan) -> PlanId {
 
 pub fn State.plan(self, id: PlanId) -> Plan { @plans.get(id) else fail Refusal.plan }
 
-// Only one plan can be underway, since each was rehearsed as if it had the site to itself.
+// Edits a plan, and keeps `underway` up to date. Only one plan can be underway, since each was
+// rehearsed as if it had the site to itself.
 pub fn State.edit_plan<T: Owned>(
   edit self,
   id: PlanId,
   make_edit: fn(edit Plan) -> T fails Refusal,
 ) -> T {
   var plan = @plan(id)
-  in_hand = plan.step_in_hand()
   answer = make_edit(edit plan)
   if plan.is_underway() {
     if @underway is some(other) and other != id { fail Refusal.busy }
     @underway = id
   } else if @underway == id {
     @underway = none
-  }
-
-  // The operator may have thrown the breaker before they heard STOP.
-  if plan.mode is :suspended(_) | :aborted and in_hand is some(step) {
-    @unconfirmed.add(step.breaker)
   }
 
   @plans.put(id, plan)
