@@ -2,14 +2,12 @@
 // is refused.
 import ./events { Stamp }
 import ./execution
-import ./plans { Approval, Checked, Person, Plan, PlanId, Version }
+import ./planning
+import ./plans { Approval, Checked, Person, PlanId, Version }
 import ./protocol { Command }
-import ./queries
-import ./refusal { Refusal }
 import ./rehearsal { Step }
-import ./replies { reply, says_go_ahead }
+import ./replies { says_go_ahead }
 import ./reports { Hold, Report }
-import ./safety
 import ./sites { Name, Position, Site }
 import ./state { State }
 
@@ -136,89 +134,20 @@ pub fn run(edit state: State, site: Site, by: Stamp, context: Context, command: 
     }
   }
 
-  person = by.person
   match command {
-    :new_plan(title) => {
-      id = state.add_plan(Plan(title, person))
-      state.add_to_log(by, id, :created)
-      reply([], "OK plan {id}")
-    }
-    :add_step(id, step) =>
-      insert_step(edit state, site, person, id, state.plan(id).steps.size + 1, step)
-    :insert_step(id, number, step) => insert_step(edit state, site, person, id, number, step)
-    :drop_step(id, number) => {
-      state.edit_plan(id, plan => plan.drop_step(person, number))
-      reply([], "OK step {number} dropped")
-    }
-    :approve(id, named) => approve(edit state, site, by, context, id, named)
+    :new_plan(title) => planning.new_plan(edit state, by, title)
+    :add_step(id, step) => planning.add_step(edit state, site, by.person, id, step)
+    :insert_step(id, number, step) =>
+      planning.insert_step(edit state, site, by.person, id, number, step)
+    :drop_step(id, number) => planning.drop_step(edit state, by.person, id, number)
+    :approve(id, named) => planning.approve(edit state, site, by, context.checked, id, named)
     :start(id) => execution.start(edit state, by, id)
-    :take_over(id) => take_over(edit state, site, by, id)
+    :take_over(id) => execution.take_over(edit state, site, by, id)
     :read_back(id, words) => execution.read_back(edit state, site, by, id, words)
     :done(id, number) => execution.done(edit state, by, id, number)
     :abort(id) => execution.abort(edit state, site, by, id)
     :report(report) => execution.report(edit state, site, by, report, context.hold)
   }
-}
-
-// An unsafe step is added too, since its author may mend it with an earlier one.
-fn insert_step(
-  edit state: State,
-  site: Site,
-  person: Person,
-  id: PlanId,
-  number: Int,
-  step: Step,
-) -> Text {
-  claim if succeeds and (old state).is_valid() { state.is_valid() }
-  claim if succeeds { state.has_no_new_operator(old state) }
-  claim every other: PlanId {
-    if succeeds and (old state).is_suspended(other) { state.is_suspended(other) }
-  }
-
-  claim if succeeds { state.keeps_safe(old state, site) }
-  claim if succeeds { not says_go_ahead(result) }
-
-  if not site.breakers.has(step.breaker) { fail Refusal.breaker }
-  state.edit_plan(id, plan => plan.insert_step(person, number, step))
-
-  before = state.closed_after_step(id, number - 1)
-  reply(replies.preview(site, before, step, number), "OK step {number} added")
-}
-
-fn approve(
-  edit state: State,
-  site: Site,
-  by: Stamp,
-  context: Context,
-  id: PlanId,
-  named: Version,
-) -> Text {
-  claim if succeeds and (old state).is_valid() { state.is_valid() }
-  claim if succeeds { state.has_no_new_operator(old state) }
-  claim every other: PlanId {
-    if succeeds and other != id and (old state).is_suspended(other) { state.is_suspended(other) }
-  }
-
-  claim if succeeds { state.keeps_safe(old state, site) }
-  claim if succeeds { not says_go_ahead(result) }
-
-  board = state.board(site)
-  state.edit_plan(id, plan => plan.approve(by.person, board, named, context.checked.get(id)))
-  state.add_to_log(by, id, :approved(named))
-  if state.underway != id { return reply([], "OK plan {id} approved") }
-
-  state.add_to_log(by, id, :resumed)
-  reply([], "OK plan {id} approved and resumed")
-}
-
-fn take_over(edit state: State, site: Site, by: Stamp, id: PlanId) -> Text {
-  claim if succeeds and (old state).is_valid() { state.is_valid() }
-  claim if succeeds { state.keeps_safe(old state, site) }
-  claim if succeeds { not says_go_ahead(result) }
-
-  previous = state.edit_plan(id, plan => plan.take_over(by.person))
-  if previous != by.person { state.add_to_log(by, id, :took_over(previous)) }
-  queries.status(state, site)
 }
 
 // ## More claims about `run`

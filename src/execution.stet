@@ -1,6 +1,7 @@
 // The commands of execution mode. Each returns its reply.
 import ./events { Stamp }
 import ./plans { Person, Plan, PlanId }
+import ./queries
 import ./refusal { Refusal, Unconfirmed }
 import ./rehearsal { Step }
 import ./replies { reply, says_go_ahead }
@@ -33,6 +34,16 @@ pub fn start(edit state: State, by: Stamp, id: PlanId) -> Text {
   state.edit_plan(id, plan => plan.start(by.person, revision))
   state.add_to_log(by, id, :started)
   reply([], "OK {prompt(id, state.plan(id))}")
+}
+
+pub fn take_over(edit state: State, site: Site, by: Stamp, id: PlanId) -> Text {
+  claim if succeeds and (old state).is_valid() { state.is_valid() }
+  claim if succeeds { state.keeps_safe(old state, site) }
+  claim if succeeds { not says_go_ahead(result) }
+
+  previous = state.edit_plan(id, plan => plan.take_over(by.person))
+  if previous != by.person { state.add_to_log(by, id, :took_over(previous)) }
+  queries.status(state, site)
 }
 
 // Wrong words aren't a Refusal, since they're logged, and that has to be saved.
