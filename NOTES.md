@@ -9,22 +9,20 @@
    those steps and positions. "Shown" means that the CHECK's reply was sent first, since no server
    can tell that a person read it.
 4. A step is recorded only after its exact read-back, in order, and once.
-5. After an unexpected breaker change, nobody is told to go ahead until the remaining steps have
-   been checked again.
+5. After an unexpected breaker change or a restart, nobody is told to go ahead until the remaining
+   steps have been checked and approved again.
 6. What the console confirmed is still on record after a crash, and the record is never rewritten.
 7. A second person who has just checked a safe plan that's waiting for approval can approve it, if
    nothing has changed since.
 8. Once a step has had a go-ahead, no other step gets one until that step is recorded or its breaker
-   is reported, so long as the site has that breaker.
-9. After a restart, nobody is told to go ahead until the remaining steps have been checked and
-   approved again.
-10. An approved step leaves supplies joined only in a listed transfer, and the plan's next step ends
-    it.
-11. A plan has one operator at a time, and only that person gets a go-ahead.
-12. A takeover moves no breaker, and records no step.
-13. A REPORT of the breaker that's being switched either records its step or stops the plan.
-14. Nobody is told to send a REPORT that a later one has overtaken.
-15. Nobody is told to go ahead while the site has an added breaker that has never been reported.
+   is reported. No step gets one until each added breaker has been reported. Both hold so long as
+   the site has that breaker.
+9. An approved step leaves supplies joined only in a listed transfer, and the plan's next step ends
+   it.
+10. A plan has one operator at a time, and only that person gets a go-ahead. A takeover moves no
+    breaker, and records no step.
+11. A REPORT of the breaker that's being switched either records its step or stops the plan.
+12. Nobody is told to send a REPORT that a later one has overtaken.
 
 ## Other rules
 The owner has settled the first five.
