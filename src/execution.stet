@@ -1,4 +1,5 @@
-// The commands of execution mode. Each returns its reply.
+// The commands of execution mode. Each returns its reply. Their claims are only there for the
+// prover, as steps toward those in command_claims.stet.
 import ./events { Stamp }
 import ./plans { Person, Plan, PlanId }
 import ./queries

@@ -1,4 +1,5 @@
-// The commands of planning mode, up to a plan's approval. Each returns its reply.
+// The commands of planning mode, up to a plan's approval. Each returns its reply. Their claims are
+// only there for the prover, as steps toward those in command_claims.stet.
 import ./events { Stamp }
 import ./plans { Checked, Person, Plan, PlanId, Title, Version }
 import ./refusal { Refusal }
