@@ -52,17 +52,15 @@ test "loads and hazards agree with the plain model, on random sites" (seed: u32)
   var rng = random.new(seed), plain = Model.random(edit rng)
   site = sites.parse(plain.site_file())
   for _ in 0..20 {
-    var closed = Set<Name>()
     for (breaker, was_closed) in plain.breakers() {
-      is_closed = if rng.below(5) == 0 { not was_closed } else { was_closed }
-      plain.set(breaker, is_closed)
-      if is_closed { closed.add(breaker) }
+      if rng.below(5) == 0 { plain.set(breaker, not was_closed) }
     }
 
+    closed = plain.closed()
     flow = supply.trace(site, closed)
     found = find(site, closed, flow)
     expect found.is_empty() == plain.is_safe()
-    expect found.any(hazard => hazard is :parallel(_)) == (plain.loads() is none)
+    expect found.any(hazard => hazard is :parallel(_)) == plain.is_joined()
 
     loads = plain.loads() else continue
     for i, watts in loads.units { expect (flow.unit_load(i) else 0) == watts }

@@ -1,7 +1,8 @@
 // A slow, plain power model, written from the spec's words. It lists every path from each unit to
-// a source, and shares no code with the real one.
+// a source, and shares no code with the real one, but for the type of a breaker's name.
 import json
 import random
+import ./sites { Name }
 
 // Units are numbered, and the first two are sources. A feed's `to` is its rack's number.
 pub data Wire { from: Int, to: Int, rating: Int, is_tie: Bool, is_closed: Bool }
@@ -82,6 +83,10 @@ pub fn Model.breakers(self) -> List<(Text, Bool)> {
   }
 
   all
+}
+
+pub fn Model.closed(self) -> Set<Name> {
+  Set<Name>.of(@breakers().filter(it => it.1).map(it => it.0))
 }
 
 pub fn Model.set(edit self, breaker: Str, is_closed: Bool) {
@@ -208,6 +213,7 @@ pub fn Model.paths(self, rack: Int) -> List<List<Int>> {
 
 fn Model.is_live(self, unit: Int) -> Bool { not @routes_from(unit).is_empty() }
 
+// Where supplies are joined, there's no one path to a unit, so the model has no loads to compare.
 pub fn Model.is_joined(self) -> Bool { @loads() is none }
 
 pub fn Model.without(self, breaker: Str) -> Model {

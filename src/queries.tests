@@ -77,14 +77,8 @@ test "CHECK notices a breaker that has left the site" {
 }
 
 test "CHECK lists ten racks of a kind, and counts the rest" {
-  extra_racks = List.filled_by(11, i => {
-    feed = `{"breaker": "R#-B", "from": "PDU-B", "rating": 1}`
-    `{"name": "R#", "draw": 1, "protected": false, "feeds": [FEED]},`
-      .replace("FEED", feed)
-      .replace("#", "{i}")
-  })
-
-  var desk = Desk(samples.site_file.replace(`"racks": [`, `"racks": [` + extra_racks.join("")))
+  site_file = samples.site_file_with_racks(11, is_protected: false, feed_fields: `"from": "PDU-B"`)
+  var desk = Desk(site_file)
   desk.write_plan(1, ["OPEN UPS-B-OUT"])
   expect desk.send("bob", "CHECK 1")
     .contains("R9 loses power\n    and 2 more racks lose power\n    PHOTOS loses redundancy")

@@ -51,15 +51,6 @@ test "a rack that's no different is left out" {
 
 // ## Against the plain model
 
-fn Model.closed(self) -> Set<Name> {
-  var closed = Set<Name>()
-  for (breaker, is_closed) in @breakers() {
-    if is_closed { closed.add(breaker) }
-  }
-
-  closed
-}
-
 // The units that both of a rack's paths go through, nearest first.
 fn Model.shared_units(self, rack: Int) -> List<Int> {
   [first, second] = @paths(rack) else return []
@@ -94,9 +85,6 @@ fn warnings(before: Model, after: Model) -> List<Text> {
   lines.sorted()
 }
 
-// Where supplies are joined, the model has no one path to a unit, so it has nothing to compare.
-fn Model.is_radial(self) -> Bool { @loads() is not none }
-
 // Returns the plain model, as it starts and after each of a random plan's steps.
 fn write_random_plan(edit desk: Desk, edit rng: random.Rng, start: Model) -> List<Model> {
   var models: List<Model> = [copy start], plain = copy start
@@ -106,7 +94,7 @@ fn write_random_plan(edit desk: Desk, edit rng: random.Rng, start: Model) -> Lis
     (breaker, is_closed) = breakers[rng.below(breakers.size)]
     var next = copy plain
     next.set(breaker, not is_closed)
-    if not next.is_radial() or (is_closed and rng.below(2) == 0) { continue }
+    if next.is_joined() or (is_closed and rng.below(2) == 0) { continue }
 
     _ = desk.send("ann", "ADD 1 {if is_closed { "OPEN" } else { "CLOSE" }} {breaker}")
     models.push(copy next)
@@ -157,7 +145,7 @@ fn compare_cautions(seed: u32) -> List<Text> {
     is_closed = rng.below(3) > 0
     plain.set(breaker, is_closed)
     _ = desk.send("bob", "REPORT {breaker} {if is_closed { "CLOSED" } else { "OPEN" }}")
-    if not plain.as_shown().is_radial() { continue }
+    if plain.as_shown().is_joined() { continue }
 
     (racks, trace) = (plain.as_shown().cautions(), desk.send("bob", "TRACE"))
     expect racks.all(line => trace.contains("\n  {line}\n"))
@@ -192,7 +180,7 @@ fn compare_at_random(seed: u32) -> List<Change> {
   for _ in 0..40 {
     var after = copy before
     for (breaker, _) in before.breakers() { after.set(breaker, rng.below(5) > 0) }
-    if not after.is_radial() { continue }
+    if after.is_joined() { continue }
 
     found = changes(site, supply.trace(site, before.closed()), supply.trace(site, after.closed()))
     losses = found.filter(change => change.kind() != :no_worse)

@@ -12,6 +12,16 @@ pub fn site_file_with_transfers(transfers: Str) -> Text {
   site_file.replace(`[["BYPASS-A", "UPS-A-OUT"], ["TIE", "MAIN-A", "MAIN-B"]]`, transfers)
 }
 
+// The extra racks come first, as R0, R1 and so on. Each draws a watt, through one feed.
+pub fn site_file_with_racks(count: Size, is_protected: Bool, feed_fields: Str) -> Text {
+  racks = List.filled_by(count, i => {
+    feed = "\{\"breaker\": \"R{i}-B\", \"rating\": 1, {feed_fields}}"
+    "\{\"name\": \"R{i}\", \"draw\": 1, \"protected\": {is_protected}, \"feeds\": [{feed}]},"
+  })
+
+  site_file.replace(`"racks": [`, `"racks": [` + racks.join(""))
+}
+
 pub fn site() -> Site {
   sites.parse(site_file) catch e { panic("the sample is valid: {e}") }
 }

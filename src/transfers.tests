@@ -63,14 +63,8 @@ test "TRACE shows a transfer as if its first breaker were open" {
 }
 
 test "the limit of ten hazards covers all of a transfer's ways" {
-  dark_racks = List.filled_by(9, i => {
-    feed = `{"breaker": "R#-B", "from": "GENERATOR", "rating": 1, "initially": "open"}`
-    `{"name": "R#", "draw": 1, "protected": true, "feeds": [FEED]},`
-      .replace("FEED", feed)
-      .replace("#", "{i}")
-  })
-
-  site_file = samples.site_file.replace(`"racks": [`, `"racks": [` + dark_racks.join(""))
+  dark_feed = `"from": "GENERATOR", "initially": "open"`
+  site_file = samples.site_file_with_racks(9, is_protected: true, feed_fields: dark_feed)
   var desk = Desk(site_file.replace(`100000, "initially"`, `1, "initially"`))
   expect desk.send("bob", "REPORT TIE CLOSED").lines()[9..12] == [
     "  HAZARD protected rack R8 has no power",
@@ -299,7 +293,7 @@ fn compare_positions(seed: u32) -> List<List<List<Text>>> {
   site = sites.parse(plain.site_file()) catch e { panic("the site isn't valid: {e}") }
   for _ in 0..20 {
     for (breaker, _) in plain.breakers() { plain.set(breaker, rng.below(5) > 0) }
-    verdict = judge(site, Set<Name>.of(plain.breakers().filter(it => it.1).map(it => it.0)))
+    verdict = judge(site, plain.closed())
     expect verdict.transfer?.join(" ") == plain.transfer()?.join(" ")
     expect verdict.hazards.any(it => it is :parallel(_)) == plain.as_shown().is_joined()
 
@@ -338,7 +332,8 @@ test "random positions are often in transfer, with each kind of hazard or none" 
   })
 }
 
-// What the ticket says is wrong with a step that moves this breaker.
+// If the site is in a transfer before or after a step, that has to move one of its breakers. A plan
+// can't end in a transfer.
 fn plain_mistake(before: Model, after: Model, breaker: Text, is_last: Bool) -> Text? {
   for plain in [before, after] {
     if plain.transfer() is some(transfer) and not transfer.has(breaker) {
