@@ -1,8 +1,13 @@
 #!/usr/bin/env python3
-"""Runs the built server on a site of 10,000 racks, with a plan of the greatest length."""
+"""Runs the built server on a site of 10,000 racks, three times. Each run has its own data.
+
+- execute_at_size takes a plan of the greatest length through a kill, trips and busy consoles.
+- rename_at_size renames all 20,000 feeds, and confirms each.
+- transfer_at_size rehearses 250 transfers, and stops halfway through one.
+"""
+import contextlib
 import json
 import os
-import shutil
 import socket
 import subprocess
 import time
@@ -31,18 +36,22 @@ def make_site():
     return site
 
 
-def write_site(site):
+@contextlib.contextmanager
+def serving(site, data):
+    """Runs the server on this site and data folder, and kills it afterward."""
     with open("site.json", "w") as file:
         json.dump(site, file)
-
-
-def start_server():
     tokens = ",".join(f"{name}:{name}-0123456789abcdef" for name in ["ann", "bob"])
-    server = subprocess.Popen(
-        [os.environ["PROGRAM"], "--listen", f"127.0.0.1:{PORT}", "--site", "site.json"],
-        env={**os.environ, "TOKENS": tokens}, stdout=subprocess.PIPE, text=True)
-    assert server.stdout.readline().startswith("listening"), "the server didn't start"
-    return server
+    command = [os.environ["PROGRAM"], "--listen", f"127.0.0.1:{PORT}", "--site", "site.json",
+               "--data", data]
+    with subprocess.Popen(command, env={**os.environ, "TOKENS": tokens}, stdout=subprocess.PIPE,
+                          text=True) as server:
+        try:
+            first_line = timed(f"start on {data}", server.stdout.readline)
+            assert first_line.startswith("listening"), "the server didn't start"
+            yield server
+        finally:
+            server.kill()
 
 
 class Console:
@@ -145,94 +154,8 @@ def pass_back_and_forth(ann, bob):
             assert f"(being executed by {name})" in console.ask("TAKEOVER 1")[-2]
 
 
-def site_with_transfers():
-    """Each UPS has a bypass. First come 2,500 transfers that are all closed, and never fit."""
-    site = make_site()
-    inputs = [cable for cable in site["cables"] if cable["breaker"].endswith("-IN")]
-    site["transfers"] = [[f"UPS-{a}-A-IN", f"UPS-{b}-B-IN"]
-                         for a in range(HALLS) for b in range(HALLS)]
-    for cable in inputs:
-        bypass = f"{cable['to']}-BYPASS"
-        site["cables"].append({**cable, "breaker": bypass, "initially": "open"})
-        site["transfers"].append([bypass, cable["breaker"]])
-    return site
-
-
-def transfer_at_size():
-    shutil.rmtree("data")
-    write_site(site_with_transfers())
-    server = start_server()
-    try:
-        ann, bob = Console("ann"), Console("bob")
-        there_and_back = ["CLOSE UPS-7-A-BYPASS", "OPEN UPS-7-A-IN",
-                          "CLOSE UPS-7-A-IN", "OPEN UPS-7-A-BYPASS"]
-        ann.ask("PLAN Exercise a bypass")
-        timed("ADD transfers",
-              lambda: [ann.ask(f"ADD 1 {step}") for step in there_and_back * (STEPS // 4)])
-        line = "  TRANSFER supplies are joined until UPS-7-A-BYPASS or UPS-7-A-IN opens"
-        report = timed("CHECK transfers", lambda: bob.ask("CHECK 1"))
-        assert report.count(f"  {line}") == STEPS // 2 and report[-1] == "OK safe, version 500.1"
-        assert line in timed("TRACE a transfer", lambda: bob.ask("TRACE 1 499"))
-        assert timed("APPROVE transfers", lambda: bob.ask("APPROVE 1 500.1"))[-1].startswith("OK")
-
-        ann.ask("START 1")
-        assert ann.ask("READBACK 1 STEP 1 CLOSE UPS-7-A-BYPASS")[-1].startswith("OK go ahead")
-        ann.ask("DONE 1 1")
-        assert timed("ABORT in a transfer", lambda: ann.ask("ABORT 1"))[0] == line
-
-        # One hall goes dark, which is the same hazard in each of the transfer's ways.
-        ann.ask("REPORT MAIN-B OPEN")
-        assert line in timed("REPORT in a transfer", lambda: ann.ask("REPORT UPS-8-A-IN OPEN"))
-        assert "  and 190 more hazards" in ann.ask("STATUS")
-
-        # Every rack is now short of a feed, and that hall's come first.
-        ann.ask("PLAN End the transfer")
-        ann.ask("ADD 2 OPEN UPS-7-A-IN")
-        report = timed("CHECK with no redundancy", lambda: ann.ask("CHECK 2"))
-        assert report[1] == "  CAUTION protected rack R8 has no power"
-        assert report[11:13] == ["  and 9990 more protected racks", "  STEP 1 OPEN UPS-7-A-IN"]
-    finally:
-        server.kill()
-
-
-def rename_at_size():
-    """Every feed gets a new name, and each has to be reported before the work goes on."""
-    site = make_site()
-    feeds = [feed for rack in site["racks"] for feed in rack["feeds"]]
-    for feed in feeds:
-        feed["breaker"] += "2"
-    write_site(site)
-    server = timed("start with every feed renamed", start_server)
-    try:
-        ann, bob = Console("ann"), Console("bob")
-        ann.ask("PLAN Open a feed")
-        ann.ask("ADD 3 OPEN R0-A2")
-        version = bob.ask("CHECK 3")[-1].removeprefix("OK safe, version ")
-        bob.ask(f"APPROVE 3 {version}")
-        ann.ask("START 3")
-        status = timed("STATUS", lambda: ann.ask("STATUS"))
-        assert status[:-3] == sorted(f"  UNCONFIRMED {feed['breaker']}" for feed in feeds)
-
-        monitors = [Console("bob") for _ in range(100)]
-
-        def confirm(some):
-            assert ann.ask("READBACK 3 STEP 1 OPEN R0-A2")[-1].startswith("ERR unconfirmed")
-            for first in range(0, len(some), len(monitors)):
-                for monitor, feed in zip(monitors, some[first:]):
-                    monitor.send(f"REPORT {feed['breaker']} CLOSED")
-                assert all(monitor.reply()[-1].startswith("OK") for monitor in monitors)
-
-        timed("confirm most feeds", lambda: confirm(feeds[:-len(monitors)]))
-        confirm(feeds[-len(monitors):])
-        assert ann.ask("READBACK 3 STEP 1 OPEN R0-A2")[-1].startswith("OK go ahead")
-    finally:
-        server.kill()
-
-
-def main():
-    write_site(make_site())
-    server = timed("start", start_server)
-    try:
+def execute_at_size():
+    with serving(make_site(), "execute-data"):
         ann, bob = Console("ann"), Console("bob")
         timed("ADD every step", lambda: write_plan(ann))
         assert len(timed("TRACE", lambda: bob.ask("TRACE 1 499"))) == 30_208
@@ -241,9 +164,7 @@ def main():
         timed("execute half", lambda: execute(ann, range(1, 251)))
         assert ann.ask("READBACK 1 STEP 251 OPEN MAIN-A")[-1].startswith("OK go ahead")
 
-        server.kill()
-        server.wait()
-        server = timed("restart", start_server)
+    with serving(make_site(), "execute-data") as server:
         ann, bob = Console("ann"), Console("bob")
         assert ann.ask("READBACK 1 STEP 251 OPEN MAIN-A")[-1].startswith("ERR suspended")
         approve(bob)
@@ -274,10 +195,86 @@ def main():
 
         server.terminate()
         assert server.wait(timeout=20) == 0
-    finally:
-        server.kill()
 
 
-main()
+def rename_at_size():
+    """Every feed gets a new name, and each has to be reported before the work goes on."""
+    site = make_site()
+    with serving(site, "rename-data"):
+        pass  # The data now has every feed under its old name.
+
+    feeds = [feed for rack in site["racks"] for feed in rack["feeds"]]
+    for feed in feeds:
+        feed["breaker"] += "2"
+    with serving(site, "rename-data"):
+        ann, bob = Console("ann"), Console("bob")
+        ann.ask("PLAN Open a feed")
+        ann.ask("ADD 1 OPEN R0-A2")
+        version = bob.ask("CHECK 1")[-1].removeprefix("OK safe, version ")
+        bob.ask(f"APPROVE 1 {version}")
+        ann.ask("START 1")
+        status = timed("STATUS", lambda: ann.ask("STATUS"))
+        assert status[:-3] == sorted(f"  UNCONFIRMED {feed['breaker']}" for feed in feeds)
+
+        monitors = [Console("bob") for _ in range(100)]
+
+        def confirm(some):
+            assert ann.ask("READBACK 1 STEP 1 OPEN R0-A2")[-1].startswith("ERR unconfirmed")
+            for first in range(0, len(some), len(monitors)):
+                for monitor, feed in zip(monitors, some[first:]):
+                    monitor.send(f"REPORT {feed['breaker']} CLOSED")
+                assert all(monitor.reply()[-1].startswith("OK") for monitor in monitors)
+
+        timed("confirm most feeds", lambda: confirm(feeds[:-len(monitors)]))
+        confirm(feeds[-len(monitors):])
+        assert ann.ask("READBACK 1 STEP 1 OPEN R0-A2")[-1].startswith("OK go ahead")
+
+
+def site_with_transfers():
+    """Each UPS has a bypass. First come 2,500 transfers that are all closed, and never fit."""
+    site = make_site()
+    inputs = [cable for cable in site["cables"] if cable["breaker"].endswith("-IN")]
+    site["transfers"] = [[f"UPS-{a}-A-IN", f"UPS-{b}-B-IN"]
+                         for a in range(HALLS) for b in range(HALLS)]
+    for cable in inputs:
+        bypass = f"{cable['to']}-BYPASS"
+        site["cables"].append({**cable, "breaker": bypass, "initially": "open"})
+        site["transfers"].append([bypass, cable["breaker"]])
+    return site
+
+
+def transfer_at_size():
+    with serving(site_with_transfers(), "transfer-data"):
+        ann, bob = Console("ann"), Console("bob")
+        there_and_back = ["CLOSE UPS-7-A-BYPASS", "OPEN UPS-7-A-IN",
+                          "CLOSE UPS-7-A-IN", "OPEN UPS-7-A-BYPASS"]
+        ann.ask("PLAN Exercise a bypass")
+        timed("ADD transfers",
+              lambda: [ann.ask(f"ADD 1 {step}") for step in there_and_back * (STEPS // 4)])
+        line = "  TRANSFER supplies are joined until UPS-7-A-BYPASS or UPS-7-A-IN opens"
+        report = timed("CHECK transfers", lambda: bob.ask("CHECK 1"))
+        assert report.count(f"  {line}") == STEPS // 2 and report[-1] == "OK safe, version 500.1"
+        assert line in timed("TRACE a transfer", lambda: bob.ask("TRACE 1 499"))
+        assert timed("APPROVE transfers", lambda: bob.ask("APPROVE 1 500.1"))[-1].startswith("OK")
+
+        ann.ask("START 1")
+        assert ann.ask("READBACK 1 STEP 1 CLOSE UPS-7-A-BYPASS")[-1].startswith("OK go ahead")
+        ann.ask("DONE 1 1")
+        assert timed("ABORT in a transfer", lambda: ann.ask("ABORT 1"))[0] == line
+
+        # One hall goes dark, which is the same hazard in each of the transfer's ways.
+        ann.ask("REPORT MAIN-B OPEN")
+        assert line in timed("REPORT in a transfer", lambda: ann.ask("REPORT UPS-8-A-IN OPEN"))
+        assert "  and 190 more hazards" in ann.ask("STATUS")
+
+        # Every rack is now short of a feed, and that hall's come first.
+        ann.ask("PLAN End the transfer")
+        ann.ask("ADD 2 OPEN UPS-7-A-IN")
+        report = timed("CHECK with no redundancy", lambda: ann.ask("CHECK 2"))
+        assert report[1] == "  CAUTION protected rack R8 has no power"
+        assert report[11:13] == ["  and 9990 more protected racks", "  STEP 1 OPEN UPS-7-A-IN"]
+
+
+execute_at_size()
 rename_at_size()
 transfer_at_size()
