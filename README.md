@@ -23,9 +23,9 @@ folder `data` mustn't exist yet.
     export TOKENS=ann:ann-0123456789abcdef,bob:bob-0123456789abcdef
     tmp/main --listen 127.0.0.1:7000 --site sample/site.json --data data
 
-Open a terminal for Ann and another for Bob, and run a line client such as `nc 127.0.0.1 7000` in
-each. The server greets it with a `HELLO` line, and waits briefly for a LOGIN. Below, `ann>` and
-`bob>` mark what each of them types, and the rest is all that comes back.
+As Ann's and Bob's turns come, give each a terminal with a line client such as `nc 127.0.0.1 7000`.
+The server greets it with a `HELLO` line, and hangs up if there's no LOGIN within a minute.
+Below, `ann>` and `bob>` mark what each of them types, and the rest is all that comes back.
 
 Ann wants to take UPS A out. Her first step would overload UPS B, so she sheds BATCH before it.
 
@@ -150,6 +150,7 @@ It's approved and carried out like any other plan. Afterward, `CLOSE UPS-A-IN`, 
 
 The site is **in transfer** when supplies are joined, all the breakers of a transfer in the site file
 are closed, and opening any one of them would leave no supplies joined and every live unit still live.
+If several fit, the first listed counts, however the positions came about.
 - Nobody knows how the load will divide, so the site has to be safe with each of those breakers open
   in turn. A hazard that only some of those ways have ends like `, without MAIN-B`. Loads and
   redundancy are shown as if the first breaker were open.
@@ -161,7 +162,7 @@ are closed, and opening any one of them would leave no supplies joined and every
 ### A change of shift
 Anyone can send TAKEOVER for a plan that's underway, and so become its operator. The old operator
 needn't agree, or be signed in. The reply is what STATUS would then give, and every console is
-alerted. The plan keeps its author, and a suspended one stays suspended.
+alerted. The plan keeps its author and its CHECKs, and a suspended one stays suspended.
 
 The new operator has to read the next step back, even if the old one had a go-ahead for it. **In that
 case the breaker may already have been thrown, so look at it first.** While a takeover or a wrong
@@ -306,8 +307,8 @@ reading the site file, parsing commands, signing in, alerts, or what goes in the
 tested too:
 - Replies say what they should. CHECK lists every remaining step, the HAZARD lines name every hazard,
   and the loads, losses and CAUTION lines are right. Only a READBACK's reply is proved.
-- The transfer that's found is the first that fits, and opening its breakers kills no unit. The proved
-  rules go by whichever is found.
+- The transfer that's found is the first that fits, and opening its breakers kills no unit. The
+  proved rules go by whichever is found.
 - A CHECK is remembered only after its reply is sent, and only by that connection.
 - A correct READBACK is accepted, and none is while a REPORT is unsaved.
 - The server keeps track of each breaker's unsaved REPORTs, until a later one replaces them.
