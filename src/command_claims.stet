@@ -51,6 +51,8 @@ pub fn only_authors_edit(
         plan.author == by.person
       }
     }
+  } by {
+    cases command
   }
 
   _ = run(edit state, site, by, context, command)
@@ -116,6 +118,8 @@ pub fn only_approve_approves(
         or ((old state).plans.row(id) is some(was)
           and (was.approval() == approval or plan.recorded > was.recorded))
     }
+  } by {
+    cases command
   }
 
   _ = run(edit state, site, by, context, command)
